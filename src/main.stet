@@ -1,0 +1,61 @@
+// dredge SURVEY
+//
+// Draws channels and berths over harbor soundings, and works out how much mud must come out.
+import cli
+import io
+import screen_io { ScreenIo }
+import system
+import terminal
+import extra/term_ui as ui
+import ./ascii_grid
+import ./survey { Survey }
+import ./view
+
+// Designs dredge cuts over SURVEY, which is an Esri ASCII grid of depths in metres.
+data Options {
+  survey: cli.File,
+  elevations: Bool,  // the grid's values count upward, so the bed is negative
+}
+
+Options is cli.Cli { survey as "SURVEY" }
+
+// How long the program has to finish after a signal such as SIGTERM.
+const time_to_stop = 5s
+
+type Failure { message: LogLine }
+
+fn load_survey(path: Path, values: ascii_grid.Values) -> Survey {
+  text = io.read_text(path) catch e { fail Failure { message: "can't read the survey: {e}" } }
+  ascii_grid.parse(text, values) catch e {
+    fail Failure { message: "can't read the survey: {system.unquoted_line(e.message)}" }
+  }
+}
+
+// Takes over the terminal, runs the view until it ends, and then puts the terminal back.
+fn run_on_screen(edit survey: Frozen<Survey>) -> ui.Ending {
+  (ending, received) = terminal.full_screen(time_to_stop, screen => with ScreenIo = screen.io() {
+    ui.run(edit survey, (edit draft, edit provider) => with ui.View = edit provider {
+      view.show(draft.value)
+    })
+  }) catch e {
+    fail Failure { message: "can't use the terminal: {e}" }
+  }
+
+  // If a signal stopped the program, it exits by that signal once main has returned.
+  if received is some(signal) { Signals.exit_with_signal(signal) }
+  ending
+}
+
+fn run(options: Options) -> u8 {
+  values: ascii_grid.Values = if options.elevations { :elevations } else { :depths }
+  var survey = Frozen.of(load_survey(options.survey.path(), values))
+  match run_on_screen(edit survey) {
+    :quit => 0
+    :interrupted => 130  // as a shell reports Ctrl-C
+  }
+}
+
+fn main() -> u8 {
+  options = cli.read<Options>("dredge") catch e { return cli.report(e) }
+  run(options) catch failure { io.report(1, "dredge: {failure.message}") }
+}

@@ -1,0 +1,60 @@
+// A grid of measured depths. The bed is taken to be level within each cell.
+import ./geometry { Bounds, Point }
+import ./units { Depth }
+
+// Columns count from the west and rows from the north, as in the file.
+pub data Grid { columns: Size, rows: Size, west: F64, north: F64, cell_size: F64 }
+  where columns >= 1 and rows >= 1
+
+pub fn Grid.bounds(self) -> Bounds {
+  Bounds {
+    west: @west,
+    south: @north - F64(@rows) * @cell_size,
+    east: @west + F64(@columns) * @cell_size,
+    north: @north,
+  }
+}
+
+// A point on a line between two cells belongs to the one to its east or south.
+pub fn Grid.cell_at(self, point: Point) -> (Int, Int) {
+  column = ((point.x - @west) / @cell_size).floor()
+  row = ((@north - point.y) / @cell_size).floor()
+  (column.to_int_clamped(), row.to_int_clamped())
+}
+
+pub type Survey {
+  pub readonly grid: Grid,
+  // Row by row. An unsurveyed cell is none.
+  pub readonly soundings: List<Depth?>,
+  // The depth of the highest ground that there may be: chart datum, or the shallowest sounding if
+  // that's higher. Slopes are carried up to here where nobody has sounded.
+  pub readonly top: Depth,
+  pub readonly deepest: Depth,
+}
+
+pub fn Survey.new(grid: Grid, take soundings: List<Depth?>) -> Survey {
+  require soundings.size == grid.columns * grid.rows
+  claim every sounding in result.soundings {
+    if sounding is some(depth) { depth >= result.top }
+  }
+
+  var top: Depth = 0, deepest: Depth = 0
+  for sounding in soundings {
+    depth = sounding else continue
+    top = min(top, depth)
+    deepest = max(deepest, depth)
+  }
+
+  Survey { grid, soundings, top, deepest }
+}
+
+// Returns none for an unsurveyed cell, and for one that's off the grid.
+pub fn Survey.sounding(self, column: Int, row: Int) -> Depth? {
+  if not (0 <= column < @grid.columns and 0 <= row < @grid.rows) { return none }
+  @soundings[row * @grid.columns + column]
+}
+
+pub fn Survey.bed_at(self, point: Point) -> Depth? {
+  (column, row) = @grid.cell_at(point)
+  @sounding(column, row)
+}
