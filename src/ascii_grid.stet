@@ -1,6 +1,6 @@
 // Reads a survey from an Esri ASCII grid, which most survey and mapping programs can export.
 import ./survey { Grid, Survey }
-import ./units { Depth, Metres, max_coordinate }
+import ./units { Depth, Meters, max_coordinate }
 
 // Which way the grid's values count from chart datum.
 pub type Values = depths | elevations
@@ -81,7 +81,7 @@ fn grid_of(header: Map<Field, F64>) -> Grid {
   rows = count(header, :nrows)
   cell_size = required(header, :cellsize)
   if not (cell_size >= min_cell_size) {
-    fail BadGrid { message: "cellsize must be at least {min_cell_size}, in metres and not degrees" }
+    fail BadGrid { message: "cellsize must be at least {min_cell_size}, in meters and not degrees" }
   }
 
   west = low_edge(header, :xllcorner, :xllcenter, cell_size)
@@ -105,11 +105,11 @@ fn count(header: Map<Field, F64>, field: Field) -> Size {
   fail BadGrid { message: "{field.name} must be a whole number above 0" }
 }
 
-// The header places the grid by the outer corner of its south-west cell, or by that cell's centre.
-fn low_edge(header: Map<Field, F64>, corner: Field, centre: Field, cell_size: F64) -> F64 {
-  middle = header.get(centre) else return required(header, corner)
+// The header places the grid by the outer corner of its south-west cell, or by that cell's center.
+fn low_edge(header: Map<Field, F64>, corner: Field, center: Field, cell_size: F64) -> F64 {
+  middle = header.get(center) else return required(header, corner)
   if header.has(corner) {
-    fail BadGrid { message: "the header has both {corner.name} and {centre.name}" }
+    fail BadGrid { message: "the header has both {corner.name} and {center.name}" }
   }
 
   middle - cell_size / 2.0
@@ -124,9 +124,9 @@ fn read_sounding(word: Str, no_data: F64, values: Values, line_number: Int) -> D
     :elevations => -number
   }
 
-  if Metres.from_float(downward, :half_even) is some(rounded) and Depth.of(rounded) is some(depth) {
+  if Meters.from_float(downward, :half_even) is some(rounded) and Depth.of(rounded) is some(depth) {
     return depth
   }
 
-  fail bad_line(line_number, "{word.first_bytes(30)} isn't a depth in metres, or NODATA_value")
+  fail bad_line(line_number, "{word.first_bytes(30)} isn't a depth in meters, or NODATA_value")
 }

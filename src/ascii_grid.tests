@@ -35,7 +35,7 @@ test "a damaged grid is refused, with the reason" {
   expect problem("{header}1 2 3 4 5") == "the header says 3 by 2, but it has 5 values"
   expect problem("{header}1 2 3 4 5 6 7") == "the header says 3 by 2, but it has 7 values"
   expect problem("{header}1 2 3\n4 5,5 6") == "line 7: 5,5 isn't a number"
-  expect problem("{header}1 2 -99999") == "line 6: -99999 isn't a depth in metres, or NODATA_value"
+  expect problem("{header}1 2 -99999") == "line 6: -99999 isn't a depth in meters, or NODATA_value"
   expect problem("{header}dx 5") == "line 6: dx isn't part of a grid's header"
   expect problem("{header}ncols 3") == "line 6: ncols is given twice"
   expect problem("{header}xllcenter 3") == "the header has both xllcorner and xllcenter"

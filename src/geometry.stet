@@ -1,6 +1,228 @@
-// Plane geometry, in metres. x runs east and y runs north.
+// Plane geometry, in meters. x runs east and y runs north.
 
 pub data Point { x: F64, y: F64 }
 
 // An upright rectangle, including its edges.
 pub data Bounds { west: F64, south: F64, east: F64, north: F64 }
+
+pub fn Point.distance_to(self, other: Point) -> F64 { length(other.x - @x, other.y - @y) }
+
+// Returns the point that's this share of the way to `other`.
+pub fn Point.toward(self, other: Point, share: F64) -> Point {
+  Point { x: @x + (other.x - @x) * share, y: @y + (other.y - @y) * share }
+}
+
+fn length(x: F64, y: F64) -> F64 { (x * x + y * y).sqrt() }
+
+pub fn Bounds.around(points: [Point]) -> Bounds {
+  require not points.is_empty()
+
+  var bounds = Bounds {
+    west: points[0].x,
+    south: points[0].y,
+    east: points[0].x,
+    north: points[0].y,
+  }
+
+  for point in points {
+    bounds = bounds.joined(Bounds { west: point.x, south: point.y, east: point.x, north: point.y })
+  }
+
+  bounds
+}
+
+pub fn Bounds.joined(self, other: Bounds) -> Bounds {
+  Bounds {
+    west: min(@west, other.west),
+    south: min(@south, other.south),
+    east: max(@east, other.east),
+    north: max(@north, other.north),
+  }
+}
+
+pub fn Bounds.grown(self, margin: F64) -> Bounds {
+  Bounds {
+    west: @west - margin,
+    south: @south - margin,
+    east: @east + margin,
+    north: @north + margin,
+  }
+}
+
+pub fn Bounds.has(self, point: Point) -> Bool {
+  @west <= point.x <= @east and @south <= point.y <= @north
+}
+
+// This is positive if the point is to the left of the line from `from` to `to`.
+fn side(from: Point, to: Point, point: Point) -> F64 {
+  (to.x - from.x) * (point.y - from.y) - (to.y - from.y) * (point.x - from.x)
+}
+
+fn distance_to_edge(point: Point, from: Point, to: Point) -> F64 {
+  (run_x, run_y) = (to.x - from.x, to.y - from.y)
+  (x, y) = (point.x - from.x, point.y - from.y)
+  along = x * run_x + y * run_y
+  squared = run_x * run_x + run_y * run_y
+  if along <= 0.0 { return length(x, y) }
+  if along >= squared { return point.distance_to(to) }
+  (run_x * y - run_y * x).abs() / squared.sqrt()
+}
+
+fn edge_gap(a: Point, b: Point, c: Point, d: Point) -> F64 {
+  if side(a, b, c) * side(a, b, d) < 0.0 and side(c, d, a) * side(c, d, b) < 0.0 { return 0.0 }
+  min(
+    min(distance_to_edge(a, c, d), distance_to_edge(b, c, d)),
+    min(distance_to_edge(c, a, b), distance_to_edge(d, a, b)),
+  )
+}
+
+// Returns whether the corners enclose some ground, with no side that crosses or touches another.
+pub fn is_simple_outline(corners: [Point]) -> Bool {
+  touching = 0.0001
+  count = corners.size
+  if count < 3 { return false }
+  for first in 0..count {
+    (a, b, c) = (corners[first], corners[(first + 1) % count], corners[(first + 2) % count])
+
+    // Neighbors share a corner, so they only go wrong by folding back on each other.
+    if min(distance_to_edge(c, a, b), distance_to_edge(a, b, c)) < touching { return false }
+    for second in first + 2..count {
+      next = (second + 1) % count
+      if next != first and edge_gap(a, b, corners[second], corners[next]) < touching {
+        return false
+      }
+    }
+  }
+
+  true
+}
+
+// All that's within `radius` of a polygon. One corner makes a disc, and two make a rounded bar.
+type Piece { corners: List<Point>, radius: F64, bounds: Bounds } where corners.size >= 1
+
+fn Piece.new(take corners: List<Point>, radius: F64) -> Piece {
+  require not corners.is_empty()
+
+  bounds = Bounds.around(corners).grown(radius)
+  Piece { corners, radius, bounds }
+}
+
+// Returns the ends of the side that leads to this corner.
+fn Piece.edge(self, corner: Size) -> (Point, Point) {
+  (@corners[if corner == 0 { @corners.size - 1 } else { corner - 1 }], @corners[corner])
+}
+
+// Counts the sides that a ray due east would cross.
+fn Piece.encloses(self, point: Point) -> Bool {
+  if @corners.size < 3 { return false }
+  var is_inside = false
+  for corner in 0..@corners.size {
+    (from, to) = @edge(corner)
+    if (from.y > point.y) != (to.y > point.y) and (side(from, to, point) > 0.0) == (to.y > from.y) {
+      is_inside = not is_inside
+    }
+  }
+
+  is_inside
+}
+
+fn Piece.distance_to(self, point: Point) -> F64 {
+  if @encloses(point) { return 0.0 }
+  var nearest = F64.infinity()
+  for corner in 0..@corners.size {
+    (from, to) = @edge(corner)
+    nearest = min(nearest, distance_to_edge(point, from, to))
+  }
+
+  max(nearest - @radius, 0.0)
+}
+
+fn Piece.gap_to(self, other: Piece) -> F64 {
+  if @encloses(other.corners[0]) or other.encloses(@corners[0]) { return 0.0 }
+  var nearest = F64.infinity()
+  for mine in 0..@corners.size {
+    (a, b) = @edge(mine)
+    for theirs in 0..other.corners.size {
+      (c, d) = other.edge(theirs)
+      nearest = min(nearest, edge_gap(a, b, c, d))
+    }
+  }
+
+  max(nearest - @radius - other.radius, 0.0)
+}
+
+// A patch of ground, made of pieces that may overlap.
+pub type Region { pieces: List<Piece>, pub readonly bounds: Bounds }
+
+fn Region.of(take pieces: List<Piece>) -> Region {
+  require not pieces.is_empty()
+
+  var bounds = pieces[0].bounds
+  for piece in pieces { bounds = bounds.joined(piece.bounds) }
+  Region { pieces, bounds }
+}
+
+pub fn Region.polygon(take corners: List<Point>) -> Region { Region.of([Piece.new(corners, 0.0)]) }
+
+pub fn Region.rectangle(bounds: Bounds) -> Region {
+  Bounds { west, south, east, north } = bounds
+  Region.polygon([
+    Point { x: west, y: south },
+    Point { x: east, y: south },
+    Point { x: east, y: north },
+    Point { x: west, y: north },
+  ])
+}
+
+// A band along a center line, with square ends and round bends. Neighboring points must differ.
+pub fn Region.band(line: [Point], width: F64) -> Region {
+  require line.size >= 2
+
+  var pieces = List<Piece>()
+  for end in 1..line.size {
+    (from, to) = (line[end - 1], line[end])
+    scale = width / 2.0 / from.distance_to(to)
+    (x, y) = ((from.y - to.y) * scale, (to.x - from.x) * scale)
+    corners: List<Point> = [
+      Point { x: from.x + x, y: from.y + y },
+      Point { x: from.x - x, y: from.y - y },
+      Point { x: to.x - x, y: to.y - y },
+      Point { x: to.x + x, y: to.y + y },
+    ]
+    pieces.push(Piece.new(corners, 0.0))
+    if end > 1 { pieces.push(Piece.new([from], width / 2.0)) }
+  }
+
+  Region.of(pieces)
+}
+
+// All that's within `radius` of a line.
+pub fn Region.near_line(line: [Point], radius: F64) -> Region {
+  require line.size >= 2
+
+  Region.of(List.filled_by(line.size - 1, at => Piece.new([line[at], line[at + 1]], radius)))
+}
+
+// Returns how far the point is from the region, which is 0 inside it, or none if that's more than
+// `limit`. A tight limit makes this much faster.
+pub fn Region.distance_within(self, point: Point, limit: F64) -> F64? {
+  if not @bounds.grown(limit).has(point) { return none }
+  var nearest = F64.infinity()
+  for piece in @pieces {
+    if piece.bounds.grown(min(limit, nearest)).has(point) {
+      nearest = min(nearest, piece.distance_to(point))
+    }
+  }
+
+  if nearest <= limit { nearest } else { none }
+}
+
+// Returns the shortest distance between the regions, which is 0 if they touch or overlap.
+pub fn Region.gap_to(self, other: Region) -> F64 {
+  var nearest = F64.infinity()
+  for mine in @pieces {
+    for theirs in other.pieces { nearest = min(nearest, mine.gap_to(theirs)) }
+  }
+
+  nearest
+}

@@ -11,7 +11,7 @@ import ./ascii_grid
 import ./survey { Survey }
 import ./view
 
-// Designs dredge cuts over SURVEY, which is an Esri ASCII grid of depths in metres.
+// Designs dredge cuts over SURVEY, which is an Esri ASCII grid of depths in meters.
 data Options {
   survey: cli.File,
   elevations: Bool,  // the grid's values count upward, so the bed is negative

@@ -1,15 +1,15 @@
 // The numbers that come in from files and forms, with their ranges.
 
-pub type Metres = Decimal(3)
+pub type Meters = Decimal(3)
 
 // Below chart datum, so ground that dries has a negative depth. No sea is deeper than this range,
 // which catches a marker such as -99999 that a grid didn't declare.
-pub type Depth = Metres where -12_000 <= it <= 12_000
+pub type Depth = Meters where -12_000 <= it <= 12_000
 
-// No map grid on Earth has coordinates beyond this many metres.
+// No map grid on Earth has coordinates beyond this many meters.
 pub const max_coordinate = 100_000_000
 
 // Shows a length without the zeros at its end, as in 12.5.
-pub fn plain(length: Metres) -> Text { length.text().without_trailing_zeros() }
+pub fn plain(length: Meters) -> Text { length.text().without_trailing_zeros() }
 
 expect plain(12.5) == "12.5" and plain(100) == "100" and plain(0) == "0"
