@@ -9,6 +9,16 @@ pub type Depth = Meters where -12_000 <= it <= 12_000
 // No map grid on Earth has coordinates beyond this many meters.
 pub const max_coordinate = 100_000_000
 
+pub type Coordinate = Meters where -100_000_000 <= it <= 100_000_000
+
+pub type Width = Meters where 0 < it <= 100_000_000
+
+pub type Ratio = Decimal(2)
+
+// Meters across for each meter of rise, so 3 is a slope of 1:3. It can't be 0, as mud won't stand
+// as a wall.
+pub type Slope = Ratio where 0 < it <= 1000
+
 // Shows a length without the zeros at its end, as in 12.5.
 pub fn plain(length: Meters) -> Text { length.text().without_trailing_zeros() }
 

@@ -1,0 +1,54 @@
+// What the estimator draws: the floors of cuts, and the quays to keep clear of.
+import unicode
+import ./geometry { Point, Region }
+import ./units { Coordinate, Depth, Slope, Width }
+
+pub data Corner { east: Coordinate, north: Coordinate }
+
+pub fn Corner.point(self) -> Point { Point { x: F64(@east), y: F64(@north) } }
+
+pub fn points(corners: [Corner]) -> List<Point> { corners.map(corner => corner.point()) }
+
+pub type Line = List<Corner> where is_line(it), "needs two points or more, each apart from the last"
+
+pub type Outline = List<Corner>
+  where geometry.is_simple_outline(points(it)), "needs three corners or more, and no crossed sides"
+
+pub type Name = Text where is_name(it), "must be visible text on one line"
+
+fn is_line(corners: [Corner]) -> Bool {
+  corners.size >= 2 and every at in 1..corners.size { corners[at - 1] != corners[at] }
+}
+
+fn is_name(text: Str) -> Bool {
+  not unicode.trim(text).is_empty() and not text.chars.any(char => char.is_unsafe_to_print())
+}
+
+pub data Channel { center_line: Line, width: Width }
+
+pub data Berth { outline: Outline }
+
+pub type Floor = channel(Channel) | berth(Berth)
+
+pub fn Floor.region(self) -> Region {
+  match self {
+    :channel(channel) => Region.band(points(channel.center_line), F64(channel.width))
+    :berth(berth) => Region.polygon(points(berth.outline))
+  }
+}
+
+pub data Cut { name: Name, floor: Floor, depth: Depth, slope: Slope }
+
+// The protected strip is all the ground within `strip_width` of the quay's face.
+pub data Quay { name: Name, face: Line, strip_width: Width }
+
+pub fn Quay.strip(self) -> Region { Region.near_line(points(@face), F64(@strip_width)) }
+
+pub data Design { cuts: List<Cut> = [], quays: List<Quay> = [] }
+
+test "a line needs some length, and a name needs some letters" {
+  (here, there) = (Corner { east: 0, north: 0 }, Corner { east: 0, north: 0.001 })
+  expect is_line([here, there, here])
+  expect not is_line([here]) and not is_line([here, there, there])
+  expect is_name("Kai Süd") and not is_name(" ") and not is_name("a\nb")
+}

@@ -1,0 +1,42 @@
+// Small surveys and designs for the tests.
+import ./design { Berth, Channel, Corner, Cut, Quay }
+import ./survey { Grid, Survey }
+import ./units { Depth, Meters, Slope, Width }
+
+pub fn corners(pairs: [(Int, Int)]) -> List<Corner> {
+  pairs.map(((east, north)) => Corner { east: Meters(east), north: Meters(north) })
+}
+
+// A rectangle between two opposite corners.
+pub fn berth(name: Str, from: (Int, Int), to: (Int, Int), depth: Depth, slope: Slope) -> Cut {
+  outline = corners([from, (to.0, from.1), to, (from.0, to.1)])
+  Cut { name, floor: :berth(Berth { outline }), depth, slope }
+}
+
+pub fn channel(name: Str, line: [(Int, Int)], width: Width, depth: Depth, slope: Slope) -> Cut {
+  Cut { name, floor: :channel(Channel { center_line: corners(line), width }), depth, slope }
+}
+
+pub fn quay(name: Str, face: [(Int, Int)], strip_width: Width) -> Quay {
+  Quay { name, face: corners(face), strip_width }
+}
+
+// A square survey with its south-west corner at the origin. `depth` is given the south-west corner
+// of each cell.
+pub fn bed(size: Size, cell_size: Size, depth: fn(Int, Int) -> Depth?) -> Survey {
+  count = size / cell_size
+  grid = Grid {
+    columns: count,
+    rows: count,
+    west: 0.0,
+    north: F64(size),
+    cell_size: F64(cell_size),
+  }
+
+  Survey.new(grid, List.filled_by(count * count, at => {
+    depth(at % count * cell_size, size - (at / count + 1) * cell_size)
+  }))
+}
+
+// 200 m square and 5 m deep, in cells of 1 m.
+pub fn level_bed() -> Survey { bed(200, 1, (_, _) => 5) }

@@ -1,0 +1,94 @@
+// The hole that one cut needs by itself: a level floor, with sides that slope up from its edge.
+import ./design { Cut }
+import ./geometry { Point, Region }
+import ./units { Depth, Meters, Slope }
+
+// In millimeters. This is further than any slope can spread.
+pub type Distance = Int where 0 <= it <= 100_000_000_000
+
+// What a cut asks for at one spot, and how far that spot is from its floor.
+pub data Level { depth: Depth, distance: Distance }
+
+pub type Pit {
+  pub readonly floor: Region,
+  pub readonly depth: Depth,
+  pub readonly slope: Slope,
+  // The sides end at this depth, as there's no ground above it.
+  pub readonly top: Depth,
+  // How many meters the sides spread on their way to `top`.
+  pub readonly reach: F64,
+}
+
+pub fn Pit.new(cut: Cut, top: Depth) -> Pit {
+  reach = max(F64(cut.depth) - F64(top), 0.0) * F64(cut.slope)
+  Pit { floor: cut.floor.region(), depth: cut.depth, slope: cut.slope, top, reach }
+}
+
+// Returns how many millimeters a side rises over this distance.
+fn rise(distance: Distance, slope: Slope) -> Int {
+  // It's the distance divided by the slope, to the nearest millimeter.
+  claim 2 * (result * slope.units - 100 * distance).abs() <= slope.units
+
+  (200 * distance + slope.units) / (2 * slope.units)
+}
+
+// Returns the level this far from the floor, or none where the side has risen clear of all ground.
+pub fn Pit.level_after(self, distance: Distance) -> Level? {
+  spec wanted = @depth.units - rise(distance, @slope)
+  claim (result is not none) == (wanted > @top.units)
+  claim if result is some(level) { level.depth.units == wanted and level.distance == distance }
+
+  // Nothing is dug deeper than the floor, and the floor is dug in full.
+  claim if result is some(level) { level.depth <= @depth }
+  claim if distance == 0 and @depth > @top { result is some(level) and level.depth == @depth }
+
+  depth = Meters.units(@depth.units - rise(distance, @slope))
+  if depth <= @top { return none }
+  Level { depth, distance }
+}
+
+// Moving away from the floor never makes a pit deeper.
+pub proof fn sides_only_rise(pit: Pit, near: Distance, far: Distance) {
+  require near <= far
+
+  claim if pit.level_after(far) is some(outer) {
+    pit.level_after(near) is some(inner) and inner.depth >= outer.depth
+  }
+}
+
+// The same as `level_after`, for a distance in meters.
+pub fn Pit.level_beyond(self, meters: F64) -> Level? {
+  if meters > @reach { return none }
+  distance =
+    (meters * 1000.0).round().to_int(0, 100_000_000_000) else panic("a pit's reach is a Distance")
+  @level_after(distance)
+}
+
+pub fn Pit.level_at(self, point: Point) -> Level? {
+  @level_beyond(try @floor.distance_within(point, @reach))
+}
+
+// A pit's position in its list, and the level that it asks for.
+pub data Ruling { pit: Size, level: Level }
+
+// Finds the pit that's deepest at this spot. Of several that are equally deep, it's the first.
+pub fn governing(pits: [Pit], point: Point) -> Ruling? {
+  claim if result is some(ruling) {
+    ruling.pit < pits.size and pits[ruling.pit].level_at(point) == ruling.level
+  }
+
+  claim every at in 0..pits.size {
+    if pits[at].level_at(point) is some(level) {
+      result is some(ruling) and ruling.level.depth >= level.depth
+    }
+  }
+
+  var deepest: Ruling? = none
+  for index, pit in pits {
+    level = pit.level_at(point) else continue
+    if deepest is some(ruling) and ruling.level.depth >= level.depth { continue }
+    deepest = Ruling { pit: index, level }
+  }
+
+  deepest
+}
