@@ -15,6 +15,14 @@ pub fn Grid.bounds(self) -> Bounds {
   }
 }
 
+// Returns the middle of the cell that has this position in the file.
+pub fn Grid.center(self, cell: Size) -> Point {
+  Point {
+    x: @west + (F64(cell % @columns) + 0.5) * @cell_size,
+    y: @north - (F64(cell / @columns) + 0.5) * @cell_size,
+  }
+}
+
 // A point on a line between two cells belongs to the one to its east or south.
 pub fn Grid.cell_at(self, point: Point) -> (Int, Int) {
   column = ((point.x - @west) / @cell_size).floor()

@@ -1,0 +1,97 @@
+// Adds up the mud. Each cell is judged once, at its center, by the pit that governs there.
+//
+// Mud is kept as whole millimeters of thickness, summed over cells, so that adding it is exact.
+import ./geometry { Point }
+import ./pit { Distance, Level, Pit, governing }
+import ./survey { Survey }
+import ./units { Depth }
+
+// The cells that one pit governs.
+pub data Tally {
+  floor_mud: Int = 0,
+  slope_mud: Int = 0,
+  dug_cells: Int = 0,
+  unsurveyed_cells: Int = 0,
+  // How far from its floor the furthest dug cell is.
+  spread: Distance = 0,
+}
+
+// Returns the millimeters of mud above the level, which is 0 if the bed is deep enough already.
+pub fn mud_above(level: Level, bed: Depth) -> Int {
+  claim result == max(level.depth.units - bed.units, 0)
+
+  if level.depth > bed { level.depth.units - bed.units } else { 0 }
+}
+
+fn Tally.add_cell(edit self, level: Level, sounding: Depth?) {
+  bed = sounding else {
+    @unsurveyed_cells += 1
+    return
+  }
+
+  mud = mud_above(level, bed)
+  if mud == 0 { return }
+  if level.distance == 0 { @floor_mud += mud } else { @slope_mud += mud }
+  @dug_cells += 1
+  @spread = max(@spread, level.distance)
+}
+
+// The most that any one of the pits would take from this spot if it were dug alone.
+spec fn most_needed(pits: [Pit], point: Point, bed: Depth) -> Int {
+  claim result >= 0
+  claim every at in 0..pits.size {
+    if pits[at].level_at(point) is some(level) { result >= level.depth.units - bed.units }
+  }
+
+  claim result == 0 or any at in 0..pits.size {
+    pits[at].level_at(point) is some(level) and result == level.depth.units - bed.units
+  }
+
+  last = pits.last() else return 0
+  others = most_needed(pits[..pits.size - 1], point, bed)
+  level = last.level_at(point) else return others
+  max(others, level.depth.units - bed.units)
+}
+
+spec fn mud_in(survey: Survey, pits: [Pit], cell: Int) -> Int {
+  if not (0 <= cell < survey.soundings.size) { return 0 }
+  bed = survey.soundings[cell] else return 0
+  most_needed(pits, survey.grid.center(cell), bed)
+}
+
+spec fn is_blind(survey: Survey, pits: [Pit], cell: Int) -> Bool {
+  0 <= cell < survey.soundings.size
+    and survey.soundings[cell] is none
+    and any at in 0..pits.size { pits[at].level_at(survey.grid.center(cell)) is not none }
+}
+
+// Returns a tally for each pit.
+pub fn take_off(survey: Survey, pits: [Pit]) -> List<Tally> {
+  spec cells = range_list(0, survey.soundings.size)
+  claim result.size == pits.size
+
+  // Each surveyed cell's mud is counted once, as deep as the most demanding pit needs it.
+  claim result.sum(tally => tally.floor_mud + tally.slope_mud)
+    == cells.sum(cell => mud_in(survey, pits, cell))
+
+  // No pit is ever credited for ground that's deep enough.
+  claim every tally in result { tally.floor_mud >= 0 and tally.slope_mud >= 0 }
+
+  // Each unsurveyed cell that a pit reaches is counted once, apart from the mud.
+  claim result.sum(tally => tally.unsurveyed_cells)
+    == cells.count(cell => is_blind(survey, pits, cell))
+
+  var tallies = List.filled(pits.size, Tally {})
+  for cell, sounding in survey.soundings {
+    invariant tallies.sum(tally => tally.floor_mud + tally.slope_mud)
+      == range_list(0, cell).sum(done => mud_in(survey, pits, done))
+    invariant tallies.sum(tally => tally.unsurveyed_cells)
+      == range_list(0, cell).count(done => is_blind(survey, pits, done))
+    invariant every tally in tallies { tally.floor_mud >= 0 and tally.slope_mud >= 0 }
+
+    ruling = governing(pits, survey.grid.center(cell)) else continue
+    tallies[ruling.pit].add_cell(ruling.level, sounding)
+  }
+
+  tallies
+}
