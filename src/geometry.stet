@@ -49,6 +49,10 @@ pub fn Bounds.grown(self, margin: F64) -> Bounds {
   }
 }
 
+pub fn Bounds.center(self) -> Point {
+  Point { x: (@west + @east) / 2.0, y: (@south + @north) / 2.0 }
+}
+
 pub fn Bounds.has(self, point: Point) -> Bool {
   @west <= point.x <= @east and @south <= point.y <= @north
 }

@@ -6,13 +6,30 @@ import ./units { Depth }
 pub data Grid { columns: Size, rows: Size, west: F64, north: F64, cell_size: F64 }
   where columns >= 1 and rows >= 1
 
-pub fn Grid.bounds(self) -> Bounds {
+// A rectangle of cells, which may reach off the grid.
+pub data Block { column: Int, row: Int, columns: Int, rows: Int }
+
+pub fn Grid.bounds_of(self, block: Block) -> Bounds {
   Bounds {
-    west: @west,
-    south: @north - F64(@rows) * @cell_size,
-    east: @west + F64(@columns) * @cell_size,
-    north: @north,
+    west: @west + F64(block.column) * @cell_size,
+    south: @north - F64(block.row + block.rows) * @cell_size,
+    east: @west + F64(block.column + block.columns) * @cell_size,
+    north: @north - F64(block.row) * @cell_size,
   }
+}
+
+pub fn Grid.bounds(self) -> Bounds {
+  @bounds_of(Block { column: 0, row: 0, columns: @columns, rows: @rows })
+}
+
+pub fn Grid.block_over(self, bounds: Bounds) -> Block {
+  (column, row) = @cell_at(Point { x: bounds.west, y: bounds.north })
+  (last_column, last_row) = @cell_at(Point { x: bounds.east, y: bounds.south })
+  Block { column, row, columns: last_column - column + 1, rows: last_row - row + 1 }
+}
+
+pub fn Grid.overlaps(self, block: Block) -> Bool {
+  -block.columns < block.column < @columns and -block.rows < block.row < @rows
 }
 
 // Returns the middle of the cell that has this position in the file.

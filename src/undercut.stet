@@ -1,0 +1,113 @@
+// Finds the cuts that dig inside a protected strip.
+//
+// A strip can be narrower than a cell, so it isn't enough to look at the cells' centers. Each cell
+// that the strip touches is judged by the nearest that its protected part could be to the floor.
+import ./geometry { Point, Region }
+import ./pit { Pit }
+import ./survey { Block, Survey }
+import ./volumes { mud_above }
+
+// The thickest mud that comes out of a strip, in millimeters, and the middle of its cell.
+pub data Bite { mud: Int, at: Point }
+
+pub data Intrusion {
+  bite: Bite? = none,
+  // The slope reaches a part of the strip where the bed's depth isn't known.
+  is_unsurveyed: Bool = false,
+}
+
+pub fn Intrusion.is_clear(self) -> Bool { @bite is none and not @is_unsurveyed }
+
+// `cut` and `quay` are positions in the design's lists.
+pub data Undercut { cut: Size, quay: Size, intrusion: Intrusion }
+
+// Each pit is judged alone, so one that lies inside a deeper pit is named too.
+pub fn find_undercuts(survey: Survey, pits: [Pit], strips: [Region]) -> List<Undercut> {
+  claim every cut in 0..pits.size {
+    every quay in 0..strips.size {
+      intrusion_of(survey, pits[cut], strips[quay]).is_clear()
+        or result.any(found => found.cut == cut and found.quay == quay)
+    }
+  }
+
+  claim every found in result {
+    found.cut < pits.size and found.quay < strips.size and not found.intrusion.is_clear()
+  }
+
+  var undercuts = List<Undercut>()
+  for cut, pit in pits {
+    for quay, strip in strips {
+      intrusion = intrusion_of(survey, pit, strip)
+      if not intrusion.is_clear() { undercuts.push(Undercut { cut, quay, intrusion }) }
+    }
+  }
+
+  undercuts
+}
+
+// A cell that only shares an edge with a strip, to within this many meters, isn't in it.
+const hairline = 0.0001
+
+// A block with sides up to this long is searched cell by cell.
+const small_block = 8
+
+type Search {
+  survey: read Survey,
+  pit: read Pit,
+  strip: read Region,
+  // No part of the strip is nearer to the floor than this.
+  gap: F64,
+  found: Intrusion = Intrusion {},
+}
+
+fn intrusion_of(survey: Survey, pit: Pit, strip: Region) -> Intrusion {
+  var search = Search { survey, pit, strip, gap: pit.floor.gap_to(strip) }
+  search.visit(survey.grid.block_over(strip.bounds))
+  search.found
+}
+
+// Returns the deepest that the pit could be in the protected part of this block.
+fn Search.level_in(self, block: Block) -> pit.Level? {
+  bounds = @survey.grid.bounds_of(block)
+  if @strip.gap_to(Region.rectangle(bounds.grown(-hairline))) > 0.0 { return none }
+  @pit.level_beyond(max(@gap, @pit.floor.gap_to(Region.rectangle(bounds))))
+}
+
+// Halves the block until it's small, and leaves out the parts that can't add anything.
+fn Search.visit(edit self, block: Block) {
+  if @found.is_unsurveyed and not @survey.grid.overlaps(block) { return }
+  if @level_in(block) is none { return }
+  if max(block.columns, block.rows) <= small_block {
+    for row in block.row..block.row + block.rows {
+      for column in block.column..block.column + block.columns { @visit_cell(column, row) }
+    }
+  } else if block.columns > block.rows {
+    half = block.columns / 2
+    @visit(Block { ..block, columns: half })
+    @visit(Block { ..block, column: block.column + half, columns: block.columns - half })
+  } else {
+    half = block.rows / 2
+    @visit(Block { ..block, rows: half })
+    @visit(Block { ..block, row: block.row + half, rows: block.rows - half })
+  }
+}
+
+fn Search.visit_cell(edit self, column: Int, row: Int) {
+  cell = Block { column, row, columns: 1, rows: 1 }
+  bed = @survey.sounding(column, row) else {
+    if not @found.is_unsurveyed { @found.is_unsurveyed = @level_in(cell) is not none }
+    return
+  }
+
+  // Most cells are ruled out by a quick bound: no part of one is a whole side from its center.
+  at = @survey.grid.bounds_of(cell).center()
+  side = @survey.grid.cell_size
+  distance = @pit.floor.distance_within(at, @pit.reach + side) else return
+  thickest = @found.bite?.mud else 0
+  if mud_above(@pit.level_beyond(max(@gap, distance - side)) else return, bed) <= thickest {
+    return
+  }
+
+  mud = mud_above(@level_in(cell) else return, bed)
+  if mud > thickest { @found.bite = Bite { mud, at } }
+}

@@ -1,0 +1,91 @@
+import ./design { Cut, Quay }
+import ./fixtures { bed, berth, channel, level_bed, quay }
+import ./units { Meters, Ratio }
+
+fn intrusion(survey: Survey, cut: Cut, wall: Quay) -> Intrusion {
+  intrusion_of(survey, Pit.new(cut, survey.top), wall.strip())
+}
+
+// On the level bed its sides spread 12 m, so they come to the surface at y = 132.
+fn pocket() -> Cut { berth("Pocket", (50, 80), (150, 120), 9, 3) }
+
+fn north_quay(strip_width: units.Width) -> Quay { quay("Q", [(0, 140), (200, 140)], strip_width) }
+
+test "a slope that stops at the strip's edge is clear, and one that goes past it isn't" {
+  expect intrusion(level_bed(), pocket(), north_quay(8)).is_clear()
+  expect intrusion(level_bed(), pocket(), north_quay(8.03)).bite?.mud == 10
+  expect intrusion(level_bed(), pocket(), north_quay(11)).bite?.mud == 1000
+  expect intrusion(level_bed(), pocket(), north_quay(30)).bite?.mud == 4000
+}
+
+test "a strip that lies between the cells' centers is still protected" {
+  coarse = bed(200, 20, (_, _) => 5)
+  expect intrusion(coarse, pocket(), quay("Q", [(0, 124), (200, 124)], 1)).bite?.mud == 3000
+}
+
+test "nothing is undercut where the bed is already deep enough" {
+  survey = bed(200, 1, (_, y) => if y >= 125 { 9 } else { 5 })
+  expect intrusion(survey, pocket(), north_quay(15)).is_clear()
+}
+
+test "unsurveyed ground in the strip doesn't pass as safe" {
+  survey = bed(200, 1, (_, y) => if y >= 135 { none } else { 5 })
+  expect intrusion(survey, pocket(), north_quay(5)) == Intrusion { is_unsurveyed: true }
+}
+
+test "nor does ground off the grid, however much of it there is" {
+  far = berth("Far", (1000, 1000), (9_000_000, 9_000_000), 9, 3)
+  wall = quay("Q", [(1000, 1000), (9_000_000, 9_000_000)], 1000)
+  expect intrusion(level_bed(), far, wall) == Intrusion { is_unsurveyed: true }
+  expect intrusion(level_bed(), pocket(), wall).is_clear()
+}
+
+test "a cut inside a deeper one is named too" {
+  cuts = [
+    berth("Deep", (40, 60), (160, 125), 12, 3),
+    pocket(),
+    berth("Far", (9, 9), (20, 20), 6, 1),
+  ]
+  found = find_undercuts(level_bed(), cuts.map(cut => Pit.new(cut, 0)), [north_quay(11).strip()])
+  expect found.map(undercut => undercut.cut) == [0, 1]
+}
+
+type Spot = Int where -5 <= it <= 45
+type Small = Int where 1 <= it <= 8
+
+data Leg { x: Spot, y: Spot, run: Small, rise: Spot, width: Small }
+
+fn Leg.line(self) -> [(Int, Int); 2] { [(@x, @y), (@x + @run * 3, @rise)] }
+
+test "whatever a close search of the strip finds is reported, and little more" (
+  floor: Leg,
+  face: Leg,
+  depth: Small,
+  slope: Small,
+  depths: [Small?; 5],
+) {
+  survey = bed(40, 4, (x, y) => depths[(x + 2 * y) % 5].map(sounding => Meters(sounding)))
+  cut = channel("C", floor.line(), Meters(floor.width), Meters(depth), Ratio(slope))
+  wall = quay("Q", face.line(), Meters.units(face.width * 400))
+  (hole, strip) = (Pit.new(cut, survey.top), wall.strip())
+  found = intrusion(survey, cut, wall)
+
+  for column in -20..150 {
+    for row in -20..100 {
+      point = Point { x: F64(column) / 2.0 + 0.1, y: F64(row) / 2.0 + 0.1 }
+      if strip.distance_within(point, 0.0) is none { continue }
+      level = hole.level_at(point) else continue
+      if survey.bed_at(point) is some(ground) {
+        expect mud_above(level, ground) <= (found.bite?.mud else 0)
+      } else {
+        expect found.is_unsurveyed
+      }
+    }
+  }
+
+  // A reported cell touches the strip, and the cut digs in it. 2.83 is half of its diagonal.
+  bite = found.bite else return
+  expect strip.distance_within(bite.at, 2.83) is not none
+  dug = F64(depth) - F64(survey.bed_at(bite.at) else panic("a bite has a sounding"))
+  expect hole.floor.distance_within(bite.at, dug * F64(slope) + 2.83) is not none
+}
