@@ -55,6 +55,7 @@ pub type Survey {
   // that's higher. Slopes are carried up to here where nobody has sounded.
   pub readonly top: Depth,
   pub readonly deepest: Depth,
+  pub readonly is_mostly_dry: Bool,
 }
 
 pub fn Survey.new(grid: Grid, take soundings: List<Depth?>) -> Survey {
@@ -70,7 +71,9 @@ pub fn Survey.new(grid: Grid, take soundings: List<Depth?>) -> Survey {
     deepest = max(deepest, depth)
   }
 
-  Survey { grid, soundings, top, deepest }
+  dry = soundings.count(sounding => sounding is some(depth) and depth < 0)
+  is_mostly_dry = 2 * dry > soundings.count(sounding => sounding is not none)
+  Survey { grid, soundings, top, deepest, is_mostly_dry }
 }
 
 // Returns none for an unsurveyed cell, and for one that's off the grid.

@@ -22,4 +22,12 @@ pub type Slope = Ratio where 0 < it <= 1000
 // Shows a length without the zeros at its end, as in 12.5.
 pub fn plain(length: Meters) -> Text { length.text().without_trailing_zeros() }
 
+// Depths are shown to a decimeter at least, as on a chart.
+pub fn depth_text(depth: Meters) -> Text {
+  if depth.units % 1000 == 0 { "{plain(depth)}.0" } else { plain(depth) }
+}
+
+pub fn slope_text(slope: Slope) -> Text { "1:{slope.text().without_trailing_zeros()}" }
+
+expect depth_text(9) == "9.0" and depth_text(-0.25) == "-0.25" and slope_text(2.5) == "1:2.5"
 expect plain(12.5) == "12.5" and plain(100) == "100" and plain(0) == "0"

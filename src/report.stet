@@ -1,0 +1,109 @@
+// Puts an estimate into words.
+import unicode
+import ./design { Design }
+import ./estimate { Estimate, runs_off }
+import ./survey { Survey }
+import ./undercut { Undercut }
+import ./units { Meters, depth_text, plain, slope_text }
+import ./volumes { Tally }
+
+fn whole(number: F64) -> Text { number.round().to_fixed(0).with_commas() }
+
+pub fn square_meters(survey: Survey, cells: Int) -> Text {
+  whole(F64(cells) * survey.grid.cell_size.powi(2))
+}
+
+// `mud` is millimeters of thickness, summed over cells.
+pub fn cubic_meters(survey: Survey, mud: Int) -> Text {
+  whole(F64(mud) * survey.grid.cell_size.powi(2) / 1000.0)
+}
+
+pub fn volume(survey: Survey, tally: Tally) -> Text {
+  cubic_meters(survey, tally.floor_mud + tally.slope_mud)
+}
+
+pub fn spread(tally: Tally) -> Text { (F64(tally.spread) / 1000.0).to_fixed(1) }
+
+fn describe(design: Design, undercut: Undercut) -> Text {
+  (cut, quay) = (design.cuts[undercut.cut].name, design.quays[undercut.quay].name)
+  bite = undercut.intrusion.bite
+    else return "{cut} may undercut {quay}: its slope reaches unsurveyed ground in the strip."
+  mud = plain(Meters.units(bite.mud))
+  place = "E {bite.at.x.to_fixed(1)} N {bite.at.y.to_fixed(1)}"
+  rest = if undercut.intrusion.is_unsurveyed {
+    ", and maybe more where it's unsurveyed"
+  } else {
+    ""
+  }
+
+  "{cut} undercuts {quay}: up to {mud} m dug in the strip near {place}{rest}."
+}
+
+fn figures(survey: Survey, tally: Tally) -> List<Text> {
+  [
+    cubic_meters(survey, tally.floor_mud),
+    cubic_meters(survey, tally.slope_mud),
+    volume(survey, tally),
+    square_meters(survey, tally.dug_cells),
+    spread(tally),
+  ]
+}
+
+fn volume_table(survey: Survey, design: Design, estimate: Estimate) -> Text {
+  var rows: List<List<Text>> = [
+    ["Area", "Depth", "Slope", "Floor", "Sides", "Total", "Dug", "Spread"],
+    ["", "m", "", "m³", "m³", "m³", "m²", "m"],
+  ]
+  for at, cut in design.cuts {
+    given: List<Text> = [cut.name, depth_text(cut.depth), slope_text(cut.slope)]
+    rows.push(given + figures(survey, estimate.tallies[at]))
+  }
+
+  blank: List<Text> = ["All areas", "", ""]
+  rows.push(blank + figures(survey, estimate.total()))
+  unicode.format_table(rows, [:left, :right, :right, :right, :right, :right, :right, :right])
+}
+
+fn unsurveyed_lines(survey: Survey, design: Design, estimate: Estimate) -> List<Text> {
+  var lines = List<Text>()
+  for at, cut in design.cuts {
+    cells = estimate.tallies[at].unsurveyed_cells
+    if cells > 0 {
+      lines.push(
+        "{cut.name}: {cells.with_noun("cell", "cells")}, {square_meters(survey, cells)} m²"
+      )
+    }
+
+    if runs_off(survey, estimate.pits[at]) {
+      lines.push("{cut.name}: runs off the edge of the survey")
+    }
+  }
+
+  lines
+}
+
+// A grid that's read upside down gives huge volumes that look like any others.
+pub fn doubt(survey: Survey) -> Text? {
+  if not survey.is_mostly_dry { return none }
+  "Most of this survey is above datum. Check whether it needs --elevations."
+}
+
+fn section(title: Str, lines: [Text], if_empty: Str) -> Text {
+  "\n{title}\n  {if lines.is_empty() { if_empty } else { lines.join("\n  ") }}\n"
+}
+
+pub fn full(survey: Survey, design: Design, estimate: Estimate) -> Text {
+  var text = volume_table(survey, design, estimate)
+  text += section(
+    "Protected strips",
+    estimate.undercuts.map(undercut => describe(design, undercut)),
+    if design.quays.is_empty() { "None is drawn." } else { "No cut enters one." },
+  )
+  text += section(
+    "Unsurveyed, and not in the volumes",
+    unsurveyed_lines(survey, design, estimate),
+    "None.",
+  )
+  if doubt(survey) is some(warning) { text += "\n{warning}\n" }
+  text
+}
