@@ -1,4 +1,5 @@
 // What the estimator draws: the floors of cuts, and the quays to keep clear of.
+import json { Json }
 import unicode
 import ./geometry { Point, Region }
 import ./units { Coordinate, Depth, Slope, Width }
@@ -45,6 +46,17 @@ pub data Quay { name: Name, face: Line, strip_width: Width }
 pub fn Quay.strip(self) -> Region { Region.near_line(points(@face), F64(@strip_width)) }
 
 pub data Design { cuts: List<Cut> = [], quays: List<Quay> = [] }
+  where has_distinct_names(cuts, quays), "two cuts or quays have the same name"
+
+pub Design is Json { is_saved = true }
+pub Floor is Json { tag = :member("kind") }
+
+// Warnings go by name, so names that look alike count as the same.
+fn has_distinct_names(cuts: [Cut], quays: [Quay]) -> Bool {
+  keys =
+    cuts.map(cut => unicode.name_key(cut.name)) + quays.map(quay => unicode.name_key(quay.name))
+  Set.of(keys).size == keys.size
+}
 
 test "a line needs some length, and a name needs some letters" {
   (here, there) = (Corner { east: 0, north: 0 }, Corner { east: 0, north: 0.001 })

@@ -1,4 +1,4 @@
-// dredge SURVEY
+// dredge SURVEY DESIGN
 //
 // Draws channels and berths over harbor soundings, and works out how much mud must come out.
 import cli
@@ -8,16 +8,22 @@ import system
 import terminal
 import extra/term_ui as ui
 import ./ascii_grid
+import ./design_file { DesignFile }
+import ./estimate { Estimate }
+import ./report
 import ./survey { Survey }
 import ./view
 
-// Designs dredge cuts over SURVEY, which is an Esri ASCII grid of depths in meters.
+// Designs dredge cuts over SURVEY, which is an Esri ASCII grid of depths in meters. They're kept
+// in DESIGN, which is made if it's missing.
 data Options {
   survey: cli.File,
+  design: cli.File,
+  report: Bool,      // print the report and exit
   elevations: Bool,  // the grid's values count upward, so the bed is negative
 }
 
-Options is cli.Cli { survey as "SURVEY" }
+Options is cli.Cli { survey as "SURVEY", design as "DESIGN" }
 
 // How long the program has to finish after a signal such as SIGTERM.
 const time_to_stop = 5s
@@ -28,6 +34,17 @@ fn load_survey(path: Path, values: ascii_grid.Values) -> Survey {
   text = io.read_text(path) catch e { fail Failure { message: "can't read the survey: {e}" } }
   ascii_grid.parse(text, values) catch e {
     fail Failure { message: "can't read the survey: {system.unquoted_line(e.message)}" }
+  }
+}
+
+fn open_design(path: Path) -> DesignFile {
+  DesignFile.open(path) catch e {
+    reason: LogLine = match e {
+      io.Error(problem) => "{problem}"
+      design_file.BadDesign(problem) => system.unquoted_line(problem.message)
+    }
+
+    fail Failure { message: "can't read the design: {reason}" }
   }
 }
 
@@ -49,6 +66,17 @@ fn run_on_screen(edit survey: Frozen<Survey>) -> ui.Ending {
 fn run(options: Options) -> u8 {
   values: ascii_grid.Values = if options.elevations { :elevations } else { :depths }
   var survey = Frozen.of(load_survey(options.survey.path(), values))
+  file = open_design(options.design.path())
+  if options.report {
+    if not file.exists() {
+      fail Failure { message: "can't read the design: there's no such file" }
+    }
+
+    estimate = Estimate.of(survey.value, file.design)
+    Console.print(report.full(survey.value, file.design, estimate).trim_end())
+    return 0
+  }
+
   match run_on_screen(edit survey) {
     :quit => 0
     :interrupted => 130  // as a shell reports Ctrl-C

@@ -11,7 +11,7 @@ fn disk_with_survey() -> FakeDisk {
   disk
 }
 
-with Env = FakeEnv { vars: Map(), arguments: ["harbor.asc"] },
+with Env = FakeEnv { vars: Map(), arguments: ["harbor.asc", "plan.json"] },
   Fs, Disk, FileInfo, FileControl = disk_with_survey(),
   Log = FakeLog.new(),
   Signals = FakeSignals.new(),
@@ -49,4 +49,35 @@ test "a survey that can't be read is refused" {
   Fs.files["harbor.asc"] = copy "ncols many".bytes
   expect main() == 1
   expect Log.lines == ["dredge: can't read the survey: line 1: ncols isn't a number"]
+}
+
+const saved_plan =
+  `{"cuts":[{"name":"Pocket","depth":9,"slope":3,"floor":{"kind":"berth","outline":[`
+    + `{"east":50,"north":80},{"east":150,"north":80},{"east":150,"north":120},{"east":50,"north":120}`
+    + `]}}],"quays":[{"name":"Pier","strip_width":11,"face":[`
+    + `{"east":0,"north":140},{"east":200,"north":140}]}]}`
+
+test "--report prints the report without a terminal" {
+  Env.arguments.push("--report")
+  Terminal.attached = false
+  expect main() == 1 and Log.lines == ["dredge: can't read the design: there's no such file"]
+
+  Fs.files["plan.json"] = copy saved_plan.bytes
+  expect main() == 0
+  expect Stdout.out.contains("16,000") and Stdout.out.contains("Pocket undercuts Pier")
+}
+
+test "a design that can't be read is refused, and left as it is" {
+  (right, wrong, reason) = each(
+    (`"slope":3`, `"slope":0`, "cuts[0].slope"),
+    (`"depth":9`, `"depth":9,"color":1`, "color"),
+    (`"Pier"`, `"pocket"`, "the same name"),
+    (`"east":150,"north":80`, `"east":0,"north":100`, "crossed sides"),
+    (`"east":200`, `"east":0`, "two points"),
+    ("]}]}", "", "can't read the design"),
+  )
+  damaged = saved_plan.replace(right, wrong)
+  Fs.files["plan.json"] = copy damaged.bytes
+  expect main() == 1 and Log.lines[0].contains(reason)
+  expect Fs.files["plan.json"] == damaged.bytes
 }

@@ -26,7 +26,8 @@ fn main() {
 
   header = "ncols 40\nnrows 40\nxllcorner 0\nyllcorner 0\ncellsize 5\n"
   io.save("harbor.asc", header + "5 ".repeat(1600))
-  :started(child) = exec.start("{program} harbor.asc", options) else panic("it didn't start")
+  :started(child) =
+    exec.start("{program} harbor.asc plan.json", options) else panic("it didn't start")
   terminal = Exec.stream(child, :input) else panic("it has no terminal")
   var screen = tui.Pane.new(80, 24, 0)
   wait_for(terminal, edit screen, "40 by 40")
