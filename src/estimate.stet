@@ -22,16 +22,6 @@ pub fn Estimate.of(survey: Survey, design: Design) -> Estimate {
   Estimate { pits, strips, tallies, undercuts }
 }
 
-pub fn Estimate.total(self) -> Tally {
-  Tally {
-    floor_mud: @tallies.sum(tally => tally.floor_mud),
-    slope_mud: @tallies.sum(tally => tally.slope_mud),
-    dug_cells: @tallies.sum(tally => tally.dug_cells),
-    unsurveyed_cells: @tallies.sum(tally => tally.unsurveyed_cells),
-    spread: @tallies.map(tally => tally.spread).max() else 0,
-  }
-}
-
 // Returns whether the pit reaches past the grid, where there are no cells to count.
 pub fn runs_off(survey: Survey, pit: Pit) -> Bool {
   (grid, floor) = (survey.grid.bounds(), pit.floor.bounds)

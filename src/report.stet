@@ -14,15 +14,31 @@ pub fn square_meters(survey: Survey, cells: Int) -> Text {
 }
 
 // `mud` is millimeters of thickness, summed over cells.
-pub fn cubic_meters(survey: Survey, mud: Int) -> Text {
-  whole(F64(mud) * survey.grid.cell_size.powi(2) / 1000.0)
+fn whole_cubic_meters(survey: Survey, mud: Int) -> F64 {
+  (F64(mud) * survey.grid.cell_size.powi(2) / 1000.0).round()
 }
 
-pub fn volume(survey: Survey, tally: Tally) -> Text {
-  cubic_meters(survey, tally.floor_mud + tally.slope_mud)
+// Returns the volumes from the floors and from the sides. Each cut's are rounded before they're
+// added, so that the rows and columns of a table add up.
+fn volumes_of(survey: Survey, tallies: [Tally]) -> (F64, F64) {
+  var floor = 0.0, sides = 0.0
+  for tally in tallies {
+    floor += whole_cubic_meters(survey, tally.floor_mud)
+    sides += whole_cubic_meters(survey, tally.slope_mud)
+  }
+
+  (floor, sides)
 }
 
-pub fn spread(tally: Tally) -> Text { (F64(tally.spread) / 1000.0).to_fixed(1) }
+pub fn volume(survey: Survey, tallies: [Tally]) -> Text {
+  (floor, sides) = volumes_of(survey, tallies)
+  whole(floor + sides)
+}
+
+pub fn spread(tallies: [Tally]) -> Text {
+  furthest = tallies.map(tally => tally.spread).max() else 0
+  (F64(furthest) / 1000.0).to_fixed(1)
+}
 
 fn describe(design: Design, undercut: Undercut) -> Text {
   (cut, quay) = (design.cuts[undercut.cut].name, design.quays[undercut.quay].name)
@@ -39,14 +55,10 @@ fn describe(design: Design, undercut: Undercut) -> Text {
   "{cut} undercuts {quay}: up to {mud} m dug in the strip near {place}{rest}."
 }
 
-fn figures(survey: Survey, tally: Tally) -> List<Text> {
-  [
-    cubic_meters(survey, tally.floor_mud),
-    cubic_meters(survey, tally.slope_mud),
-    volume(survey, tally),
-    square_meters(survey, tally.dug_cells),
-    spread(tally),
-  ]
+fn figures(survey: Survey, tallies: [Tally]) -> List<Text> {
+  (floor, sides) = volumes_of(survey, tallies)
+  dug = square_meters(survey, tallies.sum(tally => tally.dug_cells))
+  [whole(floor), whole(sides), whole(floor + sides), dug, spread(tallies)]
 }
 
 fn volume_table(survey: Survey, design: Design, estimate: Estimate) -> Text {
@@ -56,11 +68,11 @@ fn volume_table(survey: Survey, design: Design, estimate: Estimate) -> Text {
   ]
   for at, cut in design.cuts {
     given: List<Text> = [cut.name, depth_text(cut.depth), slope_text(cut.slope)]
-    rows.push(given + figures(survey, estimate.tallies[at]))
+    rows.push(given + figures(survey, [estimate.tallies[at]]))
   }
 
   blank: List<Text> = ["All areas", "", ""]
-  rows.push(blank + figures(survey, estimate.total()))
+  rows.push(blank + figures(survey, estimate.tallies))
   unicode.format_table(rows, [:left, :right, :right, :right, :right, :right, :right, :right])
 }
 

@@ -56,3 +56,11 @@ test "one that stops at the edges isn't" {
 test "a survey that looks upside down is doubted" {
   expect report_on(bed(20, 1, (_, _) => -5), Design {}).contains("--elevations")
 }
+
+test "the table adds up, though its figures are rounded" {
+  // Each cut has 0.6 m³ on its floor, and no cell on its sides.
+  cuts = [berth("A", (9, 9), (10, 10), 5.6, 0.1), berth("B", (19, 9), (20, 10), 5.6, 0.1)]
+  text = report_on(level_bed(), Design { cuts })
+  expect text.lines()[2..5].map(row => row.words().list().join(" "))
+    == ["A 5.6 1:0.1 1 0 1 1 0.0", "B 5.6 1:0.1 1 0 1 1 0.0", "All areas 2 0 2 2 0.0"]
+}
