@@ -7,9 +7,11 @@ import screen_io { ScreenIo }
 import system
 import terminal
 import extra/term_ui as ui
+import ./app { App }
 import ./ascii_grid
 import ./design_file { DesignFile }
-import ./estimate { Estimate }
+import ./picture { Look }
+import ./project { Project }
 import ./report
 import ./survey { Survey }
 import ./view
@@ -49,10 +51,12 @@ fn open_design(path: Path) -> DesignFile {
 }
 
 // Takes over the terminal, runs the view until it ends, and then puts the terminal back.
-fn run_on_screen(edit survey: Frozen<Survey>) -> ui.Ending {
+fn run_on_screen(edit app: App) -> ui.Ending {
+  look: Look = if terminal.palette(:output) is :ansi256 | :true_color { :colors } else { :glyphs }
+  options = ui.Options { uses_mouse: false, uses_alt: false }
   (ending, received) = terminal.full_screen(time_to_stop, screen => with ScreenIo = screen.io() {
-    ui.run(edit survey, (edit draft, edit provider) => with ui.View = edit provider {
-      view.show(draft.value)
+    ui.run(edit app, options, (edit draft, edit provider) => with ui.View = edit provider {
+      view.show(edit draft, look)
     })
   }) catch e {
     fail Failure { message: "can't use the terminal: {e}" }
@@ -65,19 +69,20 @@ fn run_on_screen(edit survey: Frozen<Survey>) -> ui.Ending {
 
 fn run(options: Options) -> u8 {
   values: ascii_grid.Values = if options.elevations { :elevations } else { :depths }
-  var survey = Frozen.of(load_survey(options.survey.path(), values))
+  survey = load_survey(options.survey.path(), values)
   file = open_design(options.design.path())
+  project = Project.new(survey, file.design)
   if options.report {
     if not file.exists() {
       fail Failure { message: "can't read the design: there's no such file" }
     }
 
-    estimate = Estimate.of(survey.value, file.design)
-    Console.print(report.full(survey.value, file.design, estimate).trim_end())
+    Console.print(report.full(project.survey.value, project.design, project.estimate).trim_end())
     return 0
   }
 
-  match run_on_screen(edit survey) {
+  var app = App.new(project)
+  match run_on_screen(edit app) {
     :quit => 0
     :interrupted => 130  // as a shell reports Ctrl-C
   }

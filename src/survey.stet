@@ -47,6 +47,11 @@ pub fn Grid.cell_at(self, point: Point) -> (Int, Int) {
   (column.to_int_clamped(), row.to_int_clamped())
 }
 
+pub fn Grid.has(self, point: Point) -> Bool {
+  (column, row) = @cell_at(point)
+  0 <= column < @columns and 0 <= row < @rows
+}
+
 pub type Survey {
   pub readonly grid: Grid,
   // Row by row. An unsurveyed cell is none.

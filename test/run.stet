@@ -30,7 +30,7 @@ fn main() {
     exec.start("{program} harbor.asc plan.json", options) else panic("it didn't start")
   terminal = Exec.stream(child, :input) else panic("it has no terminal")
   var screen = tui.Pane.new(80, 24, 0)
-  wait_for(terminal, edit screen, "40 by 40")
+  wait_for(terminal, edit screen, "bed 5.0")
   terminal.add("q".bytes)
 
   // Read to the end, since it can't end while the terminal's buffer is full.

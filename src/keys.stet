@@ -1,0 +1,30 @@
+// What each key does on the map.
+import extra/tui { Event, Key }
+import ./app { Command }
+
+// How many pixels the cursor moves with Shift.
+const stride = 10
+
+pub fn command_for(event: Event) -> Command? {
+  :key(key, mods) = event else return none
+  match mods {
+    :plain => plain_command(key)
+    :shift if plain_command(key) is some(:step(right, up)) => :step(right * stride, up * stride)
+    else => none
+  }
+}
+
+table plain_command(key: Key) -> Command? {
+  :left or :char('h')      => :step(-1, 0)
+  :right or :char('l')     => :step(1, 0)
+  :up or :char('k')        => :step(0, 1)
+  :down or :char('j')      => :step(0, -1)
+  :char('H')               => :step(-stride, 0)
+  :char('L')               => :step(stride, 0)
+  :char('K')               => :step(0, stride)
+  :char('J')               => :step(0, -stride)
+  :char('+') or :char('=') => :zoom_in
+  :char('-')               => :zoom_out
+  :char('f')               => :fit
+  else                     => none
+}

@@ -1,0 +1,41 @@
+const size = MapSize { width: 50, height: 40 }
+
+fn harbor() -> Viewport {
+  Viewport.new(Bounds { west: 1003.0, south: 2000.0, east: 1450.0, north: 2300.0 })
+}
+
+test "it starts on round numbers, with the whole survey in sight" {
+  expect harbor().cursor == Corner { east: 1230, north: 2150 }
+  expect harbor().window(size).scale == 10
+}
+
+test "a step is one pixel at any zoom, and fitting brings back a cursor that has strayed" {
+  var viewport = harbor()
+  viewport.step(1, 0, size)
+  viewport.zoom_in(size)
+  viewport.step(0, -1, size)
+  expect viewport.cursor == Corner { east: 1240, north: 2145 }
+  viewport.fit()
+  expect viewport.cursor.north == 2145 and viewport.window(size).scale == 10
+  viewport.step(100, 0, size)
+  viewport.fit()
+  expect viewport.cursor == harbor().cursor
+}
+
+type Move = step(i8, i8) | zoom_in(u8) | zoom_out(u8) | fit
+
+test "the cursor is always on the map" (moves: List<Move>, width: u8, height: u8) {
+  var viewport = harbor()
+  map = MapSize { width: Int(width) + 1, height: Int(height) + 1 }
+  for move in moves {
+    match move {
+      :step(right, up) => viewport.step(right, up, map)
+      :zoom_in(times) => for _ in 0..times { viewport.zoom_in(map) }
+      :zoom_out(times) => for _ in 0..times { viewport.zoom_out(map) }
+      :fit => viewport.fit()
+    }
+
+    (column, row) = viewport.window(map).pixel(viewport.cursor.point())
+    expect 0 <= column < map.width and 0 <= row < map.height
+  }
+}
