@@ -64,3 +64,29 @@ test "a line needs some length, and a name needs some letters" {
   expect not is_line([here]) and not is_line([here, there, there])
   expect is_name("Kai Süd") and not is_name(" ") and not is_name("a\nb")
 }
+
+pub type Item = cut(Cut) | quay(Quay)
+
+pub fn Item.name(self) -> Str {
+  match self {
+    :cut(cut) => cut.name
+    :quay(quay) => quay.name
+  }
+}
+
+// The points that were drawn to make it.
+pub fn Item.corners(self) -> List<Corner> {
+  match self {
+    :cut(Cut { floor: :channel(channel), .. }) => channel.center_line
+    :cut(Cut { floor: :berth(berth), .. }) => berth.outline
+    :quay(quay) => quay.face
+  }
+}
+
+pub fn Design.item_count(self) -> Size { @cuts.size + @quays.size }
+
+// The cuts come first, and then the quays.
+pub fn Design.item(self, position: Size) -> Item? {
+  if @cuts.get(position) is some(cut) { return :cut(cut) }
+  :quay(try @quays.get(position - @cuts.size))
+}

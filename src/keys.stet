@@ -9,6 +9,7 @@ pub fn command_for(event: Event) -> Command? {
   :key(key, mods) = event else return none
   match mods {
     :plain => plain_command(key)
+    :shift if key is :tab => :cycle(-1)
     :shift if plain_command(key) is some(:step(right, up)) => :step(right * stride, up * stride)
     else => none
   }
@@ -26,5 +27,17 @@ table plain_command(key: Key) -> Command? {
   :char('+') or :char('=') => :zoom_in
   :char('-')               => :zoom_out
   :char('f')               => :fit
+  :tab                     => :cycle(1)
+  :char('r')               => :open_report
+  :char('?')               => :open_help
+  :escape                  => :cancel
   else                     => none
 }
+
+pub const help = """
+  Arrows, h j k l  Move the cursor. With Shift, ten steps
+  + -  f           Zoom in and out, and fit the survey
+  Tab, Shift-Tab   Select the next or the previous cut or quay
+  r                Show the report
+  q                Quit
+  """

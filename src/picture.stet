@@ -5,22 +5,22 @@ import extra/tui { Color, Frame, Style }
 pub type Look = colors | glyphs
 
 // Of two inks in one character, the later one gives the glyph.
-pub table Ink | glyph: Str | light: (u8, u8, u8) | dark: (u8, u8, u8) {
-  blank       | " "        | (12, 12, 16)        | (12, 12, 16)
-  water       | "."        | (150, 205, 235)     | (10, 40, 120)
-  land        | "^"        | (140, 155, 115)     | (140, 155, 115)
-  ground      | "%"        | (95, 80, 65)        | (95, 80, 65)
-  unsurveyed  | "'"        | (85, 85, 85)        | (85, 85, 85)
-  strip       | "/"        | (175, 150, 215)     | (175, 150, 215)
-  deep_enough | "_"        | (60, 170, 150)      | (60, 170, 150)
-  side        | ":"        | (250, 240, 160)     | (230, 185, 60)
-  floor       | "#"        | (235, 150, 60)      | (165, 80, 20)
-  unknown_dig | "?"        | (235, 70, 220)      | (235, 70, 220)
-  quay        | "="        | (45, 25, 75)        | (45, 25, 75)
-  selected    | "*"        | (255, 255, 255)     | (255, 255, 255)
-  section     | "x"        | (0, 255, 255)       | (0, 255, 255)
-  undercut    | "!"        | (235, 25, 25)       | (235, 25, 25)
-  sketch      | "o"        | (90, 255, 90)       | (90, 255, 90)
+pub table Ink | glyph: Str | meaning: Str            | light: (u8, u8, u8) | dark: (u8, u8, u8) {
+  blank       | " "        | "off the survey"        | (12, 12, 16)        | (12, 12, 16)
+  water       | "."        | "bed, darker if deeper" | (150, 205, 235)     | (10, 40, 120)
+  land        | "^"        | "above datum"           | (140, 155, 115)     | (140, 155, 115)
+  ground      | "%"        | "ground that stays"     | (95, 80, 65)        | (95, 80, 65)
+  unsurveyed  | "'"        | "unsurveyed"            | (85, 85, 85)        | (85, 85, 85)
+  strip       | "/"        | "protected strip"       | (175, 150, 215)     | (175, 150, 215)
+  deep_enough | "_"        | "floor, deep enough"    | (60, 170, 150)      | (60, 170, 150)
+  side        | ":"        | "side slope to dig"     | (250, 240, 160)     | (230, 185, 60)
+  floor       | "#"        | "floor to dig"          | (235, 150, 60)      | (165, 80, 20)
+  unknown_dig | "?"        | "unsurveyed, in a cut"  | (235, 70, 220)      | (235, 70, 220)
+  quay        | "="        | "quay face"             | (45, 25, 75)        | (45, 25, 75)
+  selected    | "*"        | "selected"              | (255, 255, 255)     | (255, 255, 255)
+  section     | "x"        | "section line"          | (0, 255, 255)       | (0, 255, 255)
+  undercut    | "!"        | "dug in a strip"        | (235, 25, 25)       | (235, 25, 25)
+  sketch      | "o"        | "being drawn"           | (90, 255, 90)       | (90, 255, 90)
 }
 
 // `shade` runs from 0 for the ink's light color to 1 for its dark one.

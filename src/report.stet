@@ -3,7 +3,7 @@ import unicode
 import ./design { Design }
 import ./estimate { Estimate, runs_off }
 import ./survey { Survey }
-import ./undercut { Undercut }
+import ./undercut { Intrusion, Undercut }
 import ./units { Meters, depth_text, plain, slope_text }
 import ./volumes { Tally }
 
@@ -40,19 +40,20 @@ pub fn spread(tallies: [Tally]) -> Text {
   (F64(furthest) / 1000.0).to_fixed(1)
 }
 
-fn describe(design: Design, undercut: Undercut) -> Text {
-  (cut, quay) = (design.cuts[undercut.cut].name, design.quays[undercut.quay].name)
-  bite = undercut.intrusion.bite
-    else return "{cut} may undercut {quay}: its slope reaches unsurveyed ground in the strip."
-  mud = plain(Meters.units(bite.mud))
-  place = "E {bite.at.x.to_fixed(1)} N {bite.at.y.to_fixed(1)}"
-  rest = if undercut.intrusion.is_unsurveyed {
-    ", and maybe more where it's unsurveyed"
-  } else {
-    ""
-  }
+pub fn headline(design: Design, undercut: Undercut) -> Text {
+  verb = if undercut.intrusion.bite is none { "may undercut" } else { "undercuts" }
+  "{design.cuts[undercut.cut].name} {verb} {design.quays[undercut.quay].name}"
+}
 
-  "{cut} undercuts {quay}: up to {mud} m dug in the strip near {place}{rest}."
+fn describe(design: Design, undercut: Undercut) -> Text {
+  "{headline(design, undercut)}: {details(undercut.intrusion)}."
+}
+
+fn details(intrusion: Intrusion) -> Text {
+  bite = intrusion.bite else return "its slope reaches unsurveyed ground in the strip"
+  place = "E {bite.at.x.to_fixed(1)} N {bite.at.y.to_fixed(1)}"
+  known = "up to {plain(Meters.units(bite.mud))} m dug in the strip near {place}"
+  if intrusion.is_unsurveyed { "{known}, and maybe more where it's unsurveyed" } else { known }
 }
 
 fn figures(survey: Survey, tallies: [Tally]) -> List<Text> {

@@ -1,7 +1,6 @@
 // A Session runs the view with no terminal.
 import ./design { Design }
 import ./fixtures { bed, berth, quay }
-import ./project { Project }
 
 type Desk { app: App, session: ui.Session }
 
@@ -30,7 +29,7 @@ fn pocket_by_quay() -> Design {
 test "the map shows the floor, the sides, the gap in the survey and the undercut" {
   var desk = Desk.new(pocket_by_quay())
   screen = desk.press("")
-  expect screen.contains(" ........::##??######┴##########::.......\n")
+  expect screen.contains(" ........::*#??######┴#########*::.......\n")
   expect screen.contains("=========") and screen.contains("//:!!!!!!")
 }
 
@@ -42,4 +41,28 @@ test "the status line says what's under the cursor" {
   expect desk.press("hhh+hhh")
     .contains("E 44 N 95  step 2 m  bed 5.0  dig 2.0  design 7.0 (Pocket)")
   expect not desk.press("hhhh").contains("design")
+}
+
+test "the sidebar has the total, the unsurveyed cells and the warning" {
+  var desk = Desk.new(pocket_by_quay())
+  screen = desk.press("").words().list().join(" ")
+
+  // The exact solid is 23,323 m³, less 400 that's unsurveyed. Cells of 2 m make it 1 more.
+  expect screen.contains("Mud to dig 22,924 m³") and screen.contains("Unsurveyed 25 cells")
+  expect screen.contains("9.0 m 1:3 spread 11.4 m") and screen.contains("Pocket undercuts Pier")
+}
+
+test "Tab goes round the cuts and quays" {
+  var desk = Desk.new(pocket_by_quay())
+  expect not desk.press("\t").contains("=====") and desk.app.selected == 1
+  expect desk.press("\t").contains("=====") and desk.app.selected == 0
+  _ = desk.press("\x1b[Z")
+  expect desk.app.selected == 1
+}
+
+test "the report and the help open and close" {
+  var desk = Desk.new(pocket_by_quay())
+  expect desk.press("r").contains("Pocket: 25 cells, 100 m²")
+  expect desk.press("\x1b?").contains("Move the cursor")
+  expect desk.press("q").contains("Mud to dig") and not desk.session.has_quit()
 }

@@ -1,0 +1,75 @@
+// The list of cuts and quays beside the map, with the running total and the warnings.
+import extra/term_ui as ui
+import extra/tui { Style }
+import ./estimate { runs_off }
+import ./project { Project }
+import ./report
+import ./units { depth_text, plain, slope_text }
+
+pub const width = 32
+
+const danger = Style { color: :red, bold: true }
+const unknown = Style { color: :magenta }
+
+// Returns the position that's selected, which Page Up and Page Down can change.
+pub fn show(project: Project, selected: Size) -> Size {
+  var chosen = selected
+  ui.column(width: :fixed(width), padding: (1, 0), () => {
+    total = report.volume(project.survey.value, project.estimate.tallies)
+    pair("Mud to dig", "{total} m³", Style { bold: true })
+    show_unsurveyed(project)
+    ui.separator()
+    count = project.design.item_count()
+    if count == 0 {
+      ui.text("Nothing is drawn yet. Press c for a channel, b for a berth or p to protect a quay.")
+    }
+
+    chosen = ui.list("items", count, selected, takes_focus: false, at => show_item(project, at))
+    show_warnings(project)
+  })
+
+  chosen
+}
+
+fn pair(left: Str, right: Str, style: Style) {
+  ui.row(gap: 1, () => {
+    ui.label(left, style: style, width: :fill)
+    ui.label(right, style: style, width: :fit)
+  })
+}
+
+fn show_unsurveyed(project: Project) {
+  cells = project.estimate.tallies.sum(tally => tally.unsurveyed_cells)
+  pair("Unsurveyed", cells.with_noun("cell", "cells"), if cells > 0 { unknown } else { Style {} })
+  strays = project.estimate.pits.count(pit => runs_off(project.survey.value, pit))
+  if strays > 0 {
+    pair("Off the survey's edge", strays.with_noun("cut", "cuts"), unknown)
+  }
+}
+
+fn show_item(project: Project, at: Size) {
+  match project.design.item(at) else panic("the list has a row for each item") {
+    :cut(cut) => {
+      tally = project.estimate.tallies[at]
+      is_named = project.estimate.undercuts.any(undercut => undercut.cut == at)
+      volume = report.volume(project.survey.value, [tally])
+      pair("{at + 1} {cut.name}", volume, if is_named { danger } else { Style {} })
+      pair(
+        "  {depth_text(cut.depth)} m {slope_text(cut.slope)}",
+        "spread {report.spread([tally])} m",
+        Style {},
+      )
+    }
+    :quay(quay) => pair("= {quay.name}", "strip {plain(quay.strip_width)} m", Style {})
+  }
+}
+
+fn show_warnings(project: Project) {
+  undercuts = project.estimate.undercuts
+  if undercuts.is_empty() { return }
+  ui.separator()
+  ui.label("{undercuts.size.with_noun("warning", "warnings")}, in full at r", style: danger)
+  ui.column(height: :at_most(6), () => {
+    for undercut in undercuts { ui.text(report.headline(project.design, undercut)) }
+  })
+}
