@@ -1,0 +1,71 @@
+// A line or an outline that's being drawn. One of its points is held, and follows the cursor.
+import ./design { Corner, Line, Outline }
+
+pub type Tool = channel | berth | quay
+
+// A finished sketch.
+pub type Shape = channel(Line) | berth(Outline) | quay(Line)
+
+// Why something that the user drew or typed can't be used.
+pub data Refusal { message: Text }
+
+pub type Sketch { pub readonly tool: Tool, corners: List<Corner>, held: Size }
+  where corners.size >= 2 and held < corners.size
+
+// Puts the first point at the cursor, and holds the second.
+pub fn Sketch.start(tool: Tool, cursor: Corner) -> Sketch {
+  Sketch { tool, corners: [cursor, cursor], held: 1 }
+}
+
+pub fn Sketch.held_corner(self) -> Corner { @corners[@held] }
+
+pub fn Sketch.move_held(edit self, to: Corner) { @corners[@held] = to }
+
+// Leaves the held point where it is, and holds a new one that comes after it.
+pub fn Sketch.add_point(edit self) {
+  @corners.insert(@held, @held_corner())
+  @held += 1
+}
+
+// Removes the held point, and holds the one before it. The last two can't be removed.
+pub fn Sketch.remove_point(edit self) {
+  if @corners.size == 2 { return }
+  held = @held
+  @held = max(held - 1, 0)
+  _ = @corners.remove(held)
+}
+
+pub fn Sketch.hold_next(edit self, by: Int) { @held = (@held + by).floor_mod(@corners.size) }
+
+// Returns the points without repeats. A berth that has only two is the rectangle between them.
+fn Sketch.tidied(self) -> List<Corner> {
+  var corners = copy @corners
+  corners.dedup()
+  if @tool is not :berth { return corners }
+  if corners.size > 1 and corners.first() == corners.last() { _ = corners.pop() }
+  [from, to] = corners else return corners
+  [from, Corner { ..from, east: to.east }, to, Corner { ..from, north: to.north }]
+}
+
+// Returns the points to join on the map.
+pub fn Sketch.path(self) -> List<Corner> {
+  corners = @tidied()
+  if @tool is :berth or corners.size == 1 { corners + [corners[0]] } else { corners }
+}
+
+pub fn Sketch.finish(self) -> Shape {
+  match @tool {
+    :channel => :channel(@line())
+    :quay => :quay(@line())
+    :berth => :berth(@outline())
+  }
+}
+
+fn Sketch.line(self) -> Line {
+  Line.of(@tidied()) else fail Refusal { message: "Move the cursor to give the line some length." }
+}
+
+fn Sketch.outline(self) -> Outline {
+  Outline.of(@tidied())
+    else fail Refusal { message: "The outline has to enclose some ground, and not cross itself." }
+}
