@@ -74,19 +74,24 @@ pub fn Item.name(self) -> Str {
   }
 }
 
-// The points that were drawn to make it.
-pub fn Item.corners(self) -> List<Corner> {
-  match self {
-    :cut(Cut { floor: :channel(channel), .. }) => channel.center_line
-    :cut(Cut { floor: :berth(berth), .. }) => berth.outline
-    :quay(quay) => quay.face
-  }
-}
-
 pub fn Design.item_count(self) -> Size { @cuts.size + @quays.size }
 
 // The cuts come first, and then the quays.
 pub fn Design.item(self, position: Size) -> Item? {
   if @cuts.get(position) is some(cut) { return :cut(cut) }
   :quay(try @quays.get(position - @cuts.size))
+}
+
+// Returns the position of the item that has this name, or one that looks like it.
+pub fn Design.find(self, name: Str) -> Size? {
+  names = @cuts.map(cut => cut.name) + @quays.map(quay => quay.name)
+  names.find_where(other => unicode.name_key(other) == unicode.name_key(name))
+}
+
+// Its name has to be free.
+pub fn Design.adding(self, take item: Item) -> Design {
+  match item {
+    :cut(cut) => Design { ..self, cuts: @cuts + [cut] }
+    :quay(quay) => Design { ..self, quays: @quays + [quay] }
+  }
 }

@@ -1,6 +1,6 @@
 // What each key does on the map.
 import extra/tui { Event, Key }
-import ./app { Command }
+import ./app { Command, Mode }
 
 // How many pixels the cursor moves with Shift.
 const stride = 10
@@ -27,6 +27,12 @@ table plain_command(key: Key) -> Command? {
   :char('+') or :char('=') => :zoom_in
   :char('-')               => :zoom_out
   :char('f')               => :fit
+  :char('c')               => :draw(:channel)
+  :char('b')               => :draw(:berth)
+  :char('p')               => :draw(:quay)
+  :char(' ')               => :add_point
+  :backspace               => :remove_point
+  :enter                   => :confirm
   :tab                     => :cycle(1)
   :char('r')               => :open_report
   :char('?')               => :open_help
@@ -37,7 +43,19 @@ table plain_command(key: Key) -> Command? {
 pub const help = """
   Arrows, h j k l  Move the cursor. With Shift, ten steps
   + -  f           Zoom in and out, and fit the survey
+  c                Draw a channel's center line, from the cursor
+  b                Draw a berth's outline. Two corners make a rectangle
+  p                Draw a quay's face, to protect a strip along it
   Tab, Shift-Tab   Select the next or the previous cut or quay
   r                Show the report
   q                Quit
   """
+
+pub fn hints(mode: Mode) -> Str {
+  match mode {
+    :browsing => "c channel  b berth  p protect quay  r report  ? help  q quit"
+    :sketching(_) => "Space add point  Backspace remove  Tab next point  Enter finish  Esc cancel"
+    :filling(_) => "Type to replace a value  Tab next field  Enter accept  Esc cancel"
+    :report | :help => "↑ ↓ scroll  Esc back"
+  }
+}

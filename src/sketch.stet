@@ -1,10 +1,26 @@
 // A line or an outline that's being drawn. One of its points is held, and follows the cursor.
-import ./design { Corner, Line, Outline }
+import ./design { Corner, Cut, Item, Line, Outline }
 
 pub type Tool = channel | berth | quay
 
 // A finished sketch.
 pub type Shape = channel(Line) | berth(Outline) | quay(Line)
+
+pub fn Shape.of(item: Item) -> Shape {
+  match item {
+    :cut(Cut { floor: :channel(channel), .. }) => :channel(channel.center_line)
+    :cut(Cut { floor: :berth(berth), .. }) => :berth(berth.outline)
+    :quay(quay) => :quay(quay.face)
+  }
+}
+
+// Returns the points to join on the map.
+pub fn Shape.path(self) -> List<Corner> {
+  match self {
+    :channel(line) | :quay(line) => line
+    :berth(outline) => outline + [outline[0]]
+  }
+}
 
 // Why something that the user drew or typed can't be used.
 pub data Refusal { message: Text }

@@ -2,7 +2,8 @@
 import extra/term_ui as ui
 import extra/tui { Style }
 import ./app { App }
-import ./design { Cut }
+import ./design
+import ./form { Form }
 import ./keys
 import ./picture { Ink, Look, Pixel }
 import ./pit { governing }
@@ -10,6 +11,7 @@ import ./plan { Stroke }
 import ./project { Project }
 import ./report
 import ./sidebar
+import ./sketch { Shape }
 import ./units { Meters, depth_text, plain }
 import ./viewport { MapSize, Window }
 import ./volumes { mud_above }
@@ -19,14 +21,15 @@ pub fn show(edit app: App, look: Look) {
   match app.mode {
     :report => if show_page("Report", () => show_report(app.project)) { app.mode = :browsing }
     :help => if show_page("Help", () => show_help(look)) { app.mode = :browsing }
-    :browsing => ui.with_size((columns, rows) => show_desk(edit app, columns, rows, look))
+    :browsing | :sketching(_) | :filling(_) =>
+      ui.with_size((columns, rows) => show_desk(edit app, columns, rows, look))
   }
 }
 
 // Returns true when the user closes it.
 fn show_page(title: Str, contents: fn()) -> Bool {
   ui.panel(title, height: :fill, padding: (1, 0), () => ui.scroll(title, contents))
-  ui.label("↑ ↓ scroll  Esc back")
+  ui.label(keys.hints(:report))
   ui.is_pressed(:escape) or ui.is_pressed(:char('q'))
 }
 
@@ -61,20 +64,70 @@ fn show_desk(edit app: App, columns: Size, rows: Size, look: Look) {
   })
 
   ui.label(readout(app, window), style: Style { reverse: true })
-  ui.label("Tab select  r report  ? help  q quit")
+  if edit app.mode is :filling(form) {
+    ui.label(keys.hints(:filling(form)))
+    match show_form(edit form, app.notice) {
+      :open => {}
+      :accepted => app.submit()
+      :canceled => app.cancel()
+    }
 
-  if ui.is_pressed(:char('q')) { ui.quit() }
+    return
+  }
+
+  ui.label(
+    if app.notice.is_empty() { keys.hints(app.mode) } else { app.notice },
+    style: notice_style(app),
+  )
+  if app.mode is :browsing and ui.is_pressed(:char('q')) { ui.quit() }
   ui.intercept_keys(event => {
     app.run(keys.command_for(event) else return false, size)
     true
   })
 }
 
+const alert = Style { color: :yellow, bold: true }
+
+fn notice_style(app: App) -> Style {
+  if app.notice.is_empty() { Style {} } else { alert }
+}
+
+type Answer = open | accepted | canceled
+
+fn show_form(edit form: Form, problem: Str) -> Answer {
+  var answer = Answer.open
+  title = match form.shape {
+    :channel(_) => "Channel"
+    :berth(_) => "Berth"
+    :quay(_) => "Protected quay"
+  }
+
+  ui.dialog("form", title, () => {
+    for edit entry in form.entries {
+      ui.row(() => {
+        ui.label(entry.field.label, width: :fixed(21))
+        if ui.text_input(entry.field.name, edit entry.typed, placeholder: entry.usual) {
+          answer = :accepted
+        }
+      })
+    }
+
+    if not problem.is_empty() { ui.text(problem, style: alert) }
+    if ui.is_pressed(:escape) { answer = :canceled }
+  })
+
+  answer
+}
+
 fn strokes(app: App) -> List<Stroke> {
-  item = app.project.design.item(app.selected) else return []
-  var corners = item.corners()
-  if item is :cut(Cut { floor: :berth(_), .. }) { corners.push(corners[0]) }
-  [Stroke { points: design.points(corners), ink: :selected }]
+  match app.mode {
+    :sketching(sketch) => [Stroke { points: design.points(sketch.path()), ink: :sketch }]
+    :filling(form) => [Stroke { points: design.points(form.shape.path()), ink: :sketch }]
+    :browsing | :report | :help => {
+      item = app.project.design.item(app.selected) else return []
+      [Stroke { points: design.points(Shape.of(item).path()), ink: :selected }]
+    }
+  }
 }
 
 // Says what's under the cursor.

@@ -1,6 +1,6 @@
 // A Session runs the view with no terminal.
 import ./design { Design }
-import ./fixtures { bed, berth, quay }
+import ./fixtures { bed, berth, channel, quay }
 
 type Desk { app: App, session: ui.Session }
 
@@ -65,4 +65,44 @@ test "the report and the help open and close" {
   expect desk.press("r").contains("Pocket: 25 cells, 100 m²")
   expect desk.press("\x1b?").contains("Move the cursor")
   expect desk.press("q").contains("Mud to dig") and not desk.session.has_quit()
+}
+
+test "a berth, a channel and a quay can be drawn" {
+  var desk = Desk.new()
+  expect desk.press("HjjjjbLLkkkkkkkk").contains("ooooooooooooooooooooo")
+  expect desk.press("\r").contains("Berth 1")
+  _ = desk.press("Pocket\t9\r")
+  _ = desk.press("cJ H\r\t\t1:2.5\t20\r")
+  expect desk.press("KKpL\r\t45\r").contains("Pocket undercuts Quay 1")
+  expect desk.app.project.design == Design {
+    cuts: [
+      berth("Pocket", (50, 80), (150, 120), 9, 3),
+      channel("Channel 1", [(150, 120), (150, 70), (100, 70)], 20, 9, 2.5),
+    ],
+    quays: [quay("Quay 1", [(100, 170), (150, 170)], 45)],
+  }
+}
+
+test "a wrong value is refused, and can be corrected" {
+  var desk = Desk.new(pocket_by_quay())
+  (typed, complaint) = each(
+    ("PIER", "has that name"),
+    ("\tdeep", "The depth must"),
+    ("\t12001", "The depth must"),
+    ("\t\t0", "The slope must"),
+    ("\t\t3:1", "The slope must"),
+    ("\t\t\t-4", "The width must"),
+  )
+  expect desk.press("cL\r{typed}\r").contains(complaint)
+  expect desk.app.project.design == pocket_by_quay()
+  expect desk.press("\x15\r").contains("2 Channel 1")
+}
+
+test "a sketch can be dropped, and isn't lost to a stray key" {
+  var desk = Desk.new()
+  expect desk.press("c\r").contains("some length")
+  expect desk.press("Lbq").contains("oooooooooo┴") and not desk.session.has_quit()
+  expect not desk.press("\x1b").contains("ooo")
+  _ = desk.press("cL\r\x1b")
+  expect desk.app.project.design == Design {} and desk.app.mode is :browsing
 }

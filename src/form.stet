@@ -1,0 +1,75 @@
+// The name and the numbers that turn a shape into a cut or a quay.
+import unicode
+import ./design { Berth, Channel, Cut, Design, Floor, Item, Name, Quay }
+import ./sketch { Refusal, Shape }
+import ./units { Depth, Meters, Ratio, Slope, Width, depth_text, plain, slope_text }
+
+pub table Field | label: Str            | rule: Str {
+  title         | "Name"                | "The name must be visible text."
+  depth         | "Depth (m)"           | "The depth must be a number from -12000 to 12000, with up to 3 decimals."
+  slope         | "Slope (1:n)"         | "The slope must be 1:n or just n, where n is meters across for 1 m up, from 0.01 to 1000."
+  width         | "Floor width (m)"     | "The width must be a number from 0.001 to 100000000."
+  strip         | "Strip each side (m)" | "The strip must be a number from 0.001 to 100000000."
+}
+
+// `usual` is what the field means while nothing is typed in it.
+pub data Entry { field: Field, usual: Text, typed: Text = "" }
+
+pub data Form { shape: Shape, entries: List<Entry> }
+
+// A new cut starts with the depth and slope of the one before it.
+pub fn Form.for_new(shape: Shape, design: Design) -> Form {
+  depth = Entry { field: :depth, usual: depth_text(design.cuts.last()?.depth else 10) }
+  slope = Entry { field: :slope, usual: slope_text(design.cuts.last()?.slope else 3) }
+  entries: List<Entry> = match shape {
+    :channel(_) => [
+      free_name("Channel", design),
+      depth,
+      slope,
+      Entry { field: :width, usual: "40" },
+    ]
+    :berth(_) => [free_name("Berth", design), depth, slope]
+    :quay(_) => [free_name("Quay", design), Entry { field: :strip, usual: "10" }]
+  }
+
+  Form { shape, entries }
+}
+
+fn free_name(kind: Str, design: Design) -> Entry {
+  var number = 1
+  while design.find("{kind} {number}") is not none { number += 1 }
+  Entry { field: :title, usual: "{kind} {number}" }
+}
+
+pub fn Form.item(self) -> Item {
+  match @shape {
+    :channel(center_line) => @cut(:channel(Channel { center_line, width: @width(:width) }))
+    :berth(outline) => @cut(:berth(Berth { outline }))
+    :quay(face) => :quay(Quay { name: @name(), face, strip_width: @width(:strip) })
+  }
+}
+
+fn Form.cut(self, take floor: Floor) -> Item {
+  :cut(Cut { name: @name(), floor, depth: @depth(), slope: @slope() })
+}
+
+fn Form.text(self, field: Field) -> Str {
+  entry = @entries.first_where(each => each.field == field) else panic("the shape has that field")
+  typed = unicode.trim(entry.typed)
+  if typed.is_empty() { entry.usual } else { typed }
+}
+
+fn refusal(field: Field) -> Refusal { Refusal { message: field.rule } }
+
+fn Form.name(self) -> Name { Name.of(@text(:title)) else fail refusal(:title) }
+
+fn Form.meters(self, field: Field) -> Meters { Meters.read(@text(field)) else fail refusal(field) }
+
+fn Form.depth(self) -> Depth { Depth.of(@meters(:depth)) else fail refusal(:depth) }
+
+fn Form.width(self, field: Field) -> Width { Width.of(@meters(field)) else fail refusal(field) }
+
+fn Form.slope(self) -> Slope {
+  ratio = Ratio.read(@text(:slope).trim_prefix("1:")) else fail refusal(:slope)
+  Slope.of(ratio) else fail refusal(:slope)
+}
