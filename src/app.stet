@@ -29,6 +29,8 @@ pub data App {
   selected: Size = 0,
   // A message about the last key.
   notice: Text = "",
+  // Why the last save failed, until one succeeds.
+  save_problem: Text? = none,
 }
 
 pub fn App.new(take project: Project) -> App {

@@ -3,6 +3,9 @@ import io
 import json
 import ./design { Design }
 
+// The screen stands still while a save waits for another program's.
+const time_to_wait = 1s
+
 pub data BadDesign { message: Text }
 
 // `contents` is what the file held when it was last read or written, or none if it's missing.
@@ -24,3 +27,21 @@ pub fn DesignFile.open(path: Path) -> DesignFile {
 }
 
 pub fn DesignFile.exists(self) -> Bool { @contents is not none }
+
+pub fn encode(design: Design) -> Text { "{json.pretty(json.encode(design))}\n" }
+
+// Replaces the file whole. It fails with `changed` instead of erasing what someone else has saved.
+pub fn DesignFile.save(edit self, design: Design) {
+  wanted = encode(design).into_bytes()
+  io.update(@path, wait: time_to_wait, found => {
+    // A save that seemed to fail may have left what's wanted there already.
+    if found is some(bytes) and bytes != wanted and @contents != bytes {
+      fail io.error(@path, :changed)
+    }
+
+    wanted
+  })
+
+  @contents = wanted
+  @design = design
+}

@@ -30,6 +30,10 @@ Options is cli.Cli { survey as "SURVEY", design as "DESIGN" }
 // How long the program has to finish after a signal such as SIGTERM.
 const time_to_stop = 5s
 
+const save_interval = 250ms
+
+type State { app: App, file: DesignFile }
+
 type Failure { message: LogLine }
 
 fn load_survey(path: Path, values: ascii_grid.Values) -> Survey {
@@ -50,13 +54,34 @@ fn open_design(path: Path) -> DesignFile {
   }
 }
 
+fn State.needs_saving(self) -> Bool {
+  @app.project.design != @file.design or @app.save_problem is not none
+}
+
+// Work can go on after a save has failed, and it's tried again until it succeeds.
+fn State.autosave(edit self) {
+  if not (@needs_saving() and ui.every("save", save_interval)) { return }
+  @app.save_problem = none
+  @file.save(@app.project.design) catch e { @app.save_problem = "{e}" }
+}
+
+// If this last save fails, the design is printed, so that the work isn't lost.
+fn State.save_at_exit(edit self) {
+  if not @needs_saving() { return }
+  @file.save(@app.project.design) catch e {
+    Console.print(design_file.encode(@app.project.design).trim_end())
+    fail Failure { message: "can't save the design, so it's printed above: {e}" }
+  }
+}
+
 // Takes over the terminal, runs the view until it ends, and then puts the terminal back.
-fn run_on_screen(edit app: App) -> ui.Ending {
+fn run_on_screen(edit state: State) -> ui.Ending {
   look: Look = if terminal.palette(:output) is :ansi256 | :true_color { :colors } else { :glyphs }
   options = ui.Options { uses_mouse: false, uses_alt: false }
   (ending, received) = terminal.full_screen(time_to_stop, screen => with ScreenIo = screen.io() {
-    ui.run(edit app, options, (edit draft, edit provider) => with ui.View = edit provider {
-      view.show(edit draft, look)
+    ui.run(edit state, options, (edit draft, edit provider) => with ui.View = edit provider {
+      view.show(edit draft.app, look)
+      draft.autosave()
     })
   }) catch e {
     fail Failure { message: "can't use the terminal: {e}" }
@@ -81,8 +106,14 @@ fn run(options: Options) -> u8 {
     return 0
   }
 
-  var app = App.new(project)
-  match run_on_screen(edit app) {
+  var state = State { app: App.new(project), file }
+  ending = run_on_screen(edit state) catch failure {
+    state.save_at_exit()
+    fail failure
+  }
+
+  state.save_at_exit()
+  match ending {
     :quit => 0
     :interrupted => 130  // as a shell reports Ctrl-C
   }

@@ -81,3 +81,42 @@ test "a design that can't be read is refused, and left as it is" {
   expect main() == 1 and Log.lines[0].contains(reason)
   expect Fs.files["plan.json"] == damaged.bytes
 }
+
+const draw_berth = "bLK\r\r"
+
+fn saved_names() -> List<Text> {
+  DesignFile.open("plan.json").design.cuts.map(cut => cut.name)
+}
+
+test "a drawing is saved however the program ends, and is there the next time" {
+  run_as_written()
+  Stdin.after(1s, draw_berth)
+  match each("q", "\x03", "hang up") {
+    "hang up" => Signals.after(1010ms, :hup)
+    key => Stdin.after(1010ms, key)
+  }
+
+  _ = main()
+  expect saved_names() == ["Berth 1"]
+
+  Stdin.after(1s, "{draw_berth}q")
+  _ = main()
+  expect saved_names() == ["Berth 1", "Berth 2"]
+}
+
+test "just looking leaves the file as it was" {
+  run_as_written()
+  Fs.files["plan.json"] = copy saved_plan.bytes
+  Stdin.after(1s, "LK\t")
+  Stdin.after(2s, "q")
+  expect main() == 0 and Fs.files["plan.json"] == saved_plan.bytes
+}
+
+test "a design that can't be saved is printed at the end" {
+  run_as_written()
+  Fs.free_bytes = 0
+  Stdin.after(1s, draw_berth)
+  Stdin.after(2s, "q")
+  expect main() == 1
+  expect Stdout.out.contains("Not saved") and Stdout.out.contains(`"name": "Berth 1"`)
+}

@@ -63,7 +63,12 @@ fn show_desk(edit app: App, columns: Size, rows: Size, look: Look) {
     app.selected = sidebar.show(app.project, app.selected)
   })
 
-  ui.label(readout(app, window), style: Style { reverse: true })
+  if app.save_problem is some(problem) {
+    ui.label(" Not saved: {problem}", style: Style { color: :red, reverse: true, bold: true })
+  } else {
+    ui.label(readout(app, window), style: Style { reverse: true })
+  }
+
   if edit app.mode is :filling(form) {
     ui.label(keys.hints(:filling(form)))
     match show_form(edit form, app.notice) {

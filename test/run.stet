@@ -31,9 +31,12 @@ fn main() {
   terminal = Exec.stream(child, :input) else panic("it has no terminal")
   var screen = tui.Pane.new(80, 24, 0)
   wait_for(terminal, edit screen, "bed 5.0")
+  terminal.add("bLK\rPocket\r".bytes)
+  wait_for(terminal, edit screen, "1 Pocket")
   terminal.add("q".bytes)
 
   // Read to the end, since it can't end while the terminal's buffer is full.
   while tasks.limit_waits(10s, () => terminal.next()) is not none {}
   if not exec.wait_for_end(child) is :exited(0) { panic("it didn't end cleanly") }
+  if not io.read_text("plan.json").contains("Pocket") { panic("it didn't save the berth") }
 }
