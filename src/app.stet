@@ -1,8 +1,9 @@
 // The state of the interface, and what the user can do to it.
-import ./design { Item }
+import ./design { Cut, Item }
 import ./form { Form }
 import ./project { Project }
-import ./sketch { Refusal, Sketch, Tool }
+import ./sketch { Refusal, Shape, Sketch, Tool }
+import ./units { Depth, Meters, Ratio, Slope }
 import ./viewport { MapSize, Viewport }
 
 pub type Command =
@@ -15,6 +16,13 @@ pub type Command =
   | add_point
   | remove_point
   | confirm
+  | change_numbers
+  | reshape
+  | deepen(Meters)
+  | flatten(Ratio)
+  | delete
+  | undo
+  | redo
   | open_report
   | open_help
   | cancel
@@ -27,6 +35,8 @@ pub data App {
   mode: Mode = :browsing,
   // A position among the design's items, if it has any.
   selected: Size = 0,
+  // The item that the sketch or the form will replace, or none if it's for a new one.
+  replacing: Size? = none,
   // A message about the last key.
   notice: Text = "",
   // Why the last save failed, until one succeeds.
@@ -46,25 +56,69 @@ pub fn App.run(edit self, command: Command, size: MapSize) {
     :zoom_out => @viewport.zoom_out(size)
     :fit => @viewport.fit()
     :cancel => @cancel()
-    else => if @mode is :sketching(sketch) { @sketch(sketch, command) } else { @browse(command) }
+    else => @act(command) catch refusal { @notice = refusal.message }
   }
 
   if edit @mode is :sketching(sketch) { sketch.move_held(@viewport.cursor) }
 }
 
+// Closing a new shape's form goes back to its sketch, so that the drawing isn't lost.
 pub fn App.cancel(edit self) {
   @notice.clear()
-  @mode = :browsing
+  if @mode is :filling(form) and @replacing is none { return @resume_sketch(form.shape) }
+  @back_to_map()
 }
 
-fn App.browse(edit self, command: Command) {
+fn App.back_to_map(edit self) {
+  @mode = :browsing
+  @replacing = none
+}
+
+fn App.act(edit self, command: Command) {
+  if @mode is :sketching(sketch) { return @sketch(sketch, command) }
   match command {
     :cycle(by) => @select_next(by)
     :draw(tool) => @mode = :sketching(Sketch.start(tool, @viewport.cursor))
+    :change_numbers | :confirm => {
+      @mode = :filling(Form.for_item(@selected_item()))
+      @replacing = @selected
+    }
+    :reshape => {
+      @resume_sketch(Shape.of(@selected_item()))
+      @replacing = @selected
+    }
+    :deepen(by) => @adjust(by, 0)
+    :flatten(by) => @adjust(0, by)
+    :delete => {
+      @notice = "Deleted {@selected_item().name()}. Press u to undo."
+      @project.change_to(@project.design.removing(@selected))
+    }
+    :undo => if not @project.undo() { @notice = "There's nothing to undo." }
+    :redo => if not @project.redo() { @notice = "There's nothing to redo." }
     :open_report => @mode = :report
     :open_help => @mode = :help
     else => {}
   }
+
+  @selected = min(@selected, max(@project.design.item_count() - 1, 0))
+}
+
+fn App.selected_item(self) -> Item {
+  @project.design.item(@selected) else fail Refusal { message: "Nothing is drawn yet." }
+}
+
+fn App.adjust(edit self, deeper: Meters, flatter: Ratio) {
+  :cut(cut) = @selected_item() else fail Refusal { message: "A quay has no depth or slope." }
+  depth = Depth.of(cut.depth + deeper) else fail Refusal { message: "The depth can go no further." }
+  slope = Slope.of(cut.slope + flatter)
+    else fail Refusal { message: "The slope can go no further." }
+  @project.change_to(@project.design.replacing(@selected, :cut(Cut { ..cut, depth, slope })))
+}
+
+fn App.resume_sketch(edit self, shape: Shape) {
+  sketch = Sketch.resume(shape)
+  @viewport.cursor = sketch.held_corner()
+  @mode = :sketching(sketch)
 }
 
 fn App.sketch(edit self, take sketch: Sketch, command: Command) {
@@ -72,7 +126,7 @@ fn App.sketch(edit self, take sketch: Sketch, command: Command) {
     :add_point => sketch.add_point()
     :remove_point => sketch.remove_point()
     :cycle(by) => sketch.hold_next(by)
-    :confirm => return @finish_sketch(sketch) catch refusal { @notice = refusal.message }
+    :confirm => return @finish_shape(sketch.finish())
     else => @notice = "Finish this line with Enter, or drop it with Esc."
   }
 
@@ -80,8 +134,15 @@ fn App.sketch(edit self, take sketch: Sketch, command: Command) {
   @mode = :sketching(sketch)
 }
 
-fn App.finish_sketch(edit self, sketch: Sketch) {
-  @mode = :filling(Form.for_new(sketch.finish(), @project.design))
+// A new shape needs its numbers, and one that was reshaped keeps those that it had.
+fn App.finish_shape(edit self, shape: Shape) {
+  position = @replacing else {
+    @mode = :filling(Form.for_new(shape, @project.design))
+    return
+  }
+
+  item = @project.design.item(position) else panic("the design can't change during a sketch")
+  @store(Form { ..Form.for_item(item), shape }.item())
 }
 
 // A form that's refused stays open, to be corrected.
@@ -91,13 +152,18 @@ pub fn App.submit(edit self) {
 }
 
 fn App.store(edit self, item: Item) {
-  if @project.design.find(item.name()) is not none {
+  if @project.design.find(item.name()) is some(other) and @replacing != other {
     fail Refusal { message: "Another cut or quay has that name." }
   }
 
-  @project.change_to(@project.design.adding(item))
+  @project.change_to(match @replacing {
+    some(position) => @project.design.replacing(position, item)
+    none => @project.design.adding(item)
+  })
+
   @selected = @project.design.find(item.name()) else panic("it was just stored")
-  @cancel()
+  @notice.clear()
+  @back_to_map()
 }
 
 fn App.select_next(edit self, by: Int) {

@@ -95,3 +95,25 @@ pub fn Design.adding(self, take item: Item) -> Design {
     :quay(quay) => Design { ..self, quays: @quays + [quay] }
   }
 }
+
+// The item has to be of the same kind as the one that it replaces.
+pub fn Design.replacing(self, position: Size, take item: Item) -> Design {
+  var changed = copy self
+  match item {
+    :cut(cut) => changed.cuts[position] = cut
+    :quay(quay) => changed.quays[position - @cuts.size] = quay
+  }
+
+  changed
+}
+
+pub fn Design.removing(self, position: Size) -> Design {
+  var changed = copy self
+  if position < @cuts.size {
+    _ = changed.cuts.remove(position)
+  } else {
+    _ = changed.quays.remove(position - @cuts.size)
+  }
+
+  changed
+}

@@ -35,6 +35,22 @@ pub fn Form.for_new(shape: Shape, design: Design) -> Form {
   Form { shape, entries }
 }
 
+pub fn Form.for_item(item: Item) -> Form {
+  var entries: List<Entry> = [Entry { field: :title, usual: item.name() }]
+  match item {
+    :cut(cut) => {
+      entries.push(Entry { field: :depth, usual: depth_text(cut.depth) })
+      entries.push(Entry { field: :slope, usual: slope_text(cut.slope) })
+      if cut.floor is :channel(channel) {
+        entries.push(Entry { field: :width, usual: plain(channel.width) })
+      }
+    }
+    :quay(quay) => entries.push(Entry { field: :strip, usual: plain(quay.strip_width) })
+  }
+
+  Form { shape: Shape.of(item), entries }
+}
+
 fn free_name(kind: Str, design: Design) -> Entry {
   var number = 1
   while design.find("{kind} {number}") is not none { number += 1 }

@@ -27,6 +27,15 @@ table plain_command(key: Key) -> Command? {
   :char('+') or :char('=') => :zoom_in
   :char('-')               => :zoom_out
   :char('f')               => :fit
+  :char('e')               => :change_numbers
+  :char('m')               => :reshape
+  :char(']')               => :deepen(0.1)
+  :char('[')               => :deepen(-0.1)
+  :char('>')               => :flatten(0.5)
+  :char('<')               => :flatten(-0.5)
+  :char('d') or :delete    => :delete
+  :char('u')               => :undo
+  :char('U')               => :redo
   :char('c')               => :draw(:channel)
   :char('b')               => :draw(:berth)
   :char('p')               => :draw(:quay)
@@ -47,13 +56,17 @@ pub const help = """
   b                Draw a berth's outline. Two corners make a rectangle
   p                Draw a quay's face, to protect a strip along it
   Tab, Shift-Tab   Select the next or the previous cut or quay
+  e, Enter         Edit its name and numbers
+  m                Move, add or remove its points
+  [ ]  < >         Make it 0.1 m shallower or deeper, or its sides steeper or flatter
+  d  u  U          Delete it, undo and redo
   r                Show the report
   q                Quit
   """
 
 pub fn hints(mode: Mode) -> Str {
   match mode {
-    :browsing => "c channel  b berth  p protect quay  r report  ? help  q quit"
+    :browsing => "c channel  b berth  p quay  Tab select  e edit  r report  ? help  q quit"
     :sketching(_) => "Space add point  Backspace remove  Tab next point  Enter finish  Esc cancel"
     :filling(_) => "Type to replace a value  Tab next field  Enter accept  Esc cancel"
     :report | :help => "↑ ↓ scroll  Esc back"

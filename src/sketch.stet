@@ -33,6 +33,17 @@ pub fn Sketch.start(tool: Tool, cursor: Corner) -> Sketch {
   Sketch { tool, corners: [cursor, cursor], held: 1 }
 }
 
+// Picks up a finished shape by its last point.
+pub fn Sketch.resume(shape: Shape) -> Sketch {
+  (tool, corners): (Tool, List<Corner>) = match shape {
+    :channel(line) => (:channel, line)
+    :berth(outline) => (:berth, outline)
+    :quay(line) => (:quay, line)
+  }
+
+  Sketch { tool, corners, held: corners.size - 1 }
+}
+
 pub fn Sketch.held_corner(self) -> Corner { @corners[@held] }
 
 pub fn Sketch.move_held(edit self, to: Corner) { @corners[@held] = to }

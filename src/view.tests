@@ -103,6 +103,37 @@ test "a sketch can be dropped, and isn't lost to a stray key" {
   expect desk.press("c\r").contains("some length")
   expect desk.press("Lbq").contains("oooooooooo┴") and not desk.session.has_quit()
   expect not desk.press("\x1b").contains("ooo")
-  _ = desk.press("cL\r\x1b")
+  expect desk.press("cH\r\x1b").contains("┴oooooooooo") and desk.app.mode is :sketching(_)
+  _ = desk.press("\x1b")
   expect desk.app.project.design == Design {} and desk.app.mode is :browsing
+}
+
+test "a cut's numbers can be typed or nudged, and the figures follow" {
+  var desk = Desk.new(pocket_by_quay())
+  expect not desk.press("e\t8\r").contains("undercuts")
+  expect desk.press("]]]>").contains("Pocket undercuts Pier")
+  expect desk.app.project.design.cuts == [berth("Pocket", (50, 80), (150, 120), 8.3, 3.5)]
+  expect desk.press("<<<<<<<").contains("no further")
+    and desk.app.project.design.cuts[0].slope == 0.5
+  expect desk.press("\t]").contains("A quay has no depth")
+  expect desk.press("epocket\r").contains("has that name")
+  _ = desk.press("\x15Mole\t3\r")
+  expect desk.app.project.design.quays == [quay("Mole", [(0, 145), (200, 145)], 3)]
+}
+
+test "a shape's points can be moved, and it keeps its numbers" {
+  var desk = Desk.new(pocket_by_quay())
+  _ = desk.press("mJ\x1b")
+  expect desk.app.project.design == pocket_by_quay()
+  expect not desk.press("mjj\x1b[Zjj\r").contains("undercuts")
+  expect desk.app.project.design.cuts == [berth("Pocket", (50, 80), (150, 110), 9, 3)]
+}
+
+test "deleting can be undone and redone" {
+  var desk = Desk.new(pocket_by_quay())
+  expect desk.press("\td").contains("Deleted Pier")
+  expect desk.press("dd").contains("Nothing is drawn yet.") and desk.app.project.design == Design {}
+  expect desk.press("uuu").contains("nothing to undo")
+    and desk.app.project.design == pocket_by_quay()
+  expect not desk.press("U").contains("Pier")
 }
