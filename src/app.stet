@@ -1,5 +1,5 @@
 // The state of the interface, and what the user can do to it.
-import ./design { Cut, Item }
+import ./design { Corner, Cut, Item, Line }
 import ./form { Form }
 import ./project { Project }
 import ./sketch { Refusal, Shape, Sketch, Tool }
@@ -16,6 +16,7 @@ pub type Command =
   | add_point
   | remove_point
   | confirm
+  | hide_section
   | change_numbers
   | reshape
   | deepen(Meters)
@@ -35,6 +36,7 @@ pub data App {
   mode: Mode = :browsing,
   // A position among the design's items, if it has any.
   selected: Size = 0,
+  section: Line? = none,
   // The item that the sketch or the form will replace, or none if it's for a new one.
   replacing: Size? = none,
   // A message about the last key.
@@ -46,6 +48,12 @@ pub data App {
 pub fn App.new(take project: Project) -> App {
   viewport = Viewport.new(project.survey.grid.bounds())
   App { project, viewport }
+}
+
+// A section follows the cursor while it's being drawn.
+pub fn App.section_line(self) -> List<Corner>? {
+  if @mode is :sketching(sketch) and sketch.tool is :section { return sketch.path() }
+  try @section
 }
 
 pub fn App.run(edit self, command: Command, size: MapSize) {
@@ -79,6 +87,7 @@ fn App.act(edit self, command: Command) {
   match command {
     :cycle(by) => @select_next(by)
     :draw(tool) => @mode = :sketching(Sketch.start(tool, @viewport.cursor))
+    :hide_section => @section = none
     :change_numbers | :confirm => {
       @mode = :filling(Form.for_item(@selected_item()))
       @replacing = @selected
@@ -126,7 +135,13 @@ fn App.sketch(edit self, take sketch: Sketch, command: Command) {
     :add_point => sketch.add_point()
     :remove_point => sketch.remove_point()
     :cycle(by) => sketch.hold_next(by)
-    :confirm => return @finish_shape(sketch.finish())
+    :confirm => return match sketch.finish() {
+      :shape(shape) => @finish_shape(shape)
+      :section(line) => {
+        @section = line
+        @back_to_map()
+      }
+    }
     else => @notice = "Finish this line with Enter, or drop it with Esc."
   }
 

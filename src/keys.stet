@@ -27,6 +27,8 @@ table plain_command(key: Key) -> Command? {
   :char('+') or :char('=') => :zoom_in
   :char('-')               => :zoom_out
   :char('f')               => :fit
+  :char('x')               => :draw(:section)
+  :char('X')               => :hide_section
   :char('e')               => :change_numbers
   :char('m')               => :reshape
   :char(']')               => :deepen(0.1)
@@ -55,6 +57,7 @@ pub const help = """
   c                Draw a channel's center line, from the cursor
   b                Draw a berth's outline. Two corners make a rectangle
   p                Draw a quay's face, to protect a strip along it
+  x  X             Draw a cross section's line, and hide the section
   Tab, Shift-Tab   Select the next or the previous cut or quay
   e, Enter         Edit its name and numbers
   m                Move, add or remove its points
@@ -66,7 +69,7 @@ pub const help = """
 
 pub fn hints(mode: Mode) -> Str {
   match mode {
-    :browsing => "c channel  b berth  p quay  Tab select  e edit  r report  ? help  q quit"
+    :browsing => "c channel  b berth  p quay  x section  Tab select  r report  ? help  q quit"
     :sketching(_) => "Space add point  Backspace remove  Tab next point  Enter finish  Esc cancel"
     :filling(_) => "Type to replace a value  Tab next field  Enter accept  Esc cancel"
     :report | :help => "↑ ↓ scroll  Esc back"

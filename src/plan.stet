@@ -79,9 +79,16 @@ fn label_spot(floor: design.Floor) -> Point {
   }
 }
 
-pub fn mark(edit frame: Frame, window: Window, point: Point, text: Str, style: Style) {
+fn mark(edit frame: Frame, window: Window, point: Point, text: Str, style: Style) {
   (column, row) = window.pixel(point)
   frame.put(column, row.floor_div(2), text, style)
+}
+
+// Labels the ends of a cross section's line.
+pub fn mark_ends(edit frame: Frame, window: Window, line: [Point]) {
+  style = Style { color: :black, background: :cyan }
+  mark(edit frame, window, line[0], "A", style)
+  mark(edit frame, window, line[line.size - 1], "B", style)
 }
 
 // The cursor is a pixel tall, so its glyph says which half of the character it's in.

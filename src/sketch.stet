@@ -1,9 +1,11 @@
 // A line or an outline that's being drawn. One of its points is held, and follows the cursor.
 import ./design { Corner, Cut, Item, Line, Outline }
 
-pub type Tool = channel | berth | quay
+pub type Tool = channel | berth | quay | section
 
 // A finished sketch.
+pub type Drawing = shape(Shape) | section(Line)
+
 pub type Shape = channel(Line) | berth(Outline) | quay(Line)
 
 pub fn Shape.of(item: Item) -> Shape {
@@ -80,11 +82,12 @@ pub fn Sketch.path(self) -> List<Corner> {
   if @tool is :berth or corners.size == 1 { corners + [corners[0]] } else { corners }
 }
 
-pub fn Sketch.finish(self) -> Shape {
+pub fn Sketch.finish(self) -> Drawing {
   match @tool {
-    :channel => :channel(@line())
-    :quay => :quay(@line())
-    :berth => :berth(@outline())
+    :channel => :shape(:channel(@line()))
+    :quay => :shape(:quay(@line()))
+    :berth => :shape(:berth(@outline()))
+    :section => :section(@line())
   }
 }
 

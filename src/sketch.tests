@@ -13,9 +13,9 @@ fn drawn(tool: Tool, pairs: [(Int, Int)]) -> Sketch {
 
 test "two corners make a rectangle, and an outline may be closed by hand" {
   expect drawn(:berth, [(0, 0), (9, 5)]).finish()
-    == :berth(corners([(0, 0), (9, 0), (9, 5), (0, 5)]))
+    == :shape(:berth(corners([(0, 0), (9, 0), (9, 5), (0, 5)])))
   expect drawn(:berth, [(0, 0), (9, 0), (9, 5), (0, 0)]).finish()
-    == :berth(corners([(0, 0), (9, 0), (9, 5)]))
+    == :shape(:berth(corners([(0, 0), (9, 0), (9, 5)])))
 }
 
 test "a shape with no size, or one that crosses itself, is refused" {
@@ -29,5 +29,5 @@ test "an earlier point can be moved or removed" {
   sketch.hold_next(2)
   sketch.remove_point()
   sketch.move_held(Corner { east: 1, north: 1 })
-  expect sketch.finish() == :channel(corners([(1, 1), (9, 0)]))
+  expect sketch.finish() == :shape(:channel(corners([(1, 1), (9, 0)])))
 }

@@ -10,6 +10,7 @@ import ./pit { governing }
 import ./plan { Stroke }
 import ./project { Project }
 import ./report
+import ./section_view
 import ./sidebar
 import ./sketch { Shape }
 import ./units { Meters, depth_text, plain }
@@ -51,18 +52,22 @@ fn show_help(look: Look) {
 }
 
 fn show_desk(edit app: App, columns: Size, rows: Size, look: Look) {
-  map_rows = max(rows - 2, 1)
+  line = app.section_line().map(corners => design.points(corners))
+  section_rows = if line is none { 0 } else { rows * 3 / 8 }
+  map_rows = max(rows - section_rows - 2, 1)
   size = MapSize { width: max(columns - sidebar.width, 1), height: 2 * map_rows }
   window = app.viewport.window(size)
   ui.row(height: :fixed(map_rows), () => {
     ui.canvas((edit frame) => {
       plan.draw(edit frame, app.project, window, strokes(app), look)
+      if line is some(points) { plan.mark_ends(edit frame, window, points) }
       plan.mark_cursor(edit frame, window, app.viewport.cursor.point())
     })
 
     app.selected = sidebar.show(app.project, app.selected)
   })
 
+  if line is some(points) { section_view.show(app.project, points, section_rows, look) }
   if app.save_problem is some(problem) {
     ui.label(" Not saved: {problem}", style: Style { color: :red, reverse: true, bold: true })
   } else {
@@ -125,6 +130,11 @@ fn show_form(edit form: Form, problem: Str) -> Answer {
 }
 
 fn strokes(app: App) -> List<Stroke> {
+  line = app.section_line() else return shape_strokes(app)
+  shape_strokes(app) + [Stroke { points: design.points(line), ink: :section }]
+}
+
+fn shape_strokes(app: App) -> List<Stroke> {
   match app.mode {
     :sketching(sketch) => [Stroke { points: design.points(sketch.path()), ink: :sketch }]
     :filling(form) => [Stroke { points: design.points(form.shape.path()), ink: :sketch }]

@@ -137,3 +137,17 @@ test "deleting can be undone and redone" {
     and desk.app.project.design == pocket_by_quay()
   expect not desk.press("U").contains("Pier")
 }
+
+test "a section follows the cursor, stays as the design changes, and can be hidden" {
+  var desk = Desk.new(pocket_by_quay())
+  expect desk.press("Jx").contains("0.0 m long")
+  screen = desk.press("K\r")
+  expect screen.contains("Section A-B: 80.0 m long, 207.3 m² to dig")
+  expect screen.contains("4.8 {"%".repeat(16)}{":".repeat(11)}{"#".repeat(37)}::::::::!\n")
+  expect screen.contains("9.0 {"%".repeat(26)}:{"#".repeat(37)}:%%%%%%%%\n")
+  expect screen.contains(
+    "A                 ╵20 m             ╵40 m             ╵60 m             B"
+  )
+  expect desk.press("e\t6\r").contains("43.0 m² to dig")
+  expect not desk.press("X").contains("Section")
+}

@@ -1,0 +1,93 @@
+// Draws a cross section, with depths down its left side and distances along its foot.
+import extra/term_ui as ui
+import extra/tui { Frame, Style }
+import ./geometry { Point }
+import ./picture { Ink, Look, Pixel }
+import ./project { Project }
+import ./section { Station }
+
+const axis_width = 7
+
+pub fn show(project: Project, line: [Point], rows: Size, look: Look) {
+  (area, unknown) = section.measure(project, line)
+  var title = "Section A-B: {section.length(line).to_fixed(1)} m long, {area.to_fixed(1)} m² to dig"
+  if unknown > 0.0 { title += ", {unknown.to_fixed(1)} m unsurveyed in a cut" }
+  ui.column(height: :fixed(rows), () => {
+    ui.label(title, style: Style { color: :cyan, bold: true })
+    ui.canvas((edit frame) => draw(edit frame, project, line, look))
+  })
+}
+
+fn draw(edit frame: Frame, project: Project, line: [Point], look: Look) {
+  if frame.columns <= axis_width or frame.rows < 2 { return }
+  var plot = Frame.new((frame.columns - axis_width, frame.rows - 1))
+  stations = section.stations(project, line, plot.columns)
+  (top, bottom) = depth_range(stations)
+
+  // One pixel is left for the ground below the deepest point.
+  pixel_height = (bottom - top) / F64(2 * plot.rows - 1)
+  picture.paint(edit plot, look, (column, row) => {
+    Pixel { ink: ink_at(stations[column], top + F64(row) * pixel_height, pixel_height) }
+  })
+
+  frame.put_frame(axis_width, 0, plot)
+
+  // Each label is the depth at the middle of its row.
+  for row in 0..plot.rows {
+    depth = top + F64(2 * row + 1) * pixel_height
+    frame.put(0, row, depth.to_fixed(1).pad_start(axis_width - 1), Style { dim: true })
+  }
+
+  draw_distances(edit frame, section.length(line))
+}
+
+// The range takes in chart datum, the bed and the floors, and is at least a meter.
+fn depth_range(stations: [Station]) -> (F64, F64) {
+  var top = 0.0, bottom = 1.0
+  for station in stations {
+    if station.level is some(level) { bottom = max(bottom, F64(level.depth)) }
+    bed = F64(station.bed else continue)
+    (top, bottom) = (min(top, bed), max(bottom, bed))
+  }
+
+  (top, bottom)
+}
+
+// `upper` is the depth of the pixel's top edge. The design shows in the pixel that holds it,
+// however thin the mud is.
+fn ink_at(station: Station, upper: F64, height: F64) -> Ink {
+  middle = upper + height / 2.0
+  design = station.level.map(level => F64(level.depth))
+  is_above_design = design is some(depth) and middle < depth
+  is_lowest_dug = is_above_design and design is some(depth) and depth <= middle + height
+  bed = station.bed else return if is_above_design { :unknown_dig } else { :unsurveyed }
+
+  is_floor = station.level?.distance == 0
+  is_ground = middle >= F64(bed)
+  if station.mud() > 0 and is_above_design and (is_ground or is_lowest_dug) {
+    return if station.is_protected { :undercut } else if is_floor { :floor } else { :side }
+  }
+
+  if is_ground { return :ground }
+  if is_floor and is_lowest_dug { return :deep_enough }
+  if station.is_protected { :strip } else if middle < 0.0 { :blank } else { :water }
+}
+
+fn draw_distances(edit frame: Frame, length: F64) {
+  (row, width) = (frame.rows - 1, frame.columns - axis_width)
+  frame.put(axis_width, row, "A", Style { color: :cyan })
+  frame.put(frame.columns - 1, row, "B", Style { color: :cyan })
+  if length == 0.0 { return }
+
+  // The marks are a round distance apart, with room for their labels.
+  least = length * 10.0 / F64(width)
+  power = 10.0.pow(least.log10().floor())
+  spacing = power * ([1.0, 2.0, 5.0].first_where(step => step * power >= least) else 10.0)
+  for count in 1..width {
+    distance = spacing * F64(count)
+    (column, label) =
+      ((distance / length * F64(width)).to_int_clamped(), "╵{distance.round_to(4)} m")
+    if column + label.char_count() >= width { return }
+    frame.put(axis_width + column, row, label, Style { dim: true })
+  }
+}
