@@ -3,7 +3,7 @@ import ./design { Corner, Cut, Item, Line }
 import ./form { Form }
 import ./project { Project }
 import ./sketch { Refusal, Shape, Sketch, Tool }
-import ./units { Depth, Meters, Ratio, Slope }
+import ./units { Coordinate, Depth, Meters, Ratio, Slope }
 import ./viewport { MapSize, Viewport }
 
 pub type Command =
@@ -11,6 +11,7 @@ pub type Command =
   | zoom_in
   | zoom_out
   | fit
+  | ask_destination
   | cycle(Int)
   | draw(Tool)
   | add_point
@@ -36,6 +37,8 @@ pub data App {
   mode: Mode = :browsing,
   // A position among the design's items, if it has any.
   selected: Size = 0,
+  // The coordinates that are being typed, over the map or a sketch.
+  destination: Text? = none,
   section: Line? = none,
   // The item that the sketch or the form will replace, or none if it's for a new one.
   replacing: Size? = none,
@@ -63,16 +66,42 @@ pub fn App.run(edit self, command: Command, size: MapSize) {
     :zoom_in => @viewport.zoom_in(size)
     :zoom_out => @viewport.zoom_out(size)
     :fit => @viewport.fit()
+    :ask_destination => @destination = ""
     :cancel => @cancel()
     else => @act(command) catch refusal { @notice = refusal.message }
   }
 
+  @follow_cursor()
+}
+
+fn App.follow_cursor(edit self) {
   if edit @mode is :sketching(sketch) { sketch.move_held(@viewport.cursor) }
+}
+
+pub fn App.go_to_destination(edit self) {
+  corner = read_corner(@destination else return) else {
+    @notice = "Type an easting and a northing in meters, as in 402250 5712235.5."
+    return
+  }
+
+  @notice.clear()
+  @destination = none
+  @viewport.cursor = corner
+  @follow_cursor()
+}
+
+fn read_corner(text: Str) -> Corner? {
+  [east, north] = text.words().list() else return none
+  Corner {
+    east: try Coordinate.of(try Meters.read(east.trim_suffix(","))),
+    north: try Coordinate.of(try Meters.read(north)),
+  }
 }
 
 // Closing a new shape's form goes back to its sketch, so that the drawing isn't lost.
 pub fn App.cancel(edit self) {
   @notice.clear()
+  if @destination.take() is not none { return }
   if @mode is :filling(form) and @replacing is none { return @resume_sketch(form.shape) }
   @back_to_map()
 }

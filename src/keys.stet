@@ -1,6 +1,6 @@
 // What each key does on the map.
 import extra/tui { Event, Key }
-import ./app { Command, Mode }
+import ./app { App, Command }
 
 // How many pixels the cursor moves with Shift.
 const stride = 10
@@ -27,6 +27,7 @@ table plain_command(key: Key) -> Command? {
   :char('+') or :char('=') => :zoom_in
   :char('-')               => :zoom_out
   :char('f')               => :fit
+  :char('g')               => :ask_destination
   :char('x')               => :draw(:section)
   :char('X')               => :hide_section
   :char('e')               => :change_numbers
@@ -53,6 +54,7 @@ table plain_command(key: Key) -> Command? {
 
 pub const help = """
   Arrows, h j k l  Move the cursor. With Shift, ten steps
+  g                Go to exact coordinates, even while drawing
   + -  f           Zoom in and out, and fit the survey
   c                Draw a channel's center line, from the cursor
   b                Draw a berth's outline. Two corners make a rectangle
@@ -67,11 +69,15 @@ pub const help = """
   q                Quit
   """
 
-pub fn hints(mode: Mode) -> Str {
-  match mode {
+pub const page_hints = "↑ ↓ scroll  Esc back"
+
+pub fn hints(app: App) -> Str {
+  if app.destination is not none { return "Enter go  Esc cancel" }
+  match app.mode {
     :browsing => "c channel  b berth  p quay  x section  Tab select  r report  ? help  q quit"
-    :sketching(_) => "Space add point  Backspace remove  Tab next point  Enter finish  Esc cancel"
+    :sketching(_) =>
+      "Space add point  Bksp remove  Tab next point  g go to  Enter finish  Esc cancel"
     :filling(_) => "Type to replace a value  Tab next field  Enter accept  Esc cancel"
-    :report | :help => "↑ ↓ scroll  Esc back"
+    :report | :help => page_hints
   }
 }

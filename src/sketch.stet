@@ -1,5 +1,6 @@
 // A line or an outline that's being drawn. One of its points is held, and follows the cursor.
 import ./design { Corner, Cut, Item, Line, Outline }
+import ./units { Meters }
 
 pub type Tool = channel | berth | quay | section
 
@@ -47,6 +48,12 @@ pub fn Sketch.resume(shape: Shape) -> Sketch {
 }
 
 pub fn Sketch.held_corner(self) -> Corner { @corners[@held] }
+
+// Returns how far east and north the held point is from the one before it.
+pub fn Sketch.leg(self) -> (Meters, Meters) {
+  (from, to) = (@corners[if @held == 0 { 1 } else { @held - 1 }], @held_corner())
+  (to.east - from.east, to.north - from.north)
+}
 
 pub fn Sketch.move_held(edit self, to: Corner) { @corners[@held] = to }
 

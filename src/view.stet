@@ -1,21 +1,18 @@
 // Lays out the screen, and passes keys to the app.
 import extra/term_ui as ui
-import extra/tui { Style }
 import ./app { App }
 import ./design
-import ./form { Form }
+import ./dialogs
 import ./keys
 import ./picture { Ink, Look, Pixel }
-import ./pit { governing }
 import ./plan { Stroke }
 import ./project { Project }
 import ./report
 import ./section_view
 import ./sidebar
 import ./sketch { Shape }
-import ./units { Meters, depth_text, plain }
-import ./viewport { MapSize, Window }
-import ./volumes { mud_above }
+import ./status
+import ./viewport { MapSize }
 
 // This runs again after every key, so it changes the app only inside a handler.
 pub fn show(edit app: App, look: Look) {
@@ -30,7 +27,7 @@ pub fn show(edit app: App, look: Look) {
 // Returns true when the user closes it.
 fn show_page(title: Str, contents: fn()) -> Bool {
   ui.panel(title, height: :fill, padding: (1, 0), () => ui.scroll(title, contents))
-  ui.label(keys.hints(:report))
+  ui.label(keys.page_hints)
   ui.is_pressed(:escape) or ui.is_pressed(:char('q'))
 }
 
@@ -68,65 +65,31 @@ fn show_desk(edit app: App, columns: Size, rows: Size, look: Look) {
   })
 
   if line is some(points) { section_view.show(app.project, points, section_rows, look) }
-  if app.save_problem is some(problem) {
-    ui.label(" Not saved: {problem}", style: Style { color: :red, reverse: true, bold: true })
-  } else {
-    ui.label(readout(app, window), style: Style { reverse: true })
-  }
+  status.show(app, window.scale)
+  take_keys(edit app, size)
+}
 
-  if edit app.mode is :filling(form) {
-    ui.label(keys.hints(:filling(form)))
-    match show_form(edit form, app.notice) {
+// The keys go to a dialog if one is open, and otherwise to the map.
+fn take_keys(edit app: App, size: MapSize) {
+  if edit app.destination is some(typed) {
+    match dialogs.ask_destination(edit typed, app.notice) {
+      :open => {}
+      :accepted => app.go_to_destination()
+      :canceled => app.cancel()
+    }
+  } else if edit app.mode is :filling(form) {
+    match dialogs.ask_numbers(edit form, app.notice) {
       :open => {}
       :accepted => app.submit()
       :canceled => app.cancel()
     }
-
-    return
+  } else {
+    if app.mode is :browsing and ui.is_pressed(:char('q')) { ui.quit() }
+    ui.intercept_keys(event => {
+      app.run(keys.command_for(event) else return false, size)
+      true
+    })
   }
-
-  ui.label(
-    if app.notice.is_empty() { keys.hints(app.mode) } else { app.notice },
-    style: notice_style(app),
-  )
-  if app.mode is :browsing and ui.is_pressed(:char('q')) { ui.quit() }
-  ui.intercept_keys(event => {
-    app.run(keys.command_for(event) else return false, size)
-    true
-  })
-}
-
-const alert = Style { color: :yellow, bold: true }
-
-fn notice_style(app: App) -> Style {
-  if app.notice.is_empty() { Style {} } else { alert }
-}
-
-type Answer = open | accepted | canceled
-
-fn show_form(edit form: Form, problem: Str) -> Answer {
-  var answer = Answer.open
-  title = match form.shape {
-    :channel(_) => "Channel"
-    :berth(_) => "Berth"
-    :quay(_) => "Protected quay"
-  }
-
-  ui.dialog("form", title, () => {
-    for edit entry in form.entries {
-      ui.row(() => {
-        ui.label(entry.field.label, width: :fixed(21))
-        if ui.text_input(entry.field.name, edit entry.typed, placeholder: entry.usual) {
-          answer = :accepted
-        }
-      })
-    }
-
-    if not problem.is_empty() { ui.text(problem, style: alert) }
-    if ui.is_pressed(:escape) { answer = :canceled }
-  })
-
-  answer
 }
 
 fn strokes(app: App) -> List<Stroke> {
@@ -143,17 +106,4 @@ fn shape_strokes(app: App) -> List<Stroke> {
       [Stroke { points: design.points(Shape.of(item).path()), ink: :selected }]
     }
   }
-}
-
-// Says what's under the cursor.
-fn readout(app: App, window: Window) -> Text {
-  cursor = app.viewport.cursor
-  bed = app.project.survey.bed_at(cursor.point())
-  var text = " E {plain(cursor.east)} N {plain(cursor.north)}  step {plain(window.scale)} m  "
-  text += if bed is some(depth) { "bed {depth_text(depth)}" } else { "unsurveyed" }
-  ruling = governing(app.project.estimate.pits, cursor.point()) else return text
-  mud = if bed is some(depth) { mud_above(ruling.level, depth) } else { 0 }
-  if mud > 0 { text += "  dig {depth_text(Meters.units(mud))}" }
-  if mud == 0 and bed is not none and ruling.level.distance > 0 { return text }
-  "{text}  design {depth_text(ruling.level.depth)} ({app.project.design.cuts[ruling.pit].name})"
 }

@@ -151,3 +151,12 @@ test "a section follows the cursor, stays as the design changes, and can be hidd
   expect desk.press("e\t6\r").contains("43.0 m² to dig")
   expect not desk.press("X").contains("Section")
 }
+
+test "points can be given exactly, and each leg is measured" {
+  var desk = Desk.new()
+  expect desk.press("g12 north\r").contains("Type an easting")
+  expect desk.press("\x1bg21, 33\rbg61 63\r").contains("leg 50.0 m (40 E, 30 N)")
+  _ = desk.press("g\x1b\r\r")
+  expect desk.app.project.design.cuts == [berth("Berth 1", (21, 33), (61, 63), 10, 3)]
+  expect desk.press("g-0.125 99999999\r").contains("E -0.125 N 99999999")
+}

@@ -1,0 +1,52 @@
+// The two lines at the foot of the screen: what's under the cursor, and which keys to press.
+import extra/term_ui as ui
+import extra/tui { Style }
+import ./app { App }
+import ./geometry { Point }
+import ./keys
+import ./pit { governing }
+import ./project { Project }
+import ./sketch { Sketch }
+import ./units { Meters, depth_text, plain }
+import ./volumes { mud_above }
+
+pub const alert = Style { color: :yellow, bold: true }
+
+// `step` is how far the cursor moves at a key.
+pub fn show(app: App, step: Meters) {
+  if app.save_problem is some(problem) {
+    ui.label(" Not saved: {problem}", style: Style { color: :red, reverse: true, bold: true })
+  } else {
+    ui.label(readout(app, step), style: Style { reverse: true })
+  }
+
+  // A dialog shows the notice itself.
+  if app.notice.is_empty() or app.mode is :filling(_) or app.destination is not none {
+    ui.label(keys.hints(app))
+  } else {
+    ui.label(app.notice, style: alert)
+  }
+}
+
+fn readout(app: App, step: Meters) -> Text {
+  (cursor, project) = (app.viewport.cursor, app.project)
+  bed = project.survey.bed_at(cursor.point())
+  ground = if bed is some(depth) { "bed {depth_text(depth)}" } else { "unsurveyed" }
+  rest = if app.mode is :sketching(sketch) { leg(sketch) } else { digging(project, cursor.point()) }
+  " E {plain(cursor.east)} N {plain(cursor.north)}  step {plain(step)} m  {ground}  {rest}"
+}
+
+fn leg(sketch: Sketch) -> Text {
+  (east, north) = sketch.leg()
+  "leg {F64(east).hypot(F64(north)).to_fixed(1)} m ({plain(east)} E, {plain(north)} N)"
+}
+
+fn digging(project: Project, point: Point) -> Text {
+  ruling = governing(project.estimate.pits, point) else return ""
+  wanted = "design {depth_text(ruling.level.depth)} ({project.design.cuts[ruling.pit].name})"
+  mud = mud_above(ruling.level, project.survey.bed_at(point) else return wanted)
+  if mud > 0 { return "dig {depth_text(Meters.units(mud))}  {wanted}" }
+
+  // A side that's above the bed is only open water.
+  if ruling.level.distance == 0 { wanted } else { "" }
+}
