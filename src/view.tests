@@ -160,3 +160,65 @@ test "points can be given exactly, and each leg is measured" {
   expect desk.app.project.design.cuts == [berth("Berth 1", (21, 33), (61, 63), 10, 3)]
   expect desk.press("g-0.125 99999999\r").contains("E -0.125 N 99999999")
 }
+
+// The first of these draw whole shapes, so that the single keys have something to work on.
+const strokes_to_try: List<Text> = [
+  "bLK\r\r",
+  "cH J\r\r",
+  "pL\r\r",
+  "xJ\r",
+  "g99999999 -99999999\r",
+  "\t12000\t1000\r",
+  "h",
+  "K",
+  "L",
+  "+",
+  "-",
+  "f",
+  "g",
+  "c",
+  "b",
+  "p",
+  "x",
+  "X",
+  "e",
+  "m",
+  "d",
+  "u",
+  "U",
+  "]",
+  "<",
+  "r",
+  "?",
+  " ",
+  "\t",
+  "\r",
+  "\x7f",
+  "\x1b",
+  "\x1b[Z",
+  "\x1b[6~",
+  "7",
+  "é",
+]
+
+type Choices = List<u8> where it.size <= 40
+type Side = Int where 0 <= it <= 50
+
+test "no keys break it at any size, and undo always leads back to the start" (
+  choices: Choices,
+  columns: Side,
+  rows: Side,
+) {
+  var desk = Desk {
+    app: App.new(Project.new(bed(200, 20, (_, _) => 5), pocket_by_quay())),
+    session: ui.Session.new((columns, rows / 2)),
+  }
+
+  for choice in choices {
+    _ = desk.press(strokes_to_try[choice % strokes_to_try.size])
+    expect desk.app.selected < max(desk.app.project.design.item_count(), 1)
+  }
+
+  while desk.app.project.undo() {}
+  expect desk.app.project.design == pocket_by_quay()
+}
