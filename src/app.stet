@@ -2,6 +2,7 @@
 import ./design { Corner, Cut, Item, Line }
 import ./form { Form }
 import ./project { Project }
+import ./report
 import ./sketch { Refusal, Shape, Sketch, Tool }
 import ./units { Coordinate, Depth, Meters, Ratio, Slope }
 import ./viewport { MapSize, Viewport }
@@ -50,7 +51,8 @@ pub data App {
 
 pub fn App.new(take project: Project) -> App {
   viewport = Viewport.new(project.survey.grid.bounds())
-  App { project, viewport }
+  notice = report.doubt(project.survey.value) else ""
+  App { project, viewport, notice }
 }
 
 // A section follows the cursor while it's being drawn.

@@ -63,7 +63,8 @@ pub const help = """
   Tab, Shift-Tab   Select the next or the previous cut or quay
   e, Enter         Edit its name and numbers
   m                Move, add or remove its points
-  [ ]  < >         Make it 0.1 m shallower or deeper, or its sides steeper or flatter
+  [ ]              Make it 0.1 m shallower or deeper
+  < >              Make its sides steeper or flatter
   d  u  U          Delete it, undo and redo
   r                Show the report
   q                Quit

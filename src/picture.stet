@@ -4,35 +4,32 @@ import extra/tui { Color, Frame, Style }
 // Without enough colors, a character shows the glyph of one of its pixels.
 pub type Look = colors | glyphs
 
-// Of two inks in one character, the later one gives the glyph.
-pub table Ink | glyph: Str | meaning: Str            | light: (u8, u8, u8) | dark: (u8, u8, u8) {
-  blank       | " "        | "off the survey"        | (12, 12, 16)        | (12, 12, 16)
-  water       | "."        | "bed, darker if deeper" | (150, 205, 235)     | (10, 40, 120)
-  land        | "^"        | "above datum"           | (140, 155, 115)     | (140, 155, 115)
-  ground      | "%"        | "ground that stays"     | (95, 80, 65)        | (95, 80, 65)
-  unsurveyed  | "'"        | "unsurveyed"            | (85, 85, 85)        | (85, 85, 85)
-  strip       | "/"        | "protected strip"       | (175, 150, 215)     | (175, 150, 215)
-  deep_enough | "_"        | "floor, deep enough"    | (60, 170, 150)      | (60, 170, 150)
-  side        | ":"        | "side slope to dig"     | (250, 240, 160)     | (230, 185, 60)
-  floor       | "#"        | "floor to dig"          | (235, 150, 60)      | (165, 80, 20)
-  unknown_dig | "?"        | "unsurveyed, in a cut"  | (235, 70, 220)      | (235, 70, 220)
-  quay        | "="        | "quay face"             | (45, 25, 75)        | (45, 25, 75)
-  selected    | "*"        | "selected"              | (255, 255, 255)     | (255, 255, 255)
-  section     | "x"        | "section line"          | (0, 255, 255)       | (0, 255, 255)
-  undercut    | "!"        | "dug in a strip"        | (235, 25, 25)       | (235, 25, 25)
-  sketch      | "o"        | "being drawn"           | (90, 255, 90)       | (90, 255, 90)
+// Of two inks in one character, the later one gives the glyph. The shades go from light to dark,
+// and are numbers in the terminal's palette of 256.
+pub table Ink | glyph: Str | meaning: Str            | shades: [u8] {
+  blank       | " "        | "off the survey"        | [233]
+  water       | "."        | "bed, darker if deeper" | [153, 117, 75, 39, 33, 27, 26, 20, 19, 18]
+  land        | "^"        | "above datum"           | [107]
+  ground      | "%"        | "ground that stays"     | [95]
+  unsurveyed  | "'"        | "unsurveyed"            | [240]
+  strip       | "/"        | "protected strip"       | [183]
+  deep_enough | "_"        | "floor, deep enough"    | [36]
+  side        | ":"        | "side slope to dig"     | [229, 228, 227, 226, 220]
+  floor       | "#"        | "floor to dig"          | [215, 208, 172, 166, 130]
+  unknown_dig | "?"        | "unsurveyed, in a cut"  | [201]
+  quay        | "="        | "quay face"             | [54]
+  selected    | "*"        | "selected"              | [231]
+  section     | "x"        | "section line"          | [51]
+  undercut    | "!"        | "dug in a strip"        | [196]
+  sketch      | "o"        | "being drawn"           | [46]
 }
 
-// `shade` runs from 0 for the ink's light color to 1 for its dark one.
+// `shade` runs from 0 for the ink's lightest color to 1 for its darkest.
 pub data Pixel { ink: Ink, shade: F64 = 0.0 }
 
-pub fn Pixel.color(self) -> Color {
-  (light, dark) = (@ink.light, @ink.dark)
-  :rgb(@mix(light.0, dark.0), @mix(light.1, dark.1), @mix(light.2, dark.2))
-}
-
-fn Pixel.mix(self, light: u8, dark: u8) -> u8 {
-  u8((F64(light) + (F64(dark) - F64(light)) * @shade).to_int_clamped(0, 255))
+fn Pixel.color(self) -> Color {
+  shades = @ink.shades
+  :numbered(shades[(@shade * F64(shades.size)).to_int_clamped(0, shades.size - 1)])
 }
 
 // Returns the character for these two pixels.

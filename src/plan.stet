@@ -94,5 +94,5 @@ pub fn mark_ends(edit frame: Frame, window: Window, line: [Point]) {
 // The cursor is a pixel tall, so its glyph says which half of the character it's in.
 pub fn mark_cursor(edit frame: Frame, window: Window, cursor: Point) {
   glyph = if window.pixel(cursor).1 % 2 == 0 { "┴" } else { "┬" }
-  mark(edit frame, window, cursor, glyph, Style { bold: true, reverse: true })
+  mark(edit frame, window, cursor, glyph, Style { color: :green, bold: true, reverse: true })
 }

@@ -53,23 +53,27 @@ fn depth_range(stations: [Station]) -> (F64, F64) {
   (top, bottom)
 }
 
-// `upper` is the depth of the pixel's top edge. The design shows in the pixel that holds it,
-// however thin the mud is.
+// `upper` is the depth of the pixel's top edge. Mud shows in the bed's top pixel, however thin it
+// is.
 fn ink_at(station: Station, upper: F64, height: F64) -> Ink {
   middle = upper + height / 2.0
   design = station.level.map(level => F64(level.depth))
   is_above_design = design is some(depth) and middle < depth
-  is_lowest_dug = is_above_design and design is some(depth) and depth <= middle + height
-  bed = station.bed else return if is_above_design { :unknown_dig } else { :unsurveyed }
+  bed = F64(station.bed else return if is_above_design { :unknown_dig } else { :unsurveyed })
 
   is_floor = station.level?.distance == 0
-  is_ground = middle >= F64(bed)
-  if station.mud() > 0 and is_above_design and (is_ground or is_lowest_dug) {
+  if middle >= bed {
+    if station.mud() == 0 or not (is_above_design or middle < bed + height) { return :ground }
     return if station.is_protected { :undercut } else if is_floor { :floor } else { :side }
   }
 
-  if is_ground { return :ground }
-  if is_floor and is_lowest_dug { return :deep_enough }
+  if is_floor
+      and design is some(depth)
+      and middle < depth <= middle + height
+      and station.mud() == 0 {
+    return :deep_enough
+  }
+
   if station.is_protected { :strip } else if middle < 0.0 { :blank } else { :water }
 }
 

@@ -68,7 +68,7 @@ fn show_warnings(project: Project) {
   undercuts = project.estimate.undercuts
   if undercuts.is_empty() { return }
   ui.separator()
-  ui.label("{undercuts.size.with_noun("warning", "warnings")}, in full at r", style: danger)
+  ui.label("{undercuts.size.with_noun("warning", "warnings")} (r for details)", style: danger)
   ui.column(height: :at_most(6), () => {
     for undercut in undercuts { ui.text(report.headline(project.design, undercut)) }
   })

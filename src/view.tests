@@ -161,6 +161,12 @@ test "points can be given exactly, and each leg is measured" {
   expect desk.press("g-0.125 99999999\r").contains("E -0.125 N 99999999")
 }
 
+test "a survey that looks upside down is doubted at the start" {
+  var desk = Desk.new()
+  desk.app = App.new(Project.new(bed(20, 1, (_, _) => -5), Design {}))
+  expect desk.press("").contains("--elevations")
+}
+
 // The first of these draw whole shapes, so that the single keys have something to work on.
 const strokes_to_try: List<Text> = [
   "bLK\r\r",
