@@ -15,13 +15,29 @@ pub type Pit {
   pub readonly slope: Slope,
   // The sides end at this depth, as there's no ground above it.
   pub readonly top: Depth,
-  // How many meters the sides spread on their way to `top`.
+  // How many meters the sides spread on their way to `top`, rounded up to a whole millimeter.
   pub readonly reach: F64,
 }
+  claim @reach == F64(run_between(@depth, @top, @slope)) / 1000.0
 
 pub fn Pit.new(cut: Cut, top: Depth) -> Pit {
-  reach = max(F64(cut.depth) - F64(top), 0.0) * F64(cut.slope)
+  claim result.is_of(cut) and result.top == top
+
+  reach = F64(run_between(cut.depth, top, cut.slope)) / 1000.0
   Pit { floor: cut.floor.region(), depth: cut.depth, slope: cut.slope, top, reach }
+}
+
+// Whether it has this cut's floor, depth and slope.
+pub spec fn Pit.is_of(self, cut: Cut) -> Bool {
+  identical(@floor, cut.floor.region()) and @depth == cut.depth and @slope == cut.slope
+}
+
+// Returns the first whole millimeter at which a side has risen from `depth` to `top`.
+fn run_between(depth: Depth, top: Depth, slope: Slope) -> Distance {
+  spec height = max(depth.units - top.units, 0)
+  claim 100 * (result - 1) < height * slope.units <= 100 * result
+
+  (max(depth.units - top.units, 0) * slope.units).ceil_div(100)
 }
 
 // Returns how many millimeters a side rises over this distance.
@@ -32,9 +48,14 @@ fn rise(distance: Distance, slope: Slope) -> Int {
   (200 * distance + slope.units) / (2 * slope.units)
 }
 
+// The slope rule: how many millimeters deep a cut is at this distance from its floor.
+pub spec fn sloped_depth(floor: Depth, slope: Slope, distance: Distance) -> Int {
+  floor.units - rise(distance, slope)
+}
+
 // Returns the level this far from the floor, or none where the side has risen clear of all ground.
 pub fn Pit.level_after(self, distance: Distance) -> Level? {
-  spec wanted = @depth.units - rise(distance, @slope)
+  spec wanted = sloped_depth(@depth, @slope, distance)
   claim (result is not none) == (wanted > @top.units)
   claim if result is some(level) { level.depth.units == wanted and level.distance == distance }
 
@@ -56,15 +77,49 @@ pub proof fn sides_only_rise(pit: Pit, near: Distance, far: Distance) {
   }
 }
 
+pub spec fn nearest_millimeter(meters: F64) -> Distance {
+  (meters * 1000.0).round().to_int_clamped(0, 100_000_000_000)
+}
+
+// The slope rule gives no level beyond a pit's reach, so nothing is lost by not looking there.
+pub proof fn nothing_is_beyond_reach(pit: Pit, meters: F64) {
+  require meters > pit.reach
+
+  claim pit.level_after(nearest_millimeter(meters)) is none
+
+  spec run = run_between(pit.depth, pit.top, pit.slope)
+  prove 0.0 <= pit.reach <= 1e9
+  prove if meters <= 1e10 { meters * 1000.0 >= F64(run) - 0.25 }
+  prove if meters <= 1e10 { (meters * 1000.0).round() >= F64(run) }
+  prove if meters <= 1e10 { nearest_millimeter(meters) >= run }
+  prove if meters > 1e10 { meters * 1000.0 >= 1e12 }
+  prove if meters > 1e10 { nearest_millimeter(meters) >= run }
+  prove nearest_millimeter(meters) >= run
+  prove pit.level_after(run) is none
+  sides_only_rise(pit, run, nearest_millimeter(meters))
+}
+
 // The same as `level_after`, for a distance in meters.
 pub fn Pit.level_beyond(self, meters: F64) -> Level? {
-  if meters > @reach { return none }
+  claim result == @level_after(nearest_millimeter(meters))
+
+  if meters > @reach {
+    proof nothing_is_beyond_reach(self, meters)
+    return none
+  }
+
   distance =
     (meters * 1000.0).round().to_int(0, 100_000_000_000) else panic("a pit's reach is a Distance")
   @level_after(distance)
 }
 
 pub fn Pit.level_at(self, point: Point) -> Level? {
+  // It's the slope rule's level for the distance that's measured, looking as far as the reach.
+  claim match @floor.distance_within(point, @reach) {
+    some(meters) => result == @level_after(nearest_millimeter(meters))
+    none => result is none
+  }
+
   @level_beyond(try @floor.distance_within(point, @reach))
 }
 

@@ -33,6 +33,12 @@ test "any depth and slope can be spread" (depth: Depth, slope: Slope, top: Depth
 
   // Distances are in whole millimeters, so the side is clear at the first one from its reach on.
   expect pit.level_after((pit.reach * 1000.0).ceil().to_int_clamped()) is none
-  expect pit.level_beyond(pit.reach) is none or pit.slope.units % 100 != 0
+  expect pit.level_beyond(pit.reach) is none
   expect (pit.level_beyond(0.0) is not none) == (depth > top)
+}
+
+test "ground that's higher somewhere else doesn't change a level" {
+  // The side meets datum 100.4 mm out, and this spot's distance rounds to 100 mm.
+  pit = Pit.new(berth("B", (0, 0), (50, 20), 10.04, 0.01), top: each(0, -3))
+  expect depth_at(pit, 50.10045, 10.0) == 0.04
 }
