@@ -138,6 +138,13 @@ pub fn governing(pits: [Pit], point: Point) -> Ruling? {
     }
   }
 
+  // A tie goes to the pit that was drawn first.
+  claim if result is some(ruling) {
+    every at in 0..ruling.pit {
+      if pits[at].level_at(point) is some(level) { level.depth < ruling.level.depth }
+    }
+  }
+
   var deepest: Ruling? = none
   for index, pit in pits {
     level = pit.level_at(point) else continue

@@ -65,6 +65,38 @@ spec fn is_blind(survey: Survey, pits: [Pit], cell: Int) -> Bool {
     and any at in 0..pits.size { pits[at].level_at(survey.grid.center(cell)) is not none }
 }
 
+// The level in this cell, if this is the pit that governs there.
+spec fn level_under(survey: Survey, pits: [Pit], pit: Int, cell: Int) -> Level? {
+  if not (0 <= cell < survey.soundings.size) { return none }
+  ruling = try governing(pits, survey.grid.center(cell))
+  if ruling.pit == pit { ruling.level } else { none }
+}
+
+// What one cell owes to one pit's tally.
+spec data Share { floor_mud: Int, slope_mud: Int, is_dug: Bool, is_unsurveyed: Bool, spread: Int }
+
+spec fn share_of(survey: Survey, pits: [Pit], pit: Int, cell: Int) -> Share {
+  nothing = Share { floor_mud: 0, slope_mud: 0, is_dug: false, is_unsurveyed: false, spread: 0 }
+  level = level_under(survey, pits, pit, cell) else return nothing
+  bed = survey.soundings[cell] else return Share { ..nothing, is_unsurveyed: true }
+  mud = level.depth.units - bed.units
+  if mud <= 0 { return nothing }
+  if level.distance == 0 { return Share { ..nothing, is_dug: true, floor_mud: mud } }
+  Share { ..nothing, is_dug: true, slope_mud: mud, spread: level.distance }
+}
+
+// Whether the tally holds just this pit's share of the first `count` cells.
+spec fn Tally.is_share(self, survey: Survey, pits: [Pit], pit: Int, count: Int) -> Bool {
+  cells = range_list(0, count)
+  @floor_mud == cells.sum(cell => share_of(survey, pits, pit, cell).floor_mud)
+    and @slope_mud == cells.sum(cell => share_of(survey, pits, pit, cell).slope_mud)
+    and @dug_cells == cells.count(cell => share_of(survey, pits, pit, cell).is_dug)
+    and @unsurveyed_cells == cells.count(cell => share_of(survey, pits, pit, cell).is_unsurveyed)
+    and (every cell in 0..count { share_of(survey, pits, pit, cell).spread <= @spread })
+    and (@spread == 0
+      or any cell in 0..count { share_of(survey, pits, pit, cell).spread == @spread })
+}
+
 // Returns a tally for each pit.
 pub fn take_off(survey: Survey, pits: [Pit]) -> List<Tally> {
   spec cells = range_list(0, survey.soundings.size)
@@ -81,6 +113,9 @@ pub fn take_off(survey: Survey, pits: [Pit]) -> List<Tally> {
   claim result.sum(tally => tally.unsurveyed_cells)
     == cells.count(cell => is_blind(survey, pits, cell))
 
+  // Each pit is credited with the cells that it governs, and spreads to the furthest that's dug.
+  claim every pit, tally in result { tally.is_share(survey, pits, pit, survey.soundings.size) }
+
   var tallies = List.filled(pits.size, Tally {})
   for cell, sounding in survey.soundings {
     invariant tallies.sum(tally => tally.floor_mud + tally.slope_mud)
@@ -88,6 +123,7 @@ pub fn take_off(survey: Survey, pits: [Pit]) -> List<Tally> {
     invariant tallies.sum(tally => tally.unsurveyed_cells)
       == range_list(0, cell).count(done => is_blind(survey, pits, done))
     invariant every tally in tallies { tally.floor_mud >= 0 and tally.slope_mud >= 0 }
+    invariant every pit, tally in tallies { tally.is_share(survey, pits, pit, cell) }
 
     ruling = governing(pits, survey.grid.center(cell)) else continue
     tallies[ruling.pit].add_cell(ruling.level, sounding)

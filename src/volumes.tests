@@ -80,3 +80,18 @@ test "any rectangles on any bed match a plain model, in either order" (
   expect total(survey, cuts).is_near(expected, 24.0 * 24.0 * 0.001)
   expect total(survey, cuts.reversed()) == total(survey, cuts)
 }
+
+test "each of many cuts gets its own mud" {
+  cuts = List.filled_by(6, at => berth("B", (30 * at, 9), (30 * at + 10, 19), Meters(6 + at), 0.01))
+  expect tallies(level_bed(), cuts).map(tally => tally.floor_mud / 100_000) == [1, 2, 3, 4, 5, 6]
+}
+
+test "a cut's spread is to its furthest dug cell, whichever side that's on" {
+  // The sides spread 12 m into the shoal, and 3 m elsewhere.
+  (west, south) = each((90, 110), (90, 70), (70, 90), (110, 90))
+  survey = bed(200, 1, (x, y) => {
+    if west <= x < west + 20 and south <= y < south + 20 { 5 } else { 8 }
+  })
+
+  expect tallies(survey, [berth("B", (90, 90), (110, 110), 9, 3)])[0].spread == 11_500
+}
