@@ -1,9 +1,10 @@
 // All that follows from a design on a survey.
-import ./design { Design }
+import ./design { Cut, Design }
 import ./geometry { Region }
-import ./pit { Pit }
+import ./pit { Distance, Pit, sloped_depth }
 import ./survey { Survey }
 import ./undercut { Undercut, find_undercuts }
+import ./units { Depth }
 import ./volumes { Tally, take_off }
 
 // The pits and tallies are in the order of the design's cuts, and the strips in that of its quays.
@@ -14,7 +15,34 @@ pub data Estimate {
   undercuts: List<Undercut>,
 }
 
+// Whether the pit has the cut's depth at every distance where that's below this bed.
+spec fn digs_up_to(pit: Pit, cut: Cut, bed: Depth) -> Bool {
+  every distance: Distance {
+    wanted = sloped_depth(cut.depth, cut.slope, distance)
+    if wanted > bed.units { pit.level_after(distance)?.depth.units == wanted }
+  }
+}
+
 pub fn Estimate.of(survey: Survey, design: Design) -> Estimate {
+  // No cut or quay is left out, or mixed up with another.
+  claim result.pits.size == design.cuts.size and result.strips.size == design.quays.size
+  claim every at, cut in design.cuts { result.pits[at].is_of(cut) }
+  claim every at, quay in design.quays { identical(result.strips[at], quay.strip()) }
+
+  // The figures are those of all the pits and all the strips, on this survey.
+  claim result.tallies == take_off(survey, result.pits)
+  claim identical(result.undercuts, find_undercuts(survey, result.pits, result.strips))
+
+  // Where nobody has sounded, slopes are carried up to datum or the highest sounding.
+  claim every pit in result.pits { pit.top == survey.top }
+
+  // A slope never stops while it's still below some ground, even if that ground is above datum.
+  claim every at, cut in design.cuts {
+    every sounding in survey.soundings {
+      if sounding is some(bed) { digs_up_to(result.pits[at], cut, bed) }
+    }
+  }
+
   pits = design.cuts.map(cut => Pit.new(cut, survey.top))
   strips = design.quays.map(quay => quay.strip())
   tallies = take_off(survey, pits)

@@ -62,12 +62,16 @@ pub type Survey {
   pub readonly deepest: Depth,
   pub readonly is_mostly_dry: Bool,
 }
+  // No ground is above `top`, and `top` is no higher than it has to be.
+  claim @top <= 0
+  claim every sounding in @soundings {
+    if sounding is some(depth) { depth >= @top }
+  }
+  claim @top == 0 or any sounding in @soundings { sounding == @top }
 
 pub fn Survey.new(grid: Grid, take soundings: List<Depth?>) -> Survey {
   require soundings.size == grid.columns * grid.rows
-  claim every sounding in result.soundings {
-    if sounding is some(depth) { depth >= result.top }
-  }
+  claim identical(result.grid, grid) and result.soundings == soundings
 
   var top: Depth = 0, deepest: Depth = 0
   for sounding in soundings {

@@ -34,6 +34,11 @@ pub fn find_undercuts(survey: Survey, pits: [Pit], strips: [Region]) -> List<Und
     found.cut < pits.size and found.quay < strips.size and not found.intrusion.is_clear()
   }
 
+  // What's said of a pair is what the check found for that pair.
+  claim every found in result {
+    identical(found.intrusion, intrusion_of(survey, pits[found.cut], strips[found.quay]))
+  }
+
   var undercuts = List<Undercut>()
   for cut, pit in pits {
     for quay, strip in strips {
