@@ -101,14 +101,67 @@ pub fn is_simple_outline(corners: [Point]) -> Bool {
   true
 }
 
+// Three points in a row on a line. Its outside is the wedge of ground that's past the end of the
+// first leg, and short of the start of the second.
+data Bend { before: Point, at: Point, after: Point }
+
+// This is positive if the point lies on the same side of the bend as the leg that leads to `end`.
+fn Bend.along(self, end: Point, point: Point) -> F64 {
+  (end.x - @at.x) * (point.x - @at.x) + (end.y - @at.y) * (point.y - @at.y)
+}
+
+fn Bend.has_outside(self, point: Point) -> Bool {
+  @along(@before, point) <= 0.0 and @along(@after, point) <= 0.0
+}
+
+// Returns the part of an edge that's on the outside.
+fn Bend.outer_part(self, edge: (Point, Point)) -> (Point, Point)? {
+  var from = edge.0, to = edge.1
+  for end in [@before, @after] {
+    (first, last) = (@along(end, from), @along(end, to))
+    if first > 0.0 and last > 0.0 { return none }
+    if first > 0.0 { from = from.toward(to, first / (first - last)) }
+    if last > 0.0 { to = to.toward(from, last / (last - first)) }
+  }
+
+  (from, to)
+}
+
 // All that's within `radius` of a polygon. One corner makes a disc, and two make a rounded bar.
-type Piece { corners: List<Point>, radius: F64, bounds: Bounds } where corners.size >= 1
+// A piece with a bend only stands for that bend's outside. Anywhere else, the legs are as near.
+type Piece { corners: List<Point>, radius: F64, bounds: Bounds, bend: Bend? = none }
+  where corners.size >= 1
 
 fn Piece.new(take corners: List<Point>, radius: F64) -> Piece {
   require not corners.is_empty()
 
   bounds = Bounds.around(corners).grown(radius)
   Piece { corners, radius, bounds }
+}
+
+// Rounds the outside of a bend. A whole disc would stick out past the end of a short leg.
+fn Piece.fan(bend: Bend, radius: F64) -> Piece {
+  at = bend.at
+  var rim: List<Point> = [at]
+  for (x, y) in [(radius, 0.0), (-radius, 0.0), (0.0, radius), (0.0, -radius)] {
+    point = Point { x: at.x + x, y: at.y + y }
+    if bend.has_outside(point) { rim.push(point) }
+  }
+
+  rim.append(square_end(at, bend.before, radius) + square_end(at, bend.after, radius))
+  Piece { corners: [at], radius, bounds: Bounds.around(rim), bend }
+}
+
+// Returns the points to the left and the right of `end`, on a leg that leads from it to `other`.
+fn square_end(end: Point, other: Point, half_width: F64) -> List<Point> {
+  scale = half_width / end.distance_to(other)
+  (x, y) = ((end.y - other.y) * scale, (other.x - end.x) * scale)
+  [Point { x: end.x + x, y: end.y + y }, Point { x: end.x - x, y: end.y - y }]
+}
+
+// Returns the part of an edge that this piece has to be measured against.
+fn Piece.facing_part(self, edge: (Point, Point)) -> (Point, Point)? {
+  if @bend is some(bend) { bend.outer_part(edge) } else { edge }
 }
 
 // Returns the ends of the side that leads to this corner.
@@ -131,6 +184,7 @@ fn Piece.encloses(self, point: Point) -> Bool {
 }
 
 fn Piece.distance_to(self, point: Point) -> F64 {
+  if @bend is some(bend) and not bend.has_outside(point) { return F64.infinity() }
   if @encloses(point) { return 0.0 }
   var nearest = F64.infinity()
   for corner in 0..@corners.size {
@@ -145,9 +199,9 @@ fn Piece.gap_to(self, other: Piece) -> F64 {
   if @encloses(other.corners[0]) or other.encloses(@corners[0]) { return 0.0 }
   var nearest = F64.infinity()
   for mine in 0..@corners.size {
-    (a, b) = @edge(mine)
+    (a, b) = other.facing_part(@edge(mine)) else continue
     for theirs in 0..other.corners.size {
-      (c, d) = other.edge(theirs)
+      (c, d) = @facing_part(other.edge(theirs)) else continue
       nearest = min(nearest, edge_gap(a, b, c, d))
     }
   }
@@ -182,19 +236,14 @@ pub fn Region.rectangle(bounds: Bounds) -> Region {
 pub fn Region.band(line: [Point], width: F64) -> Region {
   require line.size >= 2
 
+  half = width / 2.0
   var pieces = List<Piece>()
   for end in 1..line.size {
     (from, to) = (line[end - 1], line[end])
-    scale = width / 2.0 / from.distance_to(to)
-    (x, y) = ((from.y - to.y) * scale, (to.x - from.x) * scale)
-    corners: List<Point> = [
-      Point { x: from.x + x, y: from.y + y },
-      Point { x: from.x - x, y: from.y - y },
-      Point { x: to.x - x, y: to.y - y },
-      Point { x: to.x + x, y: to.y + y },
-    ]
-    pieces.push(Piece.new(corners, 0.0))
-    if end > 1 { pieces.push(Piece.new([from], width / 2.0)) }
+    pieces.push(Piece.new(square_end(from, to, half) + square_end(to, from, half), 0.0))
+    if end > 1 {
+      pieces.push(Piece.fan(Bend { before: line[end - 2], at: from, after: to }, half))
+    }
   }
 
   Region.of(pieces)

@@ -69,3 +69,10 @@ test "an outline may not cross, touch or fold back on itself" {
   expect not is_simple_outline(points([(0, 0), (10, 0), (10, 10), (5, 0), (0, 10)]))
   expect not is_simple_outline(points([(0, 0), (10, 0), (10, 0), (0, 10)]))
 }
+
+test "a bend that's near an end doesn't round that end, or reach past it" {
+  line = points(each([(0, 0), (5, 0), (100, 0)], [(0, 0), (5, 0), (105, 10)]))
+  region = Region.band(if each(true, false) { line } else { line.reversed() }, 40.0)
+  expect distance(region, -3, 0) == 3.0 and region.bounds.west == 0.0
+  expect region.gap_to(square(-15, -5, 10)) == 5.0 and square(-15, -5, 10).gap_to(region) == 5.0
+}
