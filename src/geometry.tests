@@ -1,3 +1,6 @@
+import random
+import ./model
+
 type Near = Int where -20 <= it <= 20
 
 fn at(x: Int, y: Int) -> Point { Point { x: F64(x), y: F64(y) } }
@@ -75,4 +78,52 @@ test "a bend that's near an end doesn't round that end, or reach past it" {
   region = Region.band(if each(true, false) { line } else { line.reversed() }, 40.0)
   expect distance(region, -3, 0) == 3.0 and region.bounds.west == 0.0
   expect region.gap_to(square(-15, -5, 10)) == 5.0 and square(-15, -5, 10).gap_to(region) == 5.0
+}
+
+test "every bend of a band is round" {
+  region = Region.band(points([(0, 0), (100, 0), (100, 100), (200, 100), (200, 0)]), 20.0)
+  (x, y) = each((109, -12), (91, 112), (209, 112))
+  expect distance(region, x, y) == 5.0
+}
+
+test "the distance to any floor or strip is the model's, whatever the limit" (seed: u64) {
+  var rng = random.new(seed)
+  (floor, quay) = (model.random_floor(edit rng), model.random_quay(edit rng, "Q"))
+  for _ in 0..200 {
+    point = model.random_point(edit rng)
+    for (region, expected) in [
+      (floor.region(), model.from_floor(floor, point)),
+      (quay.strip(), model.from_strip(quay, point)),
+    ] {
+      limit = expected + if rng.chance(0.5) { 1e-6 } else { 1000.0 }
+      expect region.distance_within(point, limit) is some(found) and found.is_near(expected, 1e-6)
+      expect region.distance_within(point, expected - 1e-6) is none
+    }
+  }
+}
+
+test "the gap between any floor and strip is the least that the model finds along the face" (
+  seed: u64,
+) {
+  var rng = random.new(seed)
+  (floor, quay) = (model.random_floor(edit rng), model.random_quay(edit rng, "Q"))
+  distances = model.walk(model.spots(quay.face), 0.1).map(point => model.from_floor(floor, point))
+  least = max((distances.min() else panic("it has points")) - F64(quay.strip_width), 0.0)
+  for gap in [floor.region().gap_to(quay.strip()), quay.strip().gap_to(floor.region())] {
+    expect least - 0.05 <= gap <= least + 1e-6
+  }
+}
+
+test "a floor's bounds are tight" (seed: u64) {
+  var rng = random.new(seed)
+  region = model.random_floor(edit rng).region()
+  outer = region.bounds.grown(500.0)
+  for beyond in [
+    Bounds { ..outer, east: region.bounds.west - 1.0 },
+    Bounds { ..outer, west: region.bounds.east + 1.0 },
+    Bounds { ..outer, north: region.bounds.south - 1.0 },
+    Bounds { ..outer, south: region.bounds.north + 1.0 },
+  ] {
+    expect region.gap_to(Region.rectangle(beyond)).is_near(1.0, 1e-6)
+  }
 }

@@ -1,0 +1,148 @@
+// A slow, plain version of the rules, and random harbors to try it on. It's written from SPEC.md
+// and NOTES.md, and shares none of the program's calculations, so keep it that way.
+import math { tau }
+import random { Rng }
+import ./design { Berth, Channel, Corner, Floor, Line, Outline, Quay }
+import ./geometry { Point }
+import ./units { Meters }
+
+pub fn spots(corners: [Corner]) -> List<Point> {
+  corners.map(corner => Point { x: F64(corner.east), y: F64(corner.north) })
+}
+
+pub fn apart(a: Point, b: Point) -> F64 { (a.x - b.x).hypot(a.y - b.y) }
+
+// Returns how far the point is past the start of a leg, past its end, and to one side of it.
+fn beside_leg(from: Point, to: Point, point: Point) -> (F64, F64, F64) {
+  length = apart(from, to)
+  (east, north) = ((to.x - from.x) / length, (to.y - from.y) / length)
+  along = (point.x - from.x) * east + (point.y - from.y) * north
+  (along, along - length, ((point.y - from.y) * east - (point.x - from.x) * north).abs())
+}
+
+// The distance to the nearest of a line's legs, if each is a rectangle of this half width.
+fn from_legs(line: [Point], half: F64, point: Point) -> F64 {
+  var least = F64.infinity()
+  for end in 1..line.size {
+    (past_start, past_end, aside) = beside_leg(line[end - 1], line[end], point)
+    least = min(least, max(max(-past_start, past_end), 0.0).hypot(max(aside - half, 0.0)))
+  }
+
+  least
+}
+
+fn from_channel(line: [Point], half: F64, point: Point) -> F64 {
+  var least = from_legs(line, half, point)
+  for bend in 1..line.size - 1 {
+    (_, past_end, _) = beside_leg(line[bend - 1], line[bend], point)
+    (past_start, _, _) = beside_leg(line[bend], line[bend + 1], point)
+    if past_end >= 0.0 and past_start <= 0.0 {
+      least = min(least, max(apart(line[bend], point) - half, 0.0))
+    }
+  }
+
+  least
+}
+
+// From inside an outline, the eye turns a full circle as it follows the sides.
+fn from_berth(outline: [Point], point: Point) -> F64 {
+  ring = outline + [outline[0]]
+  var turned = 0.0
+  for end in 1..ring.size {
+    (a, b) = (ring[end - 1].x - point.x, ring[end - 1].y - point.y)
+    (c, d) = (ring[end].x - point.x, ring[end].y - point.y)
+    turned += (a * d - b * c).atan2(a * c + b * d)
+  }
+
+  if turned.abs() > tau / 2.0 { 0.0 } else { from_legs(ring, 0.0, point) }
+}
+
+pub fn from_floor(floor: Floor, point: Point) -> F64 {
+  match floor {
+    :channel(channel) => from_channel(spots(channel.center_line), F64(channel.width) / 2.0, point)
+    :berth(berth) => from_berth(spots(berth.outline), point)
+  }
+}
+
+pub fn from_strip(quay: Quay, point: Point) -> F64 {
+  max(from_legs(spots(quay.face), 0.0, point) - F64(quay.strip_width), 0.0)
+}
+
+// Returns points all along a line, no further apart than `step`.
+pub fn walk(line: [Point], step: F64) -> List<Point> {
+  var points: List<Point> = [line[0]]
+  for end in 1..line.size {
+    (from, to) = (line[end - 1], line[end])
+    count = (apart(from, to) / step).ceil().to_int() else panic("a leg is short")
+    for at in 1..=count {
+      share = F64(at) / F64(count)
+      points.push(Point {
+        x: from.x + (to.x - from.x) * share,
+        y: from.y + (to.y - from.y) * share,
+      })
+    }
+  }
+
+  points
+}
+
+// Random things lie in a square of this many meters, with its south-west corner at `origin`.
+const side = 60
+const origin = Corner { east: 402_000, north: -5_712_000 }
+
+fn random_meters(edit rng: Rng, low: Int, high: Int) -> Meters {
+  Meters.units(rng.between(1000 * low, 1000 * high))
+}
+
+fn random_corner(edit rng: Rng) -> Corner {
+  Corner {
+    east: origin.east + random_meters(edit rng, 0, side),
+    north: origin.north + random_meters(edit rng, 0, side),
+  }
+}
+
+// It may be outside the square.
+pub fn random_point(edit rng: Rng) -> Point {
+  Point {
+    x: F64(origin.east) + (rng.float() * 2.0 - 0.5) * F64(side),
+    y: F64(origin.north) + (rng.float() * 2.0 - 0.5) * F64(side),
+  }
+}
+
+// Returns corners that are each within `stride` meters of the last, both ways. Like drawn ones,
+// many are due east or north of it, so some legs run straight on or double back.
+fn random_corners(edit rng: Rng, count: Size, stride: Int) -> List<Corner> {
+  var corners: List<Corner> = [random_corner(edit rng)]
+  while corners.size < count {
+    var next = corners[corners.size - 1]
+    if rng.chance(0.75) { next.east += random_meters(edit rng, -stride, stride) }
+    if rng.chance(0.75) { next.north += random_meters(edit rng, -stride, stride) }
+    corners.push(next)
+  }
+
+  corners
+}
+
+// It has one to six legs, which may be much shorter than a channel is wide.
+pub fn random_line(edit rng: Rng) -> Line {
+  (count, stride) = (rng.between(2, 7), if rng.chance(0.3) { 3 } else { 20 })
+  loop {
+    if Line.of(random_corners(edit rng, count, stride)) is some(line) { return line }
+  }
+}
+
+fn random_outline(edit rng: Rng) -> Outline {
+  count = rng.between(3, 7)
+  loop {
+    if Outline.of(random_corners(edit rng, count, 20)) is some(outline) { return outline }
+  }
+}
+
+pub fn random_floor(edit rng: Rng) -> Floor {
+  if rng.chance(0.4) { return :berth(Berth { outline: random_outline(edit rng) }) }
+  :channel(Channel { center_line: random_line(edit rng), width: random_meters(edit rng, 1, 14) })
+}
+
+pub fn random_quay(edit rng: Rng, name: Str) -> Quay {
+  Quay { name, face: random_line(edit rng), strip_width: Meters.units(rng.between(1, 5000)) }
+}
