@@ -1,4 +1,10 @@
-import ./fixtures { bed, berth, level_bed, quay }
+import math { tau }
+import random
+import ./design { Quay }
+import ./fixtures { bed, berth, channel, level_bed, quay }
+import ./geometry { Point }
+import ./model { Harbor, rounding }
+import ./undercut { Intrusion }
 
 test "mud above datum is counted, and so is an undercut in it" {
   design = Design {
@@ -16,4 +22,104 @@ test "each of many quays is checked" {
   quays = List.filled_by(5, at => quay("Q{at}", [(60 + 10 * at, 125), (65 + 10 * at, 125)], 1))
   design = Design { cuts: [berth("B", (50, 80), (150, 120), 9, 3)], quays }
   expect Estimate.of(level_bed(), design).undercuts.map(found => found.quay) == [0, 1, 2, 3, 4]
+}
+
+test "any leg of a channel can undercut any leg of a quay" {
+  // Just the last leg of each comes near the other. The floor ends 9 m from the strip.
+  line: List<(Int, Int)> = [(20, 20), (60, 20), (60, 60), (100, 60), (100, 120)]
+  face: List<(Int, Int)> = [(10, 190), (190, 190), (190, 130), (130, 130), (70, 130)]
+  design = Design {
+    cuts: [channel("C", if each(true, false) { line } else { line.reversed() }, 10, 9, 3)],
+    quays: [quay("Q", if each(true, false) { face } else { face.reversed() }, 1)],
+  }
+
+  expect Estimate.of(level_bed(), design).undercuts.map(found => found.intrusion.bite?.mud)
+    == [1000]
+}
+
+test "the mud and the unsurveyed cells of any harbor are the model's" (seed: u64) {
+  var rng = random.new(seed)
+  harbor = model.random_harbor(edit rng)
+  top = harbor.top()
+  var least_mud = 0.0, most_mud = 0.0, least_blind = 0, most_blind = 0
+  for center in harbor.centers() {
+    wanted = harbor.design_depth(center)
+    if harbor.bed_at(center) is some(ground) {
+      least_mud += max(wanted - rounding - ground, 0.0)
+      most_mud += max(wanted + rounding - ground, 0.0)
+    } else {
+      if wanted - rounding > top { least_blind += 1 }
+      if wanted + rounding > top { most_blind += 1 }
+    }
+  }
+
+  tallies = Estimate.of(harbor.survey(), harbor.design).tallies
+  expect least_mud
+    <= F64(tallies.sum(tally => tally.floor_mud + tally.slope_mud)) / 1000.0
+    <= most_mud
+  expect least_blind <= tallies.sum(tally => tally.unsurveyed_cells) <= most_blind
+}
+
+// Returns points in the strip, half of which are at its very edge.
+fn probes(edit rng: random.Rng, wall: Quay) -> List<Point> {
+  model.walk(model.spots(wall.face), 0.5).map(point => {
+    (out, angle) = (F64(wall.strip_width) * min(2.0 * rng.float(), 1.0) - 0.0005, tau * rng.float())
+    Point { x: point.x + out * angle.cos(), y: point.y + out * angle.sin() }
+  })
+}
+
+fn intrusion_between(estimate: Estimate, cut: Size, wall: Size) -> Intrusion {
+  estimate.undercuts.first_where(found => found.cut == cut and found.quay == wall)?.intrusion
+    else Intrusion {}
+}
+
+test "no digging in any strip of any harbor goes unnamed or is understated" (seed: u64) {
+  var rng = random.new(seed)
+  harbor = model.random_harbor(edit rng)
+  (estimate, top) = (Estimate.of(harbor.survey(), harbor.design), harbor.top())
+  for quay_at, wall in harbor.design.quays {
+    for point in probes(edit rng, wall) {
+      for cut_at, cut in harbor.design.cuts {
+        found = intrusion_between(estimate, cut_at, quay_at)
+        depth = model.depth_at(cut, point) - rounding
+        if harbor.bed_at(point) is some(ground) {
+          expect depth - ground <= F64(found.bite?.mud else 0) / 1000.0
+        } else {
+          expect depth <= top or found.is_unsurveyed
+        }
+      }
+    }
+  }
+}
+
+// Whether this cell, or the spot that it would cover off the grid, may hold some of the strip.
+fn may_be_in_strip(harbor: Harbor, wall: Quay, center: Point) -> Bool {
+  model.from_strip(wall, center) <= harbor.cell_size * 0.7072
+}
+
+// The deepest that the cut could be in that cell.
+fn deepest_in_cell(harbor: Harbor, cut: Cut, center: Point) -> F64 {
+  distance = model.from_floor(cut.floor, center) - harbor.cell_size * 0.7072
+  model.depth_after(cut, max(distance, 0.0)) + rounding
+}
+
+test "no warning in any harbor is off by more than a cell" (seed: u64) {
+  var rng = random.new(seed)
+  harbor = model.random_harbor(edit rng)
+  for found in Estimate.of(harbor.survey(), harbor.design).undercuts {
+    (cut, wall) = (harbor.design.cuts[found.cut], harbor.design.quays[found.quay])
+    if found.intrusion.bite is some(bite) {
+      ground = harbor.bed_at(bite.at) else panic("a bite has a sounding")
+      expect may_be_in_strip(harbor, wall, bite.at)
+      expect 0.0 < F64(bite.mud) / 1000.0 <= deepest_in_cell(harbor, cut, bite.at) - ground
+    }
+
+    if found.intrusion.is_unsurveyed {
+      expect harbor.centers_around(wall).any(center => {
+        harbor.bed_at(center) is none
+          and may_be_in_strip(harbor, wall, center)
+          and deepest_in_cell(harbor, cut, center) > harbor.top()
+      })
+    }
+  }
 }

@@ -2,9 +2,11 @@
 // and NOTES.md, and shares none of the program's calculations, so keep it that way.
 import math { tau }
 import random { Rng }
-import ./design { Berth, Channel, Corner, Floor, Line, Outline, Quay }
+import ./ascii_grid
+import ./design { Berth, Channel, Corner, Cut, Design, Floor, Line, Outline, Quay }
 import ./geometry { Point }
-import ./units { Meters }
+import ./survey { Survey }
+import ./units { Meters, Ratio }
 
 pub fn spots(corners: [Corner]) -> List<Point> {
   corners.map(corner => Point { x: F64(corner.east), y: F64(corner.north) })
@@ -66,6 +68,88 @@ pub fn from_floor(floor: Floor, point: Point) -> F64 {
 
 pub fn from_strip(quay: Quay, point: Point) -> F64 {
   max(from_legs(spots(quay.face), 0.0, point) - F64(quay.strip_width), 0.0)
+}
+
+// The slope rule, in meters and with no rounding.
+pub fn depth_after(cut: Cut, distance: F64) -> F64 { F64(cut.depth) - distance / F64(cut.slope) }
+
+pub fn depth_at(cut: Cut, point: Point) -> F64 { depth_after(cut, from_floor(cut.floor, point)) }
+
+// The program rounds a distance and then a depth to the millimeter. On the steepest slope of a
+// random cut, which is 1:0.5, that's off by no more than these meters.
+pub const rounding = 0.0016
+
+// `rows` run from south to north, unlike the program's.
+pub data Harbor { south_west: Point, cell_size: F64, rows: List<List<Meters?>>, design: Design }
+
+pub fn Harbor.survey(self) -> Survey {
+  var text = "ncols {@rows[0].size}\nnrows {@rows.size}\ncellsize {@cell_size}\n"
+  text += "xllcorner {@south_west.x}\nyllcorner {@south_west.y}\n"
+  for row in reverse @rows {
+    text += "{row.map(bed => (bed else -9999).text()).join(" ")}\n"
+  }
+
+  ascii_grid.parse(text, :depths)
+}
+
+fn Harbor.cell_at(self, point: Point) -> (Int, Int) {
+  (
+    ((point.x - @south_west.x) / @cell_size).floor().to_int_clamped(),
+    ((point.y - @south_west.y) / @cell_size).floor().to_int_clamped(),
+  )
+}
+
+// Returns the middles of the cells from one corner cell to another, which may be off the grid.
+fn Harbor.centers_between(self, first: (Int, Int), last: (Int, Int)) -> List<Point> {
+  var centers = List<Point>()
+  for row in first.1..=last.1 {
+    for column in first.0..=last.0 {
+      centers.push(Point {
+        x: @south_west.x + (F64(column) + 0.5) * @cell_size,
+        y: @south_west.y + (F64(row) + 0.5) * @cell_size,
+      })
+    }
+  }
+
+  centers
+}
+
+pub fn Harbor.centers(self) -> List<Point> {
+  @centers_between((0, 0), (@rows[0].size - 1, @rows.size - 1))
+}
+
+// These take in every cell of the quay's strip, and more.
+pub fn Harbor.centers_around(self, quay: Quay) -> List<Point> {
+  face = spots(quay.face)
+  margin = F64(quay.strip_width)
+  var low = face[0], high = face[0]
+  for point in face {
+    low = Point { x: min(low.x, point.x - margin), y: min(low.y, point.y - margin) }
+    high = Point { x: max(high.x, point.x + margin), y: max(high.y, point.y + margin) }
+  }
+
+  @centers_between(@cell_at(low), @cell_at(high))
+}
+
+pub fn Harbor.bed_at(self, point: Point) -> F64? {
+  (column, row) = @cell_at(point)
+  beds = try @rows.get(row)
+  bed = try beds.get(column)
+  F64(try bed)
+}
+
+pub fn Harbor.top(self) -> F64 {
+  var top = 0.0
+  for row in @rows {
+    for bed in row { top = min(top, F64(bed else continue)) }
+  }
+
+  top
+}
+
+// The deepest that any cut is at this spot.
+pub fn Harbor.design_depth(self, point: Point) -> F64 {
+  @design.cuts.map(cut => depth_at(cut, point)).max() else -F64.infinity()
 }
 
 // Returns points all along a line, no further apart than `step`.
@@ -145,4 +229,31 @@ pub fn random_floor(edit rng: Rng) -> Floor {
 
 pub fn random_quay(edit rng: Rng, name: Str) -> Quay {
   Quay { name, face: random_line(edit rng), strip_width: Meters.units(rng.between(1, 5000)) }
+}
+
+fn random_cut(edit rng: Rng, name: Str) -> Cut {
+  floor = random_floor(edit rng)
+  Cut {
+    name,
+    floor,
+    depth: random_meters(edit rng, -2, 10),
+    slope: Ratio.units(rng.between(50, 300)),
+  }
+}
+
+// The grid isn't square, and may have land and gaps. Cuts and quays may run off it.
+pub fn random_harbor(edit rng: Rng) -> Harbor {
+  (columns, rows) = (rng.between(8, 20), rng.between(8, 20))
+  (highest, gaps) = (rng.between(-3, 3), if rng.chance(0.5) { 0.1 } else { 0.0 })
+  Harbor {
+    south_west: Point { x: F64(origin.east) - 3.25, y: F64(origin.north) + 1.5 },
+    cell_size: F64(rng.between(5, 10)) / 2.0,
+    rows: List.filled_by(rows, _ => List.filled_by(columns, _ => {
+      if rng.chance(gaps) { none } else { random_meters(edit rng, highest, 8) }
+    })),
+    design: Design {
+      cuts: List.filled_by(rng.between(1, 6), at => random_cut(edit rng, "Cut {at}")),
+      quays: List.filled_by(rng.between(1, 4), at => random_quay(edit rng, "Quay {at}")),
+    },
+  }
 }
