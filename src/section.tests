@@ -1,5 +1,7 @@
+import random
 import ./design { Design, points }
 import ./fixtures { bed, berth, channel, corners, level_bed, quay }
+import ./model
 
 fn line(pairs: [(Int, Int)]) -> List<Point> { points(corners(pairs)) }
 
@@ -29,4 +31,50 @@ test "overlapping cuts are merged, and unsurveyed ground is measured apart" {
 test "a strip that's narrower than a stretch is still seen" {
   seen = stations(Project.new(level_bed(), fairway()), line([(50, 50), (50, 150)]), 10)
   expect seen.find_where(station => station.is_protected) == 9
+}
+
+test "a section follows every leg of its line" {
+  // It crosses the channel three times.
+  zigzag = line([(20, 50), (20, 150), (60, 150), (60, 50), (100, 50), (100, 150)])
+  expect length(zigzag) == 380.0
+  expect measure(Project.new(level_bed(), fairway()), zigzag).0.is_near(3.0 * 208.0, 0.1)
+}
+
+// The model's way to go along a line: find the leg by the distances of all the bends.
+fn model_point(bends: [Point], share: F64) -> Point {
+  var marks: List<F64> = [0.0]
+  for end in 1..bends.size {
+    marks.push(marks[end - 1] + model.apart(bends[end - 1], bends[end]))
+  }
+
+  distance = share * marks[marks.size - 1]
+  leg = marks.find_last_where(mark => mark <= distance) else panic("the first mark is 0")
+  (from, to) = (bends[leg], bends[leg + 1])
+  part = (distance - marks[leg]) / (marks[leg + 1] - marks[leg])
+  Point { x: from.x + (to.x - from.x) * part, y: from.y + (to.y - from.y) * part }
+}
+
+test "any section of any harbor has the model's bed, design and strips" (seed: u64) {
+  var rng = random.new(seed)
+  harbor = model.random_harbor(edit rng)
+  (bends, count) = (model.spots(model.random_line(edit rng)), rng.between(1, 80))
+  found = stations(Project.new(harbor.survey(), harbor.design), bends, count)
+  expect found.size == count
+
+  (top, half_stretch) = (harbor.top(), length(bends) / F64(2 * count))
+  for at, station in found {
+    point = model_point(bends, (F64(at) + 0.5) / F64(count))
+
+    // A station on the line between two cells could be given either.
+    expect [(1e-6, 1e-6), (1e-6, -1e-6), (-1e-6, 1e-6), (-1e-6, -1e-6)].any(((x, y)) => {
+      harbor.bed_at(Point { x: point.x + x, y: point.y + y }) == station.bed.map(bed => F64(bed))
+    })
+
+    depth = station.level.map(level => F64(level.depth)) else top
+    expect depth.is_near(max(harbor.design_depth(point), top), model.rounding)
+
+    nearest = harbor.design.quays.map(wall => model.from_strip(wall, point)).min()
+      else panic("a harbor has a quay")
+    expect station.is_protected == (nearest <= half_stretch) or nearest.is_near(half_stretch, 1e-6)
+  }
 }
