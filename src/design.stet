@@ -78,8 +78,15 @@ pub fn Design.item_count(self) -> Size { @cuts.size + @quays.size }
 
 // The cuts come first, and then the quays.
 pub fn Design.item(self, position: Size) -> Item? {
+  claim result == @items().get(position)
+
   if @cuts.get(position) is some(cut) { return :cut(cut) }
   :quay(try @quays.get(position - @cuts.size))
+}
+
+// The items in the order of their positions.
+spec fn Design.items(self) -> [Item] {
+  @cuts.map(cut => Item.cut(cut)) + @quays.map(quay => Item.quay(quay))
 }
 
 // Returns the position of the item that has this name, or one that looks like it.
@@ -90,6 +97,9 @@ pub fn Design.find(self, name: Str) -> Size? {
 
 // Its name has to be free.
 pub fn Design.adding(self, take item: Item) -> Design {
+  spec position = if (old item) is :cut(_) { @cuts.size } else { @item_count() }
+  claim result.items() == @items()[..position] + [old item] + @items()[position..]
+
   match item {
     :cut(cut) => Design { ..self, cuts: @cuts + [cut] }
     :quay(quay) => Design { ..self, quays: @quays + [quay] }
@@ -98,6 +108,8 @@ pub fn Design.adding(self, take item: Item) -> Design {
 
 // The item has to be of the same kind as the one that it replaces.
 pub fn Design.replacing(self, position: Size, take item: Item) -> Design {
+  claim result.items() == @items().with_item_at(position, old item)
+
   var changed = copy self
   match item {
     :cut(cut) => changed.cuts[position] = cut
@@ -108,6 +120,8 @@ pub fn Design.replacing(self, position: Size, take item: Item) -> Design {
 }
 
 pub fn Design.removing(self, position: Size) -> Design {
+  claim result.items() == @items().without(position)
+
   var changed = copy self
   if position < @cuts.size {
     _ = changed.cuts.remove(position)

@@ -13,10 +13,18 @@ pub type Project {
 }
   // The figures are never those of another design.
   claim identical(@estimate, Estimate.of(@survey.value, @design))
+  claim every method { identical(@survey, old @survey) }
 
 pub fn Project.new(take survey: Survey, take design: Design) -> Project {
+  claim identical(result.survey.value, survey) and result.history() == [design]
+
   estimate = Estimate.of(survey, design)
   Project { survey: Frozen.of(survey), design, estimate }
+}
+
+// Every design that undo and redo can reach, oldest first.
+spec fn Project.history(self) -> [Design] {
+  @past.map(earlier => earlier.value) + [@design] + @undone.map(later => later.value).reversed()
 }
 
 // Makes this the current design, and returns the one that it replaced.
@@ -28,6 +36,13 @@ fn Project.switch_to(edit self, take design: Design) -> Frozen<Design> {
 pub fn Project.change_to(edit self, take design: Design) {
   claim @design == design
 
+  // The design that it replaces, and all before that, can be had back.
+  claim if design != old @design {
+    @history() == (old self).history()[..old @past.size + 1] + [design] and @undone.is_empty()
+  }
+
+  claim if design == old @design { identical(self, old self) }
+
   if design == @design { return }
   previous = @switch_to(design)
   @past.push(previous)
@@ -36,6 +51,10 @@ pub fn Project.change_to(edit self, take design: Design) {
 
 // Returns false if there's nothing to undo.
 pub fn Project.undo(edit self) -> Bool {
+  // It takes one step back, if there is one, and forgets nothing.
+  claim result == (old @past.size > 0)
+  claim @past.size == max(old @past.size - 1, 0) and @history() == (old self).history()
+
   earlier = @past.pop() else return false
   later = @switch_to(earlier.value)
   @undone.push(later)
@@ -44,6 +63,9 @@ pub fn Project.undo(edit self) -> Bool {
 
 // Returns false if there's nothing to redo.
 pub fn Project.redo(edit self) -> Bool {
+  claim result == (old @undone.size > 0)
+  claim @undone.size == max(old @undone.size - 1, 0) and @history() == (old self).history()
+
   later = @undone.pop() else return false
   earlier = @switch_to(later.value)
   @past.push(earlier)
