@@ -8,8 +8,14 @@ const time_to_wait = 1s
 
 pub data BadDesign { message: Text }
 
-// `contents` is what the file held when it was last read or written, or none if it's missing.
-pub type DesignFile { path: Path, contents: List<u8>?, pub readonly design: Design }
+pub type DesignFile {
+  path: Path,
+  // What the file held when it was last read or written, or none if it's missing.
+  contents: List<u8>?,
+  // What has been sent to it since. A save that seemed to fail may have left any of these there.
+  attempts: List<List<u8>> = [],
+  pub readonly design: Design,
+}
 
 // A missing file is an empty design.
 pub fn DesignFile.open(path: Path) -> DesignFile {
@@ -33,9 +39,9 @@ pub fn encode(design: Design) -> Text { "{json.pretty(json.encode(design))}\n" }
 // Replaces the file whole. It fails with `changed` instead of erasing what someone else has saved.
 pub fn DesignFile.save(edit self, design: Design) {
   wanted = encode(design).into_bytes()
+  @attempts.push_unique(wanted)
   io.update(@path, wait: time_to_wait, found => {
-    // A save that seemed to fail may have left what's wanted there already.
-    if found is some(bytes) and bytes != wanted and @contents != bytes {
+    if found is some(bytes) and @contents != bytes and not @attempts.any(sent => sent == bytes) {
       fail io.error(@path, :changed)
     }
 
@@ -43,5 +49,6 @@ pub fn DesignFile.save(edit self, design: Design) {
   })
 
   @contents = wanted
+  @attempts.clear()
   @design = design
 }

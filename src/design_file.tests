@@ -1,7 +1,9 @@
+import random
 import sim
 import system { FakeDisk }
 import tasks
 import ./fixtures { berth, channel, quay }
+import ./model
 
 with Fs, Disk, FileInfo, FileControl = FakeDisk.new()
 
@@ -52,4 +54,48 @@ test "whatever fails, the file holds the old design or the new one" {
 
   Disk.restart(Sim.below(9))
   expect on_disk() == design_named("New") or (on_disk() == design_named("Old") and not is_saved)
+}
+
+test "a save that failed doesn't stand in the way of later ones" {
+  var file = DesignFile.open("plan.json")
+  file.save(design_named("Old"))
+  simulate(() => {
+    for name in ["A", "B"] {
+      file.save(design_named(name)) catch _ {}
+    }
+  })
+
+  file.save(design_named("New"))
+  expect on_disk() == design_named("New")
+}
+
+test "nor does one that failed after it had replaced the file" {
+  var file = DesignFile.open("plan.json")
+  file.save(design_named("Old"))
+  simulate(
+    replay: "lost_request(Disk.sync_yielding, 2), errors(Disk.sync, 1, failed(full))",
+    () => { expect file.save(design_named("A")) fails io.Error { .. } },
+  )
+
+  expect on_disk() == design_named("A")
+  file.save(design_named("New"))
+  expect on_disk() == design_named("New")
+}
+
+test "a file that has become unreadable isn't overwritten" {
+  var file = DesignFile.open("plan.json")
+  if each(true, false) { file.save(design_named("Old")) }
+  damaged = each("", "\{half")
+  Fs.files["plan.json"] = copy damaged.bytes
+  expect file.save(design_named("New")) fails io.Error { reason: :changed, .. }
+  expect Fs.files["plan.json"] == damaged.bytes
+}
+
+test "any design reads back as it was saved" (seed: u64) {
+  run_as_written()
+  var rng = random.new(seed)
+  design = model.random_harbor(edit rng).design
+  var file = DesignFile.open("plan.json")
+  file.save(design)
+  expect on_disk() == design
 }
