@@ -38,6 +38,10 @@ pub fn encode(design: Design) -> Text { "{json.pretty(json.encode(design))}\n" }
 
 // Replaces the file whole. It fails with `changed` instead of erasing what someone else has saved.
 pub fn DesignFile.save(edit self, design: Design) {
+  // A design only counts as saved once it has been written.
+  claim if succeeds { @design == design and io.update returned _ }
+  claim if fails { @design == old @design }
+
   wanted = encode(design).into_bytes()
   @attempts.push_unique(wanted)
   io.update(@path, wait: time_to_wait, found => {

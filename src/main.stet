@@ -32,6 +32,10 @@ const time_to_stop = 5s
 
 const save_interval = 250ms
 
+// The only way that it writes to a file is to save a design, which has to have been opened first.
+claim never uses files except [io.read, io.read_text, DesignFile.save]
+claim before DesignFile.save(_, _) { DesignFile.open returned _ }
+
 type State { app: App, file: DesignFile }
 
 type Failure { message: LogLine }
@@ -67,6 +71,12 @@ fn State.autosave(edit self) {
 
 // If this last save fails, the design is printed, so that the work isn't lost.
 fn State.save_at_exit(edit self) {
+  spec drawn = old @app.project.design
+  claim if succeeds { @file.design == drawn }
+  claim if fails {
+    any Console.print(text) returned _ { text == design_file.encode(drawn).trim_end() }
+  }
+
   if not @needs_saving() { return }
   @file.save(@app.project.design) catch e {
     Console.print(design_file.encode(@app.project.design).trim_end())
@@ -93,6 +103,11 @@ fn run_on_screen(edit state: State) -> ui.Ending {
 }
 
 fn run(options: Options) -> u8 {
+  // However the screen ends, the design is then saved or printed, and a failure isn't hidden.
+  claim after run_on_screen(_) returned _ { State.save_at_exit called }
+  claim after run_on_screen(_) failed { State.save_at_exit called }
+  claim if succeeds { State.save_at_exit never failed }
+
   values: ascii_grid.Values = if options.elevations { :elevations } else { :depths }
   survey = load_survey(options.survey.path(), values)
   file = open_design(options.design.path())

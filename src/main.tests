@@ -1,6 +1,7 @@
 // These tests run the real main on a fake terminal. Time is simulated, so waiting takes no time.
 import sockets { FakeSignals }
 import system { FakeDisk, FakeEnv, FakeLog, FakeStdin, FakeStdout }
+import tasks
 import unix { FakeTerminal }
 
 // A level bed, 5 m deep and 200 m square.
@@ -119,4 +120,54 @@ test "a design that can't be saved is printed at the end" {
   Stdin.after(2s, "q")
   expect main() == 1
   expect Stdout.out.contains("Not saved") and Stdout.out.contains(`"name": "Berth 1"`)
+}
+
+// Runs the program, and `meanwhile` beside it.
+fn main_beside(meanwhile: fn()) -> u8 {
+  var code: u8 = 0
+  (code, _) = tasks.all(() => main(), () => meanwhile())
+  code
+}
+
+test "a change is saved while the program runs, and a failed save is tried again" {
+  run_as_written()
+  Stdin.after(1s, draw_berth)
+  Stdin.after(3s, draw_berth)
+  Stdin.after(9s, "q")
+  code = main_beside(() => {
+    _ = tasks.sleep(2s)
+    expect saved_names() == ["Berth 1"]
+    room = replace(edit Fs.free_bytes, 0)
+    _ = tasks.sleep(2s)
+    expect saved_names() == ["Berth 1"] and Stdout.out.contains("Not saved")
+    Fs.free_bytes = room
+    _ = tasks.sleep(2s)
+    expect saved_names() == ["Berth 1", "Berth 2"]
+  })
+
+  expect code == 0
+}
+
+test "if someone else saves during a session, both designs survive" {
+  run_as_written()
+  Stdin.after(2s, draw_berth)
+  Stdin.after(4s, "q")
+  code = main_beside(() => {
+    _ = tasks.sleep(1s)
+    Fs.files["plan.json"] = copy saved_plan.bytes
+  })
+
+  expect code == 1 and Fs.files["plan.json"] == saved_plan.bytes
+  expect Stdout.out.contains("Not saved") and Stdout.out.contains(`"name": "Berth 1"`)
+}
+
+test "a design that the disk won't give up isn't taken for a missing one" {
+  Fs.files["plan.json/inside"] = []
+  expect main() == 1 and Log.lines[0].contains("can't read the design")
+}
+
+test "--elevations turns the grid over" {
+  Env.arguments.append(["--report", "--elevations"])
+  Fs.files["plan.json"] = copy saved_plan.bytes
+  expect main() == 0 and Stdout.out.contains("56,000")
 }
