@@ -1,4 +1,8 @@
+import random
+import ./design { Cut }
 import ./fixtures { bed, berth, channel, level_bed, quay }
+import ./geometry { Point }
+import ./model { Harbor }
 
 fn report_on(survey: Survey, design: Design) -> Text {
   full(survey, design, Estimate.of(survey, design))
@@ -63,4 +67,103 @@ test "the table adds up, though its figures are rounded" {
   text = report_on(level_bed(), Design { cuts })
   expect text.lines()[2..5].map(row => row.words().list().join(" "))
     == ["A 5.6 1:0.1 1 0 1 1 0.0", "B 5.6 1:0.1 1 0 1 1 0.0", "All areas 2 0 2 2 0.0"]
+}
+
+test "a warning says if there may be more digging than it can measure" {
+  survey = bed(200, 1, (x, y) => if x > 100 and y >= 125 { none } else { 5 })
+  design = Design {
+    cuts: [berth("B", (50, 80), (150, 120), 9, 3)],
+    quays: [quay("Q", [(0, 140), (200, 140)], 11)],
+  }
+
+  expect report_on(survey, design).contains(
+    "B undercuts Q: up to 1 m dug in the strip near E 49.5 N 129.5, and maybe more where it's unsurveyed."
+  )
+}
+
+// Returns the last five numbers in the table's row for this area.
+fn figures_of(text: Str, name: Str) -> List<F64> {
+  row = text.lines().first_where(line => line.starts_with("{name} ")) else panic("no {name}")
+  row.words()
+    .list()
+    .last_items(5)
+    .map(word => word.replace(",", "").to_float() else panic("{word}"))
+}
+
+test "any harbor's table has each cut's own figures, and adds them up" (seed: u64) {
+  var rng = random.new(seed)
+  harbor = model.random_harbor(edit rng)
+  (survey, design, area) = (harbor.survey(), harbor.design, harbor.cell_size * harbor.cell_size)
+  estimate = Estimate.of(survey, design)
+  text = full(survey, design, estimate)
+  var all_floor = 0.0, all_sides = 0.0, all_dug = 0.0, furthest = 0.0
+  for at, cut in design.cuts {
+    tally = estimate.tallies[at]
+    [floor, sides, total, dug, out] = figures_of(text, cut.name) else panic("five figures")
+    expect floor.is_near(F64(tally.floor_mud) / 1000.0 * area, 0.5001)
+    expect sides.is_near(F64(tally.slope_mud) / 1000.0 * area, 0.5001) and total == floor + sides
+    expect dug.is_near(F64(tally.dug_cells) * area, 0.5)
+    expect out.is_near(F64(tally.spread) / 1000.0, 0.0501)
+    all_floor += floor
+    all_sides += sides
+    all_dug += F64(tally.dug_cells) * area
+    furthest = max(furthest, out)
+  }
+
+  expect figures_of(text, "All areas")
+    == [all_floor, all_sides, all_floor + all_sides, all_dug.round(), furthest]
+}
+
+test "any harbor's report has every warning and every unsurveyed cell" (seed: u64) {
+  var rng = random.new(seed)
+  harbor = model.random_harbor(edit rng)
+  (survey, design) = (harbor.survey(), harbor.design)
+  estimate = Estimate.of(survey, design)
+  text = full(survey, design, estimate)
+  expect text.count("undercut") == estimate.undercuts.size
+  expect text.contains("No cut enters one.") == estimate.undercuts.is_empty()
+  for found in estimate.undercuts {
+    said = match found.intrusion.bite {
+      some(bite) => "undercuts Quay {found.quay}: up to {F64(bite.mud) / 1000.0} m dug"
+      none => "may undercut Quay {found.quay}: "
+    }
+
+    expect text.contains("Cut {found.cut} {said}")
+  }
+
+  for at, tally in estimate.tallies {
+    cells = tally.unsurveyed_cells
+    expect text.contains("  Cut {at}: {cells} cell") == (cells > 0)
+  }
+}
+
+// The deepest that the cut is at the grid's edge, looking every 20 cm, or beyond it.
+fn depth_off_grid(harbor: Harbor, cut: Cut) -> F64 {
+  Point { x: west, y: south } = harbor.south_west
+  east = west + F64(harbor.rows[0].size) * harbor.cell_size
+  north = south + F64(harbor.rows.size) * harbor.cell_size
+  first = match cut.floor {
+    :channel(channel) => model.spots(channel.center_line)[0]
+    :berth(berth) => model.spots(berth.outline)[0]
+  }
+
+  if not (west < first.x < east and south < first.y < north) { return F64(cut.depth) }
+  edge = [(west, south), (east, south), (east, north), (west, north), (west, south)].map(
+    ((x, y)) => Point { x, y }
+  )
+  model.walk(edge, 0.2).map(point => model.depth_at(cut, point)).max() else panic("it has points")
+}
+
+test "in any harbor, just the cuts that could reach off the grid are said to" (seed: u64) {
+  var rng = random.new(seed)
+  harbor = model.random_harbor(edit rng)
+  text = report_on(harbor.survey(), harbor.design)
+  for cut in harbor.design.cuts {
+    below_top = depth_off_grid(harbor, cut) - harbor.top()
+    if text.contains("{cut.name}: runs off") {
+      expect below_top > -0.1 / F64(cut.slope) - model.rounding
+    } else {
+      expect below_top < model.rounding
+    }
+  }
 }
