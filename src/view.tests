@@ -1,6 +1,9 @@
 // A Session runs the view with no terminal.
+import random
 import ./design { Design }
 import ./fixtures { bed, berth, channel, quay }
+import ./model
+import ./units { Meters }
 
 type Desk { app: App, session: ui.Session }
 
@@ -50,6 +53,58 @@ test "the sidebar has the total, the unsurveyed cells and the warning" {
   // The exact solid is 23,323 m³, less 400 that's unsurveyed. Cells of 2 m make it 1 more.
   expect screen.contains("Mud to dig 22,924 m³") and screen.contains("Unsurveyed 25 cells")
   expect screen.contains("9.0 m 1:3 spread 11.4 m") and screen.contains("Pocket undercuts Pier")
+}
+
+// Five berths of 100 m² in a row, with 1 to 5 m of mud. The fourth is in the last of three strips.
+fn five_berths() -> Design {
+  Design {
+    cuts: List.filled_by(5, at => {
+      berth("B{at + 1}", (20 + 30 * at, 20), (30 + 30 * at, 30), Meters(6 + at), 0.01)
+    }),
+    quays: [
+      quay("Far", [(0, 190), (200, 190)], 5),
+      quay("Clear", [(0, 50), (200, 50)], 5),
+      quay("Near", [(110, 32), (120, 32)], 3),
+    ],
+  }
+}
+
+test "the sidebar and the status line give each of many cuts its own figures" {
+  var desk = Desk { ..Desk.new(five_berths()), session: ui.Session.new((80, 40)) }
+  screen = desk.press("").words().list().join(" ")
+  expect screen.contains("Mud to dig 1,500 m³")
+  expect screen.contains("1 warning") and screen.contains("B4 undercuts Near")
+  for at in 1..=5 {
+    expect screen.contains("{at} B{at} {100 * at} ")
+    expect desk.press("g{30 * at - 5} 25\r").contains("dig {at}.0  design {5 + at}.0 (B{at})")
+  }
+}
+
+test "the sidebar counts all that's unsurveyed, and all the warnings" (seed: u64) {
+  var rng = random.new(seed)
+  harbor = model.random_harbor(edit rng)
+  project = Project.new(harbor.survey(), harbor.design)
+  var desk = Desk { app: App.new(project), session: ui.Session.new((40, 40)) }
+  screen = desk.press("").words().list().join(" ")
+  cells = project.estimate.tallies.sum(tally => tally.unsurveyed_cells)
+  expect screen.contains("Unsurveyed {cells} cell")
+
+  strays = report.full(project.survey.value, project.design, project.estimate).count("runs off")
+  expect screen.contains("Off the survey's edge {strays} cut") == (strays > 0)
+
+  warnings = project.estimate.undercuts.size
+  expect screen.contains(" {warnings} warning") == (warnings > 0)
+}
+
+test "a key changes only the item that's selected" {
+  var desk = Desk.new(five_berths())
+  var cuts = five_berths().cuts, quays = five_berths().quays
+  _ = desk.press("\t\t\t]>\td\t\tmK\r\x1b[Zd")
+  cuts[3] = berth("B4", (110, 20), (120, 30), 9.1, 0.51)
+  _ = cuts.remove(4)
+  quays[2] = quay("Near", [(110, 32), (120, 82)], 3)
+  _ = quays.remove(1)
+  expect desk.app.project.design == Design { cuts, quays }
 }
 
 test "Tab goes round the cuts and quays" {

@@ -1,0 +1,39 @@
+import random
+import ./model { Harbor, rounding }
+
+// What the legend says should be here, or none if the spot is too near the edge of a cut to tell.
+fn model_ink(harbor: Harbor, point: Point) -> Ink? {
+  is_protected = harbor.design.quays.any(quay => model.from_strip(quay, point) == 0.0)
+  depth = harbor.design_depth(point)
+  ground = harbor.bed_at(point) else harbor.top()
+  if depth.is_near(ground, rounding) { return none }
+  if harbor.bed_at(point) is none {
+    return if depth > ground { :unknown_dig } else if is_protected { :strip } else { :unsurveyed }
+  }
+
+  if is_protected {
+    return if depth > ground { :undercut } else { :strip }
+  }
+
+  if depth > ground { :side } else { :water }
+}
+
+test "the map of any harbor shows its mud, its strips and what's unsurveyed" (seed: u64) {
+  var rng = random.new(seed)
+  harbor = model.random_harbor(edit rng)
+  project = Project.new(harbor.survey(), harbor.design)
+  for _ in 0..300 {
+    point = model.random_point(edit rng)
+    expected = model_ink(harbor, point) else continue
+
+    // The model doesn't tell these kinds of ground apart.
+    shown: Ink = match ground_pixel(project, point).ink {
+      :floor => :side
+      :land | :deep_enough => :water
+      :blank => :unsurveyed
+      other => other
+    }
+
+    expect shown == expected
+  }
+}
