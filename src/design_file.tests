@@ -30,6 +30,14 @@ test "what someone else has saved isn't overwritten" {
   expect on_disk() == design_named("Theirs")
 }
 
+test "nor is an earlier version of this session's that someone else has put back" {
+  var mine = DesignFile.open("plan.json")
+  for name in ["A", "B"] { mine.save(design_named(name)) }
+  var theirs = DesignFile.open("plan.json")
+  theirs.save(design_named("A"))
+  expect mine.save(design_named("New")) fails io.Error { reason: :changed, .. }
+}
+
 test "of two who save at once, one is told, and the other's design is kept" {
   opened = DesignFile.open("plan.json")
   names: List<Text> = ["A", "B"]

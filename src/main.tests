@@ -163,6 +163,7 @@ test "if someone else saves during a session, both designs survive" {
 
 test "a design that the disk won't give up isn't taken for a missing one" {
   Fs.files["plan.json/inside"] = []
+  Terminal.attached = false
   expect main() == 1 and Log.lines[0].contains("can't read the design")
 }
 

@@ -1,5 +1,7 @@
+import random
 import ./design { Cut, Quay }
 import ./fixtures { bed, berth, channel, level_bed, quay }
+import ./model
 import ./units { Meters, Ratio }
 
 fn intrusion(survey: Survey, cut: Cut, wall: Quay) -> Intrusion {
@@ -88,4 +90,61 @@ test "whatever a close search of the strip finds is reported, and little more" (
   expect strip.distance_within(bite.at, 2.83) is not none
   dug = F64(depth) - F64(survey.bed_at(bite.at) else panic("a bite has a sounding"))
   expect hole.floor.distance_within(bite.at, dug * F64(slope) + 2.83) is not none
+}
+
+test "a lone shoal or gap is found in any cell of a strip, though it's a millimeter thick" {
+  // The strip is 20 or 21 cells long, so it's halved evenly and unevenly. It's all on the floor.
+  (is_upright, end) = (each(true, false), each(23, 24))
+  wall = quay("Q", if is_upright { [(5, 5), (5, end)] } else { [(5, 5), (end, 5)] }, 0.5)
+  cut = berth("B", (0, 0), (30, 30), 9, 3)
+  for along in 4..=end {
+    for across in 4..=5 {
+      cell = if is_upright { (across, along) } else { (along, across) }
+      shoal = bed(30, 1, (x, y) => if (x, y) == cell { 8.999 } else { 9 })
+      at = Point { x: F64(cell.0) + 0.5, y: F64(cell.1) + 0.5 }
+      expect intrusion(shoal, cut, wall) == Intrusion { bite: Bite { mud: 1, at } }
+
+      gap = bed(30, 1, (x, y) => if (x, y) == cell { none } else { 9 })
+      expect intrusion(gap, cut, wall) == Intrusion { is_unsurveyed: true }
+    }
+  }
+}
+
+// Judges every cell around the strip, with none of the search's shortcuts. Returns the thickest
+// mud, and whether any of the digging is unsurveyed.
+fn plain_search(survey: Survey, hole: Pit, strip: Region) -> (Int, Bool) {
+  search = Search { survey, pit: hole, strip, gap: hole.floor.gap_to(strip) }
+  block = survey.grid.block_over(strip.bounds)
+  var thickest = 0, is_unsurveyed = false
+  for row in block.row - 1..=block.row + block.rows {
+    for column in block.column - 1..=block.column + block.columns {
+      level = search.level_in(Block { column, row, columns: 1, rows: 1 }) else continue
+      match survey.sounding(column, row) {
+        some(ground) => thickest = max(thickest, mud_above(level, ground))
+        none => is_unsurveyed = true
+      }
+    }
+  }
+
+  (thickest, is_unsurveyed)
+}
+
+test "the search's shortcuts never change its answer" (seed: u64) {
+  var rng = random.new(seed)
+  harbor = model.random_harbor(edit rng)
+  survey = harbor.survey()
+  for cut in harbor.design.cuts {
+    for wall in harbor.design.quays {
+      found = intrusion(survey, cut, wall)
+      expect (found.bite?.mud else 0, found.is_unsurveyed)
+        == plain_search(survey, Pit.new(cut, survey.top), wall.strip())
+    }
+  }
+}
+
+test "a slope that only clips a cell's corner is found" {
+  // The cell's corner is 5 m from the floor's, and its center is 19 m. The sides spread 6 m.
+  coarse = bed(200, 20, (x, y) => if (x, y) == (100, 100) { 5 } else { 20 })
+  cut = berth("B", (50, 50), (97, 96), 11, 1)
+  expect intrusion(coarse, cut, quay("Q", [(100, 100), (120, 120)], 1)).bite?.mud == 1000
 }

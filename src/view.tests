@@ -80,6 +80,16 @@ test "the sidebar and the status line give each of many cuts its own figures" {
   }
 }
 
+test "each warning is listed, and marked on the map though it's smaller than a pixel" {
+  design = five_berths().adding(:quay(quay("Post", [(51, 21), (52, 21)], 0.1)))
+  var desk = Desk { ..Desk.new(design), session: ui.Session.new((80, 40)) }
+  screen = desk.press("")
+  expect screen.contains("B2 undercuts Post") and screen.contains("B4 undercuts Near")
+
+  // This deletes Near, which is wide enough to show by itself.
+  expect desk.press("\x1b[Z\x1b[Zd").count("!") == 1
+}
+
 test "the sidebar counts all that's unsurveyed, and all the warnings" (seed: u64) {
   var rng = random.new(seed)
   harbor = model.random_harbor(edit rng)
