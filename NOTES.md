@@ -19,7 +19,7 @@
 - Depths and coordinates are kept to the millimeter, and a grid's values are rounded to it. Depths run to ±12,000 m, coordinates to ±100,000 km, and slopes from 1:0.01 to 1:1000.
 - A grid whose cells are under 1 cm is refused, as it's probably in degrees. One that's mostly above datum gets a warning, as it may be upside down.
 - A grid with no `NODATA_value` uses -9999. `nan` always means unsurveyed.
-- A channel has square ends and round bends. Slopes rise from the ends too, and fan out around corners.
+- A channel has square ends and round bends. Only the outside of a bend is rounded, so one that's near an end doesn't bulge past it. Slopes rise from the ends too, and fan out around corners.
 - A berth's outline may not cross or touch itself.
 - Of cuts that are equally deep at a spot, the one that was drawn first gets the mud.
 - A cut's spread is the distance from its floor to the furthest dug cell that it governs.
@@ -30,4 +30,5 @@
 - A new cut is offered the depth and slope of the last one, or else 10 m and 1:3.
 - Undo goes back to the start of the session. The section's line, and a sketch that isn't finished, aren't saved.
 - If the design's file was changed by someone else, it isn't overwritten. The screen says "Not saved", and the design is printed at exit.
+- A save that fails is tried again until it succeeds, even if the design has changed since.
 - The exit code is 1 if a file or the terminal can't be used, 2 for a wrong command line and 130 after Ctrl-C. A warning doesn't change it.

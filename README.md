@@ -34,16 +34,28 @@ A slope of 1:3 runs 3 m across for each meter that it rises. Volumes are of mud 
 ## How sure it is
 
 **Proved,** for every calculation that finishes:
-- At a given distance from its floor, a cut's depth is the floor's depth less that distance divided by the slope, to the millimeter. It's never deeper than the floor, or than it is nearer in.
-- The cut that governs at a spot is as deep there as any other.
-- The total mud, before it's turned into cubic meters, is the sum over the surveyed cells of the most that any one cut needs there. So an overlap counts once, and ground that's deep enough counts as nothing.
-- Each unsurveyed cell whose center a cut reaches is counted once, and adds no mud.
-- Every cut is checked against every strip, and each pair that the check doesn't clear is listed. The check itself is only tested.
-- After any change, undo or redo, the estimate is that of the current design.
 
-**Only tested:** measuring distances and placing cells, the check for digging in a strip (against a close search of random harbors), each cut's share of the total, the conversion to cubic meters (against exact solids and a plain model), cross sections, reading grids, the report and the screen. Saving is tested with crashes, a full disk and two writers at once.
+| What's proved | Where the proof stops |
+|-|-|
+| The estimate is made from every cut, with its own floor, depth and slope, and from every quay. | Turning a drawn line or outline into a floor or a strip is only tested. |
+| At a given distance from its floor, a cut's depth is the floor's depth less that distance divided by the slope, to the millimeter. It's never deeper than the floor, or than it is nearer in. | Measuring that distance is only tested. |
+| A side is carried up to datum or the highest sounding, whichever is higher. So it never stops below any surveyed ground, and that rule gives no level beyond the distance that's searched. | That the search finds a floor within that distance is part of measuring. |
+| The cut that governs at a spot is as deep there as any other, and of equals it's the first. | |
+| The total mud is the sum over the surveyed cells of the most that any one cut needs there. So an overlap counts once, and ground that's deep enough counts as nothing. | Placing the cells' centers, and turning the mud into cubic meters, are only tested. |
+| Each cut gets the floor mud, side mud, dug cells and unsurveyed cells of just the cells that it governs. Its spread is to the furthest of those that's dug. | The same. |
+| Each unsurveyed cell whose center a cut reaches is counted once, and adds no mud. | Noticing that a cut runs off the grid is only tested. |
+| Every cut is checked against every strip. Just the pairs that the check doesn't clear are in the estimate, each with what the check found. | The check itself is only tested. |
+| After any change, undo or redo, the estimate is that of the current design, on the same survey. | Showing it, on the screen and in the report, is only tested. |
+| Adding, replacing or deleting an item leaves the others as they were. Undo and redo move one step and forget nothing, and a change only drops what was undone. | Which item a key acts on is only tested. |
+| The program only writes a file by saving a design, and never before one has been read or found missing. When the screen closes, the design is saved, or else printed. | What's written, and leaving someone else's save alone, are only tested. A crash or a kill can lose what hasn't been saved yet, which is normally the last quarter of a second. |
 
-**Checked as it runs:** the ranges of all numbers that are read or typed, that outlines don't cross themselves, and that names differ.
+**Only tested:**
+- Distances, total mud, unsurveyed cells, undercuts, running off the grid, cross sections and the map are compared with a plain model, src/model.tests, which shares no calculation with the program. Its random harbors have up to six cuts and four quays, lines of up to six legs, land, gaps and grids that aren't square.
+- The search of a strip is also compared with looking at every cell, and volumes with exact solids.
+- Reading grids, the report, the forms, the keys and the rest of the screen have examples and generated tests. A script runs four million cells through the built program.
+- Saving is tested with crashes, a failing or full disk and two writers at once.
+
+**Checked as it runs:** the ranges of all numbers that are read or typed, that outlines don't cross themselves, that names differ, and that the design's file hasn't been changed by someone else.
 
 ## The code
 

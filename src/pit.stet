@@ -87,6 +87,8 @@ pub proof fn nothing_is_beyond_reach(pit: Pit, meters: F64) {
 
   claim pit.level_after(nearest_millimeter(meters)) is none
 
+  // Rounding can't bring the distance back inside the run. Huge floats are taken separately, as the
+  // prover only follows rounding in a range.
   spec run = run_between(pit.depth, pit.top, pit.slope)
   prove 0.0 <= pit.reach <= 1e9
   prove if meters <= 1e10 { meters * 1000.0 >= F64(run) - 0.25 }
