@@ -47,7 +47,7 @@ A slope of 1:3 runs 3 m across for each meter that it rises. Volumes are of mud 
 | Every cut is checked against every strip. Just the pairs that the check doesn't clear are in the estimate, each with what the check found. | The check itself is only tested. |
 | After any change, undo or redo, the estimate is that of the current design, on the same survey. | Showing it, on the screen and in the report, is only tested. |
 | Adding, replacing or deleting an item leaves the others as they were. Undo and redo move one step and forget nothing, and a change only drops what was undone. | Which item a key acts on is only tested. |
-| The program only writes a file by saving a design, and never before one has been read or found missing. When the screen closes, the design is saved, or else printed. | What's written, and leaving someone else's save alone, are only tested. A crash or a kill can lose what hasn't been saved yet, which is normally the last quarter of a second. |
+| The program only writes a file by saving a design, and never before the design's file has been opened. When the screen closes, the design is saved, or else printed. | Refusing to open a file that can't be read, what's written, and leaving someone else's save alone are only tested. A crash or a kill can lose what hasn't been saved yet, which is normally the last quarter of a second. |
 
 **Only tested:**
 - Distances, total mud, unsurveyed cells, undercuts, running off the grid, cross sections and the map are compared with a plain model, src/model.tests, which shares no calculation with the program. Its random harbors have up to six cuts and four quays, lines of up to six legs, land, gaps and grids that aren't square.
