@@ -81,6 +81,19 @@ test "a warning says if there may be more digging than it can measure" {
   )
 }
 
+test "a floor that dries doesn't pass as safe on unsurveyed ground" {
+  // Only the water was sounded. The berth runs ashore, into the strip and off the grid.
+  survey = bed(200, 5, (_, y) => if y >= 100 { none } else { 2 })
+  design = Design {
+    cuts: [berth("B", (50, 80), (250, 150), each(0, -1), 3)],
+    quays: [quay("Q", [(0, 150), (200, 150)], 10)],
+  }
+
+  text = report_on(survey, design)
+  expect text.contains("B may undercut Q")
+  expect text.contains("B: 300 cells") and text.contains("B: runs off")
+}
+
 // Returns the last five numbers in the table's row for this area.
 fn figures_of(text: Str, name: Str) -> List<F64> {
   row = text.lines().first_where(line => line.starts_with("{name} ")) else panic("no {name}")
