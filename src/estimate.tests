@@ -92,6 +92,22 @@ test "no digging in any strip of any harbor goes unnamed or is understated" (see
   }
 }
 
+test "a floor on unsurveyed ground is always reported, at any depth and on any survey" (
+  depth: Depth,
+  slope: units.Slope,
+  elsewhere: Depth?,
+) {
+  survey = bed(40, 10, (x, y) => if (x, y) == (10, 10) { none } else { elsewhere })
+  design = Design {
+    cuts: [berth("B", (-10, 10), (20, 20), depth, slope)],
+    quays: [quay("Q", [(14, 15), (16, 15)], 1)],
+  }
+
+  estimate = Estimate.of(survey, design)
+  expect estimate.tallies[0].unsurveyed_cells >= 1 and runs_off(survey, estimate.pits[0])
+  expect intrusion_between(estimate, 0, 0).is_unsurveyed
+}
+
 // Whether this cell, or the spot that it would cover off the grid, may hold some of the strip.
 fn may_be_in_strip(harbor: Harbor, wall: Quay, center: Point) -> Bool {
   model.from_strip(wall, center) <= harbor.cell_size * 0.7072

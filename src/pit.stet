@@ -59,9 +59,9 @@ pub fn Pit.level_after(self, distance: Distance) -> Level? {
   claim (result is not none) == (wanted > @top.units)
   claim if result is some(level) { level.depth.units == wanted and level.distance == distance }
 
-  // Nothing is dug deeper than the floor, and the floor is dug in full.
+  // Nothing is dug deeper than the floor, and the floor is dug in full, however high it is.
   claim if result is some(level) { level.depth <= @depth }
-  claim if distance == 0 and @depth > @top { result is some(level) and level.depth == @depth }
+  claim if distance == 0 { result is some(level) and level.depth == @depth }
 
   depth = Meters.units(@depth.units - rise(distance, @slope))
   if depth <= @top { return none }
