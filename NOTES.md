@@ -24,6 +24,7 @@
 - Of cuts that are equally deep at a spot, the one that was drawn first gets the mud.
 - A cut's spread is the distance from its floor to the furthest dug cell that it governs.
 - Each cut's floor and side volumes are rounded to whole cubic meters, and the totals add those.
+- Unsurveyed ground under a floor is reported at any depth, even if the floor is above datum and every sounding.
 - Ground off the grid is unsurveyed. A cut that could reach it is listed, but no cells are counted there.
 - A slope that ends exactly at a strip's edge doesn't enter it. In a cell that's only partly in a strip, the warning can overstate the digging by up to the slope's rise across that cell.
 - No two cuts or quays share a name, whatever the letter case.

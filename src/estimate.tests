@@ -48,8 +48,8 @@ test "the mud and the unsurveyed cells of any harbor are the model's" (seed: u64
       least_mud += max(wanted - rounding - ground, 0.0)
       most_mud += max(wanted + rounding - ground, 0.0)
     } else {
-      if wanted - rounding > top { least_blind += 1 }
-      if wanted + rounding > top { most_blind += 1 }
+      if wanted - rounding > top or harbor.from_floors(center) == 0.0 { least_blind += 1 }
+      if wanted + rounding > top or harbor.from_floors(center) < rounding { most_blind += 1 }
     }
   }
 
@@ -134,7 +134,7 @@ test "no warning in any harbor is off by more than a cell" (seed: u64) {
       expect harbor.centers_around(wall).any(center => {
         harbor.bed_at(center) is none
           and may_be_in_strip(harbor, wall, center)
-          and deepest_in_cell(harbor, cut, center) > harbor.top()
+          and deepest_in_cell(harbor, cut, center) > min(harbor.top(), F64(cut.depth))
       })
     }
   }

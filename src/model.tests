@@ -152,6 +152,11 @@ pub fn Harbor.design_depth(self, point: Point) -> F64 {
   @design.cuts.map(cut => depth_at(cut, point)).max() else -F64.infinity()
 }
 
+// The distance to the nearest floor. A floor counts even where it's above all the known ground.
+pub fn Harbor.from_floors(self, point: Point) -> F64 {
+  @design.cuts.map(cut => from_floor(cut.floor, point)).min() else F64.infinity()
+}
+
 // Returns points all along a line, no further apart than `step`.
 pub fn walk(line: [Point], step: F64) -> List<Point> {
   var points: List<Point> = [line[0]]

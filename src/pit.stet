@@ -32,12 +32,13 @@ pub spec fn Pit.is_of(self, cut: Cut) -> Bool {
   identical(@floor, cut.floor.region()) and @depth == cut.depth and @slope == cut.slope
 }
 
-// Returns the first whole millimeter at which a side has risen from `depth` to `top`.
+// Returns the first whole millimeter off the floor at which a side has risen from `depth` to `top`.
 fn run_between(depth: Depth, top: Depth, slope: Slope) -> Distance {
   spec height = max(depth.units - top.units, 0)
-  claim 100 * (result - 1) < height * slope.units <= 100 * result
+  claim result >= 1 and height * slope.units <= 100 * result
+  claim result == 1 or 100 * (result - 1) < height * slope.units
 
-  (max(depth.units - top.units, 0) * slope.units).ceil_div(100)
+  max((depth.units - top.units) * slope.units, 1).ceil_div(100)
 }
 
 // Returns how many millimeters a side rises over this distance.
@@ -56,7 +57,7 @@ pub spec fn sloped_depth(floor: Depth, slope: Slope, distance: Distance) -> Int 
 // Returns the level this far from the floor, or none where the side has risen clear of all ground.
 pub fn Pit.level_after(self, distance: Distance) -> Level? {
   spec wanted = sloped_depth(@depth, @slope, distance)
-  claim (result is not none) == (wanted > @top.units)
+  claim (result is not none) == (distance == 0 or wanted > @top.units)
   claim if result is some(level) { level.depth.units == wanted and level.distance == distance }
 
   // Nothing is dug deeper than the floor, and the floor is dug in full, however high it is.
@@ -64,7 +65,7 @@ pub fn Pit.level_after(self, distance: Distance) -> Level? {
   claim if distance == 0 { result is some(level) and level.depth == @depth }
 
   depth = Meters.units(@depth.units - rise(distance, @slope))
-  if depth <= @top { return none }
+  if distance > 0 and depth <= @top { return none }
   Level { depth, distance }
 }
 

@@ -34,7 +34,7 @@ test "any depth and slope can be spread" (depth: Depth, slope: Slope, top: Depth
   // Distances are in whole millimeters, so the side is clear at the first one from its reach on.
   expect pit.level_after((pit.reach * 1000.0).ceil().to_int_clamped()) is none
   expect pit.level_beyond(pit.reach) is none
-  expect (pit.level_beyond(0.0) is not none) == (depth > top)
+  expect pit.level_beyond(0.0)?.depth == depth
 }
 
 test "ground that's higher somewhere else doesn't change a level" {

@@ -6,9 +6,11 @@ fn model_ink(harbor: Harbor, point: Point) -> Ink? {
   is_protected = harbor.design.quays.any(quay => model.from_strip(quay, point) == 0.0)
   depth = harbor.design_depth(point)
   ground = harbor.bed_at(point) else harbor.top()
-  if depth.is_near(ground, rounding) { return none }
+  from_floors = harbor.from_floors(point)
+  if depth.is_near(ground, rounding) or 0.0 < from_floors < rounding { return none }
   if harbor.bed_at(point) is none {
-    return if depth > ground { :unknown_dig } else if is_protected { :strip } else { :unsurveyed }
+    if depth > ground or from_floors == 0.0 { return :unknown_dig }
+    return if is_protected { :strip } else { :unsurveyed }
   }
 
   if is_protected {

@@ -172,11 +172,11 @@ test "in any harbor, just the cuts that could reach off the grid are said to" (s
   harbor = model.random_harbor(edit rng)
   text = report_on(harbor.survey(), harbor.design)
   for cut in harbor.design.cuts {
-    below_top = depth_off_grid(harbor, cut) - harbor.top()
+    (depth, floor) = (depth_off_grid(harbor, cut), F64(cut.depth))
     if text.contains("{cut.name}: runs off") {
-      expect below_top > -0.1 / F64(cut.slope) - model.rounding
+      expect depth - min(harbor.top(), floor) > -0.1 / F64(cut.slope) - model.rounding
     } else {
-      expect below_top < model.rounding
+      expect depth - harbor.top() < model.rounding and depth < floor
     }
   }
 }

@@ -71,7 +71,11 @@ test "any section of any harbor has the model's bed, design and strips" (seed: u
     })
 
     depth = station.level.map(level => F64(level.depth)) else top
-    expect depth.is_near(max(harbor.design_depth(point), top), model.rounding)
+    expect max(depth, top).is_near(max(harbor.design_depth(point), top), model.rounding)
+
+    // Above all the known ground, only a floor has a level.
+    if depth < top { expect harbor.from_floors(point) < model.rounding }
+    if harbor.from_floors(point) == 0.0 { expect station.level is not none }
 
     nearest = harbor.design.quays.map(wall => model.from_strip(wall, point)).min()
       else panic("a harbor has a quay")
