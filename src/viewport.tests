@@ -39,3 +39,9 @@ test "the cursor is always on the map" (moves: List<Move>, width: u8, height: u8
     expect 0 <= column < map.width and 0 <= row < map.height
   }
 }
+
+test "so is one that's midway between two pixels" {
+  var viewport = harbor()
+  viewport.cursor = Corner { east: 1230, north: 2000 }
+  expect viewport.window(MapSize { width: 2, height: 1 }).pixel(viewport.cursor.point()).1 == 0
+}
