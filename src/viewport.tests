@@ -45,3 +45,19 @@ test "so is one that's midway between two pixels" {
   viewport.cursor = Corner { east: 1230, north: 2000 }
   expect viewport.window(MapSize { width: 2, height: 1 }).pixel(viewport.cursor.point()).1 == 0
 }
+
+test "and one that's sent to any pixel or half pixel, at any zoom" (
+  halves: (i16, i16),
+  zooms: u8,
+  width: u8,
+  height: u8,
+) {
+  var viewport = harbor()
+  map = MapSize { width: Int(width) + 1, height: Int(height) + 1 }
+  for _ in 0..zooms % 12 { viewport.zoom_in(map) }
+  half = Meters.units(viewport.window(map).scale.units / 2)
+  viewport.cursor.east += half * Int(halves.0)
+  viewport.cursor.north += half * Int(halves.1)
+  (column, row) = viewport.window(map).pixel(viewport.cursor.point())
+  expect 0 <= column < map.width and 0 <= row < map.height
+}
