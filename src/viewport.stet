@@ -19,9 +19,15 @@ pub fn Window.point(self, column: Int, row: Int) -> Point {
 
 pub fn Window.pixel(self, point: Point) -> (Int, Int) {
   (
-    ((point.x - @center.x) / F64(@scale)).round().to_int_clamped() + @size.width / 2,
-    ((@center.y - point.y) / F64(@scale)).round().to_int_clamped() + @size.height / 2,
+    @pixels_in(point.x - @center.x) + @size.width / 2,
+    @pixels_in(@center.y - point.y) + @size.height / 2,
   )
+}
+
+// It works in whole millimeters and always rounds a half up, so that scrolling by some pixels moves
+// every point by just that many.
+fn Window.pixels_in(self, meters: F64) -> Int {
+  ((meters * 1000.0).round() / F64(@scale.units) + 0.5).floor().to_int_clamped()
 }
 
 // Scrolls just far enough to show the point.
