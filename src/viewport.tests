@@ -61,3 +61,9 @@ test "and one that's sent to any pixel or half pixel, at any zoom" (
   (column, row) = viewport.window(map).pixel(viewport.cursor.point())
   expect 0 <= column < map.width and 0 <= row < map.height
 }
+
+test "fitting shows the edge of a survey whose middle isn't on round numbers" {
+  bounds = Bounds { west: 0.0, south: 49.0, east: 2000.0, north: 2049.0 }
+  window = Viewport.new(bounds).window(MapSize { width: 160, height: 100 })
+  expect window.pixel(Point { x: 1000.0, y: 2040.0 }).1 >= 0
+}
