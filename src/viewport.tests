@@ -67,3 +67,17 @@ test "fitting shows the edge of a survey whose middle isn't on round numbers" {
   window = Viewport.new(bounds).window(MapSize { width: 160, height: 100 })
   expect window.pixel(Point { x: 1000.0, y: 2040.0 }).1 >= 0
 }
+
+test "fitting shows all of any survey, to within a pixel" (
+  corner: (i16, i16),
+  sides: (u16, u16),
+  width: u8,
+  height: u8,
+) {
+  (west, south) = (F64(corner.0), F64(corner.1))
+  (east, north) = (west + F64(sides.0) + 1.0, south + F64(sides.1) + 1.0)
+  map = MapSize { width: Int(width) + 1, height: Int(height) + 1 }
+  window = Viewport.new(Bounds { west, south, east, north }).window(map)
+  shown = Bounds.around([window.point(-1, -1), window.point(map.width, map.height)]).grown(1e-6)
+  expect shown.has(Point { x: west, y: south }) and shown.has(Point { x: east, y: north })
+}
