@@ -59,13 +59,17 @@ pub type Viewport {
   scale: Meters? = none,
 }
 
-// The cursor starts on round coordinates near the middle, so that its steps land on round ones too.
 pub fn Viewport.new(harbor: Bounds) -> Viewport {
+  cursor = home(harbor)
+  Viewport { cursor, harbor, center: cursor.point() }
+}
+
+// The cursor starts on round coordinates near the middle, so that its steps land on round ones too.
+fn home(harbor: Bounds) -> Corner {
   shorter_side = min(harbor.east - harbor.west, harbor.north - harbor.south)
   unit = 10.0.pow((shorter_side / 20.0).log10().floor())
   middle = harbor.center()
-  cursor = Corner { east: rounded(middle.x, unit), north: rounded(middle.y, unit) }
-  Viewport { cursor, harbor, center: cursor.point() }
+  Corner { east: rounded(middle.x, unit), north: rounded(middle.y, unit) }
 }
 
 fn rounded(coordinate: F64, unit: F64) -> Coordinate {
@@ -78,9 +82,10 @@ pub fn Viewport.window(self, size: MapSize) -> Window {
 }
 
 fn Viewport.fitting_scale(self, size: MapSize) -> Meters {
+  center = home(@harbor).point()
   needed = max(
-    (@harbor.east - @harbor.west) / F64(size.width),
-    (@harbor.north - @harbor.south) / F64(size.height),
+    2.0 * max(@harbor.east - center.x, center.x - @harbor.west) / F64(size.width),
+    2.0 * max(@harbor.north - center.y, center.y - @harbor.south) / F64(size.height),
   )
   fitting_scales.first_where(scale => F64(scale) >= needed)
     else fitting_scales[fitting_scales.size - 1]
