@@ -194,6 +194,13 @@ test "a shape's points can be moved, and it keeps its numbers" {
   expect desk.app.project.design.cuts == [berth("Pocket", (50, 80), (150, 110), 9, 3)]
 }
 
+test "fitting the map doesn't drag a point that's off the survey" {
+  var desk = Desk.new()
+  _ = desk.press("pg250 100\rf\r\r")
+  expect desk.app.project.design.quays == [quay("Quay 1", [(100, 100), (250, 100)], 10)]
+  expect desk.press("f").contains("E 100 N 100")
+}
+
 test "deleting can be undone and redone" {
   var desk = Desk.new(pocket_by_quay())
   expect desk.press("\td").contains("Deleted Pier")
