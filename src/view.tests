@@ -1,5 +1,6 @@
 // A Session runs the view with no terminal.
 import random
+import ./app { Command }
 import ./design { Design }
 import ./fixtures { bed, berth, channel, quay }
 import ./model
@@ -299,4 +300,19 @@ test "no keys break it at any size, and undo always leads back to the start" (
 
   while desk.app.project.undo() {}
   expect desk.app.project.design == pocket_by_quay()
+}
+
+test "looking around never changes a shape, wherever its points are" (seed: u64, choices: Choices) {
+  var rng = random.new(seed)
+  harbor = model.random_harbor(edit rng)
+  var app = App.new(Project.new(harbor.survey(), harbor.design))
+  size = MapSize { width: 48, height: 44 }
+  looks: List<Command> = [:fit, :zoom_in, :zoom_out, :cycle(1), :cycle(-1), :hide_section]
+  for _ in 0..harbor.design.item_count() {
+    app.run(:reshape, size)
+    for choice in choices { app.run(looks[choice % looks.size], size) }
+    app.run(:confirm, size)
+    expect app.project.design == harbor.design and app.mode is :browsing
+    app.run(:cycle(1), size)
+  }
 }
