@@ -29,6 +29,7 @@
 - A slope that ends exactly at a strip's edge doesn't enter it. In a cell that's only partly in a strip, the warning can overstate the digging by up to the slope's rise across that cell.
 - No two cuts or quays share a name, whatever the letter case.
 - A new cut is offered the depth and slope of the last one, or else 10 m and 1:3.
+- `f` brings a cursor that's off the survey back to the middle, unless it's holding a point.
 - Undo goes back to the start of the session. The section's line, and a sketch that isn't finished, aren't saved.
 - If the design's file was changed by someone else, it isn't overwritten. The screen says "Not saved", and the design is printed at exit.
 - A save that fails is tried again until it succeeds, even if the design has changed since.

@@ -67,7 +67,7 @@ pub fn App.run(edit self, command: Command, size: MapSize) {
     :step(right, up) => @viewport.step(right, up, size)
     :zoom_in => @viewport.zoom_in(size)
     :zoom_out => @viewport.zoom_out(size)
-    :fit => @viewport.fit()
+    :fit => @viewport.fit(keeps_cursor: @mode is :sketching(_))
     :ask_destination => @destination = ""
     :cancel => @cancel()
     else => @act(command) catch refusal { @notice = refusal.message }

@@ -112,8 +112,10 @@ pub fn Viewport.zoom_out(edit self, size: MapSize) {
   @center = @cursor.point()
 }
 
-// Shows the whole survey, and brings the cursor back if it has left.
-pub fn Viewport.fit(edit self) {
-  fresh = Viewport.new(@harbor)
-  self = if @harbor.has(@cursor.point()) { Viewport { ..fresh, cursor: @cursor } } else { fresh }
+// Shows the whole survey, and brings the cursor back if it has left. If the cursor has to stay
+// where it is, the map scrolls to keep it in sight.
+pub fn Viewport.fit(edit self, keeps_cursor: Bool = false) {
+  @center = home(@harbor).point()
+  @scale = none
+  if not keeps_cursor and not @harbor.has(@cursor.point()) { @cursor = home(@harbor) }
 }
