@@ -225,6 +225,17 @@ test "a section follows the cursor, stays as the design changes, and can be hidd
   expect not desk.press("X").contains("Section")
 }
 
+test "a section beside a strip shows no undercut where there's none" {
+  // The sides stop at y = 121, and the strip starts at 122.
+  var desk = Desk.new(Design {
+    cuts: [berth("Pocket", (50, 80), (150, 120), 9, 0.25)],
+    quays: [quay("Pier", [(0, 132), (200, 132)], 10)],
+  })
+
+  screen = desk.press("g-200 119\rxg400 119\r\r")
+  expect screen.contains("Section A-B: 600.0 m") and not screen.contains("!")
+}
+
 test "points can be given exactly, and each leg is measured" {
   var desk = Desk.new()
   expect desk.press("g12 north\r").contains("Type an easting")
