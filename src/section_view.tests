@@ -1,0 +1,34 @@
+import random
+import ./design { Design, points }
+import ./fixtures { corners, level_bed, quay }
+import ./model
+
+fn drawing(project: Project, line: [Point], columns: Size) -> Text {
+  var frame = Frame.new((axis_width + columns, 8))
+  draw(edit frame, project, line, :glyphs)
+  frame.text()
+}
+
+test "no section shows an undercut that isn't reported, or a strip that it passes by" (seed: u64) {
+  var rng = random.new(seed)
+  harbor = model.random_harbor(edit rng)
+  wall = harbor.design.quays[0]
+  project = Project.new(harbor.survey(), Design { cuts: harbor.design.cuts, quays: [wall] })
+  line = model.spots(model.random_line(edit rng))
+  shown = drawing(project, line, rng.between(1, 20))
+  if shown.contains("!") {
+    expect project.estimate.undercuts.any(found => found.intrusion.bite is not none)
+  }
+
+  if shown.contains("!") or shown.contains("/") {
+    expect model.walk(line, 0.1).any(point => model.from_strip(wall, point) <= 0.05)
+  }
+}
+
+type Northing = Int where 50 <= it <= 150
+
+test "a section shows a strip that it crosses, however narrow" (north: Northing, columns: u8) {
+  design = Design { quays: [quay("Q", [(0, north), (200, north)], 0.001)] }
+  line = points(corners([(20, 40), (50, 40), (60, 150)]))
+  expect drawing(Project.new(level_bed(), design), line, Int(columns) + 1).contains("/")
+}
