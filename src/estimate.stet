@@ -1,6 +1,6 @@
 // All that follows from a design on a survey.
 import ./design { Cut, Design }
-import ./geometry { Region }
+import ./geometry { Point, Region }
 import ./pit { Distance, Pit, sloped_depth }
 import ./survey { Survey }
 import ./undercut { Undercut, find_undercuts }
@@ -48,6 +48,10 @@ pub fn Estimate.of(survey: Survey, design: Design) -> Estimate {
   tallies = take_off(survey, pits)
   undercuts = find_undercuts(survey, pits, strips)
   Estimate { pits, strips, tallies, undercuts }
+}
+
+pub fn Estimate.protects(self, point: Point) -> Bool {
+  @strips.any(strip => strip.distance_within(point, 0.0) is not none)
 }
 
 // Returns whether the pit reaches past the grid, where there are no cells to count.

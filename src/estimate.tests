@@ -2,7 +2,6 @@ import math { tau }
 import random
 import ./design { Quay }
 import ./fixtures { bed, berth, channel, level_bed, quay }
-import ./geometry { Point }
 import ./model { Harbor, rounding }
 import ./undercut { Intrusion }
 

@@ -72,12 +72,39 @@ fn distance_to_edge(point: Point, from: Point, to: Point) -> F64 {
   (run_x * y - run_y * x).abs() / squared.sqrt()
 }
 
+fn edges_cross(a: Point, b: Point, c: Point, d: Point) -> Bool {
+  side(a, b, c) * side(a, b, d) < 0.0 and side(c, d, a) * side(c, d, b) < 0.0
+}
+
 fn edge_gap(a: Point, b: Point, c: Point, d: Point) -> F64 {
-  if side(a, b, c) * side(a, b, d) < 0.0 and side(c, d, a) * side(c, d, b) < 0.0 { return 0.0 }
+  if edges_cross(a, b, c, d) { return 0.0 }
   min(
     min(distance_to_edge(a, c, d), distance_to_edge(b, c, d)),
     min(distance_to_edge(c, a, b), distance_to_edge(d, a, b)),
   )
+}
+
+fn nearest_on_edge(point: Point, from: Point, to: Point) -> Point {
+  (run_x, run_y) = (to.x - from.x, to.y - from.y)
+  along = (point.x - from.x) * run_x + (point.y - from.y) * run_y
+  squared = run_x * run_x + run_y * run_y
+  if along <= 0.0 { from } else if along >= squared { to } else { from.toward(to, along / squared) }
+}
+
+// Returns a point from `a` to `b` and one from `c` to `d`, which are as near each other as any.
+fn nearest_pair(a: Point, b: Point, c: Point, d: Point) -> (Point, Point) {
+  if edges_cross(a, b, c, d) {
+    crossing = a.toward(b, side(c, d, a) / (side(c, d, a) - side(c, d, b)))
+    return (crossing, nearest_on_edge(crossing, c, d))
+  }
+
+  pairs = [
+    (a, nearest_on_edge(a, c, d)),
+    (b, nearest_on_edge(b, c, d)),
+    (nearest_on_edge(c, a, b), c),
+    (nearest_on_edge(d, a, b), d),
+  ]
+  pairs.min_by(((mine, theirs)) => mine.distance_to(theirs)) else panic("there are four")
 }
 
 // Returns whether the corners enclose some ground, with no side that crosses or touches another.
@@ -167,6 +194,11 @@ fn Piece.facing_part(self, edge: (Point, Point)) -> (Point, Point)? {
 // Returns the ends of the side that leads to this corner.
 fn Piece.edge(self, corner: Size) -> (Point, Point) {
   (@corners[if corner == 0 { @corners.size - 1 } else { corner - 1 }], @corners[corner])
+}
+
+fn Piece.axis(self) -> (Point, Point) {
+  [start, end] = @corners else panic("only a bar has an axis")
+  (start, end)
 }
 
 // Counts the sides that a ray due east would cross.
@@ -278,4 +310,14 @@ pub fn Region.gap_to(self, other: Region) -> F64 {
   }
 
   nearest
+}
+
+// Returns a point between `from` and `to` for each leg of this region that's entered on the way.
+// The region has to be from `near_line`.
+pub fn Region.crossings(self, from: Point, to: Point) -> List<Point> {
+  @pieces.filter_map(bar => {
+    (start, end) = bar.axis()
+    (point, on_axis) = nearest_pair(from, to, start, end)
+    if point.distance_to(on_axis) <= bar.radius { point } else { none }
+  })
 }

@@ -17,7 +17,7 @@ const thick_mud = 8000.0
 fn ground_pixel(project: Project, point: Point) -> Pixel {
   survey = project.survey.value
   ruling = governing(project.estimate.pits, point)
-  is_protected = project.estimate.strips.any(strip => strip.distance_within(point, 0.0) is not none)
+  is_protected = project.estimate.protects(point)
   bed = survey.bed_at(point) else {
     if ruling is not none { return Pixel { ink: :unknown_dig } }
     if is_protected { return Pixel { ink: :strip } }

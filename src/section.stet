@@ -29,20 +29,38 @@ fn point_along(line: [Point], distance: F64) -> Point {
   line[line.size - 1]
 }
 
-// Divides the line into equal stretches, and looks at the middle of each. A strip counts if it's
-// within half a stretch, so that a narrow one can't slip between two stations.
-pub fn stations(project: Project, line: [Point], count: Size) -> List<Station> {
+fn station_at(project: Project, point: Point) -> Station {
+  Station {
+    bed: project.survey.bed_at(point),
+    level: governing(project.estimate.pits, point)?.level,
+    is_protected: project.estimate.protects(point),
+  }
+}
+
+// Divides the line into equal stretches, and looks at the middle of each.
+fn stations(project: Project, line: [Point], count: Size) -> List<Station> {
   stretch = length(line) / F64(count)
-  List.filled_by(count, at => {
-    point = point_along(line, (F64(at) + 0.5) * stretch)
-    Station {
-      bed: project.survey.bed_at(point),
-      level: governing(project.estimate.pits, point)?.level,
-      is_protected: project.estimate.strips.any(
-        strip => strip.distance_within(point, stretch / 2.0) is not none
-      ),
+  List.filled_by(count, at => station_at(project, point_along(line, (F64(at) + 0.5) * stretch)))
+}
+
+// The stations to draw. One is moved along its stretch into each strip that the line enters, so
+// that a narrow strip can't slip between two.
+pub fn stations_to_show(project: Project, line: [Point], count: Size) -> List<Station> {
+  require count >= 1
+
+  var shown = stations(project, line, count), passed = 0.0
+  stretch = length(line) / F64(count)
+  for end in 1..line.size {
+    (from, to) = (line[end - 1], line[end])
+    for point in project.estimate.strips.flat_map(strip => strip.crossings(from, to)) {
+      at = ((passed + from.distance_to(point)) / stretch).to_int_clamped(0, count - 1)
+      if not shown[at].is_protected { shown[at] = station_at(project, point) }
     }
-  })
+
+    passed += from.distance_to(to)
+  }
+
+  shown
 }
 
 // The area is measured at this many stations, so that it doesn't depend on the terminal's width.

@@ -29,8 +29,14 @@ test "overlapping cuts are merged, and unsurveyed ground is measured apart" {
 }
 
 test "a strip that's narrower than a stretch is still seen" {
-  seen = stations(Project.new(level_bed(), fairway()), line([(50, 50), (50, 150)]), 10)
+  seen = stations_to_show(Project.new(level_bed(), fairway()), line([(50, 50), (50, 150)]), 10)
   expect seen.find_where(station => station.is_protected) == 9
+}
+
+test "and it's seen in its own stretch, on whichever leg it's crossed" {
+  there_and_back = line([(50, 50), (50, 150), (70, 150), (70, 70)])
+  seen = stations_to_show(Project.new(level_bed(), fairway()), there_and_back, 20)
+  for at, station in seen { expect station.is_protected == (at == 9 or at == 12) }
 }
 
 test "a section follows every leg of its line" {
@@ -61,7 +67,7 @@ test "any section of any harbor has the model's bed, design and strips" (seed: u
   found = stations(Project.new(harbor.survey(), harbor.design), bends, count)
   expect found.size == count
 
-  (top, half_stretch) = (harbor.top(), length(bends) / F64(2 * count))
+  top = harbor.top()
   for at, station in found {
     point = model_point(bends, (F64(at) + 0.5) / F64(count))
 
@@ -79,6 +85,6 @@ test "any section of any harbor has the model's bed, design and strips" (seed: u
 
     nearest = harbor.design.quays.map(wall => model.from_strip(wall, point)).min()
       else panic("a harbor has a quay")
-    expect station.is_protected == (nearest <= half_stretch) or nearest.is_near(half_stretch, 1e-6)
+    expect station.is_protected == (nearest == 0.0)
   }
 }

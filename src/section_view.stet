@@ -21,7 +21,7 @@ pub fn show(project: Project, line: [Point], rows: Size, look: Look) {
 fn draw(edit frame: Frame, project: Project, line: [Point], look: Look) {
   if frame.columns <= axis_width or frame.rows < 2 { return }
   var plot = Frame.new((frame.columns - axis_width, frame.rows - 1))
-  stations = section.stations(project, line, plot.columns)
+  stations = section.stations_to_show(project, line, plot.columns)
   (top, bottom) = depth_range(stations)
 
   // One pixel is left for the ground below the deepest point.
