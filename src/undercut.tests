@@ -148,3 +148,12 @@ test "a slope that only clips a cell's corner is found" {
   cut = berth("B", (50, 50), (97, 96), 11, 1)
   expect intrusion(coarse, cut, quay("Q", [(100, 100), (120, 120)], 1)).bite?.mud == 1000
 }
+
+test "a quay that comes close in deep water doesn't raise a warning somewhere else" {
+  // The sides stop at y = 124, in cells that the strip enters at 124.5. Its second leg meets the
+  // floor, but where there's nothing to dig.
+  survey = bed(200, 5, (x, _) => if x >= 140 { 12 } else { 5 })
+  wall = quay("Q", [(20, 135), (160, 135), (160, 60)], 10.5)
+  expect intrusion(survey, berth("B", (50, 80), (150, 120), 9, 1), wall).is_clear()
+  expect intrusion(survey, berth("B", (50, 80), (150, 120), 9.6, 1), wall).bite?.mud == 100
+}
