@@ -138,3 +138,24 @@ test "no warning in any harbor is off by more than a cell" (seed: u64) {
     }
   }
 }
+
+test "the digging that a warning gives is really in the strip" (seed: u64) {
+  var rng = random.new(seed)
+  harbor = model.random_harbor(edit rng)
+
+  // Every spot in a cell is within `slack` of one of these samples.
+  count = 40
+  step = harbor.cell_size / F64(count)
+  slack = step * 0.7072
+  offsets = List.filled_by(count, at => (F64(at) + 0.5) * step - harbor.cell_size / 2.0)
+  for found in Estimate.of(harbor.survey(), harbor.design).undercuts {
+    (cut, wall) = (harbor.design.cuts[found.cut], harbor.design.quays[found.quay])
+    bite = found.intrusion.bite else continue
+    ground = harbor.bed_at(bite.at) else panic("a bite has a sounding")
+    least = ground + F64(bite.mud) / 1000.0 - slack / F64(cut.slope) - rounding
+    expect offsets.any(east => offsets.any(north => {
+      point = Point { x: bite.at.x + east, y: bite.at.y + north }
+      model.from_strip(wall, point) <= slack and model.depth_at(cut, point) >= least
+    }))
+  }
+}
