@@ -26,7 +26,7 @@
 - Each cut's floor and side volumes are rounded to whole cubic meters, and the totals add those.
 - Unsurveyed ground under a floor is reported at any depth, even if the floor is above datum and every sounding.
 - Ground off the grid is unsurveyed. A cut that could reach it is listed, but no cells are counted there.
-- A slope that ends exactly at a strip's edge doesn't enter it. In a cell that's only partly in a strip, the warning can overstate the digging by up to the slope's rise across that cell.
+- A slope that ends exactly at a strip's edge doesn't enter it. In a cell that's only partly in a strip, just that part counts. A warning's place is the middle of the cell.
 - No two cuts or quays share a name, whatever the letter case.
 - A new cut is offered the depth and slope of the last one, or else 10 m and 1:3.
 - `f` brings a cursor that's off the survey back to the middle, unless it's holding a point.

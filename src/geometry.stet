@@ -1,5 +1,7 @@
 // Plane geometry, in meters. x runs east and y runs north.
 
+const micrometer = 0.000001
+
 pub data Point { x: F64, y: F64 }
 
 // An upright rectangle, including its edges.
@@ -55,6 +57,15 @@ pub fn Bounds.center(self) -> Point {
 
 pub fn Bounds.has(self, point: Point) -> Bool {
   @west <= point.x <= @east and @south <= point.y <= @north
+}
+
+fn Bounds.corners(self) -> List<Point> {
+  [
+    Point { x: @west, y: @south },
+    Point { x: @east, y: @south },
+    Point { x: @east, y: @north },
+    Point { x: @west, y: @north },
+  ]
 }
 
 // This is positive if the point is to the left of the line from `from` to `to`.
@@ -241,6 +252,43 @@ fn Piece.gap_to(self, other: Piece) -> F64 {
   max(nearest - @radius - other.radius, 0.0)
 }
 
+// Returns a point between `from` and `to` that's in this bar, if any is.
+fn Piece.crossing(self, from: Point, to: Point) -> Point? {
+  (start, end) = @axis()
+  (point, on_axis) = nearest_pair(from, to, start, end)
+  if point.distance_to(on_axis) <= @radius { point } else { none }
+}
+
+// Returns the last point that's in this bar, on the way from one that is to `end`.
+fn Piece.last_inside(self, start: Point, end: Point) -> Point {
+  (from, to) = @axis()
+  if distance_to_edge(end, from, to) <= @radius { return end }
+  var inside = start, outside = end
+  while inside.distance_to(outside) > micrometer {
+    middle = inside.toward(outside, 0.5)
+    if distance_to_edge(middle, from, to) <= @radius { inside = middle } else { outside = middle }
+  }
+
+  inside
+}
+
+// Returns the least gap between the bar and a side of this piece, of the sides that the bar comes
+// nearest to at a point in the bounds.
+fn Piece.gap_inside(self, bar: Piece, bounds: Bounds) -> F64 {
+  if bounds.has(bar.corners[0]) and @encloses(bar.corners[0]) { return 0.0 }
+  (start, end) = @facing_part(bar.axis()) else return F64.infinity()
+  var nearest = F64.infinity()
+  for corner in 0..@corners.size {
+    (from, to) = @edge(corner)
+    (mine, on_axis) = nearest_pair(from, to, start, end)
+    apart = mine.distance_to(on_axis)
+    theirs = if apart <= bar.radius { mine } else { on_axis.toward(mine, bar.radius / apart) }
+    if bounds.has(theirs) { nearest = min(nearest, apart) }
+  }
+
+  max(nearest - @radius - bar.radius, 0.0)
+}
+
 // A patch of ground, made of pieces that may overlap.
 pub type Region { pieces: List<Piece>, pub readonly bounds: Bounds }
 
@@ -254,15 +302,7 @@ fn Region.of(take pieces: List<Piece>) -> Region {
 
 pub fn Region.polygon(take corners: List<Point>) -> Region { Region.of([Piece.new(corners, 0.0)]) }
 
-pub fn Region.rectangle(bounds: Bounds) -> Region {
-  Bounds { west, south, east, north } = bounds
-  Region.polygon([
-    Point { x: west, y: south },
-    Point { x: east, y: south },
-    Point { x: east, y: north },
-    Point { x: west, y: north },
-  ])
-}
+pub fn Region.rectangle(bounds: Bounds) -> Region { Region.polygon(bounds.corners()) }
 
 // A band along a center line, with square ends and round bends. Neighboring points must differ.
 pub fn Region.band(line: [Point], width: F64) -> Region {
@@ -315,9 +355,27 @@ pub fn Region.gap_to(self, other: Region) -> F64 {
 // Returns a point between `from` and `to` for each leg of this region that's entered on the way.
 // The region has to be from `near_line`.
 pub fn Region.crossings(self, from: Point, to: Point) -> List<Point> {
-  @pieces.filter_map(bar => {
-    (start, end) = bar.axis()
-    (point, on_axis) = nearest_pair(from, to, start, end)
-    if point.distance_to(on_axis) <= bar.radius { point } else { none }
-  })
+  @pieces.filter_map(bar => bar.crossing(from, to))
+}
+
+// Returns the shortest distance to the part of the strip that's in the bounds, which is infinite if
+// no part is. The strip has to be from `near_line`.
+//
+// That distance ends either on an edge of the bounds, or inside them. If it's inside, the bounds
+// make no difference, so it's where one of the strip's bars comes nearest to a side of this region.
+pub fn Region.gap_within(self, strip: Region, bounds: Bounds) -> F64 {
+  box = Piece.new(bounds.corners(), 0.0)
+  var nearest = F64.infinity()
+  for bar in strip.pieces {
+    if bar.gap_to(box) > 0.0 { continue }
+    for piece in @pieces { nearest = min(nearest, piece.gap_inside(bar, bounds)) }
+    for corner in 0..box.corners.size {
+      (from, to) = box.edge(corner)
+      inside = bar.crossing(from, to) else continue
+      part = Region.near_line([bar.last_inside(inside, from), bar.last_inside(inside, to)], 0.0)
+      nearest = min(nearest, @gap_to(part))
+    }
+  }
+
+  nearest
 }

@@ -127,3 +127,29 @@ test "a floor's bounds are tight" (seed: u64) {
     expect region.gap_to(Region.rectangle(beyond)).is_near(1.0, 1e-6)
   }
 }
+
+test "the gap to a part of any strip is the least that the model finds in that part" (seed: u64) {
+  var rng = random.new(seed)
+  (floor, quay) = (model.random_floor(edit rng), model.random_quay(edit rng, "Q"))
+
+  // The square is near the quay. It may be inside the strip, miss it, or hold a whole leg.
+  (count, step) = (50, if rng.chance(0.5) { 0.05 } else { 0.5 })
+  near = rng.choice(model.walk(model.spots(quay.face), 1.0)) else panic("it has points")
+  width = F64(count) * step
+  west = near.x + 3.0 - rng.float() * (width + 6.0)
+  south = near.y + 3.0 - rng.float() * (width + 6.0)
+  bounds = Bounds { west, south, east: west + width, north: south + width }
+
+  slack = step * 0.7072
+  var least = F64.infinity(), most = F64.infinity()
+  for column in 0..=count {
+    for row in 0..=count {
+      point = Point { x: west + F64(column) * step, y: south + F64(row) * step }
+      outside = model.from_strip(quay, point)
+      if outside <= slack { least = min(least, model.from_floor(floor, point) - slack) }
+      if outside == 0.0 { most = min(most, model.from_floor(floor, point) + 1e-5) }
+    }
+  }
+
+  expect least <= floor.region().gap_within(quay.strip(), bounds) <= most
+}

@@ -30,7 +30,7 @@ test "the report has volumes by area, undercuts and unsurveyed cells" {
     All areas                19,700  8,209  27,909  9,944    11.4
 
     Protected strips
-      Pocket undercuts North quay: up to 1 m dug in the strip near E 45.0 N 129.0.
+      Pocket undercuts North quay: up to 1 m dug in the strip near E 49.0 N 129.0.
       Approach may undercut Pier: its slope reaches unsurveyed ground in the strip.
 
     Unsurveyed, and not in the volumes

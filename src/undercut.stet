@@ -1,7 +1,7 @@
 // Finds the cuts that dig inside a protected strip.
 //
 // A strip can be narrower than a cell, so it isn't enough to look at the cells' centers. Each cell
-// that the strip touches is judged by the nearest that its protected part could be to the floor.
+// that the strip touches is judged at the spot in its protected part that's nearest to the floor.
 import ./geometry { Point, Region }
 import ./pit { Pit }
 import ./survey { Block, Survey }
@@ -71,8 +71,13 @@ fn intrusion_of(survey: Survey, pit: Pit, strip: Region) -> Intrusion {
   search.found
 }
 
-// Returns the deepest that the pit could be in the protected part of this block.
+// Returns the deepest that the pit is in the protected part of this block.
 fn Search.level_in(self, block: Block) -> pit.Level? {
+  @pit.level_beyond(@pit.floor.gap_within(@strip, @survey.grid.bounds_of(block).grown(-hairline)))
+}
+
+// This is quicker than `level_in`, and never shallower.
+fn Search.rough_level_in(self, block: Block) -> pit.Level? {
   bounds = @survey.grid.bounds_of(block)
   if @strip.gap_to(Region.rectangle(bounds.grown(-hairline))) > 0.0 { return none }
   @pit.level_beyond(max(@gap, @pit.floor.gap_to(Region.rectangle(bounds))))
@@ -81,7 +86,7 @@ fn Search.level_in(self, block: Block) -> pit.Level? {
 // Halves the block until it's small, and leaves out the parts that can't add anything.
 fn Search.visit(edit self, block: Block) {
   if @found.is_unsurveyed and not @survey.grid.overlaps(block) { return }
-  if @level_in(block) is none { return }
+  if @rough_level_in(block) is none { return }
   if max(block.columns, block.rows) <= small_block {
     for row in block.row..block.row + block.rows {
       for column in block.column..block.column + block.columns { @visit_cell(column, row) }
