@@ -42,6 +42,13 @@ test "nor does ground off the grid, however much of it there is" {
   expect intrusion(level_bed(), pocket(), wall).is_clear()
 }
 
+test "a long near miss off the grid doesn't hold up the search" {
+  // The sides reach 27 m, and the strip is 27.1 m away until its last leg.
+  far = berth("Far", (1000, 0), (90_000_000, 10), 9, 3)
+  wall = quay("Q", [(1000, 48), (90_000_000, 48), (90_000_000, 0)], 10.9)
+  expect intrusion(level_bed(), far, wall) == Intrusion { is_unsurveyed: true }
+}
+
 test "a cut inside a deeper one is named too" {
   cuts = [
     berth("Deep", (40, 60), (160, 125), 12, 3),
