@@ -49,6 +49,22 @@ test "a long near miss off the grid doesn't hold up the search" {
   expect intrusion(level_bed(), far, wall) == Intrusion { is_unsurveyed: true }
 }
 
+test "ground off the grid is judged in good time, in any direction and at any length" {
+  (east, north) = (each(-1, 0, 1), each(-1, 0, 1))
+  if (east, north) == (0, 0) { return }
+  (start, end) = (1000, each(2000, 900_000, 90_000_000))
+  near = (start * east, start * north)
+  far = (end * east, end * north)
+
+  // The quay runs beside the channel, just out of its reach, and turns in to it at one end.
+  beside = [near, far].map(((x, y)) => (x + 40 * north, y - 40 * east))
+  face = if each(true, false) { [near] + beside } else { beside + [far] }
+  wall = quay("Q", face, if east == 0 or north == 0 { 7.9 } else { 24.5 })
+  cut = channel("C", [near, far], 10, 9, 3)
+  expect intrusion(level_bed(), cut, wall) == Intrusion { is_unsurveyed: true }
+  expect intrusion(level_bed(), cut, quay("Q", beside, wall.strip_width)).is_clear()
+}
+
 test "a cut inside a deeper one is named too" {
   cuts = [
     berth("Deep", (40, 60), (160, 125), 12, 3),
