@@ -85,7 +85,7 @@ fn Search.rough_level_in(self, block: Block) -> pit.Level? {
 
 // Halves the block until it's small, and leaves out the parts that can't add anything.
 fn Search.visit(edit self, block: Block) {
-  if @found.is_unsurveyed and not @survey.grid.overlaps(block) { return }
+  if not @survey.grid.overlaps(block) { return @visit_unsurveyed(block) }
   if @rough_level_in(block) is none { return }
   if max(block.columns, block.rows) <= small_block {
     for row in block.row..block.row + block.rows {
@@ -102,12 +102,15 @@ fn Search.visit(edit self, block: Block) {
   }
 }
 
+// With no soundings to tell its cells apart, a block of any size is judged at once.
+fn Search.visit_unsurveyed(edit self, block: Block) {
+  if @found.is_unsurveyed or @rough_level_in(block) is none { return }
+  @found.is_unsurveyed = @level_in(block) is not none
+}
+
 fn Search.visit_cell(edit self, column: Int, row: Int) {
   cell = Block { column, row, columns: 1, rows: 1 }
-  bed = @survey.sounding(column, row) else {
-    if not @found.is_unsurveyed { @found.is_unsurveyed = @level_in(cell) is not none }
-    return
-  }
+  bed = @survey.sounding(column, row) else return @visit_unsurveyed(cell)
 
   // Most cells are ruled out by a quick bound: no part of one is a whole side from its center.
   at = @survey.grid.bounds_of(cell).center()
