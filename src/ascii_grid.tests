@@ -44,6 +44,11 @@ test "a damaged grid is refused, with the reason" {
   expect problem(header.replace("100", "nan")).contains("from its origin")
 }
 
+test "the usual marker isn't taken for a mountain when the header names another" {
+  expect problem("{header}NODATA_value -32768\n1 2 -9999 4 5 6")
+    == "line 7: -9999 isn't a depth in meters, or NODATA_value"
+}
+
 test "no damage makes it panic" (position: u8, inserted: Text, removed: u8) {
   whole = "{header}1 2 3\n4 5 6\n"
   at = Int(position) % whole.size
