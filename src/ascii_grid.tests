@@ -49,6 +49,17 @@ test "the usual marker isn't taken for a mountain when the header names another"
     == "line 7: -9999 isn't a depth in meters, or NODATA_value"
 }
 
+test "a common marker is unsurveyed if it's declared, and otherwise refused" {
+  markers: List<Text> = ["-9999", "9999", "-9999.0", "-99999", "-32768", "32767", "-3.4e38"]
+  (declared, marker) = (each(markers), each(markers))
+  text = "{header}NODATA_value {declared}\n{marker} 2 3 4 5 6"
+  if marker.to_float() == declared.to_float() {
+    expect parse(text, each(Values.all)).soundings[0] is none
+  } else {
+    expect parse(text, each(Values.all)) fails BadGrid { .. }
+  }
+}
+
 test "no damage makes it panic" (position: u8, inserted: Text, removed: u8) {
   whole = "{header}1 2 3\n4 5 6\n"
   at = Int(position) % whole.size
