@@ -18,7 +18,7 @@
 ## Other rules
 - Depths and coordinates are kept to the millimeter, and a grid's values are rounded to it. Depths run to ±12,000 m, coordinates to ±100,000 km, and slopes from 1:0.01 to 1:1000.
 - A grid whose cells are under 1 cm is refused, as it's probably in degrees. One that's mostly above datum gets a warning, as it may be upside down.
-- A grid with no `NODATA_value` uses -9999. `nan` always means unsurveyed.
+- A grid with no `NODATA_value` uses -9999. `nan` always means unsurveyed. A grid is refused if it holds -9999 or 9999 and that isn't its marker.
 - A channel has square ends and round bends. Only the outside of a bend is rounded, so one that's near an end doesn't bulge past it. Slopes rise from the ends too, and fan out around corners.
 - A berth's outline may not cross or touch itself.
 - Of cuts that are equally deep at a spot, the one that was drawn first gets the mud.

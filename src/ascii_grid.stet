@@ -124,7 +124,12 @@ fn read_sounding(word: Str, no_data: F64, values: Values, line_number: Int) -> D
     :elevations => -number
   }
 
-  if Meters.from_float(downward, :half_even) is some(rounded) and Depth.of(rounded) is some(depth) {
+  // The usual marker is within the range of depths. It's left behind when grids are merged or have
+  // their signs flipped.
+  is_marker = number.abs() == usual_no_data.abs()
+  if not is_marker
+      and Meters.from_float(downward, :half_even) is some(rounded)
+      and Depth.of(rounded) is some(depth) {
     return depth
   }
 
