@@ -133,6 +133,12 @@ test "the report and the help open and close" {
   expect desk.press("q").contains("Mud to dig") and not desk.session.has_quit()
 }
 
+test "a long name doesn't put the report's figures under the wrong headings" {
+  var desk = Desk.new(pocket_by_quay())
+  screen = desk.press("eContainer terminal approach channel\rr")
+  expect screen.contains("Total    Dug  Spread")
+}
+
 test "a berth, a channel and a quay can be drawn" {
   var desk = Desk.new()
   expect desk.press("HjjjjbLLkkkkkkkk").contains("ooooooooooooooooooooo")
