@@ -139,6 +139,23 @@ test "a long name doesn't put the report's figures under the wrong headings" {
   expect screen.contains("Total    Dug  Spread")
 }
 
+type NameLength = Int where 1 <= it <= 100
+type UsualWidth = Int where 80 <= it <= 140
+
+test "the report's page has all of any name, and keeps each row of figures together" (
+  length: NameLength,
+  columns: UsualWidth,
+) {
+  letter = each("z", "港")
+  design = Design { cuts: [berth(letter.repeat(length), (50, 130), (150, 170), 9, 3)] }
+  var desk = Desk { ..Desk.new(design), session: ui.Session.new((columns, each(12, 24))) }
+  screen = desk.press("r")
+  expect screen.count(letter) == length
+  rows = screen.lines().map(row => row.words().list().join(" "))
+  expect rows.count(row => row.contains("Area Depth Slope Floor Sides Total Dug Spread")) == 1
+  expect rows.count(row => row.contains("16,000 7,324 23,324 7,808 11.4")) == 2
+}
+
 test "a berth, a channel and a quay can be drawn" {
   var desk = Desk.new()
   expect desk.press("HjjjjbLLkkkkkkkk").contains("ooooooooooooooooooooo")
