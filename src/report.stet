@@ -62,7 +62,28 @@ fn figures(survey: Survey, tallies: [Tally]) -> List<Text> {
   [whole(floor), whole(sides), whole(floor + sides), dug, spread(tallies)]
 }
 
-fn volume_table(survey: Survey, design: Design, estimate: Estimate) -> Text {
+// Each row is a name and seven figures. A name that would push the figures past `columns` gets a
+// line to itself.
+fn lay_out(rows: [List<Text>], columns: Int?) -> Text {
+  figure_lines = unicode.format_table(rows.map(row => copy row[1..]), [:right; 7]).lines()
+  room = columns.map(all => all - unicode.display_width(figure_lines[0]) - 2)
+  widths = rows.map(row => unicode.display_width(row[0]))
+  name_width = widths.filter(width => width <= (room else width)).max() else 0
+  var text = ""
+  for at, row in rows {
+    if widths[at] > name_width {
+      text += "{row[0]}\n{" ".repeat(name_width)}"
+    } else {
+      text += unicode.pad_end(row[0], name_width)
+    }
+
+    text += "  {figure_lines[at]}\n"
+  }
+
+  text
+}
+
+fn volume_rows(survey: Survey, design: Design, estimate: Estimate) -> List<List<Text>> {
   var rows: List<List<Text>> = [
     ["Area", "Depth", "Slope", "Floor", "Sides", "Total", "Dug", "Spread"],
     ["", "m", "", "m³", "m³", "m³", "m²", "m"],
@@ -74,7 +95,7 @@ fn volume_table(survey: Survey, design: Design, estimate: Estimate) -> Text {
 
   blank: List<Text> = ["All areas", "", ""]
   rows.push(blank + figures(survey, estimate.tallies))
-  unicode.format_table(rows, [:left, :right, :right, :right, :right, :right, :right, :right])
+  rows
 }
 
 fn unsurveyed_lines(survey: Survey, design: Design, estimate: Estimate) -> List<Text> {
@@ -105,8 +126,9 @@ fn section(title: Str, lines: [Text], if_empty: Str) -> Text {
   "\n{title}\n  {if lines.is_empty() { if_empty } else { lines.join("\n  ") }}\n"
 }
 
-pub fn full(survey: Survey, design: Design, estimate: Estimate) -> Text {
-  var text = volume_table(survey, design, estimate)
+// `columns` is the width that the table has to fit, if it has to.
+pub fn full(survey: Survey, design: Design, estimate: Estimate, columns: Int? = none) -> Text {
+  var text = lay_out(volume_rows(survey, design, estimate), columns)
   text += section(
     "Protected strips",
     estimate.undercuts.map(undercut => describe(design, undercut)),

@@ -17,7 +17,9 @@ import ./viewport { MapSize }
 // This runs again after every key, so it changes the app only inside a handler.
 pub fn show(edit app: App, look: Look) {
   match app.mode {
-    :report => if show_page("Report", () => show_report(app.project)) { app.mode = :browsing }
+    :report => ui.with_size((columns, _) => {
+      if show_page("Report", () => show_report(app.project, columns)) { app.mode = :browsing }
+    })
     :help => if show_page("Help", () => show_help(look)) { app.mode = :browsing }
     :browsing | :sketching(_) | :filling(_) =>
       ui.with_size((columns, rows) => show_desk(edit app, columns, rows, look))
@@ -31,8 +33,13 @@ fn show_page(title: Str, contents: fn()) -> Bool {
   ui.is_pressed(:escape) or ui.is_pressed(:char('q'))
 }
 
-fn show_report(project: Project) {
-  ui.text(report.full(project.survey.value, project.design, project.estimate))
+// The columns that a page's border, padding and scroll bar take.
+const page_margins = 5
+
+fn show_report(project: Project, columns: Size) {
+  ui.text(
+    report.full(project.survey.value, project.design, project.estimate, columns - page_margins)
+  )
 }
 
 fn show_help(look: Look) {
