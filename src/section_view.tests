@@ -14,7 +14,10 @@ test "no section shows an undercut that isn't reported, or a strip that it passe
   harbor = model.random_harbor(edit rng)
   wall = harbor.design.quays[0]
   project = Project.new(harbor.survey(), Design { cuts: harbor.design.cuts, quays: [wall] })
-  line = model.spots(model.random_line(edit rng))
+
+  // The line runs beside the quay, in its strip or just outside.
+  (east, north) = (rng.float() * 12.0 - 6.0, rng.float() * 12.0 - 6.0)
+  line = model.spots(wall.face).map(point => Point { x: point.x + east, y: point.y + north })
   shown = drawing(project, line, rng.between(1, 20))
   if shown.contains("!") {
     expect project.estimate.undercuts.any(found => found.intrusion.bite is not none)
