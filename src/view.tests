@@ -107,6 +107,12 @@ test "the sidebar counts all that's unsurveyed, and all the warnings" (seed: u64
   expect screen.contains(" {warnings} warning") == (warnings > 0)
 }
 
+test "warnings don't crowd out the depth and slope that are being changed" {
+  design = five_berths().adding(:quay(quay("Wide", [(0, 0), (200, 0)], 50)))
+  var desk = Desk.new(design.adding(:cut(berth("Edge", (0, 90), (9, 99), 6, 1))))
+  expect desk.press("xK\r]").contains("6.1 m 1:0.01")
+}
+
 test "a key changes only the item that's selected" {
   var desk = Desk.new(five_berths())
   var cuts = five_berths().cuts, quays = five_berths().quays
