@@ -113,6 +113,21 @@ test "warnings don't crowd out the depth and slope that are being changed" {
   expect desk.press("xK\r]").contains("6.1 m 1:0.01")
 }
 
+test "at 80 by 24 with a section, any harbor shows the selected cut's numbers" (seed: u64) {
+  var rng = random.new(seed)
+  harbor = model.random_harbor(edit rng)
+  project = Project.new(harbor.survey(), harbor.design)
+  selected = rng.below(harbor.design.cuts.size)
+  app = App { ..App.new(project), selected, section: model.random_line(edit rng) }
+  var desk = Desk { app, session: ui.Session.new((80, 24)) }
+  (screen, cut) = (desk.press(""), harbor.design.cuts[selected])
+  expect screen.contains("{selected + 1} {cut.name}")
+  expect screen.contains("{units.depth_text(cut.depth)} m {units.slope_text(cut.slope)}")
+
+  warnings = project.estimate.undercuts.size
+  expect screen.contains(" {warnings} warning") == (warnings > 0)
+}
+
 test "a key changes only the item that's selected" {
   var desk = Desk.new(five_berths())
   var cuts = five_berths().cuts, quays = five_berths().quays
