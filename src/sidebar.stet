@@ -8,6 +8,12 @@ import ./units { depth_text, plain, slope_text }
 
 pub const width = 32
 
+// What the padding and the scroll bar leave.
+const item_width = width - 3
+
+// At 80 by 24, with a section open, this leaves two rows for the selected cut.
+const max_warning_rows = 5
+
 const danger = Style { color: :red, bold: true }
 const unknown = Style { color: :magenta }
 
@@ -54,11 +60,10 @@ fn show_item(project: Project, at: Size) {
       is_named = project.estimate.undercuts.any(undercut => undercut.cut == at)
       volume = report.volume(project.survey.value, [tally])
       pair("{at + 1} {cut.name}", volume, if is_named { danger } else { Style {} })
-      pair(
-        "  {depth_text(cut.depth)} m {slope_text(cut.slope)}",
-        "spread {report.spread([tally])} m",
-        Style {},
-      )
+      numbers = "  {depth_text(cut.depth)} m {slope_text(cut.slope)}"
+      spread = "{report.spread([tally])} m"
+      word = if "{numbers} spread {spread}".size <= item_width { "spread" } else { "out" }
+      pair(numbers, "{word} {spread}", Style {})
     }
     :quay(quay) => pair("= {quay.name}", "strip {plain(quay.strip_width)} m", Style {})
   }
@@ -69,7 +74,7 @@ fn show_warnings(project: Project) {
   if undercuts.is_empty() { return }
   ui.separator()
   ui.label("{undercuts.size.with_noun("warning", "warnings")} (r for details)", style: danger)
-  ui.column(height: :at_most(6), () => {
+  ui.column(height: :at_most(max_warning_rows), () => {
     for undercut in undercuts { ui.text(report.headline(project.design, undercut)) }
   })
 }
