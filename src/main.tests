@@ -68,6 +68,15 @@ test "--report prints the report without a terminal" {
   expect Stdout.out.contains("16,000") and Stdout.out.contains("Pocket undercuts Pier")
 }
 
+test "a report that can't be written is a failure, but a closed pipe gets no message" {
+  Env.arguments.push("--report")
+  Fs.files["plan.json"] = copy saved_plan.bytes
+  Stdout.write_unbuffered.answer_next(:failed(:closed))
+  expect main() == 141 and Log.lines.is_empty()
+  Stdout.write_unbuffered.answer_next(:failed(:full))
+  expect main() == 1 and Log.lines[0].contains("can't write the report")
+}
+
 test "a design that can't be read is refused, and left as it is" {
   (right, wrong, reason) = each(
     (`"slope":3`, `"slope":0`, "cuts[0].slope"),
