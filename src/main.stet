@@ -58,6 +58,15 @@ fn open_design(path: Path) -> DesignFile {
   }
 }
 
+fn print_report(project: Project) -> u8 {
+  io.write_stdout(report.full(project.survey.value, project.design, project.estimate)) catch e {
+    if e.reason is :closed { return 141 }  // as a shell reports a closed pipe
+    fail Failure { message: "can't write the report: {e}" }
+  }
+
+  0
+}
+
 fn State.needs_saving(self) -> Bool {
   @app.project.design != @file.design or @app.save_problem is not none
 }
@@ -117,8 +126,7 @@ fn run(options: Options) -> u8 {
       fail Failure { message: "can't read the design: there's no such file" }
     }
 
-    Console.print(report.full(project.survey.value, project.design, project.estimate).trim_end())
-    return 0
+    return print_report(project)
   }
 
   var state = State { app: App.new(project), file }
