@@ -23,15 +23,20 @@ pub data Undercut { cut: Size, quay: Size, intrusion: Intrusion }
 
 // Each pit is judged alone, so one that lies inside a deeper pit is named too.
 pub fn find_undercuts(survey: Survey, pits: [Pit], strips: [Region]) -> List<Undercut> {
+  // A pair is named for any digging at all, or any unsurveyed ground, and for nothing else.
   claim every cut in 0..pits.size {
     every quay in 0..strips.size {
-      intrusion_of(survey, pits[cut], strips[quay]).is_clear()
-        or result.any(found => found.cut == cut and found.quay == quay)
+      checked = intrusion_of(survey, pits[cut], strips[quay])
+      if checked.bite is not none or checked.is_unsurveyed {
+        result.any(found => found.cut == cut and found.quay == quay)
+      }
     }
   }
 
   claim every found in result {
-    found.cut < pits.size and found.quay < strips.size and not found.intrusion.is_clear()
+    found.cut < pits.size
+      and found.quay < strips.size
+      and (found.intrusion.bite is not none or found.intrusion.is_unsurveyed)
   }
 
   // What's said of a pair is what the check found for that pair.
