@@ -117,6 +117,9 @@ fn run(options: Options) -> u8 {
   claim after run_on_screen(_) failed { State.save_at_exit called }
   claim if succeeds { State.save_at_exit never failed }
 
+  // Asking for the report changes no file.
+  claim if options.report { DesignFile.save never called }
+
   values: ascii_grid.Values = if options.elevations { :elevations } else { :depths }
   survey = load_survey(options.survey.path(), values)
   file = open_design(options.design.path())
