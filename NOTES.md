@@ -2,16 +2,18 @@
 
 ## Open questions about the spec
 - **What is an "area" in "volumes by area"?** Here each channel or berth is one. Mud in an overlap is credited to the cut that governs there. There are no separate pay areas.
-- **Does a slope end where it first meets the bed?** Here it doesn't. If the ground beyond a hollow rises back above the slope, that ground is dug and can raise a warning. That includes land behind a quay, if the survey has it. This errs toward more mud and more warnings.
-- **How far does a slope spread where nobody has sounded?** Here it's carried up to chart datum, or to the highest ground in the survey if that's higher.
+- **Does a slope end where it first meets the bed?** Here it doesn't. If the ground beyond a hollow rises back above the slope, that ground is dug and can raise a warning. That includes land behind a quay, if the survey has it. This errs toward more mud and more warnings: a 10 m berth in 12 m of water, with nothing to dig, is named for a quay 30 m away whose land is 3 m high. The alternative is to dig only ground that's joined to the floor by other digging.
+- **How far does a slope spread where nobody has sounded?** Here it's carried up to chart datum, or to the highest ground in the survey if that's higher. So if only the water was sounded, the shore is taken to be at datum, and a real undercut can go unnamed. A 10 m berth at 1:3 is cleared for an unsurveyed strip 31 m away, though it would dig 2.7 m there if the land were 3 m high. The alternative is to ask for the height of the land, or of each quay.
 - **What shape is a protected strip?** Here it's all the ground within a given distance of a quay's face, on both sides and around its ends, at any depth.
+- **Is it enough to judge each cell at its center?** Here it is, with no warning when the cells are too coarse. On 10 m cells, a trench 4 m wide gets 2,800 m³, or 0 m³ and no unsurveyed cells if it's moved by 5 m. On 5 m cells, a berth of 100 by 40 m whose edges lie on the centers gets 18% too much under Floor, and 1% too much in all. A spread can be short by about a cell. The alternatives are to sample each cell many times, which is slower and changes every figure, or to warn. Undercuts don't depend on the centers.
+- **May it write a rescue file?** Here it writes only the design's own file. If that can't be saved, and the terminal is then closed, there's nowhere to print the design and the changes are lost. The alternative is to save a copy beside it, which needs leave to write in that folder.
 
 ## Rules that must always hold
 1. Where cuts overlap, the one that's deepest at that spot governs, and the mud is counted only once.
 2. Ground that is already deep enough never offsets digging elsewhere.
 3. A cut is level on its floor, and its sides rise from the floor's edge at its slope, never as a wall.
 4. Any cut whose slope enters a protected strip is named, even if a deeper cut governs there.
-5. Unsurveyed cells are reported separately. They never add to a volume, and never pass as safe.
+5. Unsurveyed cells are reported separately. They never add to a volume. Those that a cut reaches never pass as safe, and the third question above says how far that is.
 6. The figures on the screen are those of the design on the screen.
 7. A drawing is never silently lost, and a file that can't be read is never overwritten.
 
@@ -32,5 +34,6 @@
 - `f` brings a cursor that's off the survey back to the middle, unless it's holding a point.
 - Undo goes back to the start of the session. The section's line, and a sketch that isn't finished, aren't saved.
 - If the design's file was changed by someone else, it isn't overwritten. The screen says "Not saved", and the design is printed at exit.
+- The sidebar says "out" for "spread" if a cut's numbers need the room. In the report on the screen, a name that's too long for the table gets a line to itself.
 - A save that fails is tried again until it succeeds, even if the design has changed since.
-- The exit code is 1 if a file or the terminal can't be used, 2 for a wrong command line and 130 after Ctrl-C. A warning doesn't change it.
+- The exit code is 1 if a file or the terminal can't be used, 2 for a wrong command line, 130 after Ctrl-C and 141 if the report's pipe is closed. A warning doesn't change it.

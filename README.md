@@ -29,7 +29,7 @@ It's best in a terminal of 80 by 24 or more, with 256 colors. With fewer colors,
 
 In the example, Berth 1 undercuts the north quay. Press Tab to select it and `<` three times to steepen its sides, and the warning goes away.
 
-A slope of 1:3 runs 3 m across for each meter that it rises. Volumes are of mud in place, with no bulking or overdredge. Each cell is taken as level and judged at its center, so the cells should be small beside the cuts: a floor that's narrower than a cell can be missed.
+A slope of 1:3 runs 3 m across for each meter that it rises. Volumes are of mud in place, with no bulking or overdredge. Each cell is taken as level and judged at its center, so the cells should be small beside the cuts: a floor that's narrower than a cell can be missed. A section's area is measured at 2,000 even steps, so keep its line short beside a narrow cut.
 
 ## How sure it is
 
@@ -39,19 +39,19 @@ A slope of 1:3 runs 3 m across for each meter that it rises. Volumes are of mud 
 |-|-|
 | The estimate is made from every cut, with its own floor, depth and slope, and from every quay. | Turning a drawn line or outline into a floor or a strip is only tested. |
 | At a given distance from its floor, a cut's depth is the floor's depth less that distance divided by the slope, to the millimeter. It's never deeper than the floor, or than it is nearer in. | Measuring that distance is only tested. |
-| A side is carried up to datum or the highest sounding, whichever is higher. So it never stops below any surveyed ground, and that rule gives no level beyond the distance that's searched. | That the search finds a floor within that distance is part of measuring. |
+| A floor counts at any depth, even above all the soundings. A side is carried up to datum or the highest sounding, whichever is higher. So it never stops below any surveyed ground, and that rule gives no level beyond the distance that's searched. | That the search finds a floor within that distance is part of measuring. |
 | The cut that governs at a spot is as deep there as any other, and of equals it's the first. | |
 | The total mud is the sum over the surveyed cells of the most that any one cut needs there. So an overlap counts once, and ground that's deep enough counts as nothing. | Placing the cells' centers, and turning the mud into cubic meters, are only tested. |
 | Each cut gets the floor mud, side mud, dug cells and unsurveyed cells of just the cells that it governs. Its spread is to the furthest of those that's dug. | The same. |
 | Each unsurveyed cell whose center a cut reaches is counted once, and adds no mud. | Noticing that a cut runs off the grid is only tested. |
-| Every cut is checked against every strip. Just the pairs that the check doesn't clear are in the estimate, each with what the check found. | The check itself is only tested. |
+| Every cut is checked against every strip. Just the pairs where the check finds digging or unsurveyed ground are in the estimate, each with what the check found. | The check itself is only tested. |
 | After any change, undo or redo, the estimate is that of the current design, on the same survey. | Showing it, on the screen and in the report, is only tested. |
 | Adding, replacing or deleting an item leaves the others as they were. Undo and redo move one step and forget nothing, and a change only drops what was undone. | Which item a key acts on is only tested. |
-| The program only writes a file by saving a design, and never before the design's file has been opened. When the screen closes, the design is saved, or else printed. | Refusing to open a file that can't be read, what's written, and leaving someone else's save alone are only tested. A crash or a kill can lose what hasn't been saved yet, which is normally the last quarter of a second. |
+| The program only writes a file by saving a design, and never with `--report` or before the design's file has been opened. When the screen closes, the design is saved, or else printed. | Refusing to open a file that can't be read, what's written, and leaving someone else's save alone are only tested. A crash or a kill can lose what hasn't been saved yet, which is normally the last quarter of a second. A design that's printed to a terminal that has closed is lost. |
 
 **Only tested:**
 - Distances, total mud, unsurveyed cells, undercuts, running off the grid, cross sections and the map are compared with a plain model, src/model.tests, which shares no calculation with the program. Its random harbors have up to six cuts and four quays, lines of up to six legs, land, gaps and grids that aren't square.
-- The search of a strip is also compared with looking at every cell, and volumes with exact solids.
+- A warning's depth is tested from both sides: no spot in the strip is dug deeper, and some spot is dug about that deep. The search of a strip is also compared with looking at every cell, and volumes with exact solids.
 - Reading grids, the report, the forms, the keys and the rest of the screen have examples and generated tests. A script runs four million cells through the built program.
 - Saving is tested with crashes, a failing or full disk and two writers at once.
 
