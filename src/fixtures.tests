@@ -1,5 +1,5 @@
 // Small surveys and designs for the tests.
-import ./design { Berth, Channel, Corner, Cut, Quay }
+import ./design { Berth, Channel, Corner, Cut, Design, Quay }
 import ./survey { Grid, Survey }
 import ./units { Depth, Meters, Slope, Width }
 
@@ -40,3 +40,16 @@ pub fn bed(size: Size, cell_size: Size, depth: fn(Int, Int) -> Depth?) -> Survey
 
 // 200 m square and 5 m deep, in cells of 1 m.
 pub fn level_bed() -> Survey { bed(200, 1, (_, _) => 5) }
+
+// 200 m square, in cells of 2 m. It's 8 m deep south of y = 130, and the rest is land.
+pub fn shore(land: Depth? = none) -> Survey {
+  bed(200, 2, (_, y) => if y < 130 { 8 } else { land })
+}
+
+// The berth's sides pass datum at the shore, which is 1 m short of the strip.
+pub fn berth_by_shore() -> Design {
+  Design {
+    cuts: [berth("B", (50, 50), (150, 100), 10, 3)],
+    quays: [quay("Q", [(20, 141), (180, 141)], 10)],
+  }
+}

@@ -2,8 +2,9 @@
 import random
 import ./app { Command }
 import ./design { Design }
-import ./fixtures { bed, berth, channel, quay }
+import ./fixtures { bed, berth, berth_by_shore, channel, quay, shore }
 import ./model
+import ./survey { Survey }
 import ./units { Meters }
 
 type Desk { app: App, session: ui.Session }
@@ -11,6 +12,10 @@ type Desk { app: App, session: ui.Session }
 // The cursor starts at (100, 100), and its step is 5 m.
 fn Desk.new(take design: Design = Design {}) -> Desk {
   survey = bed(200, 2, (x, y) => if 60 <= x < 70 and 90 <= y < 100 { none } else { 5 })
+  Desk.on(survey, design)
+}
+
+fn Desk.on(take survey: Survey, take design: Design) -> Desk {
   Desk { app: App.new(Project.new(survey, design)), session: ui.Session.new((80, 24)) }
 }
 
@@ -370,4 +375,16 @@ test "looking around never changes a shape, wherever its points are" (seed: u64,
     expect app.project.design == harbor.design and app.mode is :browsing
     app.run(:cycle(1), size)
   }
+}
+
+test "an undercut in land that wasn't sounded is named once the land's height is given" {
+  var sounded = Desk.on(shore(land: -3), berth_by_shore())
+  expect sounded.press("r").contains("B undercuts Q: up to 2.667 m dug in the strip")
+
+  var desk = Desk.on(shore(), berth_by_shore())
+  expect desk.press("t3\r").contains("B may undercut Q")
+  page = desk.press("r")
+  expect page.contains("B may undercut Q: its slope reaches unsurveyed ground in the strip.")
+  expect page.contains("10,000  1,876") and page.contains("B: 274 cells, 1,096 m²")
+  expect page.contains("Unsurveyed ground is taken to be at most 3 m above datum.")
 }
