@@ -388,3 +388,27 @@ test "an undercut in land that wasn't sounded is named once the land's height is
   expect page.contains("10,000  1,876") and page.contains("B: 274 cells, 1,096 m²")
   expect page.contains("Unsurveyed ground is taken to be at most 3 m above datum.")
 }
+
+test "in any harbor, giving the land's height names every cut that sounding the land would" (
+  seed: u64,
+) {
+  var rng = random.new(seed)
+  var sounded = model.random_harbor(edit rng)
+  var water_only = copy sounded
+
+  // The northern half is land, of any height up to the one that's typed.
+  height = Meters.units(rng.between(0, 9000))
+  for row in sounded.rows.size / 2..sounded.rows.size {
+    for column in 0..sounded.rows[row].size {
+      sounded.rows[row][column] = Meters.units(-rng.between(0, height.units))
+      water_only.rows[row][column] = none
+    }
+  }
+
+  var desk = Desk.on(water_only.survey(), water_only.design)
+  _ = desk.press("t{height}\r")
+  named = desk.app.project.estimate.undercuts.map(found => (found.cut, found.quay))
+  for real in Project.new(sounded.survey(), sounded.design).estimate.undercuts {
+    expect named.has((real.cut, real.quay))
+  }
+}
