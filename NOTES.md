@@ -3,7 +3,6 @@
 ## Open questions about the spec
 - **What is an "area" in "volumes by area"?** Here each channel or berth is one. Mud in an overlap is credited to the cut that governs there. There are no separate pay areas.
 - **Does a slope end where it first meets the bed?** Here it doesn't. If the ground beyond a hollow rises back above the slope, that ground is dug and can raise a warning. That includes land behind a quay, if the survey has it. This errs toward more mud and more warnings: a 10 m berth in 12 m of water, with nothing to dig, is named for a quay 30 m away whose land is 3 m high. The alternative is to dig only ground that's joined to the floor by other digging.
-- **How far does a slope spread where nobody has sounded?** Here it's carried up to chart datum, or to the highest ground in the survey if that's higher. So if only the water was sounded, the shore is taken to be at datum, and a real undercut can go unnamed. A 10 m berth at 1:3 is cleared for an unsurveyed strip 31 m away, though it would dig 2.7 m there if the land were 3 m high. The alternative is to ask for the height of the land, or of each quay.
 - **What shape is a protected strip?** Here it's all the ground within a given distance of a quay's face, on both sides and around its ends, at any depth.
 - **Is it enough to judge each cell at its center?** Here it is, with no warning when the cells are too coarse. On 10 m cells, a trench 4 m wide gets 2,800 m³, or 0 m³ and no unsurveyed cells if it's moved by 5 m. On 5 m cells, a berth of 100 by 40 m whose edges lie on the centers gets 18% too much under Floor, and 1% too much in all. A spread can be short by about a cell. The alternatives are to sample each cell many times, which is slower and changes every figure, or to warn. Undercuts don't depend on the centers.
 - **May it write a rescue file?** Here it writes only the design's own file. If that can't be saved, and the terminal is then closed, there's nowhere to print the design and the changes are lost. The alternative is to save a copy beside it, which needs leave to write in that folder.
@@ -13,9 +12,10 @@
 2. Ground that is already deep enough never offsets digging elsewhere.
 3. A cut is level on its floor, and its sides rise from the floor's edge at its slope, never as a wall.
 4. Any cut whose slope enters a protected strip is named, even if a deeper cut governs there.
-5. Unsurveyed cells are reported separately. They never add to a volume. Those that a cut reaches never pass as safe, and the third question above says how far that is.
+5. Unsurveyed cells are reported separately. They never add to a volume. Those that a cut reaches never pass as safe. Over unsurveyed ground, on or off the grid, a side is carried up to the highest of datum, the highest sounding and the land height.
 6. The figures on the screen are those of the design on the screen.
 7. A drawing is never silently lost, and a file that can't be read is never overwritten.
+8. The land height never changes a volume, and raising it never removes an undercut warning or an unsurveyed cell.
 
 ## Other rules
 - Depths and coordinates are kept to the millimeter, and a grid's values are rounded to it. Depths run to ±12,000 m, coordinates to ±100,000 km, and slopes from 1:0.01 to 1:1000.
@@ -31,6 +31,7 @@
 - A slope that ends exactly at a strip's edge doesn't enter it. In a cell that's only partly in a strip, just that part counts. A warning's place is the middle of the cell.
 - No two cuts or quays share a name, whatever the letter case.
 - A new cut is offered the depth and slope of the last one, or else 10 m and 1:3.
+- In a form, or at `t`, typing nothing or just spaces keeps the value that's shown.
 - `f` brings a cursor that's off the survey back to the middle, unless it's holding a point.
 - Undo goes back to the start of the session. The section's line, and a sketch that isn't finished, aren't saved.
 - If the design's file was changed by someone else, it isn't overwritten. The screen says "Not saved", and the design is printed at exit.

@@ -1,10 +1,11 @@
 // The state of the interface, and what the user can do to it.
-import ./design { Corner, Cut, Item, Line }
+import unicode
+import ./design { Corner, Cut, Design, Item, Line }
 import ./form { Form }
 import ./project { Project }
 import ./report
 import ./sketch { Refusal, Shape, Sketch, Tool }
-import ./units { Coordinate, Depth, Meters, Ratio, Slope }
+import ./units { Coordinate, Depth, Height, Meters, Ratio, Slope }
 import ./viewport { MapSize, Viewport }
 
 pub type Command =
@@ -23,6 +24,7 @@ pub type Command =
   | reshape
   | deepen(Meters)
   | flatten(Ratio)
+  | ask_land_height
   | delete
   | undo
   | redo
@@ -30,7 +32,13 @@ pub type Command =
   | open_help
   | cancel
 
-pub type Mode = browsing | sketching(Sketch) | filling(Form) | report | help
+pub type Mode =
+  | browsing
+  | sketching(Sketch)
+  | filling(Form)
+  | typing_land_height(Text)
+  | report
+  | help
 
 pub data App {
   project: Project,
@@ -129,6 +137,7 @@ fn App.act(edit self, command: Command) {
     }
     :deepen(by) => @adjust(by, 0)
     :flatten(by) => @adjust(0, by)
+    :ask_land_height => @mode = :typing_land_height("")
     :delete => {
       @notice = "Deleted {@selected_item().name()}. Press u to undo."
       @project.change_to(@project.design.removing(@selected))
@@ -210,6 +219,31 @@ fn App.store(edit self, item: Item) {
   @selected = @project.design.find(item.name()) else panic("it was just stored")
   @notice.clear()
   @back_to_map()
+}
+
+// As in a form, typing nothing keeps the value, and one that's refused stays to be corrected.
+pub fn App.submit_land_height(edit self) {
+  :typing_land_height(typed) = @mode else return
+  text = unicode.trim(typed)
+  if not text.is_empty() {
+    land_height = read_land_height(text) catch refusal {
+      @notice = refusal.message
+      return
+    }
+
+    @project.change_to(Design { ..@project.design, land_height })
+  }
+
+  @notice.clear()
+  @back_to_map()
+}
+
+fn read_land_height(text: Str) -> Height? {
+  if text.equals_no_case_ascii("none") { return none }
+  if Meters.read(text) is some(meters) and Height.of(meters) is some(height) { return height }
+  fail Refusal {
+    message: "The height must be a number from 0 to 12000, with up to 3 decimals, or none.",
+  }
 }
 
 fn App.select_next(edit self, by: Int) {

@@ -2,7 +2,7 @@
 import json { Json }
 import unicode
 import ./geometry { Point, Region }
-import ./units { Coordinate, Depth, Slope, Width }
+import ./units { Coordinate, Depth, Height, Slope, Width }
 
 pub data Corner { east: Coordinate, north: Coordinate }
 
@@ -45,8 +45,12 @@ pub data Quay { name: Name, face: Line, strip_width: Width }
 
 pub fn Quay.strip(self) -> Region { Region.near_line(points(@face), F64(@strip_width)) }
 
-pub data Design { cuts: List<Cut> = [], quays: List<Quay> = [] }
-  where has_distinct_names(cuts, quays), "two cuts or quays have the same name"
+pub data Design {
+  cuts: List<Cut> = [],
+  quays: List<Quay> = [],
+  // How high the ground may be where nobody has sounded.
+  land_height: Height? = none,
+} where has_distinct_names(cuts, quays), "two cuts or quays have the same name"
 
 pub Design is Json { is_saved = true }
 pub Floor is Json { tag = :member("kind") }
@@ -99,6 +103,7 @@ pub fn Design.find(self, name: Str) -> Size? {
 pub fn Design.adding(self, take item: Item) -> Design {
   spec position = if (old item) is :cut(_) { @cuts.size } else { @item_count() }
   claim result.items() == @items()[..position] + [old item] + @items()[position..]
+  claim result.land_height == @land_height
 
   match item {
     :cut(cut) => Design { ..self, cuts: @cuts + [cut] }
@@ -109,6 +114,7 @@ pub fn Design.adding(self, take item: Item) -> Design {
 // The item has to be of the same kind as the one that it replaces.
 pub fn Design.replacing(self, position: Size, take item: Item) -> Design {
   claim result.items() == @items().with_item_at(position, old item)
+  claim result.land_height == @land_height
 
   var changed = copy self
   match item {
@@ -121,6 +127,7 @@ pub fn Design.replacing(self, position: Size, take item: Item) -> Design {
 
 pub fn Design.removing(self, position: Size) -> Design {
   claim result.items() == @items().without(position)
+  claim result.land_height == @land_height
 
   var changed = copy self
   if position < @cuts.size {

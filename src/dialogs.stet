@@ -1,7 +1,8 @@
-// The boxes in which the user types a shape's numbers, or a place to go to.
+// The boxes in which the user types a shape's numbers, the land's height or a place to go to.
 import extra/term_ui as ui
 import ./form { Form }
 import ./status { alert }
+import ./units { Height, plain }
 
 pub type Answer = open | accepted | canceled
 
@@ -41,4 +42,15 @@ pub fn ask_numbers(edit form: Form, problem: Str) -> Answer {
 
 pub fn ask_destination(edit typed: Text, problem: Str) -> Answer {
   ask("Go to", problem, () => ui.text_input("place", edit typed, placeholder: "easting northing"))
+}
+
+pub fn ask_land_height(edit typed: Text, current: Height?, problem: Str) -> Answer {
+  ask("Land height", problem, () => {
+    ui.text("How high may unsurveyed ground be? Type meters above datum, or none.")
+    ui.text_input(
+      "height",
+      edit typed,
+      placeholder: current.map(height => plain(height)) else "none",
+    )
+  })
 }

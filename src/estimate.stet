@@ -4,11 +4,13 @@ import ./geometry { Point, Region }
 import ./pit { Distance, Pit, sloped_depth }
 import ./survey { Survey }
 import ./undercut { Undercut, find_undercuts }
-import ./units { Depth }
+import ./units { Depth, Height }
 import ./volumes { Tally, take_off }
 
 // The pits and tallies are in the order of the design's cuts, and the strips in that of its quays.
 pub data Estimate {
+  // The depth of the highest ground that there may be, which every side is carried up to.
+  top: Depth,
   pits: List<Pit>,
   strips: List<Region>,
   tallies: List<Tally>,
@@ -23,6 +25,15 @@ spec fn digs_up_to(pit: Pit, cut: Cut, bed: Depth) -> Bool {
   }
 }
 
+fn highest_ground(survey: Survey, land_height: Height?) -> Depth {
+  // It's as high as datum, every sounding and the land, and no higher than one of them.
+  claim result <= survey.top
+  claim if land_height is some(height) { result <= -height }
+  claim result == survey.top or land_height == -result
+
+  if land_height is some(height) { min(survey.top, -height) } else { survey.top }
+}
+
 pub fn Estimate.of(survey: Survey, design: Design) -> Estimate {
   // No cut or quay is left out, or mixed up with another.
   claim result.pits.size == design.cuts.size and result.strips.size == design.quays.size
@@ -33,8 +44,9 @@ pub fn Estimate.of(survey: Survey, design: Design) -> Estimate {
   claim result.tallies == take_off(survey, result.pits)
   claim identical(result.undercuts, find_undercuts(survey, result.pits, result.strips))
 
-  // Where nobody has sounded, slopes are carried up to datum or the highest sounding.
-  claim every pit in result.pits { pit.top == survey.top }
+  // Where nobody has sounded, slopes are carried up to the highest ground that there may be.
+  claim result.top == highest_ground(survey, design.land_height)
+  claim every pit in result.pits { pit.top == result.top }
 
   // A slope never stops while it's still below some ground, even if that ground is above datum.
   claim every at, cut in design.cuts {
@@ -43,11 +55,17 @@ pub fn Estimate.of(survey: Survey, design: Design) -> Estimate {
     }
   }
 
-  pits = design.cuts.map(cut => Pit.new(cut, survey.top))
+  // Nor does it stop below land that wasn't sounded.
+  claim every at, cut in design.cuts {
+    if design.land_height is some(height) { digs_up_to(result.pits[at], cut, -height) }
+  }
+
+  top = highest_ground(survey, design.land_height)
+  pits = design.cuts.map(cut => Pit.new(cut, top))
   strips = design.quays.map(quay => quay.strip())
   tallies = take_off(survey, pits)
   undercuts = find_undercuts(survey, pits, strips)
-  Estimate { pits, strips, tallies, undercuts }
+  Estimate { top, pits, strips, tallies, undercuts }
 }
 
 pub fn Estimate.protects(self, point: Point) -> Bool {

@@ -4,6 +4,7 @@ import ./design { Quay }
 import ./fixtures { bed, berth, channel, level_bed, quay }
 import ./model { Harbor, rounding }
 import ./undercut { Intrusion }
+import ./units { Meters }
 
 test "mud above datum is counted, and so is an undercut in it" {
   design = Design {
@@ -157,5 +158,30 @@ test "the digging that a warning gives is really in the strip" (seed: u64) {
       point = Point { x: bite.at.x + east, y: bite.at.y + north }
       model.from_strip(wall, point) <= slack and model.depth_at(cut, point) >= least
     }))
+  }
+}
+
+test "raising any harbor's land changes no volume, and removes no warning or unsurveyed cell" (
+  seed: u64,
+) {
+  var rng = random.new(seed)
+  harbor = model.random_harbor(edit rng)
+  (survey, design) = (harbor.survey(), harbor.design)
+  raised = (design.land_height else 0) + Meters.units(rng.between(0, 5000))
+  low = Estimate.of(survey, design)
+  high = Estimate.of(survey, Design { ..design, land_height: each(raised, 12_000) })
+  for at, tally in low.tallies {
+    expect high.tallies[at]
+      == Tally { ..tally, unsurveyed_cells: high.tallies[at].unsurveyed_cells }
+    expect runs_off(survey, high.pits[at]) or not runs_off(survey, low.pits[at])
+  }
+
+  // A cell may pass from a dry floor to a side that's now carried under it, so these are totals.
+  expect high.tallies.sum(tally => tally.unsurveyed_cells)
+    >= low.tallies.sum(tally => tally.unsurveyed_cells)
+  for found in low.undercuts {
+    kept = intrusion_between(high, found.cut, found.quay)
+    expect kept.bite == found.intrusion.bite
+    expect kept.is_unsurveyed or not found.intrusion.is_unsurveyed
   }
 }

@@ -36,6 +36,7 @@ table plain_command(key: Key) -> Command? {
   :char('[')               => :deepen(-0.1)
   :char('>')               => :flatten(0.5)
   :char('<')               => :flatten(-0.5)
+  :char('t')               => :ask_land_height
   :char('d') or :delete    => :delete
   :char('u')               => :undo
   :char('U')               => :redo
@@ -66,8 +67,8 @@ pub const help = """
   [ ]              Make it 0.1 m shallower or deeper
   < >              Make its sides steeper or flatter
   d  u  U          Delete it, undo and redo
-  r                Show the report
-  q                Quit
+  t                Set the land height, for unsurveyed ground
+  r  q             Show the report, and quit
   """
 
 pub const page_hints = "↑ ↓ scroll  Esc back"
@@ -79,6 +80,7 @@ pub fn hints(app: App) -> Str {
     :sketching(_) =>
       "Space add point  Bksp remove  Tab next point  g go to  Enter finish  Esc cancel"
     :filling(_) => "Type to replace a value  Tab next field  Enter accept  Esc cancel"
+    :typing_land_height(_) => "Enter accept  Esc cancel"
     :report | :help => page_hints
   }
 }

@@ -84,6 +84,9 @@ test "a design that can't be read is refused, and left as it is" {
     (`"Pier"`, `"pocket"`, "the same name"),
     (`"east":150,"north":80`, `"east":0,"north":100`, "crossed sides"),
     (`"east":200`, `"east":0`, "two points"),
+    (`"quays"`, `"land_height":-1,"quays"`, "land_height"),
+    (`"quays"`, `"land_height":12001,"quays"`, "land_height"),
+    (`"quays"`, `"land_height":3.0001,"quays"`, "land_height"),
     ("]}]}", "", "can't read the design"),
   )
   damaged = saved_plan.replace(right, wrong)
@@ -180,4 +183,15 @@ test "--elevations turns the grid over" {
   Env.arguments.append(["--report", "--elevations"])
   Fs.files["plan.json"] = copy saved_plan.bytes
   expect main() == 0 and Stdout.out.contains("56,000")
+}
+
+test "a land height that's typed is saved, and --report uses it" {
+  run_as_written()
+  Fs.files["plan.json"] = copy saved_plan.bytes
+  Stdin.after(1s, "t30.125\rq")
+  expect main() == 0 and Fs.files["plan.json"].contains(`"land_height": 30.125`)
+
+  Env.arguments.push("--report")
+  expect main() == 0 and Stdout.out.contains("Pocket: runs off the edge")
+  expect Stdout.out.contains("at most 30.125 m above datum")
 }

@@ -138,8 +138,9 @@ pub fn Harbor.bed_at(self, point: Point) -> F64? {
   F64(try bed)
 }
 
+// The depth of the highest of datum, the land height and the soundings.
 pub fn Harbor.top(self) -> F64 {
-  var top = 0.0
+  var top = 0.0 - F64(@design.land_height else 0)
   for row in @rows {
     for bed in row { top = min(top, F64(bed else continue)) }
   }
@@ -259,6 +260,7 @@ pub fn random_harbor(edit rng: Rng) -> Harbor {
     design: Design {
       cuts: List.filled_by(rng.between(1, 6), at => random_cut(edit rng, "Cut {at}")),
       quays: List.filled_by(rng.between(1, 4), at => random_quay(edit rng, "Quay {at}")),
+      land_height: if rng.chance(0.5) { random_meters(edit rng, 0, 6) } else { none },
     },
   }
 }

@@ -139,6 +139,10 @@ pub fn full(survey: Survey, design: Design, estimate: Estimate, columns: Int? = 
     unsurveyed_lines(survey, design, estimate),
     "None.",
   )
+  if design.land_height is not none {
+    text += "  Unsurveyed ground is taken to be at most {plain(-estimate.top)} m above datum.\n"
+  }
+
   if doubt(survey) is some(warning) { text += "\n{warning}\n" }
   text
 }

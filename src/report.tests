@@ -1,6 +1,6 @@
 import random
 import ./design { Cut }
-import ./fixtures { bed, berth, channel, level_bed, quay }
+import ./fixtures { bed, berth, berth_by_shore, channel, level_bed, quay, shore }
 import ./geometry { Point }
 import ./model { Harbor }
 
@@ -179,4 +179,29 @@ test "in any harbor, just the cuts that could reach off the grid are said to" (s
       expect depth - harbor.top() < model.rounding and depth < floor
     }
   }
+}
+
+fn report_with_land(survey: Survey, land_height: units.Height?) -> Text {
+  report_on(survey, Design { ..berth_by_shore(), land_height })
+}
+
+test "the sides are carried up to the land's height, with the same volumes" {
+  (low, just_in) = (report_with_land(shore(), 0.3), report_with_land(shore(), 0.4))
+  expect low.contains("No cut enters one.")
+    and low.ends_with(
+      "volumes\n  None.\n  Unsurveyed ground is taken to be at most 0.3 m above datum.\n"
+    )
+  expect just_in.contains("B may undercut Q") and just_in.contains("B: 54 cells")
+
+  high = report_with_land(shore(), 7)
+  expect high.contains("B: 800 cells") and high.contains("B: runs off the edge")
+  for text in [low, just_in, high] { expect figures_of(text, "B")[..2] == [10_000.0, 1876.0] }
+}
+
+test "the height that's reported is the highest of datum, the soundings and the land's" {
+  knoll = bed(200, 2, (x, y) => if (x, y) == (0, 0) { -3 } else if y < 130 { 8 } else { none })
+  text = report_with_land(knoll, 0.3)
+  expect text.contains("B: 274 cells") and text.contains("at most 3 m above")
+  expect report_with_land(shore(), 0).contains("at most 0 m above")
+  expect not report_with_land(knoll, none).contains("at most")
 }

@@ -21,7 +21,9 @@ pub fn show(app: App, step: Meters) {
   }
 
   // A dialog shows the notice itself.
-  if app.notice.is_empty() or app.mode is :filling(_) or app.destination is not none {
+  if app.notice.is_empty()
+      or app.mode is :filling(_) | :typing_land_height(_)
+      or app.destination is not none {
     ui.label(keys.hints(app))
   } else {
     ui.label(app.notice, style: alert)

@@ -56,13 +56,12 @@ pub type Survey {
   pub readonly grid: Grid,
   // Row by row. An unsurveyed cell is none.
   pub readonly soundings: List<Depth?>,
-  // The depth of the highest ground that there may be: chart datum, or the shallowest sounding if
-  // that's higher. Slopes are carried up to here where nobody has sounded.
+  // Chart datum, or the depth of the shallowest sounding if that's higher.
   pub readonly top: Depth,
   pub readonly deepest: Depth,
   pub readonly is_mostly_dry: Bool,
 }
-  // No ground is above `top`, and `top` is no higher than it has to be.
+  // No sounding is above `top`, and `top` is no higher than it has to be.
   claim @top <= 0
   claim every sounding in @soundings {
     if sounding is some(depth) { depth >= @top }

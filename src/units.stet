@@ -6,6 +6,9 @@ pub type Meters = Decimal(3)
 // which catches a marker such as -99999 that a grid didn't declare.
 pub type Depth = Meters where -12_000 <= it <= 12_000
 
+// Above chart datum.
+pub type Height = Meters where 0 <= it <= 12_000
+
 // No map grid on Earth has coordinates beyond this many meters.
 pub const max_coordinate = 100_000_000
 

@@ -308,6 +308,9 @@ const strokes_to_try: List<Text> = [
   "xJ\r",
   "g99999999 -99999999\r",
   "\t12000\t1000\r",
+  "t12000\r",
+  "tnone\r",
+  "t",
   "h",
   "K",
   "L",
@@ -398,6 +401,7 @@ test "in any harbor, giving the land's height names every cut that sounding the 
 
   // The northern half is land, of any height up to the one that's typed.
   height = Meters.units(rng.between(0, 9000))
+  sounded.design.land_height = height
   for row in sounded.rows.size / 2..sounded.rows.size {
     for column in 0..sounded.rows[row].size {
       sounded.rows[row][column] = Meters.units(-rng.between(0, height.units))
@@ -411,4 +415,35 @@ test "in any harbor, giving the land's height names every cut that sounding the 
   for real in Project.new(sounded.survey(), sounded.design).estimate.undercuts {
     expect named.has((real.cut, real.quay))
   }
+}
+
+test "the land height can be cleared, undone and redone" {
+  var desk = Desk.on(shore(), berth_by_shore())
+  (unset, set) = (desk.press(""), desk.press("t3\r"))
+  expect desk.app.project.design == Design { ..berth_by_shore(), land_height: 3 }
+  expect desk.press("u") == unset and desk.press("U") == set
+  expect desk.press(each("t\r", "t9\x1b")) == set
+  expect desk.press(each("tnone\r", "t None \r")) == unset
+  expect desk.app.project.design == berth_by_shore() and desk.press("u") == set
+}
+
+test "any land height in range can be typed" (height: units.Height) {
+  var desk = Desk.on(bed(200, 20, (_, _) => 5), berth_by_shore())
+  _ = desk.press("t{height}\r")
+  expect desk.app.project.design.land_height == height
+  expect desk.press("t").contains("│ {units.plain(height)} ")
+}
+
+test "a wrong land height is refused, and can be corrected" {
+  var desk = Desk.on(shore(), berth_by_shore())
+  expect desk.press("t{each("-1", "12001", "3.0001", "quay")}\r").count("The height must") == 1
+  expect desk.app.project.design == berth_by_shore() and not desk.session.has_quit()
+  expect not desk.press("\x153\r").contains("The height must")
+  expect desk.app.project.design.land_height == 3
+}
+
+test "the help has the land height's key, and still fits with its legend at 80 by 24" {
+  var desk = Desk.new()
+  page = desk.press("?")
+  expect page.contains("t                Set the land height") and page.contains("being drawn")
 }
