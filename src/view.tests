@@ -447,3 +447,9 @@ test "the help has the land height's key, and still fits with its legend at 80 b
   page = desk.press("?")
   expect page.contains("t                Set the land height") and page.contains("being drawn")
 }
+
+test "a section counts unsurveyed ground only as far as a side is carried" {
+  var desk = Desk.on(shore(), berth_by_shore())
+  expect desk.press("g100 20\rxg100 180\r\r").contains("112.0 m² to dig\n")
+  expect desk.press("t3\r").contains("112.0 m² to dig, 9.0 m unsurveyed in a cut\n")
+}
