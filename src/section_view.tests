@@ -1,6 +1,6 @@
 import random
 import ./design { Design, points }
-import ./fixtures { corners, level_bed, quay }
+import ./fixtures { berth_by_shore, corners, level_bed, quay, shore }
 import ./model
 
 fn drawing(project: Project, line: [Point], columns: Size) -> Text {
@@ -34,4 +34,12 @@ test "a section shows a strip that it crosses, however narrow" (north: Northing,
   design = Design { quays: [quay("Q", [(0, north), (200, north)], 0.001)] }
   line = points(corners([(20, 40), (50, 40), (60, 150)]))
   expect drawing(Project.new(level_bed(), design), line, Int(columns) + 1).contains("/")
+}
+
+test "a side that's carried above datum into unsurveyed land is drawn" {
+  project = Project.new(shore(), Design { ..berth_by_shore(), land_height: 3 })
+
+  // It runs on for 9 m, and each column is a meter wide.
+  shown = drawing(project, points(corners([(100, 20), (100, 180)])), 160)
+  expect shown.lines()[0].count("?") == 9
 }
