@@ -43,3 +43,15 @@ test "a side that's carried above datum into unsurveyed land is drawn" {
   shown = drawing(project, points(corners([(100, 20), (100, 180)])), 160)
   expect shown.lines()[0].count("?") == 9
 }
+
+test "any section marks just the columns where a cut reaches unsurveyed ground" (seed: u64) {
+  var rng = random.new(seed)
+  harbor = model.random_harbor(edit rng)
+  project = Project.new(harbor.survey(), harbor.design)
+  (line, columns) = (model.spots(model.random_line(edit rng)), rng.between(1, 40))
+  rows = drawing(project, line, columns).lines()
+  for at, station in section.stations_to_show(project, line, columns) {
+    is_marked = rows.any(row => row.get(axis_width + at) == '?')
+    expect is_marked == (station.bed is none and station.level is not none)
+  }
+}
