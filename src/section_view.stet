@@ -27,7 +27,7 @@ fn draw(edit frame: Frame, project: Project, line: [Point], look: Look) {
   // One pixel is left for the ground below the deepest point.
   pixel_height = (bottom - top) / F64(2 * plot.rows - 1)
   picture.paint(edit plot, look, (column, row) => {
-    Pixel { ink: ink_at(stations[column], top + F64(row) * pixel_height, pixel_height) }
+    Pixel { ink: ink_at(stations[column], top, row, pixel_height) }
   })
 
   frame.put_frame(axis_width, 0, plot)
@@ -41,25 +41,27 @@ fn draw(edit frame: Frame, project: Project, line: [Point], look: Look) {
   draw_distances(edit frame, section.length(line))
 }
 
-// The range takes in chart datum, the bed and the floors, and is at least a meter.
+// The range takes in chart datum, the bed, the floors and the sides that are in unsurveyed ground,
+// and is at least a meter.
 fn depth_range(stations: [Station]) -> (F64, F64) {
   var top = 0.0, bottom = 1.0
   for station in stations {
     if station.level is some(level) { bottom = max(bottom, F64(level.depth)) }
-    bed = F64(station.bed else continue)
-    (top, bottom) = (min(top, bed), max(bottom, bed))
+    depth = F64((station.bed else station.level?.depth) else continue)
+    (top, bottom) = (min(top, depth), max(bottom, depth))
   }
 
   (top, bottom)
 }
 
-// `upper` is the depth of the pixel's top edge. Mud shows in the bed's top pixel, however thin it
-// is.
-fn ink_at(station: Station, upper: F64, height: F64) -> Ink {
-  middle = upper + height / 2.0
+// `top` is the depth of the first row's top edge. However thin it is, mud shows in the bed's top
+// pixel, and a cut in unsurveyed ground shows in the first row.
+fn ink_at(station: Station, top: F64, row: Int, height: F64) -> Ink {
+  middle = top + F64(row) * height + height / 2.0
   design = station.level.map(level => F64(level.depth))
   is_above_design = design is some(depth) and middle < depth
-  bed = F64(station.bed else return if is_above_design { :unknown_dig } else { :unsurveyed })
+  may_be_dug = is_above_design or (row == 0 and design is not none)
+  bed = F64(station.bed else return if may_be_dug { :unknown_dig } else { :unsurveyed })
 
   is_floor = station.level?.distance == 0
   if middle >= bed {
