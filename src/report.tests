@@ -205,3 +205,21 @@ test "the height that's reported is the highest of datum, the soundings and the 
   expect report_with_land(shore(), 0).contains("at most 0 m above")
   expect not report_with_land(knoll, none).contains("at most")
 }
+
+const no_land_height = "its strip isn't fully surveyed, and no land height is set."
+
+test "a strip that wasn't sounded isn't cleared without a word" {
+  text = report_with_land(shore(), none)
+  expect figures_of(text, "B")[..2] == [10_000.0, 1876.0]
+  expect text.ends_with("""
+    Protected strips
+      No cut enters one.
+      Q: {no_land_height}
+
+    Unsurveyed, and not in the volumes
+      None.
+
+    """)
+  expect not report_with_land(shore(land: -3), none).contains("land height")
+  expect not report_with_land(shore(), 0).contains("land height")
+}
