@@ -1,4 +1,3 @@
-import math { tau }
 import random
 import ./design { Quay }
 import ./fixtures { bed, berth, channel, level_bed, quay }
@@ -60,14 +59,6 @@ test "the mud and the unsurveyed cells of any harbor are the model's" (seed: u64
   expect least_blind <= tallies.sum(tally => tally.unsurveyed_cells) <= most_blind
 }
 
-// Returns points in the strip, half of which are at its very edge.
-fn probes(edit rng: random.Rng, wall: Quay) -> List<Point> {
-  model.walk(model.spots(wall.face), 0.5).map(point => {
-    (out, angle) = (F64(wall.strip_width) * min(2.0 * rng.float(), 1.0) - 0.0005, tau * rng.float())
-    Point { x: point.x + out * angle.cos(), y: point.y + out * angle.sin() }
-  })
-}
-
 fn intrusion_between(estimate: Estimate, cut: Size, wall: Size) -> Intrusion {
   estimate.undercuts.first_where(found => found.cut == cut and found.quay == wall)?.intrusion
     else Intrusion {}
@@ -78,7 +69,7 @@ test "no digging in any strip of any harbor goes unnamed or is understated" (see
   harbor = model.random_harbor(edit rng)
   (estimate, top) = (Estimate.of(harbor.survey(), harbor.design), harbor.top())
   for quay_at, wall in harbor.design.quays {
-    for point in probes(edit rng, wall) {
+    for point in model.probes(edit rng, wall) {
       for cut_at, cut in harbor.design.cuts {
         found = intrusion_between(estimate, cut_at, quay_at)
         depth = model.depth_at(cut, point) - rounding

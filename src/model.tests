@@ -264,3 +264,11 @@ pub fn random_harbor(edit rng: Rng) -> Harbor {
     },
   }
 }
+
+// Returns points in the strip, half of which are at its very edge.
+pub fn probes(edit rng: Rng, wall: Quay) -> List<Point> {
+  walk(spots(wall.face), 0.5).map(point => {
+    (out, angle) = (F64(wall.strip_width) * min(2.0 * rng.float(), 1.0) - 0.0005, tau * rng.float())
+    Point { x: point.x + out * angle.cos(), y: point.y + out * angle.sin() }
+  })
+}

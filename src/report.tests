@@ -223,3 +223,27 @@ test "a strip that wasn't sounded isn't cleared without a word" {
   expect not report_with_land(shore(land: -3), none).contains("land height")
   expect not report_with_land(shore(), 0).contains("land height")
 }
+
+test "no strip in any harbor has unsurveyed ground in silence, or is doubted without any" (
+  seed: u64,
+) {
+  var rng = random.new(seed)
+  harbor = model.random_harbor(edit rng)
+  text = report_on(harbor.survey(), harbor.design)
+  if harbor.design.land_height is not none {
+    expect text.contains("at most {harbor.top().abs()} m above")
+      and not text.contains(no_land_height)
+    return
+  }
+
+  for wall in harbor.design.quays {
+    if text.contains("{wall.name}: {no_land_height}") {
+      expect harbor.centers_around(wall).any(center => {
+        harbor.bed_at(center) is none
+          and model.from_strip(wall, center) <= harbor.cell_size * 0.7072
+      })
+    } else {
+      expect model.probes(edit rng, wall).all(point => harbor.bed_at(point) is not none)
+    }
+  }
+}
