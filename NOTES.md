@@ -16,6 +16,8 @@
 6. The figures on the screen are those of the design on the screen.
 7. A drawing is never silently lost, and a file that can't be read is never overwritten.
 8. The land height never changes a volume, and raising it never removes an undercut warning or an unsurveyed cell.
+9. A strip with unsurveyed ground never passes in silence: the report gives the height that it assumed, or says that none is set.
+10. At 80 by 24, the sidebar's notices never hide the selected cut's numbers, or that there's an undercut.
 
 ## Other rules
 - Depths and coordinates are kept to the millimeter, and a grid's values are rounded to it. Depths run to ±12,000 m, coordinates to ±100,000 km, and slopes from 1:0.01 to 1:1000.
@@ -29,12 +31,13 @@
 - Unsurveyed ground under a floor is reported at any depth, even if the floor is above datum and every sounding.
 - Ground off the grid is unsurveyed. A cut that could reach it is listed, but no cells are counted there.
 - A slope that ends exactly at a strip's edge doesn't enter it. In a cell that's only partly in a strip, just that part counts. A warning's place is the middle of the cell.
+- A strip that ends exactly at the edge of the surveyed ground is fully surveyed.
 - No two cuts or quays share a name, whatever the letter case.
 - A new cut is offered the depth and slope of the last one, or else 10 m and 1:3.
 - In a form, or at `t`, typing nothing or just spaces keeps the value that's shown.
 - `f` brings a cursor that's off the survey back to the middle, unless it's holding a point.
 - Undo goes back to the start of the session. The section's line, and a sketch that isn't finished, aren't saved.
 - If the design's file was changed by someone else, it isn't overwritten. The screen says "Not saved", and the design is printed at exit.
-- The sidebar says "out" for "spread" if a cut's numbers need the room. In the report on the screen, a name that's too long for the table gets a line to itself.
+- The sidebar says "out" for "spread" if a cut's numbers need the room, and lists fewer warnings if it's short of rows. In the report on the screen, a name that's too long for the table gets a line to itself.
 - A save that fails is tried again until it succeeds, even if the design has changed since.
 - The exit code is 1 if a file or the terminal can't be used, 2 for a wrong command line, 130 after Ctrl-C and 141 if the report's pipe is closed. A warning doesn't change it.

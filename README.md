@@ -30,7 +30,7 @@ It's best in a terminal of 80 by 24 or more, with 256 colors. With fewer colors,
 
 In the example, Berth 1 undercuts the north quay. Press Tab to select it and `<` three times to steepen its sides, and the warning goes away.
 
-**If only the water was sounded, press `t` and give the land's height,** in meters above datum, from 0 to 12,000. Unsurveyed ground, on or off the grid, is taken to be no higher than datum, the highest sounding or that height, whichever is highest. It's saved as `land_height`, and never changes a volume.
+**If only the water was sounded, press `t` and give the land's height,** in meters above datum, from 0 to 12,000. Unsurveyed ground, on or off the grid, is taken to be no higher than datum, the highest sounding or that height, whichever is highest. It's saved as `land_height`, and never changes a volume. Until it's set, the report lists each quay whose strip isn't fully surveyed.
 
 A slope of 1:3 runs 3 m across for each meter that it rises. Volumes are of mud in place, with no bulking or overdredge. Each cell is taken as level and judged at its center, so the cells should be small beside the cuts: a floor that's narrower than a cell can be missed. A section's area is measured at 2,000 even steps, so keep its line short beside a narrow cut.
 

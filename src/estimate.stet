@@ -3,7 +3,7 @@ import ./design { Cut, Design }
 import ./geometry { Point, Region }
 import ./pit { Distance, Pit, sloped_depth }
 import ./survey { Survey }
-import ./undercut { Undercut, find_undercuts }
+import ./undercut { Undercut, find_undercuts, has_unsurveyed_ground }
 import ./units { Depth, Height }
 import ./volumes { Tally, take_off }
 
@@ -15,6 +15,8 @@ pub data Estimate {
   strips: List<Region>,
   tallies: List<Tally>,
   undercuts: List<Undercut>,
+  // For each quay, whether its strip has unsurveyed ground while no land height is set.
+  needs_land_height: List<Bool>,
 }
 
 // Whether the pit has the cut's depth at every distance where that's below this bed.
@@ -60,12 +62,21 @@ pub fn Estimate.of(survey: Survey, design: Design) -> Estimate {
     if design.land_height is some(height) { digs_up_to(result.pits[at], cut, -height) }
   }
 
+  // Unless a land height is set, no strip with unsurveyed ground passes in silence.
+  claim result.needs_land_height.size == design.quays.size
+  claim every at, strip in result.strips {
+    result.needs_land_height[at]
+      == (design.land_height is none and has_unsurveyed_ground(survey, strip))
+  }
+
   top = highest_ground(survey, design.land_height)
   pits = design.cuts.map(cut => Pit.new(cut, top))
   strips = design.quays.map(quay => quay.strip())
   tallies = take_off(survey, pits)
   undercuts = find_undercuts(survey, pits, strips)
-  Estimate { top, pits, strips, tallies, undercuts }
+  needs_land_height =
+    strips.map(strip => design.land_height is none and has_unsurveyed_ground(survey, strip))
+  Estimate { top, pits, strips, tallies, undercuts, needs_land_height }
 }
 
 pub fn Estimate.protects(self, point: Point) -> Bool {

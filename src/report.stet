@@ -134,6 +134,12 @@ pub fn full(survey: Survey, design: Design, estimate: Estimate, columns: Int? = 
     estimate.undercuts.map(undercut => describe(design, undercut)),
     if design.quays.is_empty() { "None is drawn." } else { "No cut enters one." },
   )
+  for at, quay in design.quays {
+    if estimate.needs_land_height[at] {
+      text += "  {quay.name}: its strip isn't fully surveyed, and no land height is set.\n"
+    }
+  }
+
   text += section(
     "Unsurveyed, and not in the volumes",
     unsurveyed_lines(survey, design, estimate),

@@ -32,6 +32,8 @@ test "the report has volumes by area, undercuts and unsurveyed cells" {
     Protected strips
       Pocket undercuts North quay: up to 1 m dug in the strip near E 49.0 N 129.0.
       Approach may undercut Pier: its slope reaches unsurveyed ground in the strip.
+      North quay: its strip isn't fully surveyed, and no land height is set.
+      Pier: its strip isn't fully surveyed, and no land height is set.
 
     Unsurveyed, and not in the volumes
       Approach: 10 cells, 40 m²

@@ -11,19 +11,19 @@ pub const width = 32
 // What the padding and the scroll bar leave.
 const item_width = width - 3
 
-// At 80 by 24, with a section open, this leaves two rows for the selected cut.
+// The warnings' headlines give way to the selected cut's two rows, two separators and their count.
+const kept_rows = 5
 const max_warning_rows = 5
 
 const danger = Style { color: :red, bold: true }
 const unknown = Style { color: :magenta }
 
 // Returns the position that's selected, which Page Up and Page Down can change.
-pub fn show(project: Project, selected: Size) -> Size {
+pub fn show(project: Project, selected: Size, rows: Size) -> Size {
   var chosen = selected
   ui.column(width: :fixed(width), padding: (1, 0), () => {
-    total = report.volume(project.survey.value, project.estimate.tallies)
-    pair("Mud to dig", "{total} m³", Style { bold: true })
-    show_unsurveyed(project)
+    summary = summary_rows(project)
+    for (left, right, style) in summary { pair(left, right, style) }
     ui.separator()
     count = project.design.item_count()
     if count == 0 {
@@ -31,7 +31,7 @@ pub fn show(project: Project, selected: Size) -> Size {
     }
 
     chosen = ui.list("items", count, selected, takes_focus: false, at => show_item(project, at))
-    show_warnings(project)
+    show_warnings(project, room: max(rows - summary.size - kept_rows, 0))
   })
 
   chosen
@@ -44,13 +44,20 @@ fn pair(left: Str, right: Str, style: Style) {
   })
 }
 
-fn show_unsurveyed(project: Project) {
-  cells = project.estimate.tallies.sum(tally => tally.unsurveyed_cells)
-  pair("Unsurveyed", cells.with_noun("cell", "cells"), if cells > 0 { unknown } else { Style {} })
-  strays = project.estimate.pits.count(pit => runs_off(project.survey.value, pit))
+fn summary_rows(project: Project) -> List<(Text, Text, Style)> {
+  (survey, estimate) = (project.survey.value, project.estimate)
+  cells = estimate.tallies.sum(tally => tally.unsurveyed_cells)
+  var rows: List<(Text, Text, Style)> = [
+    ("Mud to dig", "{report.volume(survey, estimate.tallies)} m³", Style { bold: true }),
+    ("Unsurveyed", cells.with_noun("cell", "cells"), if cells > 0 { unknown } else { Style {} }),
+  ]
+  strays = estimate.pits.count(pit => runs_off(survey, pit))
   if strays > 0 {
-    pair("Off the survey's edge", strays.with_noun("cut", "cuts"), unknown)
+    rows.push(("Off the survey's edge", strays.with_noun("cut", "cuts"), unknown))
   }
+
+  if estimate.needs_land_height.has(true) { rows.push(("No land height", "press t", unknown)) }
+  rows
 }
 
 fn show_item(project: Project, at: Size) {
@@ -69,12 +76,12 @@ fn show_item(project: Project, at: Size) {
   }
 }
 
-fn show_warnings(project: Project) {
+fn show_warnings(project: Project, room: Size) {
   undercuts = project.estimate.undercuts
   if undercuts.is_empty() { return }
   ui.separator()
   ui.label("{undercuts.size.with_noun("warning", "warnings")} (r for details)", style: danger)
-  ui.column(height: :at_most(max_warning_rows), () => {
+  ui.column(height: :at_most(min(room, max_warning_rows)), () => {
     for undercut in undercuts { ui.text(report.headline(project.design, undercut)) }
   })
 }

@@ -9,6 +9,20 @@ pub data Grid { columns: Size, rows: Size, west: F64, north: F64, cell_size: F64
 // A rectangle of cells, which may reach off the grid.
 pub data Block { column: Int, row: Int, columns: Int, rows: Int }
 
+// Cuts its longer side in two.
+pub fn Block.halves(self) -> [Block; 2] {
+  if @columns > @rows {
+    half = @columns / 2
+    [
+      Block { ..self, columns: half },
+      Block { ..self, column: @column + half, columns: @columns - half },
+    ]
+  } else {
+    half = @rows / 2
+    [Block { ..self, rows: half }, Block { ..self, row: @row + half, rows: @rows - half }]
+  }
+}
+
 pub fn Grid.bounds_of(self, block: Block) -> Bounds {
   Bounds {
     west: @west + F64(block.column) * @cell_size,
@@ -88,6 +102,17 @@ pub fn Survey.new(grid: Grid, take soundings: List<Depth?>) -> Survey {
 pub fn Survey.sounding(self, column: Int, row: Int) -> Depth? {
   if not (0 <= column < @grid.columns and 0 <= row < @grid.rows) { return none }
   @soundings[row * @grid.columns + column]
+}
+
+// Returns whether every cell of the block has a sounding.
+pub fn Survey.covers(self, block: Block) -> Bool {
+  for row in block.row..block.row + block.rows {
+    for column in block.column..block.column + block.columns {
+      if @sounding(column, row) is none { return false }
+    }
+  }
+
+  true
 }
 
 pub fn Survey.bed_at(self, point: Point) -> Depth? {

@@ -2,7 +2,7 @@
 //
 // A strip can be narrower than a cell, so it isn't enough to look at the cells' centers. Each cell
 // that the strip touches is judged at the spot in its protected part that's nearest to the floor.
-import ./geometry { Point, Region }
+import ./geometry { Bounds, Point, Region }
 import ./pit { Pit }
 import ./survey { Block, Survey }
 import ./volumes { mud_above }
@@ -58,6 +58,21 @@ pub fn find_undercuts(survey: Survey, pits: [Pit], strips: [Region]) -> List<Und
 // A cell that only shares an edge with a strip, to within this many meters, isn't in it.
 const hairline = 0.0001
 
+fn enters(strip: Region, bounds: Bounds) -> Bool {
+  strip.gap_to(Region.rectangle(bounds.grown(-hairline))) == 0.0
+}
+
+// Returns whether any of the strip is unsurveyed or off the grid, whether or not a cut reaches it.
+pub fn has_unsurveyed_ground(survey: Survey, strip: Region) -> Bool {
+  is_unsurveyed_in(survey, strip, survey.grid.block_over(strip.bounds))
+}
+
+fn is_unsurveyed_in(survey: Survey, strip: Region, block: Block) -> Bool {
+  if survey.covers(block) or not enters(strip, survey.grid.bounds_of(block)) { return false }
+  if not survey.grid.overlaps(block) or max(block.columns, block.rows) == 1 { return true }
+  block.halves().any(half => is_unsurveyed_in(survey, strip, half))
+}
+
 // A block with sides up to this long is searched cell by cell.
 const small_block = 8
 
@@ -84,7 +99,7 @@ fn Search.level_in(self, block: Block) -> pit.Level? {
 // This is quicker than `level_in`, and never shallower.
 fn Search.rough_level_in(self, block: Block) -> pit.Level? {
   bounds = @survey.grid.bounds_of(block)
-  if @strip.gap_to(Region.rectangle(bounds.grown(-hairline))) > 0.0 { return none }
+  if not enters(@strip, bounds) { return none }
   @pit.level_beyond(max(@gap, @pit.floor.gap_to(Region.rectangle(bounds))))
 }
 
@@ -96,14 +111,8 @@ fn Search.visit(edit self, block: Block) {
     for row in block.row..block.row + block.rows {
       for column in block.column..block.column + block.columns { @visit_cell(column, row) }
     }
-  } else if block.columns > block.rows {
-    half = block.columns / 2
-    @visit(Block { ..block, columns: half })
-    @visit(Block { ..block, column: block.column + half, columns: block.columns - half })
   } else {
-    half = block.rows / 2
-    @visit(Block { ..block, rows: half })
-    @visit(Block { ..block, row: block.row + half, rows: block.rows - half })
+    for half in block.halves() { @visit(half) }
   }
 }
 

@@ -1,6 +1,6 @@
 import random
 import ./design { Cut, Quay }
-import ./fixtures { bed, berth, channel, level_bed, quay }
+import ./fixtures { bed, berth, channel, level_bed, quay, shore }
 import ./model
 import ./units { Meters, Ratio }
 
@@ -126,9 +126,11 @@ test "a lone shoal or gap is found in any cell of a strip, though it's a millime
       shoal = bed(30, 1, (x, y) => if (x, y) == cell { 8.999 } else { 9 })
       at = Point { x: F64(cell.0) + 0.5, y: F64(cell.1) + 0.5 }
       expect intrusion(shoal, cut, wall) == Intrusion { bite: Bite { mud: 1, at } }
+      expect not has_unsurveyed_ground(shoal, wall.strip())
 
       gap = bed(30, 1, (x, y) => if (x, y) == cell { none } else { 9 })
       expect intrusion(gap, cut, wall) == Intrusion { is_unsurveyed: true }
+      expect has_unsurveyed_ground(gap, wall.strip())
     }
   }
 }
@@ -179,4 +181,16 @@ test "a quay that comes close in deep water doesn't raise a warning somewhere el
   wall = quay("Q", [(20, 135), (160, 135), (160, 60)], 10.5)
   expect intrusion(survey, berth("B", (50, 80), (150, 120), 9, 1), wall).is_clear()
   expect intrusion(survey, berth("B", (50, 80), (150, 120), 9.6, 1), wall).bite?.mud == 100
+}
+
+test "a strip that ends at the shore or the grid's edge is surveyed, but not a millimeter more" {
+  (x, y) = each((100, 120), (100, 10), (10, 60), (190, 60))
+  expect not has_unsurveyed_ground(shore(), quay("Q", [(100, 60), (x, y)], 10).strip())
+  expect has_unsurveyed_ground(shore(), quay("Q", [(100, 60), (x, y)], 10.001).strip())
+}
+
+test "a strip of any size is seen to leave the grid in good time" {
+  far = each(-90_000_000, 90_000_000)
+  wall = quay("Q", [(each(100, 1000), 100), (far, far)], each(0.001, 100_000_000))
+  expect has_unsurveyed_ground(level_bed(), wall.strip())
 }

@@ -68,7 +68,7 @@ fn show_desk(edit app: App, columns: Size, rows: Size, look: Look) {
       plan.mark_cursor(edit frame, window, app.viewport.cursor.point())
     })
 
-    app.selected = sidebar.show(app.project, app.selected)
+    app.selected = sidebar.show(app.project, app.selected, map_rows)
   })
 
   if line is some(points) { section_view.show(app.project, points, section_rows, look) }

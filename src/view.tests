@@ -105,8 +105,10 @@ test "the sidebar counts all that's unsurveyed, and all the warnings" (seed: u64
   cells = project.estimate.tallies.sum(tally => tally.unsurveyed_cells)
   expect screen.contains("Unsurveyed {cells} cell")
 
-  strays = report.full(project.survey.value, project.design, project.estimate).count("runs off")
+  text = report.full(project.survey.value, project.design, project.estimate)
+  strays = text.count("runs off")
   expect screen.contains("Off the survey's edge {strays} cut") == (strays > 0)
+  expect screen.contains("press t") == text.contains("no land height is set")
 
   warnings = project.estimate.undercuts.size
   expect screen.contains(" {warnings} warning") == (warnings > 0)
@@ -116,6 +118,15 @@ test "warnings don't crowd out the depth and slope that are being changed" {
   design = five_berths().adding(:quay(quay("Wide", [(0, 0), (200, 0)], 50)))
   var desk = Desk.new(design.adding(:cut(berth("Edge", (0, 90), (9, 99), 6, 1))))
   expect desk.press("xK\r]").contains("6.1 m 1:0.01")
+}
+
+test "nor do all the notices at once hide them, or that there's an undercut" {
+  design = five_berths().adding(:quay(quay("Wide", [(0, 0), (200, 0)], 50)))
+  var desk = Desk.new(design.adding(:cut(berth("Edge", (0, 90), (9, 99), 6, 1))))
+  screen = desk.press("xK\r\t\t\t")
+  for notice in ["Off the survey's edge", "press t"] { expect screen.contains(notice) }
+  expect screen.contains("4 B4") and screen.contains("9.0 m 1:0.01")
+  expect screen.contains("6 warnings") and screen.contains("B1 undercuts Wide")
 }
 
 test "at 80 by 24 with a section, any harbor shows the selected cut's numbers" (seed: u64) {
