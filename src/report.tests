@@ -249,3 +249,26 @@ test "no strip in any harbor has unsurveyed ground in silence, or is doubted wit
     }
   }
 }
+
+fn report_on_coarse_cells(take cuts: List<Cut>) -> Text {
+  report_on(bed(200, 10, (_, _) => 5), Design { cuts })
+}
+
+fn trench(width: units.Width) -> Cut { channel("T", [(20, 100), (180, 100)], width, 8, 1) }
+
+test "a channel that's under five cells wide is named" {
+  expect figures_of(report_on_coarse_cells([trench(4)]), "T")[2] == 0.0
+  expect report_on_coarse_cells([trench(each(4, 49.999))])
+    .ends_with("\n\nRough figures\n  T: too narrow for 10 m cells\n")
+  expect not report_on_coarse_cells([trench(50)]).contains("Rough figures")
+}
+
+test "so is a berth, by its area over its greatest span, in the design's order" {
+  cuts = [
+    trench(4),
+    berth("Wide", (40, 40), (160, 130), 8, 1),
+    berth("B", (40, 40), (160, 90), 8, 1),
+  ]
+  expect report_on_coarse_cells(cuts)
+    .ends_with("Rough figures\n  T: too narrow for 10 m cells\n  B: too narrow for 10 m cells\n")
+}
