@@ -66,6 +66,23 @@ pub fn from_floor(floor: Floor, point: Point) -> F64 {
   }
 }
 
+// A berth's is its area, as the trapezoids under its sides, over its greatest span.
+pub fn width(floor: Floor) -> F64 {
+  outline = match floor {
+    :channel(channel) => return F64(channel.width)
+    :berth(berth) => spots(berth.outline)
+  }
+
+  var area = 0.0, span = 0.0
+  for at, from in outline {
+    to = outline[(at + 1) % outline.size]
+    area += (to.x - from.x) * ((from.y + to.y) / 2.0 - outline[0].y)
+    for other in outline { span = max(span, apart(from, other)) }
+  }
+
+  area.abs() / span
+}
+
 pub fn from_strip(quay: Quay, point: Point) -> F64 {
   max(from_legs(spots(quay.face), 0.0, point) - F64(quay.strip_width), 0.0)
 }

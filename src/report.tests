@@ -272,3 +272,28 @@ test "so is a berth, by its area over its greatest span, in the design's order" 
   expect report_on_coarse_cells(cuts)
     .ends_with("Rough figures\n  T: too narrow for 10 m cells\n  B: too narrow for 10 m cells\n")
 }
+
+test "in any harbor, just the cuts that are under five cells wide are called rough" (seed: u64) {
+  var rng = random.new(seed)
+  cell_size = F64(rng.between(1, 250)) / 100.0
+  harbor = Harbor { ..model.random_harbor(edit rng), cell_size }
+  narrow = harbor.design.cuts.filter(cut => model.width(cut.floor) < 5.0 * cell_size - 1e-9)
+  text = report_on(harbor.survey(), harbor.design)
+  expect text.contains("Rough figures") == not narrow.is_empty()
+  expect text.lines().filter(line => line.contains("too narrow")).join("\n")
+    == narrow.map(cut => "  {cut.name}: too narrow for {cell_size} m cells").join("\n")
+}
+
+type Span = Int where 1 <= it <= 100
+
+test "wherever a rectangle lies on the cells, its volume is about right or it's called rough" (
+  corner: (Span, Span),
+  sides: (Span, Span),
+) {
+  cut = berth("B", corner, (corner.0 + sides.0, corner.1 + sides.1), 6, 0.01)
+  text = report_on(bed(200, each(2, 5, 10), (_, _) => 5), Design { cuts: [cut] })
+
+  // At five cells a side, a row more or less is a fifth, and that can happen both ways.
+  share = figures_of(text, "B")[2] / F64(sides.0 * sides.1)
+  expect text.contains("B: too narrow") or 0.8 * 0.8 <= share <= 1.2 * 1.2
+}
