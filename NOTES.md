@@ -4,7 +4,6 @@
 - **What is an "area" in "volumes by area"?** Here each channel or berth is one. Mud in an overlap is credited to the cut that governs there. There are no separate pay areas.
 - **Does a slope end where it first meets the bed?** Here it doesn't. If the ground beyond a hollow rises back above the slope, that ground is dug and can raise a warning. That includes land behind a quay, if the survey has it. This errs toward more mud and more warnings: a 10 m berth in 12 m of water, with nothing to dig, is named for a quay 30 m away whose land is 3 m high. The alternative is to dig only ground that's joined to the floor by other digging.
 - **What shape is a protected strip?** Here it's all the ground within a given distance of a quay's face, on both sides and around its ends, at any depth.
-- **Is it enough to judge each cell at its center?** Here it is, with no warning when the cells are too coarse. On 10 m cells, a trench 4 m wide gets 2,800 m³, or 0 m³ and no unsurveyed cells if it's moved by 5 m. On 5 m cells, a berth of 100 by 40 m whose edges lie on the centers gets 18% too much under Floor, and 1% too much in all. A spread can be short by about a cell. The alternatives are to sample each cell many times, which is slower and changes every figure, or to warn. Undercuts don't depend on the centers.
 - **May it write a rescue file?** Here it writes only the design's own file. If that can't be saved, and the terminal is then closed, there's nowhere to print the design and the changes are lost. The alternative is to save a copy beside it, which needs leave to write in that folder.
 
 ## Rules that must always hold
@@ -18,6 +17,7 @@
 8. The land height never changes a volume, and raising it never removes an undercut warning or an unsurveyed cell.
 9. A strip with unsurveyed ground never passes in silence: the report gives the height that it assumed, or says that none is set.
 10. At 80 by 24, the sidebar's notices never hide the selected cut's numbers, or that there's an undercut.
+11. Cells are judged at their centers, and each cut whose floor is under five cells wide is named. Undercuts don't depend on the centers.
 
 ## Other rules
 - Depths and coordinates are kept to the millimeter, and a grid's values are rounded to it. Depths run to ±12,000 m, coordinates to ±100,000 km, and slopes from 1:0.01 to 1:1000.

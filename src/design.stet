@@ -38,6 +38,19 @@ pub fn Floor.region(self) -> Region {
   }
 }
 
+pub fn Floor.width(self) -> F64 {
+  match self {
+    :channel(channel) => F64(channel.width)
+    :berth(berth) => {
+      // Measuring from a corner keeps large coordinates from costing any precision.
+      first = berth.outline[0]
+      geometry.mean_width(berth.outline.map(corner => {
+        Point { x: F64(corner.east - first.east), y: F64(corner.north - first.north) }
+      }))
+    }
+  }
+}
+
 pub data Cut { name: Name, floor: Floor, depth: Depth, slope: Slope }
 
 // The protected strip is all the ground within `strip_width` of the quay's face.

@@ -17,6 +17,8 @@ pub data Estimate {
   undercuts: List<Undercut>,
   // For each quay, whether its strip has unsurveyed ground while no land height is set.
   needs_land_height: List<Bool>,
+  // For each cut, whether it's too narrow for the cells to measure it well.
+  is_rough: List<Bool>,
 }
 
 // Whether the pit has the cut's depth at every distance where that's below this bed.
@@ -34,6 +36,13 @@ fn highest_ground(survey: Survey, land_height: Height?) -> Depth {
   claim result == survey.top or land_height == -result
 
   if land_height is some(height) { min(survey.top, -height) } else { survey.top }
+}
+
+const min_cells_across = 5.0
+
+// The allowance is for a float's rounding, which would put 0.35 m just under five cells of 0.07 m.
+fn is_too_narrow(survey: Survey, cut: Cut) -> Bool {
+  cut.floor.width() / survey.grid.cell_size < min_cells_across - 1e-12
 }
 
 pub fn Estimate.of(survey: Survey, design: Design) -> Estimate {
@@ -69,6 +78,10 @@ pub fn Estimate.of(survey: Survey, design: Design) -> Estimate {
       == (design.land_height is none and has_unsurveyed_ground(survey, strip))
   }
 
+  // Every cut's width is checked.
+  claim result.is_rough.size == design.cuts.size
+  claim every at, cut in design.cuts { result.is_rough[at] == is_too_narrow(survey, cut) }
+
   top = highest_ground(survey, design.land_height)
   pits = design.cuts.map(cut => Pit.new(cut, top))
   strips = design.quays.map(quay => quay.strip())
@@ -76,7 +89,8 @@ pub fn Estimate.of(survey: Survey, design: Design) -> Estimate {
   undercuts = find_undercuts(survey, pits, strips)
   needs_land_height =
     strips.map(strip => design.land_height is none and has_unsurveyed_ground(survey, strip))
-  Estimate { top, pits, strips, tallies, undercuts, needs_land_height }
+  is_rough = design.cuts.map(cut => is_too_narrow(survey, cut))
+  Estimate { top, pits, strips, tallies, undercuts, needs_land_height, is_rough }
 }
 
 pub fn Estimate.protects(self, point: Point) -> Bool {

@@ -139,6 +139,17 @@ pub fn is_simple_outline(corners: [Point]) -> Bool {
   true
 }
 
+// Returns an outline's area, divided by the greatest distance between two of its corners.
+pub fn mean_width(corners: [Point]) -> F64 {
+  var area = 0.0, span = 0.0
+  for at in 1..corners.size {
+    area += side(corners[0], corners[at - 1], corners[at]) / 2.0
+    for earlier in corners[..at] { span = max(span, earlier.distance_to(corners[at])) }
+  }
+
+  area.abs() / span
+}
+
 // Three points in a row on a line. Its outside is the wedge of ground that's past the end of the
 // first leg, and short of the start of the second.
 data Bend { before: Point, at: Point, after: Point }

@@ -149,6 +149,13 @@ pub fn full(survey: Survey, design: Design, estimate: Estimate, columns: Int? = 
     text += "  Unsurveyed ground is taken to be at most {plain(-estimate.top)} m above datum.\n"
   }
 
+  if estimate.is_rough.has(true) { text += "\nRough figures\n" }
+  for at, cut in design.cuts {
+    if estimate.is_rough[at] {
+      text += "  {cut.name}: too narrow for {survey.grid.cell_size} m cells\n"
+    }
+  }
+
   if doubt(survey) is some(warning) { text += "\n{warning}\n" }
   text
 }

@@ -1,8 +1,9 @@
 import random
-import ./design { Cut }
+import ./design { Berth, Corner, Cut }
 import ./fixtures { bed, berth, berth_by_shore, channel, level_bed, quay, shore }
 import ./geometry { Point }
 import ./model { Harbor }
+import ./survey { Grid }
 
 fn report_on(survey: Survey, design: Design) -> Text {
   full(survey, design, Estimate.of(survey, design))
@@ -296,4 +297,31 @@ test "wherever a rectangle lies on the cells, its volume is about right or it's 
   // At five cells a side, a row more or less is a fifth, and that can happen both ways.
   share = figures_of(text, "B")[2] / F64(sides.0 * sides.1)
   expect text.contains("B: too narrow") or 0.8 * 0.8 <= share <= 1.2 * 1.2
+}
+
+test "a floor that's exactly five cells wide isn't rough, on any cells and anywhere" {
+  (east, north): (Meters, Meters) = each((0, 0), (402_000.123, -99_000_000.007))
+  for millimeters in 10..500 {
+    unit = Meters.units(millimeters)
+
+    // The triangle's area is 150 square units, and its longest side is 25 units.
+    outline: design.Outline = [
+      Corner { east, north },
+      Corner { east: east + unit * 20, north },
+      Corner { east, north: north + unit * 15 },
+    ]
+    cuts = [
+      trench(unit * 6),
+      Cut { name: "B", floor: :berth(Berth { outline }), depth: 8, slope: 1 },
+    ]
+    grid = Grid {
+      columns: 1,
+      rows: 1,
+      west: 0.0,
+      north: 0.0,
+      cell_size: F64(12 * millimeters) / 10_000.0,
+    }
+
+    expect not report_on(Survey.new(grid, [5]), Design { cuts }).contains("Rough")
+  }
 }

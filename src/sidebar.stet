@@ -57,6 +57,11 @@ fn summary_rows(project: Project) -> List<(Text, Text, Style)> {
   }
 
   if estimate.needs_land_height.has(true) { rows.push(("No land height", "press t", unknown)) }
+  rough = estimate.is_rough.count(is_rough => is_rough)
+  if rough > 0 {
+    rows.push(("Rough figures", rough.with_noun("cut", "cuts"), unknown))
+  }
+
   rows
 }
 

@@ -110,6 +110,9 @@ test "the sidebar counts all that's unsurveyed, and all the warnings" (seed: u64
   expect screen.contains("Off the survey's edge {strays} cut") == (strays > 0)
   expect screen.contains("press t") == text.contains("no land height is set")
 
+  rough = text.count("too narrow")
+  expect screen.contains("Rough figures {rough} cut") == (rough > 0)
+
   warnings = project.estimate.undercuts.size
   expect screen.contains(" {warnings} warning") == (warnings > 0)
 }
@@ -124,7 +127,10 @@ test "nor do all the notices at once hide them, or that there's an undercut" {
   design = five_berths().adding(:quay(quay("Wide", [(0, 0), (200, 0)], 50)))
   var desk = Desk.new(design.adding(:cut(berth("Edge", (0, 90), (9, 99), 6, 1))))
   screen = desk.press("xK\r\t\t\t")
-  for notice in ["Off the survey's edge", "press t"] { expect screen.contains(notice) }
+  for notice in ["Off the survey's edge", "press t", "Rough figures"] {
+    expect screen.contains(notice)
+  }
+
   expect screen.contains("4 B4") and screen.contains("9.0 m 1:0.01")
   expect screen.contains("6 warnings") and screen.contains("B1 undercuts Wide")
 }
