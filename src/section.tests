@@ -88,3 +88,9 @@ test "any section of any harbor has the model's bed, design and strips" (seed: u
     expect station.is_protected == (nearest == 0.0)
   }
 }
+
+test "a long section doesn't miss a narrow cut" {
+  design = Design { cuts: [channel("T", [(20, 100), (180, 100)], 4, 8, 1)] }
+  far = line([(100, 0), (100, each(200, 10_000, 20_000, 100_000_000))])
+  expect measure(Project.new(level_bed(), design), far).0.is_near(21.0, 0.1)
+}
