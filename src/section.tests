@@ -2,6 +2,7 @@ import random
 import ./design { Design, points }
 import ./fixtures { bed, berth, channel, corners, level_bed, quay }
 import ./model
+import ./units { Meters }
 
 fn line(pairs: [(Int, Int)]) -> List<Point> { points(corners(pairs)) }
 
@@ -93,4 +94,32 @@ test "a long section doesn't miss a narrow cut" {
   design = Design { cuts: [channel("T", [(20, 100), (180, 100)], 4, 8, 1)] }
   far = line([(100, 0), (100, each(200, 10_000, 20_000, 100_000_000))])
   expect measure(Project.new(level_bed(), design), far).0.is_near(21.0, 0.1)
+}
+
+type Ground = surveyed | unsurveyed | off_the_grid
+
+test "a line of any length and slant measures a slot to within a step" (seed: u64) {
+  var rng = random.new(seed)
+  (ground, cell_size) = (each(Ground.all), each(2, 20))
+  survey = bed(200, cell_size, (_, _) => if ground is :unsurveyed { none } else { 5 })
+  north = rng.between(5, 195) + if ground is :off_the_grid { 5000 } else { 0 }
+  width = Meters.units(rng.between(1, 5000))
+  slot = channel("Slot", [(0, north), (200, north)], width, 8, 0.01)
+
+  // The last leg crosses the slot, and runs on for 10 m to 10,000 km each way.
+  slant = rng.float() * 2.0 - 1.0
+  var bends = [-1.0, 1.0].map(way => {
+    run = way * 10.0.pow(1.0 + 6.0 * rng.float())
+    Point { x: 100.0 + run * slant.sin(), y: F64(north) + run * slant.cos() }
+  })
+
+  if rng.chance(0.5) { bends.insert(0, Point { ..bends[0], x: -500.0 }) }
+
+  (area, unknown) = measure(Project.new(survey, Design { cuts: [slot] }), bends)
+  step = min(F64(cell_size) / 10.0, length(bends) / 2000.0) + 0.002  // with the rounding
+  if ground is :surveyed {
+    expect (area / 3.0).is_near((F64(width) + 0.03) / slant.cos(), step) and unknown == 0.0
+  } else {
+    expect unknown.is_near((F64(width) + 0.16) / slant.cos(), step) and area == 0.0
+  }
 }
