@@ -55,6 +55,8 @@ pub fn Bounds.center(self) -> Point {
   Point { x: (@west + @east) / 2.0, y: (@south + @north) / 2.0 }
 }
 
+pub fn Bounds.diagonal(self) -> F64 { length(@east - @west, @north - @south) }
+
 pub fn Bounds.has(self, point: Point) -> Bool {
   @west <= point.x <= @east and @south <= point.y <= @north
 }

@@ -63,14 +63,55 @@ pub fn stations_to_show(project: Project, line: [Point], count: Size) -> List<St
   shown
 }
 
-// The area is measured at this many stations, so that it doesn't depend on the terminal's width.
+// The area is measured in at least this many stretches, whatever the terminal's width.
 const fine_count = 2000
+
+const steps_per_cell = 10.0
+
+// A very long stretch is divided in stages, so that just its parts near a cut are divided further.
+const max_parts = 100
+
+// Returns how many parts a stretch of this length has to be measured in. Near a cut they're a tenth
+// of a cell. Off the grid, where a cut can be of any size, they grow with it.
+fn parts_in(project: Project, middle: Point, stretch: F64) -> Size {
+  grid = project.survey.grid
+  finest = grid.cell_size / steps_per_cell
+  if stretch <= finest { return 1 }
+
+  is_off_grid = not grid.bounds().grown(stretch / 2.0).has(middle)
+  var step = stretch
+  for pit in project.estimate.pits {
+    reached = pit.floor.bounds.grown(pit.reach)
+    if not reached.grown(stretch / 2.0).has(middle) { continue }
+    step = min(step, if is_off_grid { reached.diagonal() / F64(fine_count) } else { finest })
+  }
+
+  (stretch / max(step, finest)).ceil().to_int_clamped(1, max_parts)
+}
 
 // Returns the square meters of mud in the section, and the meters of it that are in a cut but
 // unsurveyed.
 pub fn measure(project: Project, line: [Point]) -> (F64, F64) {
-  fine = stations(project, line, fine_count)
-  stretch = length(line) / F64(fine_count)
-  unknown = fine.count(station => station.bed is none and station.level is not none)
-  (F64(fine.sum(station => station.mud())) / 1000.0 * stretch, F64(unknown) * stretch)
+  var area = 0.0, unknown = 0.0
+
+  // Each is a part of the line: where it starts, its length, and how many stretches to divide it
+  // in.
+  var waiting: List<(F64, F64, Size)> = [(0.0, length(line), fine_count)]
+  while waiting.pop() is some((start, span, count)) {
+    stretch = span / F64(count)
+    for at in 0..count {
+      middle = point_along(line, start + (F64(at) + 0.5) * stretch)
+      parts = parts_in(project, middle, stretch)
+      if parts > 1 {
+        waiting.push((start + F64(at) * stretch, stretch, parts))
+        continue
+      }
+
+      station = station_at(project, middle)
+      area += F64(station.mud()) / 1000.0 * stretch
+      if station.bed is none and station.level is not none { unknown += stretch }
+    }
+  }
+
+  (area, unknown)
 }

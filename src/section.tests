@@ -123,3 +123,11 @@ test "a line of any length and slant measures a slot to within a step" (seed: u6
     expect unknown.is_near((F64(width) + 0.16) / slant.cos(), step) and area == 0.0
   }
 }
+
+test "a cut that runs far off the grid is measured quickly, and still finely over the survey" {
+  survey = bed(200, 1, (x, _) => if x == 77 { 5 } else { 8 })
+  far = [(-90_000_000, 100), (90_000_000, 100)]
+  project = Project.new(survey, Design { cuts: [channel("C", far, 4, 8, 1)] })
+  (area, unknown) = measure(project, line(far))
+  expect area.is_near(3.0, 0.3) and unknown.is_near(180_000_000.0 - 200.0, 0.1)
+}
