@@ -82,6 +82,8 @@ test "a design that can't be read is refused, and left as it is" {
     (`"slope":3`, `"slope":0`, "cuts[0].slope"),
     (`"depth":9`, `"depth":9,"color":1`, "color"),
     (`"Pier"`, `"pocket"`, "the same name"),
+    (`"Pier"`, `"\u200b"`, "must be visible text"),
+    (`"Pocket"`, `"\u3164 \u2800"`, "must be visible text"),
     (`"east":150,"north":80`, `"east":0,"north":100`, "crossed sides"),
     (`"east":200`, `"east":0`, "two points"),
     (`"quays"`, `"land_height":-1,"quays"`, "land_height"),

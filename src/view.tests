@@ -470,3 +470,20 @@ test "a section counts unsurveyed ground only as far as a side is carried" {
   expect desk.press("g100 20\rxg100 180\r\r").contains("112.0 m² to dig\n")
   expect desk.press("t3\r").contains("112.0 m² to dig, 9.0 m unsurveyed in a cut\n")
 }
+
+test "a name that shows nothing is refused, but not a visible one with the same inside it" {
+  blank = each(
+    "\u{200b}",
+    "\u{2060}",
+    "\u{ad}",
+    "\u{fe0f}",
+    "\u{3164}",
+    "\u{2800}",
+    "\u{200b} \u{2800} \u{ad}",
+  )
+  var desk = Desk.new(pocket_by_quay())
+  expect desk.press("{each("e", "\te")}{blank}\r").contains("The name must be visible text.")
+  expect desk.app.project.design == pocket_by_quay()
+  _ = desk.press("\x1beKai{blank}Süd\r")
+  expect desk.app.project.design.find("Kai{blank}Süd") is not none
+}
