@@ -32,6 +32,7 @@
 - Ground off the grid is unsurveyed. A cut that could reach it is listed, but no cells are counted there.
 - A slope that ends exactly at a strip's edge doesn't enter it. In a cell that's only partly in a strip, just that part counts. A warning's place is the middle of the cell.
 - A strip that ends exactly at the edge of the surveyed ground is fully surveyed.
+- A name needs a character that shows by itself, so not just spaces, invisible characters or accents with no letter. A file with such a name is refused, even if an earlier version saved it.
 - No two cuts or quays share a name, whatever the letter case.
 - A new cut is offered the depth and slope of the last one, or else 10 m and 1:3.
 - In a form, or at `t`, typing nothing or just spaces keeps the value that's shown.

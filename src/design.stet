@@ -21,8 +21,17 @@ fn is_line(corners: [Corner]) -> Bool {
   corners.size >= 2 and every at in 1..corners.size { corners[at - 1] != corners[at] }
 }
 
+// Unicode counts these as symbols or letters, but they have no ink: a Braille pattern with no dots,
+// two blank hieroglyphs and a note with no head.
+const blanks = ['\u{2800}', '\u{13441}', '\u{13442}', '\u{1d159}']
+
+fn is_visible(char: Char) -> Bool {
+  unicode.char_width(char) > 0
+    and not (char.is_space() or unicode.is_default_ignorable(char) or blanks.has(char))
+}
+
 fn is_name(text: Str) -> Bool {
-  not unicode.trim(text).is_empty() and not text.chars.any(char => char.is_unsafe_to_print())
+  text.chars.any(is_visible) and not text.chars.any(char => char.is_unsafe_to_print())
 }
 
 pub data Channel { center_line: Line, width: Width }

@@ -107,3 +107,19 @@ test "any design reads back as it was saved" (seed: u64) {
   file.save(design)
   expect on_disk() == design
 }
+
+test "a file from an earlier version opens with no land height, and with any visible name" {
+  line = `[{"east":0,"north":0},{"east":9,"north":0}]`
+  floor = `{"kind":"channel","width":4,"center_line":` + line + `}`
+  saved = `{"cuts":[{"name":"C\u200b","depth":8,"slope":1,"floor":`
+    + floor
+    + `}],`
+    + `"quays":[{"name":"C","strip_width":2,"face":`
+    + line
+    + `}]}`
+  Fs.files["plan.json"] = copy saved.bytes
+  expect on_disk() == Design {
+    cuts: [channel("C\u{200b}", [(0, 0), (9, 0)], 4, 8, 1)],
+    quays: [quay("C", [(0, 0), (9, 0)], 2)],
+  }
+}
