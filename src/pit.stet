@@ -78,6 +78,17 @@ pub proof fn sides_only_rise(pit: Pit, near: Distance, far: Distance) {
   }
 }
 
+// Carrying a pit's sides higher keeps every level, and adds none that's below its old top. So it
+// digs no more of the ground that was sounded, and reaches no less of the rest.
+pub proof fn raising_the_top_only_extends(low: Pit, high: Pit, distance: Distance) {
+  require high.depth == low.depth and high.slope == low.slope and high.top <= low.top
+
+  claim match low.level_after(distance) {
+    some(level) => high.level_after(distance) == level
+    none => if high.level_after(distance) is some(added) { added.depth <= low.top }
+  }
+}
+
 pub spec fn nearest_millimeter(meters: F64) -> Distance {
   (meters * 1000.0).round().to_int_clamped(0, 100_000_000_000)
 }
