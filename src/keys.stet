@@ -68,7 +68,8 @@ pub const help = """
   < >              Make its sides steeper or flatter
   d  u  U          Delete it, undo and redo
   t                Set the land height, for unsurveyed ground
-  r  q             Show the report, and quit
+  r                Show the report
+  q                Quit
   """
 
 pub const page_hints = "↑ ↓ scroll  Esc back"
