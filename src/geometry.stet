@@ -61,6 +61,10 @@ pub fn Bounds.has(self, point: Point) -> Bool {
   @west <= point.x <= @east and @south <= point.y <= @north
 }
 
+fn Bounds.meets(self, other: Bounds) -> Bool {
+  @west <= other.east and other.west <= @east and @south <= other.north and other.south <= @north
+}
+
 fn Bounds.corners(self) -> List<Point> {
   [
     Point { x: @west, y: @south },
@@ -363,6 +367,11 @@ pub fn Region.gap_to(self, other: Region) -> F64 {
   }
 
   nearest
+}
+
+pub fn Region.meets(self, bounds: Bounds) -> Bool {
+  box = Piece.new(bounds.corners(), 0.0)
+  @pieces.any(piece => piece.bounds.meets(bounds) and piece.gap_to(box) == 0.0)
 }
 
 // Returns a point between `from` and `to` for each leg of this region that's entered on the way.

@@ -58,9 +58,7 @@ pub fn find_undercuts(survey: Survey, pits: [Pit], strips: [Region]) -> List<Und
 // A cell that only shares an edge with a strip, to within this many meters, isn't in it.
 const hairline = 0.0001
 
-fn enters(strip: Region, bounds: Bounds) -> Bool {
-  strip.gap_to(Region.rectangle(bounds.grown(-hairline))) == 0.0
-}
+fn enters(strip: Region, bounds: Bounds) -> Bool { strip.meets(bounds.grown(-hairline)) }
 
 // Returns whether any of the strip is unsurveyed or off the grid, whether or not a cut reaches it.
 pub fn has_unsurveyed_ground(survey: Survey, strip: Region) -> Bool {
