@@ -1,10 +1,7 @@
 # Notes
 
 ## Open questions about the spec
-- **What is an "area" in "volumes by area"?** Here each channel or berth is one. Mud in an overlap is credited to the cut that governs there. There are no separate pay areas.
-- **Does a slope end where it first meets the bed?** Here it doesn't. If the ground beyond a hollow rises back above the slope, that ground is dug and can raise a warning. That includes land behind a quay, if the survey has it. This errs toward more mud and more warnings: a 10 m berth in 12 m of water, with nothing to dig, is named for a quay 30 m away whose land is 3 m high. The alternative is to dig only ground that's joined to the floor by other digging.
-- **What shape is a protected strip?** Here it's all the ground within a given distance of a quay's face, on both sides and around its ends, at any depth.
-- **May it write a rescue file?** Here it writes only the design's own file. If that can't be saved, and the terminal is then closed, there's nowhere to print the design and the changes are lost. The alternative is to save a copy beside it, which needs leave to write in that folder.
+- **Should a channel that's shorter than it is wide be called rough too?** Here only its given width counts. So one that's 4 m long and 160 m wide can get 0 m³ on 10 m cells and not be named, though the same floor is named if it's drawn the other way, or as a berth.
 
 ## Rules that must always hold
 1. Where cuts overlap, the one that's deepest at that spot governs, and the mud is counted only once.
@@ -20,6 +17,10 @@
 11. Cells are judged at their centers, and each cut whose floor is under five cells wide is named. Undercuts don't depend on the centers.
 
 ## Other rules
+- An area, in "volumes by area", is one cut. Mud in an overlap is credited to the cut that governs there.
+- A slope goes on past where it first meets the bed. If the ground beyond a hollow or open water rises back above it, that ground is dug and can raise a warning.
+- A protected strip is all the ground within a given distance of a quay's face, on both sides and around its ends, at any depth.
+- There's no rescue file. If the design's own file can't be saved, and the terminal is then closed, the changes are lost.
 - Depths and coordinates are kept to the millimeter, and a grid's values are rounded to it. Depths run to ±12,000 m, coordinates to ±100,000 km, and slopes from 1:0.01 to 1:1000.
 - A grid whose cells are under 1 cm is refused, as it's probably in degrees. One that's mostly above datum gets a warning, as it may be upside down.
 - A grid with no `NODATA_value` uses -9999. `nan` always means unsurveyed. A grid is refused if it holds -9999 or 9999 and that isn't its marker.
@@ -29,6 +30,8 @@
 - A cut's spread is the distance from its floor to the furthest dug cell that it governs.
 - Each cut's floor and side volumes are rounded to whole cubic meters, and the totals add those.
 - Unsurveyed ground under a floor is reported at any depth, even if the floor is above datum and every sounding.
+- An unsurveyed cell is listed under the cut that governs there. So raising the land height can move one from a floor that dries to a side that now passes under it.
+- A section's picture reaches as high as the cuts do in its unsurveyed ground.
 - Ground off the grid is unsurveyed. A cut that could reach it is listed, but no cells are counted there.
 - A slope that ends exactly at a strip's edge doesn't enter it. In a cell that's only partly in a strip, just that part counts. A warning's place is the middle of the cell.
 - A strip that ends exactly at the edge of the surveyed ground is fully surveyed.

@@ -9,7 +9,7 @@ Draw channels and berths over harbor soundings, and see how far their sloping si
     tmp/main examples/harbor.asc tmp/plan.json            # on the whole screen
     tmp/main examples/harbor.asc tmp/plan.json --report   # just prints the report
 
-The first file is the survey: an Esri ASCII grid in meters, with depths counting down from chart datum. If its values count upward, add `--elevations`. The second is the design, which is made if it's missing and **saved after every change**. The example harbor is made up.
+The first file is the survey: an Esri ASCII grid in meters, with depths counting down from chart datum. If its values count upward, add `--elevations`. Unsurveyed cells need the header's `NODATA_value`: an undeclared marker such as -999 is read as a depth. The second file is the design, which is made if it's missing and **saved after every change**. The example harbor is made up.
 
 It's best in a terminal of 80 by 24 or more, with 256 colors. With fewer colors, or `NO_COLOR`, it draws with characters.
 
@@ -36,6 +36,8 @@ A slope of 1:3 runs 3 m across for each meter that it rises. Volumes are of mud 
 
 A section is measured in at least 2,000 steps, and over the survey at least every tenth of a cell, however long its line is. Off the grid, a step can be a 2,000th of the distance across a large cut and its sides.
 
+Outlines of a thousand points are slow on millions of cells, where each change can take many seconds.
+
 ## How sure it is
 
 **Proved,** for every calculation that finishes:
@@ -44,23 +46,26 @@ A section is measured in at least 2,000 steps, and over the survey at least ever
 |-|-|
 | The estimate is made from every cut, with its own floor, depth and slope, and from every quay. | Turning a drawn line or outline into a floor or a strip is only tested. |
 | At a given distance from its floor, a cut's depth is the floor's depth less that distance divided by the slope, to the millimeter. It's never deeper than the floor, or than it is nearer in. | Measuring that distance is only tested. |
-| A floor counts at any depth, even above all the soundings. A side is carried up to datum or the highest sounding, whichever is higher. So it never stops below any surveyed ground, and that rule gives no level beyond the distance that's searched. | That the search finds a floor within that distance is part of measuring. |
+| A floor counts at any depth, even above all the soundings. A side is carried up to the highest of datum, the highest sounding and the land height. So it never stops below any surveyed ground or that height, and that rule gives no level beyond the distance that's searched. | That the search finds a floor within that distance is part of measuring. |
+| At a given distance from a floor, carrying a side higher keeps any level that it had, and adds none below where it used to stop. | That the land height then changes no volume, and that raising it removes no warning or unsurveyed cell, is only tested. |
 | The cut that governs at a spot is as deep there as any other, and of equals it's the first. | |
 | The total mud is the sum over the surveyed cells of the most that any one cut needs there. So an overlap counts once, and ground that's deep enough counts as nothing. | Placing the cells' centers, and turning the mud into cubic meters, are only tested. |
 | Each cut gets the floor mud, side mud, dug cells and unsurveyed cells of just the cells that it governs. Its spread is to the furthest of those that's dug. | The same. |
 | Each unsurveyed cell whose center a cut reaches is counted once, and adds no mud. | Noticing that a cut runs off the grid is only tested. |
 | Every cut is checked against every strip. Just the pairs where the check finds digging or unsurveyed ground are in the estimate, each with what the check found. | The check itself is only tested. |
+| Every cut is checked for being too narrow, and while no land height is set, every strip is checked for unsurveyed ground. | Those two checks are only tested. |
 | After any change, undo or redo, the estimate is that of the current design, on the same survey. | Showing it, on the screen and in the report, is only tested. |
-| Adding, replacing or deleting an item leaves the others as they were. Undo and redo move one step and forget nothing, and a change only drops what was undone. | Which item a key acts on is only tested. |
+| Adding, replacing or deleting an item leaves the others, and the land height, as they were. Undo and redo move one step and forget nothing, and a change only drops what was undone. | Which item a key acts on is only tested. |
 | The program only writes a file by saving a design, and never with `--report` or before the design's file has been opened. When the screen closes, the design is saved, or else printed. | Refusing to open a file that can't be read, what's written, and leaving someone else's save alone are only tested. A crash or a kill can lose what hasn't been saved yet, which is normally the last quarter of a second. A design that's printed to a terminal that has closed is lost. |
 
 **Only tested:**
-- Distances, total mud, unsurveyed cells, undercuts, running off the grid, cross sections and the map are compared with a plain model, src/model.tests, which shares no calculation with the program. Its random harbors have up to six cuts and four quays, lines of up to six legs, land, gaps and grids that aren't square.
+- Distances, total mud, unsurveyed cells, undercuts, unsurveyed strips, narrow cuts, running off the grid, cross sections and the map are compared with a plain model, src/model.tests, which shares no calculation with the program. Its random harbors have up to six cuts and four quays, lines of up to six legs, land, land heights, gaps and grids that aren't square.
 - A warning's depth is tested from both sides: no spot in the strip is dug deeper, and some spot is dug about that deep. The search of a strip is also compared with looking at every cell, and volumes with exact solids.
+- Giving the land's height names every cut that sounding the land would. Sections of up to 20,000 km are compared with a slot of known size.
 - Reading grids, the report, the forms, the keys and the rest of the screen have examples and generated tests. A script runs four million cells through the built program.
 - Saving is tested with crashes, a failing or full disk and two writers at once.
 
-**Checked as it runs:** the ranges of all numbers that are read or typed, that outlines don't cross themselves, that names differ, and that the design's file hasn't been changed by someone else.
+**Checked as it runs:** the ranges of all numbers that are read or typed, that outlines don't cross themselves, that names are visible and differ, and that the design's file hasn't been changed by someone else.
 
 ## The code
 
