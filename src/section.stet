@@ -94,8 +94,7 @@ fn parts_in(project: Project, middle: Point, stretch: F64) -> Size {
 pub fn measure(project: Project, line: [Point]) -> (F64, F64) {
   var area = 0.0, unknown = 0.0
 
-  // Each is a part of the line: where it starts, its length, and how many stretches to divide it
-  // in.
+  // Each part of the line has its start, its length and the number of stretches to divide it into.
   var waiting: List<(F64, F64, Size)> = [(0.0, length(line), fine_count)]
   while waiting.pop() is some((start, span, count)) {
     stretch = span / F64(count)
