@@ -1,20 +1,23 @@
 # Notes
 
 ## Open questions about the spec
-- **Should a channel that's shorter than it is wide be called rough too?** Here only its given width counts. So one that's 4 m long and 160 m wide can get 0 m³ on 10 m cells and not be named, though the same floor is named if it's drawn the other way, or as a berth.
+- **Does the Overdredge table's Spread take in the required mud?** Here "either kind of mud" is read as required mud or overdredge, and not as Beneath or Elsewhere. So it's never less than the first table's, even for a cut that gets no overdredge.
 
 ## Rules that must always hold
 1. Where cuts overlap, the one that's deepest at that spot governs, and the mud is counted only once.
 2. Ground that is already deep enough never offsets digging elsewhere.
 3. A cut is level on its floor, and its sides rise from the floor's edge at its slope, never as a wall.
-4. Any cut whose slope enters a protected strip is named, even if a deeper cut governs there.
-5. Unsurveyed cells are reported separately. They never add to a volume. Those that a cut reaches never pass as safe. Over unsurveyed ground, on or off the grid, a side is carried up to the highest of datum, the highest sounding and the land height.
+4. Any cut whose slope or limit enters a protected strip is named, even if a deeper cut governs there, or it gets no mud.
+5. Unsurveyed cells are reported separately. They never add to a volume. Those that a cut or its limit reaches never pass as safe. Over unsurveyed ground, on or off the grid, a side is carried up to the highest of datum, the highest sounding and the land height.
 6. The figures on the screen are those of the design on the screen.
 7. A drawing is never silently lost, and a file that can't be read is never overwritten.
 8. The land height never changes a volume, and raising it never removes an undercut warning or an unsurveyed cell.
 9. A strip with unsurveyed ground never passes in silence: the report gives the height that it assumed, or says that none is set.
 10. At 80 by 24, the sidebar's notices never hide the selected cut's numbers, or that there's an undercut.
-11. Cells are judged at their centers, and each cut whose floor is under five cells wide is named. Undercuts don't depend on the centers.
+11. Cells are judged at their centers, and each cut whose floor is under five cells wide is named, as is a channel whose whole center line is under five cells long. Undercuts don't depend on the centers.
+12. An allowance never changes a required volume, and raising one never removes a warning or lowers the total of unsurveyed cells.
+13. Required mud plus overdredge, over all areas and before rounding, is exactly the mud of the same design with every cut deepened by its allowance.
+14. At 80 by 24, none of a section's figures is cut off.
 
 ## Other rules
 - An area, in "volumes by area", is one cut. Mud in an overlap is credited to the cut that governs there.
@@ -28,16 +31,20 @@
 - A berth's outline may not cross or touch itself.
 - Of cuts that are equally deep at a spot, the one that was drawn first gets the mud.
 - A cut's spread is the distance from its floor to the furthest dug cell that it governs.
-- Each cut's floor and side volumes are rounded to whole cubic meters, and the totals add those.
+- A cell's overdredge goes to the cut whose limit is deepest there, the first drawn of equals, even if another cut gets the required mud.
+- Each cut's Floor, Sides, Beneath and Elsewhere are rounded to whole cubic meters, and the totals add those.
 - Unsurveyed ground under a floor is reported at any depth, even if the floor is above datum and every sounding.
 - An unsurveyed cell is listed under the cut that governs there. So raising the land height can move one from a floor that dries to a side that now passes under it.
-- A section's picture reaches as high as the cuts do in its unsurveyed ground.
+- An unsurveyed cell that only limits reach is listed as "more", under the deepest limit's cut.
+- A limit gets its own line for each strip that it enters, even if its cut has one. It's only said to run off the survey if its cut doesn't.
+- In the sidebar, a cut and a quay are one warning. It's the cut's own if there is one, even where the cut "may undercut" and its limit "undercuts".
+- A section's picture reaches as high as the cuts and their limits do in its unsurveyed ground.
 - Ground off the grid is unsurveyed. A cut that could reach it is listed, but no cells are counted there.
 - A slope that ends exactly at a strip's edge doesn't enter it. In a cell that's only partly in a strip, just that part counts. A warning's place is the middle of the cell.
 - A strip that ends exactly at the edge of the surveyed ground is fully surveyed.
 - A name needs a character that shows by itself, so not just spaces, invisible characters or accents with no letter. A file with such a name is refused, even if an earlier version saved it.
 - No two cuts or quays share a name, whatever the letter case.
-- A new cut is offered the depth and slope of the last one, or else 10 m and 1:3.
+- A new cut is offered the depth, slope and allowance of the last one, or else 10 m, 1:3 and 0.
 - In a form, or at `t`, typing nothing or just spaces keeps the value that's shown.
 - `f` brings a cursor that's off the survey back to the middle, unless it's holding a point.
 - Undo goes back to the start of the session. The section's line, and a sketch that isn't finished, aren't saved.
