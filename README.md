@@ -32,7 +32,7 @@ In the example, Berth 1 undercuts the north quay. Press Tab to select it and `<`
 
 **If only the water was sounded, press `t` and give the land's height,** in meters above datum, from 0 to 12,000. Unsurveyed ground, on or off the grid, is taken to be no higher than datum, the highest sounding or that height, whichever is highest. It's saved as `land_height`, and never changes a volume. Until it's set, the report lists each quay whose strip isn't fully surveyed.
 
-A slope of 1:3 runs 3 m across for each meter that it rises. Volumes are of mud in place, with no bulking or overdredge. Each cell is taken as level and judged at its center, so the cells should be small beside the cuts. A cut whose floor is under five cells wide is listed under "Rough figures", and one that's narrower than a cell can be missed altogether. For this, a berth's width is its area divided by the greatest distance between two of its corners. Even a wider cut's split between Floor and Sides can be out by a row of cells along each edge.
+A slope of 1:3 runs 3 m across for each meter that it rises. Volumes are of mud in place, with no bulking or overdredge. Each cell is taken as level and judged at its center, so the cells should be small beside the cuts. A cut whose floor is under five cells wide is listed under "Rough figures", as is a channel whose whole center line is under five cells long. One that's narrower than a cell can be missed altogether. For this, a berth's width is its area divided by the greatest distance between two of its corners. Even a wider cut's split between Floor and Sides can be out by a row of cells along each edge.
 
 A section is measured in at least 2,000 steps, and over the survey at least every tenth of a cell, however long its line is. Off the grid, a step can be a 2,000th of the distance across a large cut and its sides.
 

@@ -47,9 +47,20 @@ pub fn Floor.region(self) -> Region {
   }
 }
 
+fn length_of(line: Line) -> F64 {
+  var length = 0.0
+  for end in 1..line.size {
+    (from, to) = (line[end - 1], line[end])
+    length += F64(to.east - from.east).hypot(F64(to.north - from.north))
+  }
+
+  length
+}
+
+// A channel that's shorter than it is wide is only as wide as its line is long.
 pub fn Floor.width(self) -> F64 {
   match self {
-    :channel(channel) => F64(channel.width)
+    :channel(channel) => min(F64(channel.width), length_of(channel.center_line))
     :berth(berth) => {
       // Measuring from a corner keeps large coordinates from costing any precision.
       first = berth.outline[0]

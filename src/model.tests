@@ -83,6 +83,19 @@ pub fn width(floor: Floor) -> F64 {
   area.abs() / span
 }
 
+// A floor is rough if it's under five cells wide, and so is a channel that's under five long.
+pub fn is_rough(floor: Floor, cell_size: F64) -> Bool {
+  five_cells = 5.0 * cell_size - 1e-9
+  if width(floor) < five_cells { return true }
+  :channel(channel) = floor else return false
+  line = spots(channel.center_line)
+  var length = 0.0
+  for end in 1..line.size { length += apart(line[end - 1], line[end]) }
+
+  // These points are far from the origin, so each leg is only right to a few nanometers.
+  length < five_cells - 1e-7
+}
+
 pub fn from_strip(quay: Quay, point: Point) -> F64 {
   max(from_legs(spots(quay.face), 0.0, point) - F64(quay.strip_width), 0.0)
 }

@@ -1,5 +1,5 @@
 import random
-import ./design { Berth, Corner, Cut }
+import ./design { Berth, Channel, Corner, Cut }
 import ./fixtures { bed, berth, berth_by_shore, channel, level_bed, quay, shore }
 import ./geometry { Point }
 import ./model { Harbor }
@@ -274,11 +274,20 @@ test "so is a berth, by its area over its greatest span, in the design's order" 
     .ends_with("Rough figures\n  T: too narrow for 10 m cells\n  B: too narrow for 10 m cells\n")
 }
 
-test "in any harbor, just the cuts that are under five cells wide are called rough" (seed: u64) {
+test "so is a channel whose whole center line is under five cells long" {
+  short: List<(Int, Int)> = each([(100, 98), (100, 102)], [(100, 70), (100, 100), (119, 100)])
+  expect report_on_coarse_cells([channel("T", short, 160, 8, 1)])
+    .ends_with("\n\nRough figures\n  T: too narrow for 10 m cells\n")
+
+  bent = channel("T", [(100, 70), (100, 100), (120, 100)], 160, 8, 1)
+  expect not report_on_coarse_cells([bent]).contains("Rough figures")
+}
+
+test "in any harbor, just the cuts under five cells wide or long are called rough" (seed: u64) {
   var rng = random.new(seed)
   cell_size = F64(rng.between(1, 250)) / 100.0
   harbor = Harbor { ..model.random_harbor(edit rng), cell_size }
-  narrow = harbor.design.cuts.filter(cut => model.width(cut.floor) < 5.0 * cell_size - 1e-9)
+  narrow = harbor.design.cuts.filter(cut => model.is_rough(cut.floor, cell_size))
   text = report_on(harbor.survey(), harbor.design)
   expect text.contains("Rough figures") == not narrow.is_empty()
   expect text.lines().filter(line => line.contains("too narrow")).join("\n")
@@ -299,7 +308,7 @@ test "wherever a rectangle lies on the cells, its volume is about right or it's 
   expect text.contains("B: too narrow") or 0.8 * 0.8 <= share <= 1.2 * 1.2
 }
 
-test "a floor that's exactly five cells wide isn't rough, on any cells and anywhere" {
+test "a floor that's exactly five cells wide or long isn't rough, on any cells and anywhere" {
   (east, north): (Meters, Meters) = each((0, 0), (402_000.123, -99_000_000.007))
   for millimeters in 10..500 {
     unit = Meters.units(millimeters)
@@ -310,8 +319,14 @@ test "a floor that's exactly five cells wide isn't rough, on any cells and anywh
       Corner { east: east + unit * 20, north },
       Corner { east, north: north + unit * 15 },
     ]
+    center_line: design.Line = [
+      Corner { east, north },
+      Corner { east: east + unit * 3, north: north + unit * 4 },
+      Corner { east: east + unit * 4, north: north + unit * 4 },
+    ]
     cuts = [
       trench(unit * 6),
+      Cut { name: "C", floor: :channel(Channel { center_line, width: 160 }), depth: 8, slope: 1 },
       Cut { name: "B", floor: :berth(Berth { outline }), depth: 8, slope: 1 },
     ]
     grid = Grid {
