@@ -1,6 +1,6 @@
 // The state of the interface, and what the user can do to it.
 import unicode
-import ./design { Corner, Cut, Design, Item, Line }
+import ./design { Corner, Cut, Design, Item, Line, has_room_below }
 import ./form { Form }
 import ./project { Project }
 import ./report
@@ -158,7 +158,9 @@ fn App.selected_item(self) -> Item {
 
 fn App.adjust(edit self, deeper: Meters, flatter: Ratio) {
   :cut(cut) = @selected_item() else fail Refusal { message: "A quay has no depth or slope." }
-  depth = Depth.of(cut.depth + deeper) else fail Refusal { message: "The depth can go no further." }
+  too_far = Refusal { message: "The depth can go no further." }
+  depth = Depth.of(cut.depth + deeper) else fail too_far
+  if not has_room_below(depth, cut.overdredge) { fail too_far }
   slope = Slope.of(cut.slope + flatter)
     else fail Refusal { message: "The slope can go no further." }
   @project.change_to(@project.design.replacing(@selected, :cut(Cut { ..cut, depth, slope })))

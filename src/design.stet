@@ -2,7 +2,7 @@
 import json { Json }
 import unicode
 import ./geometry { Point, Region }
-import ./units { Coordinate, Depth, Height, Slope, Width }
+import ./units { Allowance, Coordinate, Depth, Height, Slope, Width }
 
 pub data Corner { east: Coordinate, north: Coordinate }
 
@@ -71,7 +71,10 @@ pub fn Floor.width(self) -> F64 {
   }
 }
 
-pub data Cut { name: Name, floor: Floor, depth: Depth, slope: Slope }
+pub data Cut { name: Name, floor: Floor, depth: Depth, slope: Slope, overdredge: Allowance = 0 }
+  where has_room_below(depth, overdredge), "depth plus overdredge may not pass 12000"
+
+pub fn has_room_below(depth: Depth, overdredge: Allowance) -> Bool { depth + overdredge <= 12_000 }
 
 // The protected strip is all the ground within `strip_width` of the quay's face.
 pub data Quay { name: Name, face: Line, strip_width: Width }

@@ -1,7 +1,7 @@
 // Small surveys and designs for the tests.
 import ./design { Berth, Channel, Corner, Cut, Design, Quay }
 import ./survey { Grid, Survey }
-import ./units { Depth, Meters, Slope, Width }
+import ./units { Allowance, Depth, Meters, Slope, Width }
 
 pub fn corners(pairs: [(Int, Int)]) -> List<Corner> {
   pairs.map(((east, north)) => Corner { east: Meters(east), north: Meters(north) })
@@ -16,6 +16,8 @@ pub fn berth(name: Str, from: (Int, Int), to: (Int, Int), depth: Depth, slope: S
 pub fn channel(name: Str, line: [(Int, Int)], width: Width, depth: Depth, slope: Slope) -> Cut {
   Cut { name, floor: :channel(Channel { center_line: corners(line), width }), depth, slope }
 }
+
+pub fn allowing(cut: Cut, overdredge: Allowance) -> Cut { Cut { ..cut, overdredge } }
 
 pub fn quay(name: Str, face: [(Int, Int)], strip_width: Width) -> Quay {
   Quay { name, face: corners(face), strip_width }
@@ -52,4 +54,16 @@ pub fn berth_by_shore() -> Design {
     cuts: [berth("B", (50, 50), (150, 100), 10, 3)],
     quays: [quay("Q", [(20, 141), (180, 141)], 10)],
   }
+}
+
+// 200 m square, in cells of 2 m.
+pub fn open_water(depth: Depth = 8) -> Survey { bed(200, 2, (_, _) => depth) }
+
+// The same berth, with half a meter of overdredge.
+pub fn berth_with_allowance() -> Cut { allowing(berth("B", (50, 50), (150, 100), 10, 3), 0.5) }
+
+// That berth, and a quay at this northing.
+pub fn allowance_by_quay(north: Meters) -> Design {
+  face = [Corner { east: 20, north }, Corner { east: 180, north }]
+  Design { cuts: [berth_with_allowance()], quays: [Quay { name: "Q", face, strip_width: 10 }] }
 }

@@ -1,14 +1,15 @@
 // The name and the numbers that turn a shape into a cut or a quay.
 import unicode
-import ./design { Berth, Channel, Cut, Design, Floor, Item, Name, Quay }
+import ./design { Berth, Channel, Cut, Design, Floor, Item, Name, Quay, has_room_below }
 import ./sketch { Refusal, Shape }
-import ./units { Depth, Meters, Ratio, Slope, Width, depth_text, plain, slope_text }
+import ./units { Allowance, Depth, Meters, Ratio, Slope, Width, depth_text, plain, slope_text }
 
 pub table Field | label: Str            | rule: Str {
   title         | "Name"                | "The name must be visible text."
   depth         | "Depth (m)"           | "The depth must be a number from -12000 to 12000, with up to 3 decimals."
   slope         | "Slope (1:n)"         | "The slope must be 1:n or just n, where n is meters across for 1 m up, from 0.01 to 1000."
   width         | "Floor width (m)"     | "The width must be a number from 0.001 to 100000000."
+  overdredge    | "Overdredge (m)"      | "The overdredge must be a number from 0 to 10, with up to 3 decimals."
   strip         | "Strip each side (m)" | "The strip must be a number from 0.001 to 100000000."
 }
 
@@ -17,18 +18,20 @@ pub data Entry { field: Field, usual: Text, typed: Text = "" }
 
 pub data Form { shape: Shape, entries: List<Entry> }
 
-// A new cut starts with the depth and slope of the one before it.
+// A new cut starts with the depth, slope and allowance of the one before it.
 pub fn Form.for_new(shape: Shape, design: Design) -> Form {
   depth = Entry { field: :depth, usual: depth_text(design.cuts.last()?.depth else 10) }
   slope = Entry { field: :slope, usual: slope_text(design.cuts.last()?.slope else 3) }
+  overdredge = Entry { field: :overdredge, usual: plain(design.cuts.last()?.overdredge else 0) }
   entries: List<Entry> = match shape {
     :channel(_) => [
       free_name("Channel", design),
       depth,
       slope,
       Entry { field: :width, usual: "40" },
+      overdredge,
     ]
-    :berth(_) => [free_name("Berth", design), depth, slope]
+    :berth(_) => [free_name("Berth", design), depth, slope, overdredge]
     :quay(_) => [free_name("Quay", design), Entry { field: :strip, usual: "10" }]
   }
 
@@ -44,6 +47,8 @@ pub fn Form.for_item(item: Item) -> Form {
       if cut.floor is :channel(channel) {
         entries.push(Entry { field: :width, usual: plain(channel.width) })
       }
+
+      entries.push(Entry { field: :overdredge, usual: plain(cut.overdredge) })
     }
     :quay(quay) => entries.push(Entry { field: :strip, usual: plain(quay.strip_width) })
   }
@@ -66,7 +71,12 @@ pub fn Form.item(self) -> Item {
 }
 
 fn Form.cut(self, take floor: Floor) -> Item {
-  :cut(Cut { name: @name(), floor, depth: @depth(), slope: @slope() })
+  (name, depth, slope, overdredge) = (@name(), @depth(), @slope(), @overdredge())
+  if not has_room_below(depth, overdredge) {
+    fail Refusal { message: "Depth plus overdredge may not pass 12000." }
+  }
+
+  :cut(Cut { name, floor, depth, slope, overdredge })
 }
 
 fn Form.text(self, field: Field) -> Str {
@@ -82,6 +92,10 @@ fn Form.name(self) -> Name { Name.of(@text(:title)) else fail refusal(:title) }
 fn Form.meters(self, field: Field) -> Meters { Meters.read(@text(field)) else fail refusal(field) }
 
 fn Form.depth(self) -> Depth { Depth.of(@meters(:depth)) else fail refusal(:depth) }
+
+fn Form.overdredge(self) -> Allowance {
+  Allowance.of(@meters(:overdredge)) else fail refusal(:overdredge)
+}
 
 fn Form.width(self, field: Field) -> Width { Width.of(@meters(field)) else fail refusal(field) }
 

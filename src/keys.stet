@@ -62,7 +62,7 @@ pub const help = """
   p                Draw a quay's face, to protect a strip along it
   x  X             Draw a cross section's line, and hide the section
   Tab, Shift-Tab   Select the next or the previous cut or quay
-  e, Enter         Edit its name and numbers
+  e, Enter         Edit its name and numbers, such as a cut's overdredge
   m                Move, add or remove its points
   [ ]              Make it 0.1 m shallower or deeper
   < >              Make its sides steeper or flatter

@@ -81,6 +81,10 @@ test "a design that can't be read is refused, and left as it is" {
   (right, wrong, reason) = each(
     (`"slope":3`, `"slope":0`, "cuts[0].slope"),
     (`"depth":9`, `"depth":9,"color":1`, "color"),
+    (`"depth":9`, `"depth":9,"overdredge":-0.1`, "cuts[0].overdredge"),
+    (`"depth":9`, `"depth":9,"overdredge":10.001`, "cuts[0].overdredge"),
+    (`"depth":9`, `"depth":9,"overdredge":0.0001`, "cuts[0].overdredge"),
+    (`"depth":9`, `"depth":11999.6,"overdredge":0.5`, "may not pass 12000"),
     (`"Pier"`, `"pocket"`, "the same name"),
     (`"Pier"`, `"\u200b"`, "must be visible text"),
     (`"Pocket"`, `"\u3164 \u2800"`, "must be visible text"),

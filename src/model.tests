@@ -267,13 +267,14 @@ pub fn random_quay(edit rng: Rng, name: Str) -> Quay {
   Quay { name, face: random_line(edit rng), strip_width: Meters.units(rng.between(1, 5000)) }
 }
 
-fn random_cut(edit rng: Rng, name: Str) -> Cut {
+fn random_cut(edit rng: Rng, name: Str, allowance_chance: F64) -> Cut {
   floor = random_floor(edit rng)
   Cut {
     name,
     floor,
     depth: random_meters(edit rng, -2, 10),
     slope: Ratio.units(rng.between(50, 300)),
+    overdredge: if rng.chance(allowance_chance) { random_meters(edit rng, 0, 2) } else { 0 },
   }
 }
 
@@ -281,6 +282,7 @@ fn random_cut(edit rng: Rng, name: Str) -> Cut {
 pub fn random_harbor(edit rng: Rng) -> Harbor {
   (columns, rows) = (rng.between(8, 20), rng.between(8, 20))
   (highest, gaps) = (rng.between(-3, 3), if rng.chance(0.5) { 0.1 } else { 0.0 })
+  allowance_chance = if rng.chance(0.7) { 0.7 } else { 0.0 }
   Harbor {
     south_west: Point { x: F64(origin.east) - 3.25, y: F64(origin.north) + 1.5 },
     cell_size: F64(rng.between(5, 10)) / 2.0,
@@ -288,7 +290,9 @@ pub fn random_harbor(edit rng: Rng) -> Harbor {
       if rng.chance(gaps) { none } else { random_meters(edit rng, highest, 8) }
     })),
     design: Design {
-      cuts: List.filled_by(rng.between(1, 6), at => random_cut(edit rng, "Cut {at}")),
+      cuts: List.filled_by(rng.between(1, 6), at => {
+        random_cut(edit rng, "Cut {at}", allowance_chance)
+      }),
       quays: List.filled_by(rng.between(1, 4), at => random_quay(edit rng, "Quay {at}")),
       land_height: if rng.chance(0.5) { random_meters(edit rng, 0, 6) } else { none },
     },

@@ -9,6 +9,9 @@ pub type Depth = Meters where -12_000 <= it <= 12_000
 // Above chart datum.
 pub type Height = Meters where 0 <= it <= 12_000
 
+// How far below its design depth a cut may be dug.
+pub type Allowance = Meters where 0 <= it <= 10
+
 // No map grid on Earth has coordinates beyond this many meters.
 pub const max_coordinate = 100_000_000
 

@@ -2,7 +2,7 @@
 import random
 import ./app { Command }
 import ./design { Design }
-import ./fixtures { bed, berth, berth_by_shore, channel, quay, shore }
+import ./fixtures { allowing, bed, berth, berth_by_shore, channel, quay, shore }
 import ./model
 import ./survey { Survey }
 import ./units { Meters }
@@ -325,6 +325,7 @@ const strokes_to_try: List<Text> = [
   "xJ\r",
   "g99999999 -99999999\r",
   "\t12000\t1000\r",
+  "e\t\t\t10\r",
   "t12000\r",
   "tnone\r",
   "t",
@@ -486,4 +487,50 @@ test "a name that shows nothing is refused, but not a visible one with the same 
   expect desk.app.project.design == pocket_by_quay()
   _ = desk.press("\x1beKai{blank}Süd\r")
   expect desk.app.project.design.find("Kai{blank}Süd") is not none
+}
+
+test "an allowance is kept as its cut is deepened and moved, and each step can be undone" {
+  plain = berth("B", (50, 50), (150, 100), 10, 3)
+  var desk = Desk.on(fixtures.open_water(), Design { cuts: [plain] })
+  steps = [
+    ("e\t\t\t0.5\r", allowing(plain, 0.5)),
+    ("]", allowing(berth("B", (50, 50), (150, 100), 10.1, 3), 0.5)),
+    ("mjj\x1b[Zjj\r", allowing(berth("B", (50, 50), (150, 90), 10.1, 3), 0.5)),
+  ]
+  for (typed, cut) in steps {
+    _ = desk.press(typed)
+    expect desk.app.project.design.cuts == [cut]
+  }
+
+  for cut in [steps[1].1, steps[0].1, plain] {
+    _ = desk.press("u")
+    expect desk.app.project.design.cuts == [cut]
+  }
+}
+
+test "the allowance is a cut's last field, and a new cut is offered the last cut's" {
+  var desk = Desk.new()
+  _ = desk.press("bLK\r\rcH\r\t\t\t\t0.25\rbLJ\r\rcJ\r\r")
+  expect desk.app.project.design.cuts.map(cut => cut.overdredge) == [0, 0.25, 0.25, 0.25]
+  expect not desk.press("pL\r").contains("Overdredge (m)")
+}
+
+test "a wrong allowance is refused, and can be corrected" {
+  var desk = Desk.new(pocket_by_quay())
+  (typed, complaint) = each(
+    ("\t\t\t-0.1", "The overdredge must"),
+    ("\t\t\t10.001", "The overdredge must"),
+    ("\t\t\t0.0001", "The overdredge must"),
+    ("\t11999.6\t\t0.5", "may not pass 12000"),
+  )
+  expect desk.press("e{typed}\r").contains(complaint)
+  expect desk.app.project.design == pocket_by_quay()
+  _ = desk.press("\x150.4\r")
+  expect desk.app.project.design.cuts[0].overdredge == 0.4
+}
+
+test "a cut can't be nudged so deep that its allowance passes 12,000 m" {
+  var desk = Desk.new(Design { cuts: [allowing(berth("B", (0, 0), (9, 9), 11_999.4, 3), 0.5)] })
+  expect not desk.press("]").contains("no further") and desk.press("]").contains("no further")
+  expect desk.app.project.design.cuts[0].depth == 11_999.5
 }
