@@ -76,6 +76,9 @@ pub data Cut { name: Name, floor: Floor, depth: Depth, slope: Slope, overdredge:
 
 pub fn has_room_below(depth: Depth, overdredge: Allowance) -> Bool { depth + overdredge <= 12_000 }
 
+// The same cut, made deeper by its allowance.
+pub fn Cut.limit(self) -> Cut { Cut { ..self, depth: @depth + @overdredge, overdredge: 0 } }
+
 // The protected strip is all the ground within `strip_width` of the quay's face.
 pub data Quay { name: Name, face: Line, strip_width: Width }
 
@@ -113,6 +116,8 @@ pub fn Item.name(self) -> Str {
     :quay(quay) => quay.name
   }
 }
+
+pub fn Design.has_allowance(self) -> Bool { @cuts.any(cut => cut.overdredge > 0) }
 
 pub fn Design.item_count(self) -> Size { @cuts.size + @quays.size }
 

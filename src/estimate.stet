@@ -1,6 +1,7 @@
 // All that follows from a design on a survey.
 import ./design { Cut, Design }
 import ./geometry { Point, Region }
+import ./overdredge { Overdredge, take_off_overdredge }
 import ./pit { Distance, Pit, sloped_depth }
 import ./survey { Survey }
 import ./undercut { Undercut, find_undercuts, has_unsurveyed_ground }
@@ -19,6 +20,9 @@ pub data Estimate {
   needs_land_height: List<Bool>,
   // For each cut, whether it's too narrow for the cells to measure it well.
   is_rough: List<Bool>,
+  // Each cut's limit and its overdredge. There are none unless some cut has an allowance.
+  limits: List<Pit>,
+  overdredge: List<Overdredge>,
 }
 
 // Whether the pit has the cut's depth at every distance where that's below this bed.
@@ -90,7 +94,24 @@ pub fn Estimate.of(survey: Survey, design: Design) -> Estimate {
   needs_land_height =
     strips.map(strip => design.land_height is none and has_unsurveyed_ground(survey, strip))
   is_rough = design.cuts.map(cut => is_too_narrow(survey, cut))
-  Estimate { top, pits, strips, tallies, undercuts, needs_land_height, is_rough }
+  limits: List<Pit> = if design.has_allowance() {
+    design.cuts.map(cut => Pit.new(cut.limit(), top))
+  } else {
+    []
+  }
+
+  overdredge = take_off_overdredge(survey, pits, limits)
+  Estimate {
+    top,
+    pits,
+    strips,
+    tallies,
+    undercuts,
+    needs_land_height,
+    is_rough,
+    limits,
+    overdredge,
+  }
 }
 
 pub fn Estimate.protects(self, point: Point) -> Bool {

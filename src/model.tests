@@ -105,6 +105,11 @@ pub fn depth_after(cut: Cut, distance: F64) -> F64 { F64(cut.depth) - distance /
 
 pub fn depth_at(cut: Cut, point: Point) -> F64 { depth_after(cut, from_floor(cut.floor, point)) }
 
+pub fn limit_of(cut: Cut) -> Cut {
+  depth = Meters.units(cut.depth.units + cut.overdredge.units)
+  Cut { name: cut.name, floor: cut.floor, depth, slope: cut.slope }
+}
+
 // The program rounds a distance and then a depth to the millimeter. On the steepest slope of a
 // random cut, which is 1:0.5, that's off by no more than these meters.
 pub const rounding = 0.0016
