@@ -201,3 +201,20 @@ test "a land height that's typed is saved, and --report uses it" {
   expect main() == 0 and Stdout.out.contains("Pocket: runs off the edge")
   expect Stdout.out.contains("at most 30.125 m above datum")
 }
+
+test "an old file has no overdredge until an allowance is typed, which --report then uses" {
+  run_as_written()
+  header = "ncols 100\nnrows 100\nxllcorner 0\nyllcorner 0\ncellsize 2\n"
+  Fs.files["harbor.asc"] = copy (header + "8 ".repeat(10_000)).bytes
+  old_plan = saved_plan.replace(":80", ":50").replace(":120", ":100").replace(":9,", ":10,")
+  Fs.files["plan.json"] = copy old_plan.bytes
+  Env.arguments.push("--report")
+  expect main() == 0 and Stdout.out.contains("11,876") and not Stdout.out.contains("Overdredge")
+
+  _ = Env.arguments.pop()
+  Stdin.after(1s, "e\t\t\t0.5\rq")
+  expect main() == 0 and Fs.files["plan.json"].contains(`"overdredge": 0.5`)
+
+  Env.arguments.push("--report")
+  expect main() == 0 and Stdout.out.contains("0.5    3,464        107   15,447     7.1")
+}

@@ -2,6 +2,8 @@
 import unicode
 import ./design { Design }
 import ./estimate { Estimate, runs_off }
+import ./overdredge { Overdredge }
+import ./pit { Distance }
 import ./survey { Survey }
 import ./undercut { Intrusion, Undercut }
 import ./units { Meters, depth_text, plain, slope_text }
@@ -35,10 +37,20 @@ pub fn volume(survey: Survey, tallies: [Tally]) -> Text {
   whole(floor + sides)
 }
 
-pub fn spread(tallies: [Tally]) -> Text {
-  furthest = tallies.map(tally => tally.spread).max() else 0
-  (F64(furthest) / 1000.0).to_fixed(1)
+// Returns the volumes beneath required mud and elsewhere, rounded in the same way.
+fn overdredge_volumes_of(survey: Survey, extras: [Overdredge]) -> (F64, F64) {
+  var beneath = 0.0, elsewhere = 0.0
+  for extra in extras {
+    beneath += whole_cubic_meters(survey, extra.beneath)
+    elsewhere += whole_cubic_meters(survey, extra.elsewhere)
+  }
+
+  (beneath, elsewhere)
 }
+
+fn furthest(spreads: [Distance]) -> Text { (F64(spreads.max() else 0) / 1000.0).to_fixed(1) }
+
+pub fn spread(tallies: [Tally]) -> Text { furthest(tallies.map(tally => tally.spread)) }
 
 pub fn headline(design: Design, undercut: Undercut) -> Text {
   verb = if undercut.intrusion.bite is none { "may undercut" } else { "undercuts" }
@@ -62,8 +74,8 @@ fn figures(survey: Survey, tallies: [Tally]) -> List<Text> {
   [whole(floor), whole(sides), whole(floor + sides), dug, spread(tallies)]
 }
 
-// Each row is a name and seven figures. A name that would push the figures past `columns` gets a
-// line to itself.
+// Each row is a name and up to seven figures. A name that would push the figures past `columns`
+// gets a line to itself.
 fn lay_out(rows: [List<Text>], columns: Int?) -> Text {
   figure_lines = unicode.format_table(rows.map(row => copy row[1..]), [:right; 7]).lines()
   room = columns.map(all => all - unicode.display_width(figure_lines[0]) - 2)
@@ -98,6 +110,28 @@ fn volume_rows(survey: Survey, design: Design, estimate: Estimate) -> List<List<
   rows
 }
 
+fn overdredge_figures(survey: Survey, tallies: [Tally], extras: [Overdredge]) -> List<Text> {
+  (floor, sides) = volumes_of(survey, tallies)
+  (beneath, elsewhere) = overdredge_volumes_of(survey, extras)
+  spreads = tallies.map(tally => tally.spread) + extras.map(extra => extra.spread)
+  [whole(beneath), whole(elsewhere), whole(floor + sides + beneath + elsewhere), furthest(spreads)]
+}
+
+fn overdredge_rows(survey: Survey, design: Design, estimate: Estimate) -> List<List<Text>> {
+  var rows: List<List<Text>> = [
+    ["Area", "Allowance", "Beneath", "Elsewhere", "Maximum", "Spread"],
+    ["", "m", "m³", "m³", "m³", "m"],
+  ]
+  for at, cut in design.cuts {
+    given: List<Text> = [cut.name, depth_text(cut.overdredge)]
+    rows.push(given + overdredge_figures(survey, [estimate.tallies[at]], [estimate.overdredge[at]]))
+  }
+
+  blank: List<Text> = ["All areas", ""]
+  rows.push(blank + overdredge_figures(survey, estimate.tallies, estimate.overdredge))
+  rows
+}
+
 fn unsurveyed_lines(survey: Survey, design: Design, estimate: Estimate) -> List<Text> {
   var lines = List<Text>()
   for at, cut in design.cuts {
@@ -126,9 +160,13 @@ fn section(title: Str, lines: [Text], if_empty: Str) -> Text {
   "\n{title}\n  {if lines.is_empty() { if_empty } else { lines.join("\n  ") }}\n"
 }
 
-// `columns` is the width that the table has to fit, if it has to.
+// `columns` is the width that the tables have to fit, if they have to.
 pub fn full(survey: Survey, design: Design, estimate: Estimate, columns: Int? = none) -> Text {
   var text = lay_out(volume_rows(survey, design, estimate), columns)
+  if design.has_allowance() {
+    text += "\nOverdredge\n{lay_out(overdredge_rows(survey, design, estimate), columns)}"
+  }
+
   text += section(
     "Protected strips",
     estimate.undercuts.map(undercut => describe(design, undercut)),

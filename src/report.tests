@@ -1,6 +1,9 @@
 import random
 import ./design { Berth, Channel, Corner, Cut }
-import ./fixtures { bed, berth, berth_by_shore, channel, level_bed, quay, shore }
+import ./fixtures {
+  allowing, bed, berth, berth_by_shore, berth_with_allowance, channel, level_bed, open_water, quay,
+  shore,
+}
 import ./geometry { Point }
 import ./model { Harbor }
 import ./survey { Grid }
@@ -339,4 +342,93 @@ test "a floor that's exactly five cells wide or long isn't rough, on any cells a
 
     expect not report_on(Survey.new(grid, [5]), Design { cuts }).contains("Rough")
   }
+}
+
+test "an allowance adds a second table, and leaves the first as it was" {
+  expect report_on(open_water(), Design { cuts: [berth_with_allowance()] }) == """
+    Area       Depth  Slope   Floor  Sides   Total    Dug  Spread
+                   m             m³     m³      m³     m²       m
+    B           10.0    1:3  10,000  1,876  11,876  6,928     5.8
+    All areas                10,000  1,876  11,876  6,928     5.8
+
+    Overdredge
+    Area       Allowance  Beneath  Elsewhere  Maximum  Spread
+                       m       m³         m³       m³       m
+    B                0.5    3,464        107   15,447     7.1
+    All areas               3,464        107   15,447     7.1
+
+    Protected strips
+      None is drawn.
+
+    Unsurveyed, and not in the volumes
+      None.
+
+    """
+}
+
+// Returns the words that follow this area's name in the second table.
+fn overdredge_row(text: Str, name: Str) -> Text {
+  table_on = text.cut_text("\nOverdredge\n").1 else panic("there's no second table")
+  row = table_on.lines().first_where(line => line.starts_with("{name} ")) else panic("no {name}")
+  row.trim_prefix(name).words().list().join(" ")
+}
+
+test "overdredge where nothing has to be dug is elsewhere" {
+  (depth, row): (units.Depth, Str) =
+    each((10.2, "0.5 0 1,500 1,500 0.0"), (10, "0.5 0 2,601 2,601 1.4"), (10.5, "0.5 0 0 0 0.0"))
+  text = report_on(open_water(depth), Design { cuts: [berth_with_allowance()] })
+  expect figures_of(text, "B")[2] == 0.0 and overdredge_row(text, "B") == row
+}
+
+fn report_with_rival(overdredge: units.Allowance) -> Text {
+  rival = allowing(berth("A", (50, 50), (150, 100), 9.8, 3), overdredge)
+  report_on(open_water(), Design { cuts: [berth_with_allowance(), rival] })
+}
+
+test "the deepest limit gets the overdredge, even beneath another cut's mud" {
+  text = report_with_rival(1)
+  expect figures_of(text, "B")[2] == 11_876.0 and figures_of(text, "A")[2] == 0.0
+  expect overdredge_row(text, "B") == "0.5 0 0 11,876 5.8"
+  expect overdredge_row(text, "A") == "1.0 5,542 310 5,852 7.6"
+  expect overdredge_row(text, "All areas") == "5,542 310 17,728 7.6"
+}
+
+test "of limits that tie, the first gets it" {
+  text = report_with_rival(0.7)
+  expect overdredge_row(text, "B") == "0.5 3,464 107 15,447 7.1"
+  expect overdredge_row(text, "A") == "0.7 0 0 0 0.0"
+}
+
+fn overdredge_of(text: Str, name: Str) -> List<F64> {
+  overdredge_row(text, name)
+    .words()
+    .map(word => { word.replace(",", "").to_float() else panic("{word}") })
+}
+
+test "any harbor with an allowance has a row of overdredge for each cut, and adds them up" (
+  seed: u64,
+) {
+  var rng = random.new(seed)
+  harbor = model.random_harbor(edit rng)
+  (survey, design, area) = (harbor.survey(), harbor.design, harbor.cell_size * harbor.cell_size)
+  estimate = Estimate.of(survey, design)
+  text = full(survey, design, estimate)
+  if design.cuts.all(cut => cut.overdredge == 0) {
+    expect not text.lower_ascii().contains("overdredge")
+    return
+  }
+
+  var all = [0.0; 4]
+  for at, cut in design.cuts {
+    (extra, required) = (estimate.overdredge[at], figures_of(text, cut.name))
+    [allowance, beneath, elsewhere, maximum, out] =
+      overdredge_of(text, cut.name) else panic("five figures")
+    expect allowance == F64(cut.overdredge) and maximum == required[2] + beneath + elsewhere
+    expect beneath.is_near(F64(extra.beneath) / 1000.0 * area, 0.5001)
+    expect elsewhere.is_near(F64(extra.elsewhere) / 1000.0 * area, 0.5001)
+    expect out.is_near(max(F64(extra.spread) / 1000.0, required[4]), 0.0501)
+    all = [all[0] + beneath, all[1] + elsewhere, all[2] + maximum, max(all[3], out)]
+  }
+
+  expect overdredge_of(text, "All areas") == all
 }

@@ -534,3 +534,17 @@ test "a cut can't be nudged so deep that its allowance passes 12,000 m" {
   expect not desk.press("]").contains("no further") and desk.press("]").contains("no further")
   expect desk.app.project.design.cuts[0].depth == 11_999.5
 }
+
+test "the second table has all of any name too, and keeps its figures together" (
+  length: NameLength,
+  columns: UsualWidth,
+) {
+  cut = design.Cut { ..fixtures.berth_with_allowance(), name: "z".repeat(length) }
+  var desk = Desk.on(fixtures.open_water(), Design { cuts: [cut] })
+  desk.session = ui.Session.new((columns, 24))
+  screen = desk.press("r")
+  expect screen.count("z") == 2 * length
+  rows = screen.lines().map(row => row.words().list().join(" "))
+  expect rows.count(row => row.contains("Area Allowance Beneath Elsewhere Maximum Spread")) == 1
+  expect rows.count(row => row.contains("3,464 107 15,447 7.1")) == 2
+}
