@@ -23,6 +23,8 @@ pub data Estimate {
   // Each cut's limit and its overdredge. There are none unless some cut has an allowance.
   limits: List<Pit>,
   overdredge: List<Overdredge>,
+  // The undercuts by the limits of the cuts that have an allowance.
+  limit_undercuts: List<Undercut>,
 }
 
 // Whether the pit has the cut's depth at every distance where that's below this bed.
@@ -101,6 +103,8 @@ pub fn Estimate.of(survey: Survey, design: Design) -> Estimate {
   }
 
   overdredge = take_off_overdredge(survey, pits, limits)
+  limit_undercuts =
+    find_undercuts(survey, limits, strips).filter(found => design.cuts[found.cut].overdredge > 0)
   Estimate {
     top,
     pits,
@@ -111,7 +115,13 @@ pub fn Estimate.of(survey: Survey, design: Design) -> Estimate {
     is_rough,
     limits,
     overdredge,
+    limit_undercuts,
   }
+}
+
+// For each cut, all that may be dug for it.
+pub fn Estimate.outermost(self) -> [Pit] {
+  if @limits.is_empty() { @pits } else { @limits }
 }
 
 pub fn Estimate.protects(self, point: Point) -> Bool {

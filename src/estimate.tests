@@ -59,9 +59,19 @@ test "the mud and the unsurveyed cells of any harbor are the model's" (seed: u64
   expect least_blind <= tallies.sum(tally => tally.unsurveyed_cells) <= most_blind
 }
 
-fn intrusion_between(estimate: Estimate, cut: Size, wall: Size) -> Intrusion {
-  estimate.undercuts.first_where(found => found.cut == cut and found.quay == wall)?.intrusion
+fn intrusion_among(undercuts: [Undercut], cut: Size, wall: Size) -> Intrusion {
+  undercuts.first_where(found => found.cut == cut and found.quay == wall)?.intrusion
     else Intrusion {}
+}
+
+fn intrusion_between(estimate: Estimate, cut: Size, wall: Size) -> Intrusion {
+  intrusion_among(estimate.undercuts, cut, wall)
+}
+
+// What's said of all that may be dug for a cut, which is the cut itself if it has no allowance.
+fn intrusion_of_limit(estimate: Estimate, design: Design, cut: Size, wall: Size) -> Intrusion {
+  if design.cuts[cut].overdredge == 0 { return intrusion_between(estimate, cut, wall) }
+  intrusion_among(estimate.limit_undercuts, cut, wall)
 }
 
 test "no digging in any strip of any harbor goes unnamed or is understated" (seed: u64) {
@@ -71,12 +81,19 @@ test "no digging in any strip of any harbor goes unnamed or is understated" (see
   for quay_at, wall in harbor.design.quays {
     for point in model.probes(edit rng, wall) {
       for cut_at, cut in harbor.design.cuts {
-        found = intrusion_between(estimate, cut_at, quay_at)
-        depth = model.depth_at(cut, point) - rounding
-        if harbor.bed_at(point) is some(ground) {
-          expect depth - ground <= F64(found.bite?.mud else 0) / 1000.0
-        } else {
-          expect depth <= top or found.is_unsurveyed
+        required = model.depth_at(cut, point) - rounding
+        for (found, depth) in [
+          (intrusion_between(estimate, cut_at, quay_at), required),
+          (
+            intrusion_of_limit(estimate, harbor.design, cut_at, quay_at),
+            required + F64(cut.overdredge),
+          ),
+        ] {
+          if harbor.bed_at(point) is some(ground) {
+            expect depth - ground <= F64(found.bite?.mud else 0) / 1000.0
+          } else {
+            expect depth <= top or found.is_unsurveyed
+          }
         }
       }
     }
@@ -174,5 +191,55 @@ test "raising any harbor's land changes no volume, and removes no warning or uns
     kept = intrusion_between(high, found.cut, found.quay)
     expect kept.bite == found.intrusion.bite
     expect kept.is_unsurveyed or not found.intrusion.is_unsurveyed
+  }
+}
+
+test "in any harbor, a limit's warnings are those of a cut that's as deep" (seed: u64) {
+  var rng = random.new(seed)
+  harbor = model.random_harbor(edit rng)
+  (survey, design) = (harbor.survey(), harbor.design)
+  deeper = Estimate.of(survey, Design { ..design, cuts: design.cuts.map(model.limit_of) })
+  expect Estimate.of(survey, design).limit_undercuts
+    == deeper.undercuts.filter(found => design.cuts[found.cut].overdredge != 0)
+}
+
+fn all_unsurveyed_cells(estimate: Estimate) -> Int {
+  estimate.tallies.sum(tally => tally.unsurveyed_cells)
+    + estimate.overdredge.sum(extra => extra.unsurveyed_cells)
+}
+
+test "raising an allowance or the land changes no volume, and removes no warning or cell" (
+  seed: u64,
+) {
+  var rng = random.new(seed)
+  harbor = model.random_harbor(edit rng)
+  (survey, design) = (harbor.survey(), harbor.design)
+  (is_land, rise) = (each(true, false), Meters.units(rng.between(1, each(3, 8000))))
+  var raised = copy design
+  if is_land {
+    raised.land_height = (design.land_height else 0) + rise
+  } else {
+    raised.cuts[rng.below(design.cuts.size)].overdredge += rise
+  }
+
+  (low, high) = (Estimate.of(survey, design), Estimate.of(survey, raised))
+  if is_land {
+    for at, extra in low.overdredge {
+      expect high.overdredge[at]
+        == Overdredge { ..extra, unsurveyed_cells: high.overdredge[at].unsurveyed_cells }
+    }
+  } else {
+    expect high.tallies == low.tallies and high.undercuts == low.undercuts
+  }
+
+  expect all_unsurveyed_cells(high) >= all_unsurveyed_cells(low)
+  for at, pit in low.outermost() {
+    expect runs_off(survey, high.outermost()[at]) or not runs_off(survey, pit)
+    for wall in 0..design.quays.size {
+      found = intrusion_of_limit(low, design, at, wall)
+      kept = intrusion_of_limit(high, raised, at, wall)
+      expect (kept.bite?.mud else 0) >= (found.bite?.mud else 0)
+      expect kept.is_unsurveyed or not found.is_unsurveyed
+    }
   }
 }

@@ -52,7 +52,17 @@ fn furthest(spreads: [Distance]) -> Text { (F64(spreads.max() else 0) / 1000.0).
 
 pub fn spread(tallies: [Tally]) -> Text { furthest(tallies.map(tally => tally.spread)) }
 
-pub fn headline(design: Design, undercut: Undercut) -> Text {
+fn with_overdredge(line: Str) -> Text { "With overdredge, {line}" }
+
+// There's one for each cut and quay. It's only the limit's if the cut itself is clear.
+pub fn headlines(design: Design, estimate: Estimate) -> List<Text> {
+  named = Set.of(estimate.undercuts.map(found => (found.cut, found.quay)))
+  further = estimate.limit_undercuts.filter(found => not named.has((found.cut, found.quay)))
+  estimate.undercuts.map(found => headline(design, found))
+    + further.map(found => with_overdredge(headline(design, found)))
+}
+
+fn headline(design: Design, undercut: Undercut) -> Text {
   verb = if undercut.intrusion.bite is none { "may undercut" } else { "undercuts" }
   "{design.cuts[undercut.cut].name} {verb} {design.quays[undercut.quay].name}"
 }
@@ -150,6 +160,24 @@ fn unsurveyed_lines(survey: Survey, design: Design, estimate: Estimate) -> List<
   lines
 }
 
+// What the limits add to those lines.
+fn further_unsurveyed_lines(survey: Survey, design: Design, estimate: Estimate) -> List<Text> {
+  var lines = List<Text>()
+  for at, limit in estimate.limits {
+    (name, cells) = (design.cuts[at].name, estimate.overdredge[at].unsurveyed_cells)
+    if cells > 0 {
+      count = cells.with_noun("more cell", "more cells")
+      lines.push("{name}: {count}, {square_meters(survey, cells)} m²")
+    }
+
+    if runs_off(survey, limit) and not runs_off(survey, estimate.pits[at]) {
+      lines.push("{name}: runs off the edge of the survey")
+    }
+  }
+
+  lines.map(line => with_overdredge(line))
+}
+
 // A grid that's read upside down gives huge volumes that look like any others.
 pub fn doubt(survey: Survey) -> Text? {
   if not survey.is_mostly_dry { return none }
@@ -169,7 +197,8 @@ pub fn full(survey: Survey, design: Design, estimate: Estimate, columns: Int? = 
 
   text += section(
     "Protected strips",
-    estimate.undercuts.map(undercut => describe(design, undercut)),
+    estimate.undercuts.map(undercut => describe(design, undercut))
+      + estimate.limit_undercuts.map(undercut => with_overdredge(describe(design, undercut))),
     if design.quays.is_empty() { "None is drawn." } else { "No cut enters one." },
   )
   for at, quay in design.quays {
@@ -180,7 +209,7 @@ pub fn full(survey: Survey, design: Design, estimate: Estimate, columns: Int? = 
 
   text += section(
     "Unsurveyed, and not in the volumes",
-    unsurveyed_lines(survey, design, estimate),
+    unsurveyed_lines(survey, design, estimate) + further_unsurveyed_lines(survey, design, estimate),
     "None.",
   )
   if design.land_height is not none {

@@ -1,8 +1,8 @@
 import random
 import ./design { Berth, Channel, Corner, Cut }
 import ./fixtures {
-  allowing, bed, berth, berth_by_shore, berth_with_allowance, channel, level_bed, open_water, quay,
-  shore,
+  allowance_by_quay, allowing, bed, berth, berth_by_shore, berth_with_allowance, channel, level_bed,
+  open_water, quay, shore,
 }
 import ./geometry { Point }
 import ./model { Harbor }
@@ -133,21 +133,32 @@ test "any harbor's table has each cut's own figures, and adds them up" (seed: u6
     == [all_floor, all_sides, all_floor + all_sides, all_dug.round(), furthest]
 }
 
+fn start_of_warning(found: Undercut) -> Text {
+  said = match found.intrusion.bite {
+    some(bite) => "undercuts Quay {found.quay}: up to {F64(bite.mud) / 1000.0} m dug"
+    none => "may undercut Quay {found.quay}: "
+  }
+
+  "Cut {found.cut} {said}"
+}
+
 test "any harbor's report has every warning and every unsurveyed cell" (seed: u64) {
   var rng = random.new(seed)
   harbor = model.random_harbor(edit rng)
   (survey, design) = (harbor.survey(), harbor.design)
   estimate = Estimate.of(survey, design)
   text = full(survey, design, estimate)
-  expect text.count("undercut") == estimate.undercuts.size
-  expect text.contains("No cut enters one.") == estimate.undercuts.is_empty()
-  for found in estimate.undercuts {
-    said = match found.intrusion.bite {
-      some(bite) => "undercuts Quay {found.quay}: up to {F64(bite.mud) / 1000.0} m dug"
-      none => "may undercut Quay {found.quay}: "
-    }
+  warnings = estimate.undercuts.size + estimate.limit_undercuts.size
+  expect text.count("undercut") == warnings
+  expect text.contains("No cut enters one.") == (warnings == 0)
+  for found in estimate.undercuts { expect text.contains("  {start_of_warning(found)}") }
+  for found in estimate.limit_undercuts {
+    expect text.contains("  With overdredge, {start_of_warning(found)}")
+  }
 
-    expect text.contains("Cut {found.cut} {said}")
+  for at, extra in estimate.overdredge {
+    cells = extra.unsurveyed_cells
+    expect text.contains("  With overdredge, Cut {at}: {cells} more cell") == (cells > 0)
   }
 
   for at, tally in estimate.tallies {
@@ -173,16 +184,23 @@ fn depth_off_grid(harbor: Harbor, cut: Cut) -> F64 {
   model.walk(edge, 0.2).map(point => model.depth_at(cut, point)).max() else panic("it has points")
 }
 
-test "in any harbor, just the cuts that could reach off the grid are said to" (seed: u64) {
+test "in any harbor, just the cuts and limits that could reach off the grid are said to" (
+  seed: u64,
+) {
   var rng = random.new(seed)
   harbor = model.random_harbor(edit rng)
   text = report_on(harbor.survey(), harbor.design)
   for cut in harbor.design.cuts {
-    (depth, floor) = (depth_off_grid(harbor, cut), F64(cut.depth))
-    if text.contains("{cut.name}: runs off") {
-      expect depth - min(harbor.top(), floor) > -0.1 / F64(cut.slope) - model.rounding
-    } else {
-      expect depth - harbor.top() < model.rounding and depth < floor
+    is_listed = text.contains("  {cut.name}: runs off")
+    is_limit_listed = text.contains("  With overdredge, {cut.name}: runs off")
+    expect not (is_listed and is_limit_listed)
+    for (dug, is_said) in [(cut, is_listed), (model.limit_of(cut), is_listed or is_limit_listed)] {
+      (depth, floor) = (depth_off_grid(harbor, dug), F64(dug.depth))
+      if is_said {
+        expect depth - min(harbor.top(), floor) > -0.1 / F64(cut.slope) - model.rounding
+      } else {
+        expect depth - harbor.top() < model.rounding and depth < floor
+      }
     }
   }
 }
@@ -431,4 +449,50 @@ test "any harbor with an allowance has a row of overdredge for each cut, and add
   }
 
   expect overdredge_of(text, "All areas") == all
+}
+
+// Returns the lines under this heading.
+fn lines_under(text: Str, heading: Str) -> List<Text> {
+  rest = text.cut_text("\n{heading}").1 else panic("there's no {heading}")
+  rest.cut_text("\n\n").0.lines()[1..].map(line => "{line.trim()}")
+}
+
+fn warnings_with_quay_at(north: Meters) -> List<Text> {
+  lines_under(report_on(open_water(), allowance_by_quay(north)), "Protected strips")
+}
+
+test "a limit is checked against a strip just as a cut is, and gets its own line" {
+  [only] = warnings_with_quay_at(117) else panic("one line")
+  expect only.starts_with("With overdredge, B undercuts Q: up to 0.167 m dug in the strip near")
+  expect warnings_with_quay_at(117.5) == ["No cut enters one."]
+
+  [required, further] = warnings_with_quay_at(113) else panic("two lines")
+  expect required.starts_with("B undercuts Q: up to 1 m dug")
+  expect further.starts_with("With overdredge, B undercuts Q: up to 1.5 m dug")
+}
+
+test "a limit is named though it gets no mud, and a cut with no allowance has just one line" {
+  design = allowance_by_quay(117).adding(:cut(berth("Deep", (50, 50), (150, 100), 12, 3)))
+  text = report_on(open_water(), design)
+  expect overdredge_row(text, "B") == "0.5 0 0 0 0.0"
+  expect lines_under(text, "Protected strips").map(line => "{line.cut(':').0}")
+    == ["Deep undercuts Q", "With overdredge, B undercuts Q"]
+}
+
+test "the unsurveyed ground that only a limit reaches is listed as more" {
+  low = report_on(shore(), Design { ..allowance_by_quay(141), land_height: 0 })
+  expect lines_under(low, "Protected strips")
+    == ["With overdredge, B may undercut Q: its slope reaches unsurveyed ground in the strip."]
+  expect lines_under(low, "Unsurveyed") == [
+    "With overdredge, B: 56 more cells, 224 m²",
+    "Unsurveyed ground is taken to be at most 0 m above datum.",
+  ]
+
+  high = report_on(shore(), Design { ..allowance_by_quay(141), land_height: 6.5 })
+  expect lines_under(high, "Unsurveyed") == [
+    "B: 768 cells, 3,072 m²",
+    "With overdredge, B: 32 more cells, 128 m²",
+    "With overdredge, B: runs off the edge of the survey",
+    "Unsurveyed ground is taken to be at most 6.5 m above datum.",
+  ]
 }

@@ -47,11 +47,12 @@ fn pair(left: Str, right: Str, style: Style) {
 fn summary_rows(project: Project) -> List<(Text, Text, Style)> {
   (survey, estimate) = (project.survey.value, project.estimate)
   cells = estimate.tallies.sum(tally => tally.unsurveyed_cells)
+    + estimate.overdredge.sum(extra => extra.unsurveyed_cells)
   var rows: List<(Text, Text, Style)> = [
     ("Mud to dig", "{report.volume(survey, estimate.tallies)} m³", Style { bold: true }),
     ("Unsurveyed", cells.with_noun("cell", "cells"), if cells > 0 { unknown } else { Style {} }),
   ]
-  strays = estimate.pits.count(pit => runs_off(survey, pit))
+  strays = estimate.outermost().count(pit => runs_off(survey, pit))
   if strays > 0 {
     rows.push(("Off the survey's edge", strays.with_noun("cut", "cuts"), unknown))
   }
@@ -70,6 +71,7 @@ fn show_item(project: Project, at: Size) {
     :cut(cut) => {
       tally = project.estimate.tallies[at]
       is_named = project.estimate.undercuts.any(undercut => undercut.cut == at)
+        or project.estimate.limit_undercuts.any(undercut => undercut.cut == at)
       volume = report.volume(project.survey.value, [tally])
       pair("{at + 1} {cut.name}", volume, if is_named { danger } else { Style {} })
       numbers = "  {depth_text(cut.depth)} m {slope_text(cut.slope)}"
@@ -82,11 +84,11 @@ fn show_item(project: Project, at: Size) {
 }
 
 fn show_warnings(project: Project, room: Size) {
-  undercuts = project.estimate.undercuts
-  if undercuts.is_empty() { return }
+  headlines = report.headlines(project.design, project.estimate)
+  if headlines.is_empty() { return }
   ui.separator()
-  ui.label("{undercuts.size.with_noun("warning", "warnings")} (r for details)", style: danger)
+  ui.label("{headlines.size.with_noun("warning", "warnings")} (r for details)", style: danger)
   ui.column(height: :at_most(min(room, max_warning_rows)), () => {
-    for undercut in undercuts { ui.text(report.headline(project.design, undercut)) }
+    for headline in headlines { ui.text(headline) }
   })
 }

@@ -96,6 +96,11 @@ test "each warning is listed, and marked on the map though it's smaller than a p
   expect desk.press("\x1b[Z\x1b[Zd").count("!") == 1
 }
 
+fn pairs_warned_of(project: Project) -> Size {
+  undercuts = project.estimate.undercuts + project.estimate.limit_undercuts
+  Set.of(undercuts.map(found => (found.cut, found.quay))).size
+}
+
 test "the sidebar counts all that's unsurveyed, and all the warnings" (seed: u64) {
   var rng = random.new(seed)
   harbor = model.random_harbor(edit rng)
@@ -103,6 +108,7 @@ test "the sidebar counts all that's unsurveyed, and all the warnings" (seed: u64
   var desk = Desk { app: App.new(project), session: ui.Session.new((40, 40)) }
   screen = desk.press("").words().list().join(" ")
   cells = project.estimate.tallies.sum(tally => tally.unsurveyed_cells)
+    + project.estimate.overdredge.sum(extra => extra.unsurveyed_cells)
   expect screen.contains("Unsurveyed {cells} cell")
 
   text = report.full(project.survey.value, project.design, project.estimate)
@@ -113,7 +119,7 @@ test "the sidebar counts all that's unsurveyed, and all the warnings" (seed: u64
   rough = text.count("too narrow")
   expect screen.contains("Rough figures {rough} cut") == (rough > 0)
 
-  warnings = project.estimate.undercuts.size
+  warnings = pairs_warned_of(project)
   expect screen.contains(" {warnings} warning") == (warnings > 0)
 }
 
@@ -146,7 +152,7 @@ test "at 80 by 24 with a section, any harbor shows the selected cut's numbers" (
   expect screen.contains("{selected + 1} {cut.name}")
   expect screen.contains("{units.depth_text(cut.depth)} m {units.slope_text(cut.slope)}")
 
-  warnings = project.estimate.undercuts.size
+  warnings = pairs_warned_of(project)
   expect screen.contains(" {warnings} warning") == (warnings > 0)
 }
 
@@ -547,4 +553,21 @@ test "the second table has all of any name too, and keeps its figures together" 
   rows = screen.lines().map(row => row.words().list().join(" "))
   expect rows.count(row => row.contains("Area Allowance Beneath Elsewhere Maximum Spread")) == 1
   expect rows.count(row => row.contains("3,464 107 15,447 7.1")) == 2
+}
+
+test "a cut and a quay are one warning, which says so if only the limit causes it" {
+  var near = Desk.on(fixtures.open_water(), fixtures.allowance_by_quay(113))
+  screen = near.press("")
+  expect screen.contains("1 warning") and screen.count("B undercuts Q") == 1
+  expect not screen.contains("With overdredge")
+
+  var far = Desk.on(fixtures.open_water(), fixtures.allowance_by_quay(117))
+  expect far.press("").contains("1 warning")
+  expect far.press("").contains("With overdredge, B undercuts Q")
+}
+
+test "the sidebar's unsurveyed cells and cuts off the edge take in the limits" {
+  var desk = Desk.on(shore(), fixtures.allowance_by_quay(141))
+  screen = desk.press("t6.5\r").words().list().join(" ")
+  expect screen.contains("Unsurveyed 800 cells") and screen.contains("Off the survey's edge 1 cut")
 }
