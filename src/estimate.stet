@@ -2,7 +2,7 @@
 import ./design { Cut, Design }
 import ./geometry { Point, Region }
 import ./overdredge { Overdredge, take_off_overdredge }
-import ./pit { Distance, Pit, sloped_depth }
+import ./pit { Distance, Level, Pit, governing, sloped_depth }
 import ./survey { Survey }
 import ./undercut { Undercut, find_undercuts, has_unsurveyed_ground }
 import ./units { Depth, Height }
@@ -123,6 +123,9 @@ pub fn Estimate.of(survey: Survey, design: Design) -> Estimate {
 pub fn Estimate.outermost(self) -> [Pit] {
   if @limits.is_empty() { @pits } else { @limits }
 }
+
+// Returns the level of the deepest limit at this spot.
+pub fn Estimate.limit_at(self, point: Point) -> Level? { governing(@limits, point)?.level }
 
 pub fn Estimate.protects(self, point: Point) -> Bool {
   @strips.any(strip => strip.distance_within(point, 0.0) is not none)

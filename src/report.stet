@@ -48,6 +48,11 @@ fn overdredge_volumes_of(survey: Survey, extras: [Overdredge]) -> (F64, F64) {
   (beneath, elsewhere)
 }
 
+pub fn overdredge_volume(survey: Survey, extras: [Overdredge]) -> Text {
+  (beneath, elsewhere) = overdredge_volumes_of(survey, extras)
+  whole(beneath + elsewhere)
+}
+
 fn furthest(spreads: [Distance]) -> Text { (F64(spreads.max() else 0) / 1000.0).to_fixed(1) }
 
 pub fn spread(tallies: [Tally]) -> Text { furthest(tallies.map(tally => tally.spread)) }

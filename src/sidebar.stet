@@ -11,8 +11,11 @@ pub const width = 32
 // What the padding and the scroll bar leave.
 const item_width = width - 3
 
-// The warnings' headlines give way to the selected cut's two rows, two separators and their count.
-const kept_rows = 5
+// The warnings' headlines give way to the selected cut's rows, two separators and their count.
+fn kept_rows(project: Project) -> Size {
+  if project.design.has_allowance() { 6 } else { 5 }
+}
+
 const max_warning_rows = 5
 
 const danger = Style { color: :red, bold: true }
@@ -31,7 +34,7 @@ pub fn show(project: Project, selected: Size, rows: Size) -> Size {
     }
 
     chosen = ui.list("items", count, selected, takes_focus: false, at => show_item(project, at))
-    show_warnings(project, room: max(rows - summary.size - kept_rows, 0))
+    show_warnings(project, room: max(rows - summary.size - kept_rows(project), 0))
   })
 
   chosen
@@ -50,8 +53,16 @@ fn summary_rows(project: Project) -> List<(Text, Text, Style)> {
     + estimate.overdredge.sum(extra => extra.unsurveyed_cells)
   var rows: List<(Text, Text, Style)> = [
     ("Mud to dig", "{report.volume(survey, estimate.tallies)} m³", Style { bold: true }),
-    ("Unsurveyed", cells.with_noun("cell", "cells"), if cells > 0 { unknown } else { Style {} }),
   ]
+  if project.design.has_allowance() {
+    rows.push(
+      ("Overdredge", "{report.overdredge_volume(survey, estimate.overdredge)} m³", Style {})
+    )
+  }
+
+  rows.push(
+    ("Unsurveyed", cells.with_noun("cell", "cells"), if cells > 0 { unknown } else { Style {} })
+  )
   strays = estimate.outermost().count(pit => runs_off(survey, pit))
   if strays > 0 {
     rows.push(("Off the survey's edge", strays.with_noun("cut", "cuts"), unknown))
@@ -78,6 +89,7 @@ fn show_item(project: Project, at: Size) {
       spread = "{report.spread([tally])} m"
       word = if "{numbers} spread {spread}".size <= item_width { "spread" } else { "out" }
       pair(numbers, "{word} {spread}", Style {})
+      if project.design.has_allowance() { ui.label("  allowance {depth_text(cut.overdredge)} m") }
     }
     :quay(quay) => pair("= {quay.name}", "strip {plain(quay.strip_width)} m", Style {})
   }

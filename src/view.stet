@@ -72,7 +72,7 @@ fn show_desk(edit app: App, columns: Size, rows: Size, look: Look) {
   })
 
   if line is some(points) { section_view.show(app.project, points, section_rows, look) }
-  status.show(app, window.scale)
+  status.show(app, window.scale, columns)
   take_keys(edit app, size)
 }
 

@@ -151,6 +151,14 @@ test "at 80 by 24 with a section, any harbor shows the selected cut's numbers" (
   (screen, cut) = (desk.press(""), harbor.design.cuts[selected])
   expect screen.contains("{selected + 1} {cut.name}")
   expect screen.contains("{units.depth_text(cut.depth)} m {units.slope_text(cut.slope)}")
+  if harbor.design.cuts.any(other => other.overdredge != 0) {
+    rows = screen.lines()
+    first =
+      rows.find_where(row => row.contains("{selected + 1} {cut.name}")) else panic("it's shown")
+    expect rows[first + 2].ends_with(" allowance {units.depth_text(cut.overdredge)} m")
+  } else {
+    expect not screen.lower_ascii().contains("over") and not screen.contains("allowance")
+  }
 
   warnings = pairs_warned_of(project)
   expect screen.contains(" {warnings} warning") == (warnings > 0)
@@ -570,4 +578,43 @@ test "the sidebar's unsurveyed cells and cuts off the edge take in the limits" {
   var desk = Desk.on(shore(), fixtures.allowance_by_quay(141))
   screen = desk.press("t6.5\r").words().list().join(" ")
   expect screen.contains("Unsurveyed 800 cells") and screen.contains("Off the survey's edge 1 cut")
+}
+
+test "the sidebar has the overdredge and the allowance, and the status line has its thickness" {
+  var desk = Desk.on(fixtures.open_water(), Design { cuts: [fixtures.berth_with_allowance()] })
+  screen = desk.press("g100 75\r").words().list().join(" ")
+  expect screen.contains("Mud to dig 11,876 m³") and screen.contains("Overdredge 3,571 m³")
+  expect screen.contains("allowance 0.5 m")
+  expect screen.contains("bed 8.0 dig 2.0 overdredge 0.5 design 10.0 (B)")
+  expect desk.press("g100 106.9\r").contains("bed 8.0  overdredge 0.2\n")
+  expect desk.press("g100 107.5\r").contains("bed 8.0\n")
+}
+
+test "overdredge is given on a floor that's deep enough, and where no cut reaches" {
+  design = Design { cuts: [fixtures.berth_with_allowance()] }
+  var deep = Desk.on(fixtures.open_water(10.2), design)
+  expect deep.press("g100 75\r").contains("bed 10.2  overdredge 0.3  design 10.0 (B)")
+
+  var level_with_datum = Desk.on(fixtures.open_water(0), design)
+  expect level_with_datum.press("g100 130.6\r").contains("bed 0.0  overdredge 0.3\n")
+}
+
+test "the status line says over for overdredge if it needs the room" {
+  var desk = Desk.on(fixtures.open_water(), Design { cuts: [fixtures.berth_with_allowance()] })
+  expect desk.press("g100.125 100.125\r").contains("dig 1.958  over 0.5  design 9.958 (B)")
+}
+
+test "all the notices at once don't hide the allowance, or that a limit undercuts" {
+  design = fixtures.allowance_by_quay(117)
+    .adding(:cut(allowing(berth("Edge", (0, 20), (9, 29), 6, 1), 0.25)))
+    .adding(:quay(quay("Ashore", [(9, 190), (99, 190)], 1)))
+  var desk = Desk.on(shore(), design)
+  screen = desk.press("xK\r\t")
+  for notice in ["Overdredge", "Off the survey's edge", "press t", "Rough figures"] {
+    expect screen.contains(notice)
+  }
+
+  expect screen.contains("2 Edge") and screen.contains("6.0 m 1:1")
+  expect screen.contains("allowance 0.25 m")
+  expect screen.contains("1 warning") and screen.contains("With overdredge, B undercuts Q")
 }
