@@ -68,8 +68,7 @@ pub const help = """
   < >              Make its sides steeper or flatter
   d  u  U          Delete it, undo and redo
   t                Set the land height, for unsurveyed ground
-  r                Show the report
-  q                Quit
+  r  q             Show the report, and quit
   """
 
 pub const page_hints = "↑ ↓ scroll  Esc back"

@@ -188,6 +188,11 @@ pub fn Harbor.design_depth(self, point: Point) -> F64 {
   @design.cuts.map(cut => depth_at(cut, point)).max() else -F64.infinity()
 }
 
+// The deepest that any cut's limit is.
+pub fn Harbor.limit_depth(self, point: Point) -> F64 {
+  @design.cuts.map(cut => depth_at(cut, point) + F64(cut.overdredge)).max() else -F64.infinity()
+}
+
 // The distance to the nearest floor. A floor counts even where it's above all the known ground.
 pub fn Harbor.from_floors(self, point: Point) -> F64 {
   @design.cuts.map(cut => from_floor(cut.floor, point)).min() else F64.infinity()

@@ -14,6 +14,7 @@ pub table Ink | glyph: Str | meaning: Str            | shades: [u8] {
   unsurveyed  | "'"        | "unsurveyed"            | [240]
   strip       | "/"        | "protected strip"       | [183]
   deep_enough | "_"        | "floor, deep enough"    | [36]
+  overdredge  | "+"        | "overdredge"            | [211]
   side        | ":"        | "side slope to dig"     | [229, 228, 227, 226, 220]
   floor       | "#"        | "floor to dig"          | [215, 208, 172, 166, 130]
   unknown_dig | "?"        | "unsurveyed, in a cut"  | [201]

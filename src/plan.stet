@@ -2,6 +2,7 @@
 import extra/tui { Frame, Style }
 import ./design
 import ./geometry { Point, Region }
+import ./overdredge { overdredge_between }
 import ./picture { Ink, Look, Pixel }
 import ./pit { governing }
 import ./project { Project }
@@ -17,17 +18,19 @@ const thick_mud = 8000.0
 fn ground_pixel(project: Project, point: Point) -> Pixel {
   survey = project.survey.value
   ruling = governing(project.estimate.pits, point)
+  limit = project.estimate.limit_at(point)
   is_protected = project.estimate.protects(point)
   bed = survey.bed_at(point) else {
-    if ruling is not none { return Pixel { ink: :unknown_dig } }
+    if ruling is not none or limit is not none { return Pixel { ink: :unknown_dig } }
     if is_protected { return Pixel { ink: :strip } }
     return Pixel { ink: if survey.grid.has(point) { :unsurveyed } else { :blank } }
   }
 
   mud = if ruling is some(found) { mud_above(found.level, bed) } else { 0 }
+  has_overdredge = overdredge_between(ruling?.level, limit, bed) > 0
   is_floor = ruling?.level.distance == 0
   if is_protected {
-    return Pixel { ink: if mud > 0 { :undercut } else { :strip } }
+    return Pixel { ink: if mud > 0 or has_overdredge { :undercut } else { :strip } }
   }
 
   if mud > 0 {
@@ -37,6 +40,7 @@ fn ground_pixel(project: Project, point: Point) -> Pixel {
     }
   }
 
+  if has_overdredge { return Pixel { ink: :overdredge } }
   if is_floor { return Pixel { ink: :deep_enough } }
   if bed <= 0 {
     Pixel { ink: :land }
@@ -66,7 +70,7 @@ pub fn draw(edit frame: Frame, project: Project, window: Window, strokes: [Strok
   }
 
   // An undercut may be smaller than a pixel.
-  for undercut in project.estimate.undercuts {
+  for undercut in project.estimate.undercuts + project.estimate.limit_undercuts {
     bite = undercut.intrusion.bite else continue
     mark(edit frame, window, bite.at, "!", Style { color: :white, background: :red, bold: true })
   }

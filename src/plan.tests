@@ -4,23 +4,24 @@ import ./model { Harbor, rounding }
 // What the legend says should be here, or none if the spot is too near the edge of a cut to tell.
 fn model_ink(harbor: Harbor, point: Point) -> Ink? {
   is_protected = harbor.design.quays.any(quay => model.from_strip(quay, point) == 0.0)
-  depth = harbor.design_depth(point)
+  (depth, limit) = (harbor.design_depth(point), harbor.limit_depth(point))
   ground = harbor.bed_at(point) else harbor.top()
   from_floors = harbor.from_floors(point)
   if depth.is_near(ground, rounding) or 0.0 < from_floors < rounding { return none }
+  if limit.is_near(ground, rounding) { return none }
   if harbor.bed_at(point) is none {
-    if depth > ground or from_floors == 0.0 { return :unknown_dig }
+    if limit > ground or from_floors == 0.0 { return :unknown_dig }
     return if is_protected { :strip } else { :unsurveyed }
   }
 
   if is_protected {
-    return if depth > ground { :undercut } else { :strip }
+    return if limit > ground { :undercut } else { :strip }
   }
 
-  if depth > ground { :side } else { :water }
+  if depth > ground { :side } else if limit > ground { :overdredge } else { :water }
 }
 
-test "the map of any harbor shows its mud, its strips and what's unsurveyed" (seed: u64) {
+test "the map of any harbor shows its mud, overdredge, strips and what's unsurveyed" (seed: u64) {
   var rng = random.new(seed)
   harbor = model.random_harbor(edit rng)
   project = Project.new(harbor.survey(), harbor.design)

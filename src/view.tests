@@ -618,3 +618,26 @@ test "all the notices at once don't hide the allowance, or that a limit undercut
   expect screen.contains("allowance 0.25 m")
   expect screen.contains("1 warning") and screen.contains("With overdredge, B undercuts Q")
 }
+
+test "the map marks overdredge where there's no required mud" {
+  design = Design { cuts: [fixtures.berth_with_allowance()] }
+  var deep = Desk.on(fixtures.open_water(10.2), design)
+  expect deep.press("").contains("*{"+".repeat(19)}*")
+
+  var shallow = Desk.on(fixtures.open_water(), design)
+  expect shallow.press("").contains("*{"#".repeat(19)}*")
+}
+
+test "a limit's undercut is marked on the map, though it's smaller than a pixel" {
+  var desk = Desk.on(fixtures.open_water(), fixtures.allowance_by_quay(117))
+  expect desk.press("").count("!") == 1
+}
+
+test "the legend has the overdredge's mark, and no other ink looks like it" {
+  var desk = Desk.new()
+  expect desk.press("?").contains("++ overdredge")
+  for ink in Ink.all.filter(other => other != :overdredge) {
+    expect ink.glyph != Ink.overdredge.glyph
+    expect not ink.shades.any(shade => Ink.overdredge.shades.has(shade))
+  }
+}
