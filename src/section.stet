@@ -1,16 +1,22 @@
 // The bed and the design along a line, which may bend.
 import ./geometry { Point }
+import ./overdredge { overdredge_between }
 import ./pit { Level, governing }
 import ./project { Project }
 import ./units { Depth }
 import ./volumes { mud_above }
 
-pub data Station { bed: Depth?, level: Level?, is_protected: Bool }
+pub data Station { bed: Depth?, level: Level?, limit: Level?, is_protected: Bool }
 
 // In millimeters. Nothing is counted where the bed isn't known.
 pub fn Station.mud(self) -> Int {
   if @bed is some(bed) and @level is some(level) { mud_above(level, bed) } else { 0 }
 }
+
+pub fn Station.overdredge(self) -> Int { overdredge_between(@level, @limit, @bed else return 0) }
+
+// The deepest that anything may be dug here.
+pub fn Station.lowest(self) -> Level? { @limit else @level }
 
 pub fn length(line: [Point]) -> F64 {
   var total = 0.0
@@ -33,6 +39,7 @@ fn station_at(project: Project, point: Point) -> Station {
   Station {
     bed: project.survey.bed_at(point),
     level: governing(project.estimate.pits, point)?.level,
+    limit: project.estimate.limit_at(point),
     is_protected: project.estimate.protects(point),
   }
 }
@@ -80,7 +87,7 @@ fn parts_in(project: Project, middle: Point, stretch: F64) -> Size {
 
   is_off_grid = not grid.bounds().grown(stretch / 2.0).has(middle)
   var step = stretch
-  for pit in project.estimate.pits {
+  for pit in project.estimate.outermost() {
     reached = pit.floor.bounds.grown(pit.reach)
     if not reached.grown(stretch / 2.0).has(middle) { continue }
     step = min(step, if is_off_grid { reached.diagonal() / F64(fine_count) } else { finest })
@@ -89,10 +96,10 @@ fn parts_in(project: Project, middle: Point, stretch: F64) -> Size {
   (stretch / max(step, finest)).ceil().to_int_clamped(1, max_parts)
 }
 
-// Returns the square meters of mud in the section, and the meters of it that are in a cut but
-// unsurveyed.
-pub fn measure(project: Project, line: [Point]) -> (F64, F64) {
-  var area = 0.0, unknown = 0.0
+// Returns the square meters of required mud in the section, those of overdredge, and the meters of
+// it that are in a cut or a limit but unsurveyed.
+pub fn measure(project: Project, line: [Point]) -> (F64, F64, F64) {
+  var area = 0.0, overdredge = 0.0, unknown = 0.0
 
   // Each part of the line has its start, its length and the number of stretches to divide it into.
   var waiting: List<(F64, F64, Size)> = [(0.0, length(line), fine_count)]
@@ -108,9 +115,10 @@ pub fn measure(project: Project, line: [Point]) -> (F64, F64) {
 
       station = station_at(project, middle)
       area += F64(station.mud()) / 1000.0 * stretch
-      if station.bed is none and station.level is not none { unknown += stretch }
+      overdredge += F64(station.overdredge()) / 1000.0 * stretch
+      if station.bed is none and station.lowest() is not none { unknown += stretch }
     }
   }
 
-  (area, unknown)
+  (area, overdredge, unknown)
 }

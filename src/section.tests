@@ -25,7 +25,7 @@ test "a channel's section is a trapezoid, which a skew stretches" {
 test "overlapping cuts are merged, and unsurveyed ground is measured apart" {
   survey = bed(200, 1, (_, y) => if 80 <= y < 85 { none } else { 5 })
   design = fairway().adding(:cut(berth("Slot", (40, 95), (60, 105), 10, 1)))
-  (area, unknown) = measure(Project.new(survey, design), line([(50, 50), (50, 150)]))
+  (area, _, unknown) = measure(Project.new(survey, design), line([(50, 50), (50, 150)]))
   expect area.is_near(208.0 + 11.0 - 20.0, 0.05) and unknown.is_near(5.0, 0.05)
 }
 
@@ -61,7 +61,7 @@ fn model_point(bends: [Point], share: F64) -> Point {
   Point { x: from.x + (to.x - from.x) * part, y: from.y + (to.y - from.y) * part }
 }
 
-test "any section of any harbor has the model's bed, design and strips" (seed: u64) {
+test "any section of any harbor has the model's bed, design, limits and strips" (seed: u64) {
   var rng = random.new(seed)
   harbor = model.random_harbor(edit rng)
   (bends, count) = (model.spots(model.random_line(edit rng)), rng.between(1, 80))
@@ -83,6 +83,13 @@ test "any section of any harbor has the model's bed, design and strips" (seed: u
     // Above all the known ground, only a floor has a level.
     if depth < top { expect harbor.from_floors(point) < model.rounding }
     if harbor.from_floors(point) == 0.0 { expect station.level is not none }
+
+    lowest = station.lowest().map(level => F64(level.depth)) else top
+    expect max(lowest, top).is_near(max(harbor.limit_depth(point), top), model.rounding)
+    if station.bed is some(ground) {
+      further = harbor.limit_depth(point) - max(harbor.design_depth(point), F64(ground))
+      expect (F64(station.overdredge()) / 1000.0).is_near(max(further, 0.0), 2.0 * model.rounding)
+    }
 
     nearest = harbor.design.quays.map(wall => model.from_strip(wall, point)).min()
       else panic("a harbor has a quay")
@@ -115,7 +122,7 @@ test "a line of any length and slant measures a slot to within a step" (seed: u6
 
   if rng.chance(0.5) { bends.insert(0, Point { ..bends[0], x: -500.0 }) }
 
-  (area, unknown) = measure(Project.new(survey, Design { cuts: [slot] }), bends)
+  (area, _, unknown) = measure(Project.new(survey, Design { cuts: [slot] }), bends)
   step = min(F64(cell_size) / 10.0, length(bends) / 2000.0) + 0.002  // with the rounding
   if ground is :surveyed {
     expect (area / 3.0).is_near((F64(width) + 0.03) / slant.cos(), step) and unknown == 0.0
@@ -128,6 +135,33 @@ test "a cut that runs far off the grid is measured quickly, and still finely ove
   survey = bed(200, 1, (x, _) => if x == 77 { 5 } else { 8 })
   far = [(-90_000_000, 100), (90_000_000, 100)]
   project = Project.new(survey, Design { cuts: [channel("C", far, 4, 8, 1)] })
-  (area, unknown) = measure(project, line(far))
+  (area, _, unknown) = measure(project, line(far))
   expect area.is_near(3.0, 0.3) and unknown.is_near(180_000_000.0 - 200.0, 0.1)
+}
+
+test "overdredge is measured apart, even where a long line crosses nothing but a limit" {
+  // The cut is a drying floor, which reaches nothing beside it. Its limit's sides spread 9 m.
+  design = Design { cuts: [fixtures.allowing(channel("T", [(20, 100), (180, 100)], 4, -1, 1), 10)] }
+  far = line([(181, 0), (181, each(200, 20_000, 100_000_000))])
+  (area, overdredge, unknown) = measure(Project.new(level_bed(), design), far)
+
+  // The line is 1 m past the floor's end, so it cuts a box and a slice of a cone.
+  slice = 4.0 * 15.0.sqrt() - (4.0 + 15.0.sqrt()).ln()
+  expect area == 0.0 and overdredge.is_near(4.0 * 3.0 + slice, 0.1) and unknown == 0.0
+}
+
+test "in any section, an allowance leaves the area to dig, and adds what deepening would" (
+  seed: u64,
+) {
+  var rng = random.new(seed)
+  harbor = model.random_harbor(edit rng)
+  (survey, design) = (harbor.survey(), harbor.design)
+  bends = model.spots(model.random_line(edit rng))
+  (area, overdredge, unknown) = measure(Project.new(survey, design), bends)
+  without = Design { ..design, cuts: design.cuts.map(cut => fixtures.allowing(cut, 0)) }
+  expect measure(Project.new(survey, without), bends).0.is_near(area, 1e-6)
+
+  deeper = Design { ..design, cuts: design.cuts.map(model.limit_of) }
+  (all, _, all_unknown) = measure(Project.new(survey, deeper), bends)
+  expect all.is_near(area + overdredge, 1e-6) and all_unknown == unknown
 }

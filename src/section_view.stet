@@ -8,12 +8,21 @@ import ./section { Station }
 
 const axis_width = 7
 
-pub fn show(project: Project, line: [Point], rows: Size, look: Look) {
-  (area, unknown) = section.measure(project, line)
-  var title = "Section A-B: {section.length(line).to_fixed(1)} m long, {area.to_fixed(1)} m² to dig"
-  if unknown > 0.0 { title += ", {unknown.to_fixed(1)} m unsurveyed in a cut" }
+// With overdredge, the figures may need a second line.
+fn title_lines(project: Project, line: [Point], columns: Size) -> List<Text> {
+  (area, overdredge, unknown) = section.measure(project, line)
+  start = "Section A-B: {section.length(line).to_fixed(1)} m long, {area.to_fixed(1)} m² to dig"
+  end = if unknown > 0.0 { ", {unknown.to_fixed(1)} m unsurveyed in a cut" } else { "" }
+  if not project.design.has_allowance() { return [start + end] }
+  rest = "{overdredge.to_fixed(1)} m² of overdredge{end}"
+  whole = "{start}, {rest}"
+  if whole.char_count() <= columns { [whole] } else { ["{start},", rest] }
+}
+
+pub fn show(project: Project, line: [Point], columns: Size, rows: Size, look: Look) {
+  title = title_lines(project, line, columns)
   ui.column(height: :fixed(rows), () => {
-    ui.label(title, style: Style { color: :cyan, bold: true })
+    for text in title { ui.label(text, style: Style { color: :cyan, bold: true }) }
     ui.canvas((edit frame) => draw(edit frame, project, line, look))
   })
 }

@@ -71,7 +71,10 @@ fn show_desk(edit app: App, columns: Size, rows: Size, look: Look) {
     app.selected = sidebar.show(app.project, app.selected, map_rows)
   })
 
-  if line is some(points) { section_view.show(app.project, points, section_rows, look) }
+  if line is some(points) {
+    section_view.show(app.project, points, columns, section_rows, look)
+  }
+
   status.show(app, window.scale, columns)
   take_keys(edit app, size)
 }

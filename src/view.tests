@@ -641,3 +641,21 @@ test "the legend has the overdredge's mark, and no other ink looks like it" {
     expect not ink.shades.any(shade => Ink.overdredge.shades.has(shade))
   }
 }
+
+test "a section gives its overdredge apart, and all four of its figures can be read" {
+  var desk = Desk.on(shore(), Design { cuts: [fixtures.berth_with_allowance()], land_height: 3 })
+  expect desk.press("g100 20\rxg100 180\r\r").contains(
+    "Section A-B: 160.0 m long, 112.0 m² to dig,\n31.7 m² of overdredge, 10.5 m unsurveyed in a cut\n"
+  )
+  expect desk.press("g100 20\rxg100 120\r\r")
+    .contains("Section A-B: 100.0 m long, 112.0 m² to dig, 31.7 m² of overdredge\n")
+}
+
+test "nor are the figures of the longest and deepest section cut off" {
+  far = 100_000_000
+  cut = allowing(berth("B", (-far, -far), (far, far), 11_990, 1000), 10)
+  var desk = Desk.on(bed(far, far / 10, (_, _) => -12_000), Design { cuts: [cut] })
+  screen = desk.press("g-{far} -{far}\rxg{far} {far}\r\r")
+  expect screen.contains("282842712.5 m long, ") and screen.contains(" m² to dig,\n")
+  expect screen.contains(" m² of overdredge, ") and screen.contains(" m unsurveyed in a cut\n")
+}
