@@ -33,10 +33,11 @@ fn draw(edit frame: Frame, project: Project, line: [Point], look: Look) {
   stations = section.stations_to_show(project, line, plot.columns)
   (top, bottom) = depth_range(stations)
 
-  // One pixel is left for the ground below the deepest point.
-  pixel_height = (bottom - top) / F64(2 * plot.rows - 1)
+  // One pixel is left for the ground below the deepest point, and two more for thin overdredge.
+  spare = if stations.any(station => station.overdredge() > 0) { 3 } else { 1 }
+  pixel_height = (bottom - top) / F64(max(2 * plot.rows - spare, 1))
   picture.paint(edit plot, look, (column, row) => {
-    Pixel { ink: ink_at(stations[column], top, row, pixel_height) }
+    Pixel { ink: ink_at(stations[column], top, row, pixel_height, look) }
   })
 
   frame.put_frame(axis_width, 0, plot)
@@ -51,31 +52,44 @@ fn draw(edit frame: Frame, project: Project, line: [Point], look: Look) {
 }
 
 // The range takes in chart datum, the bed, the floors and the sides that are in unsurveyed ground,
-// and is at least a meter.
+// with their limits, and is at least a meter.
 fn depth_range(stations: [Station]) -> (F64, F64) {
   var top = 0.0, bottom = 1.0
   for station in stations {
-    if station.level is some(level) { bottom = max(bottom, F64(level.depth)) }
-    depth = F64((station.bed else station.level?.depth) else continue)
+    if station.lowest() is some(level) { bottom = max(bottom, F64(level.depth)) }
+    depth = F64((station.bed else station.level?.depth else station.limit?.depth) else continue)
     (top, bottom) = (min(top, depth), max(bottom, depth))
   }
 
   (top, bottom)
 }
 
+// Returns whether a pixel that's below any required mud shows overdredge. However thin that is, it
+// gets a pixel. A glyph hides one of its two pixels, so under required mud it then needs two.
+fn shows_overdredge(station: Station, bed: F64, middle: F64, height: F64, look: Look) -> Bool {
+  limit = station.limit else return false
+  if station.overdredge() == 0 { return false }
+  if middle < F64(limit.depth) { return true }
+  if station.mud() == 0 { return middle < bed + height }
+  end_of_required = bed + max(F64(station.mud()) / 1000.0, height)
+  middle < end_of_required + if look is :glyphs { 2.0 * height } else { height }
+}
+
 // `top` is the depth of the first row's top edge. However thin it is, mud shows in the bed's top
 // pixel, and a cut in unsurveyed ground shows in the first row.
-fn ink_at(station: Station, top: F64, row: Int, height: F64) -> Ink {
+fn ink_at(station: Station, top: F64, row: Int, height: F64, look: Look) -> Ink {
   middle = top + F64(row) * height + height / 2.0
   design = station.level.map(level => F64(level.depth))
   is_above_design = design is some(depth) and middle < depth
-  may_be_dug = is_above_design or (row == 0 and design is not none)
+  may_be_dug = station.lowest() is some(level) and (row == 0 or middle < F64(level.depth))
   bed = F64(station.bed else return if may_be_dug { :unknown_dig } else { :unsurveyed })
 
   is_floor = station.level?.distance == 0
   if middle >= bed {
-    if station.mud() == 0 or not (is_above_design or middle < bed + height) { return :ground }
-    return if station.is_protected { :undercut } else if is_floor { :floor } else { :side }
+    is_required = station.mud() > 0 and (is_above_design or middle < bed + height)
+    if not (is_required or shows_overdredge(station, bed, middle, height, look)) { return :ground }
+    if station.is_protected { return :undercut }
+    return if not is_required { :overdredge } else if is_floor { :floor } else { :side }
   }
 
   if is_floor

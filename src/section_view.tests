@@ -1,7 +1,8 @@
 import random
 import ./design { Design, points }
-import ./fixtures { berth_by_shore, corners, level_bed, quay, shore }
+import ./fixtures { allowing, berth, berth_by_shore, corners, level_bed, quay, shore }
 import ./model
+import ./units { Meters }
 
 fn drawing(project: Project, line: [Point], columns: Size) -> Text {
   var frame = Frame.new((axis_width + columns, 8))
@@ -20,7 +21,8 @@ test "no section shows an undercut that isn't reported, or a strip that it passe
   line = model.spots(wall.face).map(point => Point { x: point.x + east, y: point.y + north })
   shown = drawing(project, line, rng.between(1, 20))
   if shown.contains("!") {
-    expect project.estimate.undercuts.any(found => found.intrusion.bite is not none)
+    undercuts = project.estimate.undercuts + project.estimate.limit_undercuts
+    expect undercuts.any(found => found.intrusion.bite is not none)
   }
 
   if shown.contains("!") or shown.contains("/") {
@@ -44,7 +46,9 @@ test "a side that's carried above datum into unsurveyed land is drawn" {
   expect shown.lines()[0].count("?") == 9
 }
 
-test "any section marks just the columns where a cut reaches unsurveyed ground" (seed: u64) {
+test "any section marks just the columns where a cut or a limit reaches unsurveyed ground" (
+  seed: u64,
+) {
   var rng = random.new(seed)
   harbor = model.random_harbor(edit rng)
   project = Project.new(harbor.survey(), harbor.design)
@@ -52,6 +56,53 @@ test "any section marks just the columns where a cut reaches unsurveyed ground" 
   rows = drawing(project, line, columns).lines()
   for at, station in section.stations_to_show(project, line, columns) {
     is_marked = rows.any(row => row.get(axis_width + at) == '?')
-    expect is_marked == (station.bed is none and station.level is not none)
+    expect is_marked
+      == (station.bed is none and (station.level is not none or station.limit is not none))
   }
+}
+
+test "any section shows just the mud and the overdredge that each column has" (seed: u64) {
+  var rng = random.new(seed)
+  harbor = model.random_harbor(edit rng)
+  project = Project.new(harbor.survey(), harbor.design)
+  (line, columns) = (model.spots(model.random_line(edit rng)), rng.between(1, 40))
+  rows = drawing(project, line, columns).lines()
+  for at, station in section.stations_to_show(project, line, columns) {
+    glyphs = rows.filter_map(row => row.get(axis_width + at))
+    (has_mud, has_overdredge) = (station.mud() > 0, station.overdredge() > 0)
+    expect glyphs.has('!') == (station.is_protected and (has_mud or has_overdredge))
+    expect (glyphs.has('#') or glyphs.has(':')) == (has_mud and not station.is_protected)
+    expect glyphs.has('+') == (has_overdredge and not station.is_protected)
+  }
+}
+
+type Thickness = Int where 0 <= it <= 3000
+
+test "however thin they are, required mud and the overdredge under it both show" (
+  mud: Thickness,
+  overdredge: Thickness,
+) {
+  depth = 5 + Meters.units(mud)
+  cut = allowing(berth("B", (50, 50), (150, 150), depth, 3), Meters.units(overdredge))
+  project = Project.new(fixtures.bed(200, 20, (_, _) => 5), Design { cuts: [cut] })
+  line = points(corners([(90, 100), (110, 100)]))
+  shown = drawing(project, line, 1)
+  expect shown.contains("#") == (mud > 0) and shown.contains("+") == (overdredge > 0)
+
+  // In color, each pixel is seen.
+  [station] = section.stations_to_show(project, line, 1) else panic("one column")
+  inks = List.filled_by(12, row => ink_at(station, 0.0, row, 1.25, :colors))
+  expect inks.has(:floor) == (mud > 0) and inks.has(:overdredge) == (overdredge > 0)
+  expect inks.count(ink => ink == :overdredge) <= max(overdredge.ceil_div(1250), 1)
+}
+
+test "a limit is marked as a cut is, in a strip and in unsurveyed land" {
+  // Each column is half a meter wide, which is as far as the limit digs into the strip.
+  line = points(corners([(100, 20), (100, 180)]))
+  by_quay = Project.new(fixtures.open_water(), fixtures.allowance_by_quay(117))
+  expect drawing(by_quay, line, 320).count("!") == 1
+
+  // The limit runs on for 10.5 m.
+  ashore = Project.new(shore(), Design { cuts: [fixtures.berth_with_allowance()], land_height: 3 })
+  expect drawing(ashore, line, 320).lines()[0].count("?") == 21
 }
