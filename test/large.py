@@ -35,16 +35,33 @@ for name in ["Channel", "Again"]:
     floor = {"kind": "channel", "center_line": line, "width": 100}
     cuts.append({"name": name, "floor": floor, "depth": 10, "slope": 3})
 quays = [{"name": "Quay", "face": points((0, 995), (1000, 995)), "strip_width": 20}]
-with open("large.json", "w") as design:
-    json.dump({"cuts": cuts, "quays": quays}, design)
 
-start = time.monotonic()
-command = [os.environ["PROGRAM"], "large.asc", "large.json", "--report"]
-report = subprocess.run(command, check=True, capture_output=True, encoding="utf-8").stdout
-print(f"It took {time.monotonic() - start:.1f} s.")
 
+def report_on(cuts):
+    with open("large.json", "w") as design:
+        json.dump({"cuts": cuts, "quays": quays}, design)
+
+    start = time.monotonic()
+    command = [os.environ["PROGRAM"], "large.asc", "large.json", "--report"]
+    report = subprocess.run(command, check=True, capture_output=True, encoding="utf-8").stdout
+    print(f"It took {time.monotonic() - start:.1f} s.")
+    return report
+
+
+report = report_on(cuts)
 [totals] = [row.split() for row in report.splitlines() if row.startswith("All areas")]
 expected = 30 * solid(100, 40) + solid(900, 100)
 assert abs(int(totals[4].replace(",", "")) - expected) < expected * 0.0001, (expected, report)
 named = [row.split()[0] for row in report.splitlines() if "undercuts Quay" in row]
 assert named == [f"B{x}4" for x in range(6)], report
+
+# With half a meter of overdredge, the maximum is the same solids, made that much deeper.
+for cut in cuts:
+    cut["overdredge"] = 0.5
+deeper = report_on(cuts)
+assert deeper.startswith(report.split("\n\n")[0] + "\n\nOverdredge\n"), deeper
+[_, totals] = [row.split() for row in deeper.splitlines() if row.startswith("All areas")]
+expected = 30 * solid(100, 40, 4.5, 13.5) + solid(900, 100, 4.5, 13.5)
+assert abs(int(totals[4].replace(",", "")) - expected) < expected * 0.0001, (expected, deeper)
+for name in named:
+    assert f"With overdredge, {name} undercuts Quay" in deeper, deeper
