@@ -77,7 +77,12 @@ pub data Cut { name: Name, floor: Floor, depth: Depth, slope: Slope, overdredge:
 pub fn has_room_below(depth: Depth, overdredge: Allowance) -> Bool { depth + overdredge <= 12_000 }
 
 // The same cut, made deeper by its allowance.
-pub fn Cut.limit(self) -> Cut { Cut { ..self, depth: @depth + @overdredge, overdredge: 0 } }
+pub fn Cut.limit(self) -> Cut {
+  claim result.floor == @floor and result.slope == @slope
+  claim result.depth.units == @depth.units + @overdredge.units
+
+  Cut { ..self, depth: @depth + @overdredge, overdredge: 0 }
+}
 
 // The protected strip is all the ground within `strip_width` of the quay's face.
 pub data Quay { name: Name, face: Line, strip_width: Width }

@@ -88,6 +88,21 @@ pub fn Estimate.of(survey: Survey, design: Design) -> Estimate {
   claim result.is_rough.size == design.cuts.size
   claim every at, cut in design.cuts { result.is_rough[at] == is_too_narrow(survey, cut) }
 
+  // If any cut has an allowance, every cut has its own limit, whose sides are carried as high.
+  claim result.limits.size
+    == if design.cuts.any(cut => cut.overdredge > 0) { design.cuts.size } else { 0 }
+  claim every at, limit in result.limits {
+    limit.is_of(design.cuts[at].limit()) and limit.top == result.top
+  }
+
+  // The overdredge is that of all the limits. Those with an allowance face every strip.
+  claim result.overdredge == take_off_overdredge(survey, result.pits, result.limits)
+  claim identical(
+    result.limit_undercuts,
+    find_undercuts(survey, result.limits, result.strips)
+      .filter(found => design.cuts[found.cut].overdredge > 0),
+  )
+
   top = highest_ground(survey, design.land_height)
   pits = design.cuts.map(cut => Pit.new(cut, top))
   strips = design.quays.map(quay => quay.strip())

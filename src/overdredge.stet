@@ -4,7 +4,7 @@
 import ./pit { Distance, Level, Pit, governing }
 import ./survey { Survey }
 import ./units { Depth }
-import ./volumes { mud_above }
+import ./volumes { is_blind, level_under, mud_above, mud_in }
 
 // The cells where one limit is the deepest.
 pub data Overdredge {
@@ -19,6 +19,11 @@ pub data Overdredge {
 
 // Returns the millimeters of mud that are above the limit, but not above the design's level.
 pub fn overdredge_between(level: Level?, limit: Level?, bed: Depth) -> Int {
+  // With the required mud, it's what the deeper of the two needs.
+  spec required = if level is some(design) { mud_above(design, bed) } else { 0 }
+  claim required + result
+    == max(required, if limit is some(deepest) { mud_above(deepest, bed) } else { 0 })
+
   left = if level is some(design) { max(bed, design.depth) } else { bed }
   mud_above(limit else return 0, left)
 }
@@ -35,14 +40,126 @@ fn Overdredge.add_cell(edit self, level: Level?, limit: Level, sounding: Depth?)
   @spread = max(@spread, limit.distance)
 }
 
+// How much more the limits would take from this cell than the pits do.
+spec fn further_mud_in(survey: Survey, pits: [Pit], limits: [Pit], cell: Int) -> Int {
+  max(mud_in(survey, limits, cell) - mud_in(survey, pits, cell), 0)
+}
+
+spec fn is_newly_blind(survey: Survey, pits: [Pit], limits: [Pit], cell: Int) -> Bool {
+  is_blind(survey, limits, cell) and not is_blind(survey, pits, cell)
+}
+
+// What one cell owes to one limit's overdredge.
+spec data Share { beneath: Int, elsewhere: Int, is_unsurveyed: Bool, spread: Int }
+
+spec fn share_of(survey: Survey, pits: [Pit], limits: [Pit], limit: Int, cell: Int) -> Share {
+  nothing = Share { beneath: 0, elsewhere: 0, is_unsurveyed: false, spread: 0 }
+  level = level_under(survey, limits, limit, cell) else return nothing
+  if is_newly_blind(survey, pits, limits, cell) { return Share { ..nothing, is_unsurveyed: true } }
+  mud = further_mud_in(survey, pits, limits, cell)
+  if mud == 0 { return nothing }
+  if mud_in(survey, pits, cell) > 0 {
+    return Share { ..nothing, beneath: mud, spread: level.distance }
+  }
+
+  Share { ..nothing, elsewhere: mud, spread: level.distance }
+}
+
+// Whether it holds just this limit's share of the first `count` cells.
+spec fn Overdredge.is_share(
+  self,
+  survey: Survey,
+  pits: [Pit],
+  limits: [Pit],
+  limit: Int,
+  count: Int,
+) -> Bool {
+  cells = range_list(0, count)
+  @beneath == cells.sum(cell => share_of(survey, pits, limits, limit, cell).beneath)
+    and @elsewhere == cells.sum(cell => share_of(survey, pits, limits, limit, cell).elsewhere)
+    and @unsurveyed_cells
+      == cells.count(cell => share_of(survey, pits, limits, limit, cell).is_unsurveyed)
+    and (every cell in 0..count {
+      share_of(survey, pits, limits, limit, cell).spread <= @spread
+    })
+    and (@spread == 0 or any cell in 0..count {
+      share_of(survey, pits, limits, limit, cell).spread == @spread
+    })
+}
+
+proof fn one_more_cell(
+  before: Overdredge,
+  after: Overdredge,
+  survey: Survey,
+  pits: [Pit],
+  limits: [Pit],
+  limit: Int,
+  cell: Size,
+) {
+  spec share = share_of(survey, pits, limits, limit, cell)
+
+  require before.is_share(survey, pits, limits, limit, cell)
+  require after.beneath == before.beneath + share.beneath
+  require after.elsewhere == before.elsewhere + share.elsewhere
+  require after.unsurveyed_cells
+    == before.unsurveyed_cells + if share.is_unsurveyed { 1 } else { 0 }
+  require after.spread == max(before.spread, share.spread)
+
+  claim after.is_share(survey, pits, limits, limit, cell + 1)
+}
+
 // Returns the overdredge of each limit.
 pub fn take_off_overdredge(survey: Survey, pits: [Pit], limits: [Pit]) -> List<Overdredge> {
+  spec cells = range_list(0, survey.soundings.size)
+  claim result.size == limits.size
+
+  // No mud is counted both as required and as overdredge, or twice as overdredge, or left out.
+  claim if not limits.is_empty() {
+    result.sum(tally => tally.beneath + tally.elsewhere)
+      == cells.sum(cell => further_mud_in(survey, pits, limits, cell))
+  }
+
+  // Each unsurveyed cell that only limits reach is counted once.
+  claim if not limits.is_empty() {
+    result.sum(tally => tally.unsurveyed_cells)
+      == cells.count(cell => is_newly_blind(survey, pits, limits, cell))
+  }
+
+  // Each limit is credited with the cells where it's the deepest, in the right column.
+  claim every limit, tally in result {
+    tally.is_share(survey, pits, limits, limit, survey.soundings.size)
+  }
+
   if limits.is_empty() { return [] }
   var tallies = List.filled(limits.size, Overdredge {})
   for cell, sounding in survey.soundings {
+    invariant tallies.sum(tally => tally.beneath + tally.elsewhere)
+      == range_list(0, cell).sum(done => further_mud_in(survey, pits, limits, done))
+    invariant tallies.sum(tally => tally.unsurveyed_cells)
+      == range_list(0, cell).count(done => is_newly_blind(survey, pits, limits, done))
+    invariant every limit, tally in tallies { tally.is_share(survey, pits, limits, limit, cell) }
+
     center = survey.grid.center(cell)
-    ruling = governing(limits, center) else continue
-    tallies[ruling.pit].add_cell(governing(pits, center)?.level, ruling.level, sounding)
+    spec before = tallies
+    if governing(limits, center) is some(ruling) {
+      level = governing(pits, center)?.level
+
+      // The governing levels need as much of this cell as any do.
+      prove if sounding is some(bed) {
+        mud_in(survey, limits, cell) == mud_above(ruling.level, bed)
+          and mud_in(survey, pits, cell)
+            == if level is some(design) { mud_above(design, bed) } else { 0 }
+      }
+
+      prove is_newly_blind(survey, pits, limits, cell) == (sounding is none and level is none)
+      tallies[ruling.pit].add_cell(level, ruling.level, sounding)
+    }
+
+    prove every limit, tally in tallies {
+      tally.is_share(survey, pits, limits, limit, cell + 1)
+    } by {
+      one_more_cell(before[limit], tally, survey, pits, limits, limit, cell)
+    }
   }
 
   tallies

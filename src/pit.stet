@@ -89,6 +89,17 @@ pub proof fn raising_the_top_only_extends(low: Pit, high: Pit, distance: Distanc
   }
 }
 
+// Deepening a pit keeps every level, and lowers it by just as much. So a limit never digs less than
+// its cut, or than it would with a smaller allowance.
+pub proof fn deepening_lowers_every_level(shallow: Pit, deep: Pit, distance: Distance) {
+  require deep.slope == shallow.slope and deep.top == shallow.top and deep.depth >= shallow.depth
+
+  claim if shallow.level_after(distance) is some(level) {
+    deep.level_after(distance) is some(lower)
+      and lower.depth.units - level.depth.units == deep.depth.units - shallow.depth.units
+  }
+}
+
 pub spec fn nearest_millimeter(meters: F64) -> Distance {
   (meters * 1000.0).round().to_int_clamped(0, 100_000_000_000)
 }

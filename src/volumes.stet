@@ -53,20 +53,20 @@ spec fn most_needed(pits: [Pit], point: Point, bed: Depth) -> Int {
   max(others, level.depth.units - bed.units)
 }
 
-spec fn mud_in(survey: Survey, pits: [Pit], cell: Int) -> Int {
+pub spec fn mud_in(survey: Survey, pits: [Pit], cell: Int) -> Int {
   if not (0 <= cell < survey.soundings.size) { return 0 }
   bed = survey.soundings[cell] else return 0
   most_needed(pits, survey.grid.center(cell), bed)
 }
 
-spec fn is_blind(survey: Survey, pits: [Pit], cell: Int) -> Bool {
+pub spec fn is_blind(survey: Survey, pits: [Pit], cell: Int) -> Bool {
   0 <= cell < survey.soundings.size
     and survey.soundings[cell] is none
     and any at in 0..pits.size { pits[at].level_at(survey.grid.center(cell)) is not none }
 }
 
 // The level in this cell, if this is the pit that governs there.
-spec fn level_under(survey: Survey, pits: [Pit], pit: Int, cell: Int) -> Level? {
+pub spec fn level_under(survey: Survey, pits: [Pit], pit: Int, cell: Int) -> Level? {
   if not (0 <= cell < survey.soundings.size) { return none }
   ruling = try governing(pits, survey.grid.center(cell))
   if ruling.pit == pit { ruling.level } else { none }
