@@ -39,6 +39,7 @@
 - A limit gets its own line for each strip that it enters, even if its cut has one. It's only said to run off the survey if its cut doesn't.
 - In the sidebar, a cut and a quay are one warning. It's the cut's own if there is one, even where the cut "may undercut" and its limit "undercuts".
 - A section's picture reaches as high as the cuts and their limits do in its unsurveyed ground.
+- In a section, any overdredge gets a pixel, or without color a character, so it can be drawn below its limit. Its figure is on a second line of the title if it needs the room.
 - Ground off the grid is unsurveyed. A cut that could reach it is listed, but no cells are counted there.
 - A slope that ends exactly at a strip's edge doesn't enter it. In a cell that's only partly in a strip, just that part counts. A warning's place is the middle of the cell.
 - A strip that ends exactly at the edge of the surveyed ground is fully surveyed.
@@ -50,5 +51,7 @@
 - Undo goes back to the start of the session. The section's line, and a sketch that isn't finished, aren't saved.
 - If the design's file was changed by someone else, it isn't overwritten. The screen says "Not saved", and the design is printed at exit.
 - The sidebar says "out" for "spread" if a cut's numbers need the room, and lists fewer warnings if it's short of rows. In the report on the screen, a name that's too long for the table gets a line to itself.
+- When any cut has an allowance, the sidebar gives each cut's. The line under the map says "over" for "overdredge" if it needs the room.
+- `]` is refused if depth plus allowance would pass 12,000 m.
 - A save that fails is tried again until it succeeds, even if the design has changed since.
 - The exit code is 1 if a file or the terminal can't be used, 2 for a wrong command line, 130 after Ctrl-C and 141 if the report's pipe is closed. A warning doesn't change it.

@@ -22,7 +22,7 @@ It's best in a terminal of 80 by 24 or more, with 256 colors. With fewer colors,
 | `x` `X` | Draw a cross section's line, which may bend, and hide the section |
 | Space, Backspace, Tab, Enter, Esc | While drawing: add a point, remove it, pick up the next, finish, cancel |
 | Tab | Select the next cut or quay |
-| `e` `m` `d` | Edit its name and numbers, move its points, delete it |
+| `e` `m` `d` | Edit its name and numbers (a cut's last is its overdredge), move its points, delete it |
 | `[` `]` `<` `>` | Make it shallower, deeper, steeper or flatter |
 | `t` | Set the land height, or clear it with `none` |
 | `u` `U` | Undo, redo |
@@ -32,11 +32,31 @@ In the example, Berth 1 undercuts the north quay. Press Tab to select it and `<`
 
 **If only the water was sounded, press `t` and give the land's height,** in meters above datum, from 0 to 12,000. Unsurveyed ground, on or off the grid, is taken to be no higher than datum, the highest sounding or that height, whichever is highest. It's saved as `land_height`, and never changes a volume. Until it's set, the report lists each quay whose strip isn't fully surveyed.
 
-A slope of 1:3 runs 3 m across for each meter that it rises. Volumes are of mud in place, with no bulking or overdredge. Each cell is taken as level and judged at its center, so the cells should be small beside the cuts. A cut whose floor is under five cells wide is listed under "Rough figures", as is a channel whose whole center line is under five cells long. One that's narrower than a cell can be missed altogether. For this, a berth's width is its area divided by the greatest distance between two of its corners. Even a wider cut's split between Floor and Sides can be out by a row of cells along each edge.
+A slope of 1:3 runs 3 m across for each meter that it rises. Volumes are of mud in place, with no bulking. Each cell is taken as level and judged at its center, so the cells should be small beside the cuts. A cut whose floor is under five cells wide is listed under "Rough figures", as is a channel whose whole center line is under five cells long. One that's narrower than a cell can be missed altogether. For this, a berth's width is its area divided by the greatest distance between two of its corners. Even a wider cut's split between Floor and Sides can be out by a row of cells along each edge.
 
 A section is measured in at least 2,000 steps, and over the survey at least every tenth of a cell, however long its line is. Off the grid, a step can be a 2,000th of the distance across a large cut and its sides.
 
 Outlines of a thousand points are slow on millions of cells, where each change can take many seconds.
+
+## Overdredge
+
+No dredger digs exactly to a level, so each cut has an **allowance**, from 0 to 10 m. It's the last field of its form, and is saved as `overdredge`. A file without one has 0. Depth plus allowance may not pass 12,000 m.
+
+| Term | What it means |
+|-|-|
+| Limit | The same cut made deeper by its allowance, with the same floor and slope |
+| Required mud | The mud down to the cuts themselves. It's the report's first table and "Mud to dig", which no allowance changes |
+| Overdredge | The further mud down to the deepest limit in each surveyed cell. It goes to that limit's cut, the first drawn of equals, even where another cut gets the required mud |
+| Beneath | Overdredge in a cell that has required mud from any cut. Many contracts only pay for this |
+| Elsewhere | The rest of the overdredge |
+| Maximum | The row's Total in the first table, plus Beneath and Elsewhere |
+| Spread | In the second table, how far from its floor a cut gets required mud or overdredge |
+
+When any cut has an allowance, the report has a second table, and the screen gives the overdredge apart. The map marks it (`+` without color) where there's no required mud. A section draws it however thin it is, so it may look thicker than it is.
+
+A quay feels all digging, paid or not. So lines that begin "With overdredge," name the limits that enter a strip or run off the survey, and count the unsurveyed cells that only limits reach. The sidebar's counts and a section's unsurveyed length take in the limits too.
+
+With any allowance, working out the figures takes about three times as long.
 
 ## How sure it is
 
@@ -53,13 +73,17 @@ Outlines of a thousand points are slow on millions of cells, where each change c
 | Each cut gets the floor mud, side mud, dug cells and unsurveyed cells of just the cells that it governs. Its spread is to the furthest of those that's dug. | The same. |
 | Each unsurveyed cell whose center a cut reaches is counted once, and adds no mud. | Noticing that a cut runs off the grid is only tested. |
 | Every cut is checked against every strip. Just the pairs where the check finds digging or unsurveyed ground are in the estimate, each with what the check found. | The check itself is only tested. |
+| If any cut has an allowance, each has a limit with its floor and slope, deeper by its allowance and carried as high. At a given distance from the floor, deepening keeps any level and lowers it by just as much. | Measuring that distance is only tested. So is that raising an allowance removes no warning or unsurveyed cell. |
+| The total overdredge is the sum over the surveyed cells of how much more the limits need there than the cuts do, if they need more. The required mud is worked out from the cuts alone. | That the two add up to exactly the mud of the deepened cuts also rests on measuring, so it's only tested. So is turning them into the table's figures. |
+| Each cut gets the overdredge of just the cells where its limit governs: Beneath if any cut has required mud there, and otherwise Elsewhere. An unsurveyed cell whose center only limits reach is counted once, under the one that governs. | Placing the cells' centers, and the second table's Spread, are only tested. |
+| The limit of every cut that has an allowance is checked against every strip, just as a cut is. | The check itself, and noticing that a limit runs off the grid, are only tested. |
 | Every cut is checked for being too narrow, and while no land height is set, every strip is checked for unsurveyed ground. | Those two checks are only tested. |
 | After any change, undo or redo, the estimate is that of the current design, on the same survey. | Showing it, on the screen and in the report, is only tested. |
 | Adding, replacing or deleting an item leaves the others, and the land height, as they were. Undo and redo move one step and forget nothing, and a change only drops what was undone. | Which item a key acts on is only tested. |
 | The program only writes a file by saving a design, and never with `--report` or before the design's file has been opened. When the screen closes, the design is saved, or else printed. | Refusing to open a file that can't be read, what's written, and leaving someone else's save alone are only tested. A crash or a kill can lose what hasn't been saved yet, which is normally the last quarter of a second. A design that's printed to a terminal that has closed is lost. |
 
 **Only tested:**
-- Distances, total mud, unsurveyed cells, undercuts, unsurveyed strips, narrow cuts, running off the grid, cross sections and the map are compared with a plain model, src/model.tests, which shares no calculation with the program. Its random harbors have up to six cuts and four quays, lines of up to six legs, land, land heights, gaps and grids that aren't square.
+- Distances, total mud, overdredge, unsurveyed cells, undercuts, unsurveyed strips, narrow cuts, running off the grid, cross sections and the map are compared with a plain model, src/model.tests, which shares no calculation with the program. Its random harbors have up to six cuts and four quays, lines of up to six legs, land, land heights, allowances, gaps and grids that aren't square.
 - A warning's depth is tested from both sides: no spot in the strip is dug deeper, and some spot is dug about that deep. The search of a strip is also compared with looking at every cell, and volumes with exact solids.
 - Giving the land's height names every cut that sounding the land would. Sections of up to 20,000 km are compared with a slot of known size.
 - Reading grids, the report, the forms, the keys and the rest of the screen have examples and generated tests. A script runs four million cells through the built program.
@@ -72,7 +96,7 @@ Outlines of a thousand points are slow on millions of cells, where each change c
 | Files in src/ | What they hold |
 |-|-|
 | units, geometry, survey, ascii_grid, design | The inputs |
-| pit, volumes, undercut, section, estimate, report | The calculations |
+| pit, volumes, overdredge, undercut, section, estimate, report | The calculations |
 | project, design_file | Undo and saving |
 | app, sketch, form, viewport, keys | What the user can do |
 | view, plan, section_view, sidebar, status, dialogs, picture | The screen |
