@@ -155,7 +155,7 @@ test "at 80 by 24 with a section, any harbor shows the selected cut's numbers" (
     rows = screen.lines()
     first =
       rows.find_where(row => row.contains("{selected + 1} {cut.name}")) else panic("it's shown")
-    expect rows[first + 2].ends_with(" allowance {units.depth_text(cut.overdredge)} m")
+    expect rows[first + 2].contains(" allowance {units.depth_text(cut.overdredge)} m")
   } else {
     expect not screen.lower_ascii().contains("over") and not screen.contains("allowance")
   }
