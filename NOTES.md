@@ -1,7 +1,7 @@
 # Notes
 
 ## Open questions about the spec
-- **Does the Overdredge table's Spread take in the required mud?** Here "either kind of mud" is read as required mud or overdredge, and not as Beneath or Elsewhere. So it's never less than the first table's, even for a cut that gets no overdredge.
+- **Should mud that's too thin to dig still raise an undercut warning?** The least thickness's ticket treats it as deep enough "throughout the report and the screen", but SPEC.md and rule 4 name any cut whose slope enters a strip. Here the rule wins, so a warning can give 0.05 m "dug in the strip" that's in no volume.
 
 ## Rules that must always hold
 1. Where cuts overlap, the one that's deepest at that spot governs, and the mud is counted only once.
@@ -18,6 +18,8 @@
 12. An allowance never changes a required volume, and raising one never removes a warning or lowers the total of unsurveyed cells.
 13. Required mud plus overdredge, over all areas and before rounding, is exactly the mud of the same design with every cut deepened by its allowance.
 14. At 80 by 24, none of a section's figures is cut off.
+15. At a least thickness of 0, all mud counts, and only the help and the box at `i` mention it.
+16. Raising the least thickness never adds required mud to any cut. It never changes a warning or an unsurveyed cell.
 
 ## Other rules
 - An area, in "volumes by area", is one cut. Mud in an overlap is credited to the cut that governs there.
@@ -32,6 +34,8 @@
 - Of cuts that are equally deep at a spot, the one that was drawn first gets the mud.
 - A cut's spread is the distance from its floor to the furthest dug cell that it governs.
 - A cell's overdredge goes to the cut whose limit is deepest there, the first drawn of equals, even if another cut gets the required mud.
+- Mud that's under the least thickness, from the bed down to the cut that governs, isn't required. Overdredge is tested from the bed down to the deepest limit, and takes in any mud above it that isn't required.
+- Mud that's too thin to dig isn't shaded as dug in a strip, on the map or in a section. Its warning still has its `!` on the map.
 - Each cut's Floor, Sides, Beneath and Elsewhere are rounded to whole cubic meters, and the totals add those.
 - Unsurveyed ground under a floor is reported at any depth, even if the floor is above datum and every sounding.
 - An unsurveyed cell is listed under the cut that governs there. So raising the land height can move one from a floor that dries to a side that now passes under it.
@@ -46,12 +50,13 @@
 - A name needs a character that shows by itself, so not just spaces, invisible characters or accents with no letter. A file with such a name is refused, even if an earlier version saved it.
 - No two cuts or quays share a name, whatever the letter case.
 - A new cut is offered the depth, slope and allowance of the last one, or else 10 m, 1:3 and 0.
-- In a form, or at `t`, typing nothing or just spaces keeps the value that's shown.
+- In a form, or at `t` or `i`, typing nothing or just spaces keeps the value that's shown.
 - `f` brings a cursor that's off the survey back to the middle, unless it's holding a point.
 - Undo goes back to the start of the session. The section's line, and a sketch that isn't finished, aren't saved.
 - If the design's file was changed by someone else, it isn't overwritten. The screen says "Not saved", and the design is printed at exit.
 - The sidebar says "out" for "spread" if a cut's numbers need the room, and lists fewer warnings if it's short of rows. In the report on the screen, a name that's too long for the table gets a line to itself.
 - When any cut has an allowance, the sidebar gives each cut's. The line under the map says "over" for "overdredge" if it needs the room.
+- The sidebar gives the least thickness when it's above 0. If it's short of rows, that takes the place of the line above the list.
 - `]` is refused if depth plus allowance would pass 12,000 m.
 - A save that fails is tried again until it succeeds, even if the design has changed since.
 - The exit code is 1 if a file or the terminal can't be used, 2 for a wrong command line, 130 after Ctrl-C and 141 if the report's pipe is closed. A warning doesn't change it.
