@@ -5,7 +5,7 @@ import ./form { Form }
 import ./project { Project }
 import ./report
 import ./sketch { Refusal, Shape, Sketch, Tool }
-import ./units { Coordinate, Depth, Height, Meters, Ratio, Slope }
+import ./units { Coordinate, Depth, Height, LeastThickness, Meters, Ratio, Slope }
 import ./viewport { MapSize, Viewport }
 
 pub type Command =
@@ -25,6 +25,7 @@ pub type Command =
   | deepen(Meters)
   | flatten(Ratio)
   | ask_land_height
+  | ask_least_thickness
   | delete
   | undo
   | redo
@@ -37,6 +38,7 @@ pub type Mode =
   | sketching(Sketch)
   | filling(Form)
   | typing_land_height(Text)
+  | typing_least_thickness(Text)
   | report
   | help
 
@@ -138,6 +140,7 @@ fn App.act(edit self, command: Command) {
     :deepen(by) => @adjust(by, 0)
     :flatten(by) => @adjust(0, by)
     :ask_land_height => @mode = :typing_land_height("")
+    :ask_least_thickness => @mode = :typing_least_thickness("")
     :delete => {
       @notice = "Deleted {@selected_item().name()}. Press u to undo."
       @project.change_to(@project.design.removing(@selected))
@@ -223,17 +226,28 @@ fn App.store(edit self, item: Item) {
   @back_to_map()
 }
 
-// As in a form, typing nothing keeps the value, and one that's refused stays to be corrected.
 pub fn App.submit_land_height(edit self) {
   :typing_land_height(typed) = @mode else return
+  @submit_setting(typed, (design, text) => Design { ..design, land_height: read_land_height(text) })
+}
+
+pub fn App.submit_least_thickness(edit self) {
+  :typing_least_thickness(typed) = @mode else return
+  @submit_setting(typed, (design, text) => {
+    Design { ..design, least_thickness: read_least_thickness(text) }
+  })
+}
+
+// As in a form, typing nothing keeps the value, and one that's refused stays to be corrected.
+fn App.submit_setting(edit self, typed: Str, apply: fn(Design, Str) -> Design fails Refusal) {
   text = unicode.trim(typed)
   if not text.is_empty() {
-    land_height = read_land_height(text) catch refusal {
+    design = apply(@project.design, text) catch refusal {
       @notice = refusal.message
       return
     }
 
-    @project.change_to(Design { ..@project.design, land_height })
+    @project.change_to(design)
   }
 
   @notice.clear()
@@ -246,6 +260,11 @@ fn read_land_height(text: Str) -> Height? {
   fail Refusal {
     message: "The height must be a number from 0 to 12000, with up to 3 decimals, or none.",
   }
+}
+
+fn read_least_thickness(text: Str) -> LeastThickness {
+  if Meters.read(text) is some(meters) and LeastThickness.of(meters) is some(least) { return least }
+  fail Refusal { message: "The thickness must be a number from 0 to 1, with up to 3 decimals." }
 }
 
 fn App.select_next(edit self, by: Int) {

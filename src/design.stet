@@ -2,7 +2,7 @@
 import json { Json }
 import unicode
 import ./geometry { Point, Region }
-import ./units { Allowance, Coordinate, Depth, Height, Slope, Width }
+import ./units { Allowance, Coordinate, Depth, Height, LeastThickness, Slope, Width }
 
 pub data Corner { east: Coordinate, north: Coordinate }
 
@@ -94,6 +94,8 @@ pub data Design {
   quays: List<Quay> = [],
   // How high the ground may be where nobody has sounded.
   land_height: Height? = none,
+  // Ground with less mud than this is treated as deep enough.
+  least_thickness: LeastThickness = 0,
 } where has_distinct_names(cuts, quays), "two cuts or quays have the same name"
 
 pub Design is Json { is_saved = true }
@@ -149,7 +151,7 @@ pub fn Design.find(self, name: Str) -> Size? {
 pub fn Design.adding(self, take item: Item) -> Design {
   spec position = if (old item) is :cut(_) { @cuts.size } else { @item_count() }
   claim result.items() == @items()[..position] + [old item] + @items()[position..]
-  claim result.land_height == @land_height
+  claim result.land_height == @land_height and result.least_thickness == @least_thickness
 
   match item {
     :cut(cut) => Design { ..self, cuts: @cuts + [cut] }
@@ -160,7 +162,7 @@ pub fn Design.adding(self, take item: Item) -> Design {
 // The item has to be of the same kind as the one that it replaces.
 pub fn Design.replacing(self, position: Size, take item: Item) -> Design {
   claim result.items() == @items().with_item_at(position, old item)
-  claim result.land_height == @land_height
+  claim result.land_height == @land_height and result.least_thickness == @least_thickness
 
   var changed = copy self
   match item {
@@ -173,7 +175,7 @@ pub fn Design.replacing(self, position: Size, take item: Item) -> Design {
 
 pub fn Design.removing(self, position: Size) -> Design {
   claim result.items() == @items().without(position)
-  claim result.land_height == @land_height
+  claim result.land_height == @land_height and result.least_thickness == @least_thickness
 
   var changed = copy self
   if position < @cuts.size {

@@ -108,7 +108,7 @@ test "any design reads back as it was saved" (seed: u64) {
   expect on_disk() == design
 }
 
-test "a file from an earlier version opens with no land height or allowance, and any visible name" {
+test "a file from an earlier version opens with no later setting, and any visible name" {
   line = `[{"east":0,"north":0},{"east":9,"north":0}]`
   floor = `{"kind":"channel","width":4,"center_line":` + line + `}`
   saved = `{"cuts":[{"name":"C\u200b","depth":8,"slope":1,"floor":`
@@ -121,5 +121,6 @@ test "a file from an earlier version opens with no land height or allowance, and
   expect on_disk() == Design {
     cuts: [channel("C\u{200b}", [(0, 0), (9, 0)], 4, 8, 1)],
     quays: [quay("C", [(0, 0), (9, 0)], 2)],
+    least_thickness: 0,
   }
 }

@@ -1,8 +1,8 @@
-// The boxes in which the user types a shape's numbers, the land's height or a place to go to.
+// The boxes in which the user types a shape's numbers, a setting of the design or a place to go to.
 import extra/term_ui as ui
 import ./form { Form }
 import ./status { alert }
-import ./units { Height, plain }
+import ./units { Height, LeastThickness, plain }
 
 pub type Answer = open | accepted | canceled
 
@@ -52,5 +52,12 @@ pub fn ask_land_height(edit typed: Text, current: Height?, problem: Str) -> Answ
       edit typed,
       placeholder: current.map(height => plain(height)) else "none",
     )
+  })
+}
+
+pub fn ask_least_thickness(edit typed: Text, current: LeastThickness, problem: Str) -> Answer {
+  ask("Least thickness", problem, () => {
+    ui.text("How thick must mud be to be worth digging? Type meters, from 0 to 1.")
+    ui.text_input("thickness", edit typed, placeholder: plain(current))
   })
 }

@@ -37,6 +37,7 @@ table plain_command(key: Key) -> Command? {
   :char('>')               => :flatten(0.5)
   :char('<')               => :flatten(-0.5)
   :char('t')               => :ask_land_height
+  :char('i')               => :ask_least_thickness
   :char('d') or :delete    => :delete
   :char('u')               => :undo
   :char('U')               => :redo
@@ -64,10 +65,10 @@ pub const help = """
   Tab, Shift-Tab   Select the next or the previous cut or quay
   e, Enter         Edit its name and numbers, such as a cut's overdredge
   m                Move, add or remove its points
-  [ ]              Make it 0.1 m shallower or deeper
-  < >              Make its sides steeper or flatter
+  [ ]  < >         Make it 0.1 m shallower or deeper, steeper or flatter
   d  u  U          Delete it, undo and redo
   t                Set the land height, for unsurveyed ground
+  i                Set the least thickness of mud that's worth digging
   r  q             Show the report, and quit
   """
 
@@ -80,7 +81,7 @@ pub fn hints(app: App) -> Str {
     :sketching(_) =>
       "Space add point  Bksp remove  Tab next point  g go to  Enter finish  Esc cancel"
     :filling(_) => "Type to replace a value  Tab next field  Enter accept  Esc cancel"
-    :typing_land_height(_) => "Enter accept  Esc cancel"
+    :typing_land_height(_) | :typing_least_thickness(_) => "Enter accept  Esc cancel"
     :report | :help => page_hints
   }
 }

@@ -93,6 +93,9 @@ test "a design that can't be read is refused, and left as it is" {
     (`"quays"`, `"land_height":-1,"quays"`, "land_height"),
     (`"quays"`, `"land_height":12001,"quays"`, "land_height"),
     (`"quays"`, `"land_height":3.0001,"quays"`, "land_height"),
+    (`"quays"`, `"least_thickness":-0.1,"quays"`, "least_thickness"),
+    (`"quays"`, `"least_thickness":1.001,"quays"`, "least_thickness"),
+    (`"quays"`, `"least_thickness":0.0001,"quays"`, "least_thickness"),
     ("]}]}", "", "can't read the design"),
   )
   damaged = saved_plan.replace(right, wrong)

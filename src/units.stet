@@ -12,6 +12,9 @@ pub type Height = Meters where 0 <= it <= 12_000
 // How far below its design depth a cut may be dug.
 pub type Allowance = Meters where 0 <= it <= 10
 
+// Mud that's thinner than this isn't worth digging.
+pub type LeastThickness = Meters where 0 <= it <= 1
+
 // No map grid on Earth has coordinates beyond this many meters.
 pub const max_coordinate = 100_000_000
 

@@ -21,7 +21,7 @@ pub fn show(edit app: App, look: Look) {
       if show_page("Report", () => show_report(app.project, columns)) { app.mode = :browsing }
     })
     :help => if show_page("Help", () => show_help(look)) { app.mode = :browsing }
-    :browsing | :sketching(_) | :filling(_) | :typing_land_height(_) =>
+    :browsing | :sketching(_) | :filling(_) | :typing_land_height(_) | :typing_least_thickness(_) =>
       ui.with_size((columns, rows) => show_desk(edit app, columns, rows, look))
   }
 }
@@ -99,6 +99,12 @@ fn take_keys(edit app: App, size: MapSize) {
       :accepted => app.submit_land_height()
       :canceled => app.cancel()
     }
+  } else if edit app.mode is :typing_least_thickness(typed) {
+    match dialogs.ask_least_thickness(edit typed, app.project.design.least_thickness, app.notice) {
+      :open => {}
+      :accepted => app.submit_least_thickness()
+      :canceled => app.cancel()
+    }
   } else {
     if app.mode is :browsing and ui.is_pressed(:char('q')) { ui.quit() }
     ui.intercept_keys(event => {
@@ -117,7 +123,7 @@ fn shape_strokes(app: App) -> List<Stroke> {
   match app.mode {
     :sketching(sketch) => [Stroke { points: design.points(sketch.path()), ink: :sketch }]
     :filling(form) => [Stroke { points: design.points(form.shape.path()), ink: :sketch }]
-    :browsing | :typing_land_height(_) | :report | :help => {
+    :browsing | :typing_land_height(_) | :typing_least_thickness(_) | :report | :help => {
       item = app.project.design.item(app.selected) else return []
       [Stroke { points: design.points(Shape.of(item).path()), ink: :selected }]
     }

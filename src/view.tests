@@ -343,6 +343,8 @@ const strokes_to_try: List<Text> = [
   "t12000\r",
   "tnone\r",
   "t",
+  "i1\r",
+  "i",
   "h",
   "K",
   "L",
@@ -658,4 +660,52 @@ test "nor are the figures of the longest and deepest section cut off" {
   screen = desk.press("g-{far} -{far}\rxg{far} {far}\r\r")
   expect screen.contains("282842712.5 m long, ") and screen.contains(" m² to dig,\n")
   expect screen.contains(" m² of overdredge, ") and screen.contains(" m unsurveyed in a cut\n")
+}
+
+test "the least thickness is kept as cuts come and go, and each step can be undone" {
+  var desk = Desk.on(fixtures.open_water(), berth_by_shore())
+  var earlier = List<Design>()
+  for typed in ["i0.5\r", "cL\r\r", "]", "d"] {
+    earlier.push(desk.app.project.design)
+    _ = desk.press(typed)
+    expect desk.app.project.design.least_thickness == 0.5
+  }
+
+  expect desk.app.project.design == Design { ..berth_by_shore(), least_thickness: 0.5 }
+  for design in reverse earlier {
+    _ = desk.press("u")
+    expect desk.app.project.design == design
+  }
+}
+
+test "typing nothing keeps the least thickness, and so does canceling" {
+  var desk = Desk.on(shore(), berth_by_shore())
+  (unset, set) = (desk.press(""), desk.press("i0.5\r"))
+  expect desk.press(each("i\r", "i  \r", "i0.9\x1b")) == set
+  expect desk.app.project.design.least_thickness == 0.5
+  expect desk.press(each("u", "i0\r")) == unset and desk.app.project.design == berth_by_shore()
+}
+
+test "any least thickness in range can be typed" (least_thickness: units.LeastThickness) {
+  design = Design { ..berth_by_shore(), land_height: 3 }
+  var desk = Desk.on(bed(200, 20, (_, _) => 5), design)
+  _ = desk.press("i{least_thickness}\r")
+  expect desk.app.project.design == Design { ..design, least_thickness }
+  expect desk.press("i").contains("│ {units.plain(least_thickness)} ")
+}
+
+test "a wrong least thickness is refused, and can be corrected" {
+  var desk = Desk.on(shore(), berth_by_shore())
+  typed = each("-0.1", "1.001", "0.0001", "none", "quay")
+  expect desk.press("i{typed}\r").count("The thickness must") == 1
+  expect desk.app.project.design == berth_by_shore() and not desk.session.has_quit()
+  expect not desk.press("\x151\r").contains("The thickness must")
+  expect desk.app.project.design.least_thickness == 1
+}
+
+test "the help has the least thickness's key, and no line of it is cut or wrapped" {
+  var desk = Desk.new()
+  page = desk.press("?")
+  expect page.contains("i                Set the least thickness")
+  for line in keys.help.lines() { expect page.contains(line) }
 }
