@@ -58,7 +58,7 @@ pub fn Estimate.of(survey: Survey, design: Design) -> Estimate {
   claim every at, quay in design.quays { identical(result.strips[at], quay.strip()) }
 
   // The figures are those of all the pits and all the strips, on this survey.
-  claim result.tallies == take_off(survey, result.pits)
+  claim result.tallies == take_off(survey, result.pits, design.least_thickness)
   claim identical(result.undercuts, find_undercuts(survey, result.pits, result.strips))
 
   // Where nobody has sounded, slopes are carried up to the highest ground that there may be.
@@ -96,7 +96,8 @@ pub fn Estimate.of(survey: Survey, design: Design) -> Estimate {
   }
 
   // The overdredge is that of all the limits. Those with an allowance face every strip.
-  claim result.overdredge == take_off_overdredge(survey, result.pits, result.limits)
+  claim result.overdredge
+    == take_off_overdredge(survey, result.pits, result.limits, design.least_thickness)
   claim identical(
     result.limit_undercuts,
     find_undercuts(survey, result.limits, result.strips)
@@ -106,7 +107,7 @@ pub fn Estimate.of(survey: Survey, design: Design) -> Estimate {
   top = highest_ground(survey, design.land_height)
   pits = design.cuts.map(cut => Pit.new(cut, top))
   strips = design.quays.map(quay => quay.strip())
-  tallies = take_off(survey, pits)
+  tallies = take_off(survey, pits, design.least_thickness)
   undercuts = find_undercuts(survey, pits, strips)
   needs_land_height =
     strips.map(strip => design.land_height is none and has_unsurveyed_ground(survey, strip))
@@ -117,7 +118,7 @@ pub fn Estimate.of(survey: Survey, design: Design) -> Estimate {
     []
   }
 
-  overdredge = take_off_overdredge(survey, pits, limits)
+  overdredge = take_off_overdredge(survey, pits, limits, design.least_thickness)
   limit_undercuts =
     find_undercuts(survey, limits, strips).filter(found => design.cuts[found.cut].overdredge > 0)
   Estimate {

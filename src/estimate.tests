@@ -44,8 +44,8 @@ test "the mud and the unsurveyed cells of any harbor are the model's" (seed: u64
   for center in harbor.centers() {
     wanted = harbor.design_depth(center)
     if harbor.bed_at(center) is some(ground) {
-      least_mud += max(wanted - rounding - ground, 0.0)
-      most_mud += max(wanted + rounding - ground, 0.0)
+      least_mud += harbor.worth_digging(wanted - rounding - ground)
+      most_mud += harbor.worth_digging(wanted + rounding - ground)
     } else {
       if wanted - rounding > top or harbor.from_floors(center) == 0.0 { least_blind += 1 }
       if wanted + rounding > top or harbor.from_floors(center) < rounding { most_blind += 1 }
@@ -242,4 +242,23 @@ test "raising an allowance or the land changes no volume, and removes no warning
       expect kept.is_unsurveyed or not found.is_unsurveyed
     }
   }
+}
+
+test "raising the least thickness adds no required mud, and changes no warning or unsurveyed cell" (
+  seed: u64,
+) {
+  var rng = random.new(seed)
+  harbor = model.random_harbor(edit rng)
+  (survey, design) = (harbor.survey(), harbor.design)
+  raised = Meters.units(rng.between(design.least_thickness.units, 1000))
+  low = Estimate.of(survey, design)
+  high = Estimate.of(survey, Design { ..design, least_thickness: each(raised, 1) })
+  for at, tally in high.tallies {
+    expect tally.floor_mud <= low.tallies[at].floor_mud
+    expect tally.slope_mud <= low.tallies[at].slope_mud
+    expect tally.unsurveyed_cells == low.tallies[at].unsurveyed_cells
+  }
+
+  expect all_unsurveyed_cells(high) == all_unsurveyed_cells(low)
+  expect high.undercuts == low.undercuts and high.limit_undercuts == low.limit_undercuts
 }

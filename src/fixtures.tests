@@ -1,7 +1,7 @@
 // Small surveys and designs for the tests.
 import ./design { Berth, Channel, Corner, Cut, Design, Quay }
 import ./survey { Grid, Survey }
-import ./units { Allowance, Depth, Meters, Slope, Width }
+import ./units { Allowance, Depth, LeastThickness, Meters, Slope, Width }
 
 pub fn corners(pairs: [(Int, Int)]) -> List<Corner> {
   pairs.map(((east, north)) => Corner { east: Meters(east), north: Meters(north) })
@@ -66,4 +66,14 @@ pub fn berth_with_allowance() -> Cut { allowing(berth("B", (50, 50), (150, 100),
 pub fn allowance_by_quay(north: Meters) -> Design {
   face = [Corner { east: 20, north }, Corner { east: 180, north }]
   Design { cuts: [berth_with_allowance()], quays: [Quay { name: "Q", face, strip_width: 10 }] }
+}
+
+// That berth alone, with this least thickness and allowance.
+pub fn berth_with_least(least_thickness: LeastThickness, overdredge: Allowance = 0) -> Design {
+  Design { cuts: [allowing(berth_with_allowance(), overdredge)], least_thickness }
+}
+
+// 200 m square, in cells of 2 m. The berth has 0.05 m of mud west of x = 100, and 0.5 m east of it.
+pub fn half_clear() -> Survey {
+  bed(200, 2, (x, _) => if x < 100 { 9.95 } else { 9.5 })
 }

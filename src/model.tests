@@ -193,6 +193,16 @@ pub fn Harbor.limit_depth(self, point: Point) -> F64 {
   @design.cuts.map(cut => depth_at(cut, point) + F64(cut.overdredge)).max() else -F64.infinity()
 }
 
+// What's dug of this many meters of mud: all of it, or nothing if it's under the least thickness.
+pub fn Harbor.worth_digging(self, mud: F64) -> F64 {
+  if mud >= F64(@design.least_thickness) { mud } else { 0.0 }
+}
+
+// Whether the program's rounding could put this much mud on either side of the least thickness.
+pub fn Harbor.is_borderline(self, mud: F64) -> Bool {
+  @design.least_thickness > 0 and mud.is_near(F64(@design.least_thickness), rounding)
+}
+
 // The distance to the nearest floor. A floor counts even where it's above all the known ground.
 pub fn Harbor.from_floors(self, point: Point) -> F64 {
   @design.cuts.map(cut => from_floor(cut.floor, point)).min() else F64.infinity()
@@ -305,6 +315,7 @@ pub fn random_harbor(edit rng: Rng) -> Harbor {
       }),
       quays: List.filled_by(rng.between(1, 4), at => random_quay(edit rng, "Quay {at}")),
       land_height: if rng.chance(0.5) { random_meters(edit rng, 0, 6) } else { none },
+      least_thickness: if rng.chance(0.5) { random_meters(edit rng, 0, 1) } else { 0 },
     },
   }
 }

@@ -3,8 +3,8 @@
 // As in volumes, each cell is judged at its center, and mud is in whole millimeters of thickness.
 import ./pit { Distance, Level, Pit, governing }
 import ./survey { Survey }
-import ./units { Depth }
-import ./volumes { is_blind, level_under, mud_above, mud_in }
+import ./units { Depth, LeastThickness }
+import ./volumes { is_blind, level_under, mud_in, mud_to_dig }
 
 // The cells where one limit is the deepest.
 pub data Overdredge {
@@ -17,32 +17,46 @@ pub data Overdredge {
   spread: Distance = 0,
 }
 
-// Returns the millimeters of mud that are above the limit, but not above the design's level.
-pub fn overdredge_between(level: Level?, limit: Level?, bed: Depth) -> Int {
+// Returns the millimeters of mud above the limit that aren't required, or 0 if all the mud above it
+// is too thin. So a skin that's too thin to be required goes with the overdredge under it.
+pub fn overdredge_between(level: Level?, limit: Level?, bed: Depth, least: LeastThickness) -> Int {
   // With the required mud, it's what the deeper of the two needs.
-  spec required = if level is some(design) { mud_above(design, bed) } else { 0 }
+  spec required = if level is some(design) { mud_to_dig(design, bed, least) } else { 0 }
   claim required + result
-    == max(required, if limit is some(deepest) { mud_above(deepest, bed) } else { 0 })
+    == max(required, if limit is some(deepest) { mud_to_dig(deepest, bed, least) } else { 0 })
 
-  left = if level is some(design) { max(bed, design.depth) } else { bed }
-  mud_above(limit else return 0, left)
+  all = mud_to_dig(limit else return 0, bed, least)
+  max(all - mud_to_dig(level else return all, bed, least), 0)
 }
 
-fn Overdredge.add_cell(edit self, level: Level?, limit: Level, sounding: Depth?) {
+fn Overdredge.add_cell(
+  edit self,
+  level: Level?,
+  limit: Level,
+  sounding: Depth?,
+  least: LeastThickness,
+) {
   bed = sounding else {
     if level is none { @unsurveyed_cells += 1 }
     return
   }
 
-  mud = overdredge_between(level, limit, bed)
+  mud = overdredge_between(level, limit, bed, least)
   if mud == 0 { return }
-  if level is some(design) and design.depth > bed { @beneath += mud } else { @elsewhere += mud }
+  is_beneath = level is some(design) and mud_to_dig(design, bed, least) > 0
+  if is_beneath { @beneath += mud } else { @elsewhere += mud }
   @spread = max(@spread, limit.distance)
 }
 
 // How much more the limits would take from this cell than the pits do.
-spec fn further_mud_in(survey: Survey, pits: [Pit], limits: [Pit], cell: Int) -> Int {
-  max(mud_in(survey, limits, cell) - mud_in(survey, pits, cell), 0)
+spec fn further_mud_in(
+  survey: Survey,
+  pits: [Pit],
+  limits: [Pit],
+  least: LeastThickness,
+  cell: Int,
+) -> Int {
+  max(mud_in(survey, limits, least, cell) - mud_in(survey, pits, least, cell), 0)
 }
 
 spec fn is_newly_blind(survey: Survey, pits: [Pit], limits: [Pit], cell: Int) -> Bool {
@@ -52,13 +66,20 @@ spec fn is_newly_blind(survey: Survey, pits: [Pit], limits: [Pit], cell: Int) ->
 // What one cell owes to one limit's overdredge.
 spec data Share { beneath: Int, elsewhere: Int, is_unsurveyed: Bool, spread: Int }
 
-spec fn share_of(survey: Survey, pits: [Pit], limits: [Pit], limit: Int, cell: Int) -> Share {
+spec fn share_of(
+  survey: Survey,
+  pits: [Pit],
+  limits: [Pit],
+  least: LeastThickness,
+  limit: Int,
+  cell: Int,
+) -> Share {
   nothing = Share { beneath: 0, elsewhere: 0, is_unsurveyed: false, spread: 0 }
   level = level_under(survey, limits, limit, cell) else return nothing
   if is_newly_blind(survey, pits, limits, cell) { return Share { ..nothing, is_unsurveyed: true } }
-  mud = further_mud_in(survey, pits, limits, cell)
+  mud = further_mud_in(survey, pits, limits, least, cell)
   if mud == 0 { return nothing }
-  if mud_in(survey, pits, cell) > 0 {
+  if mud_in(survey, pits, least, cell) > 0 {
     return Share { ..nothing, beneath: mud, spread: level.distance }
   }
 
@@ -71,19 +92,21 @@ spec fn Overdredge.is_share(
   survey: Survey,
   pits: [Pit],
   limits: [Pit],
+  least: LeastThickness,
   limit: Int,
   count: Int,
 ) -> Bool {
   cells = range_list(0, count)
-  @beneath == cells.sum(cell => share_of(survey, pits, limits, limit, cell).beneath)
-    and @elsewhere == cells.sum(cell => share_of(survey, pits, limits, limit, cell).elsewhere)
+  @beneath == cells.sum(cell => share_of(survey, pits, limits, least, limit, cell).beneath)
+    and @elsewhere
+      == cells.sum(cell => share_of(survey, pits, limits, least, limit, cell).elsewhere)
     and @unsurveyed_cells
-      == cells.count(cell => share_of(survey, pits, limits, limit, cell).is_unsurveyed)
+      == cells.count(cell => share_of(survey, pits, limits, least, limit, cell).is_unsurveyed)
     and (every cell in 0..count {
-      share_of(survey, pits, limits, limit, cell).spread <= @spread
+      share_of(survey, pits, limits, least, limit, cell).spread <= @spread
     })
     and (@spread == 0 or any cell in 0..count {
-      share_of(survey, pits, limits, limit, cell).spread == @spread
+      share_of(survey, pits, limits, least, limit, cell).spread == @spread
     })
 }
 
@@ -93,30 +116,36 @@ proof fn one_more_cell(
   survey: Survey,
   pits: [Pit],
   limits: [Pit],
+  least: LeastThickness,
   limit: Int,
   cell: Size,
 ) {
-  spec share = share_of(survey, pits, limits, limit, cell)
+  spec share = share_of(survey, pits, limits, least, limit, cell)
 
-  require before.is_share(survey, pits, limits, limit, cell)
+  require before.is_share(survey, pits, limits, least, limit, cell)
   require after.beneath == before.beneath + share.beneath
   require after.elsewhere == before.elsewhere + share.elsewhere
   require after.unsurveyed_cells
     == before.unsurveyed_cells + if share.is_unsurveyed { 1 } else { 0 }
   require after.spread == max(before.spread, share.spread)
 
-  claim after.is_share(survey, pits, limits, limit, cell + 1)
+  claim after.is_share(survey, pits, limits, least, limit, cell + 1)
 }
 
 // Returns the overdredge of each limit.
-pub fn take_off_overdredge(survey: Survey, pits: [Pit], limits: [Pit]) -> List<Overdredge> {
+pub fn take_off_overdredge(
+  survey: Survey,
+  pits: [Pit],
+  limits: [Pit],
+  least: LeastThickness,
+) -> List<Overdredge> {
   spec cells = range_list(0, survey.soundings.size)
   claim result.size == limits.size
 
   // No mud is counted both as required and as overdredge, or twice as overdredge, or left out.
   claim if not limits.is_empty() {
     result.sum(tally => tally.beneath + tally.elsewhere)
-      == cells.sum(cell => further_mud_in(survey, pits, limits, cell))
+      == cells.sum(cell => further_mud_in(survey, pits, limits, least, cell))
   }
 
   // Each unsurveyed cell that only limits reach is counted once.
@@ -127,17 +156,19 @@ pub fn take_off_overdredge(survey: Survey, pits: [Pit], limits: [Pit]) -> List<O
 
   // Each limit is credited with the cells where it's the deepest, in the right column.
   claim every limit, tally in result {
-    tally.is_share(survey, pits, limits, limit, survey.soundings.size)
+    tally.is_share(survey, pits, limits, least, limit, survey.soundings.size)
   }
 
   if limits.is_empty() { return [] }
   var tallies = List.filled(limits.size, Overdredge {})
   for cell, sounding in survey.soundings {
     invariant tallies.sum(tally => tally.beneath + tally.elsewhere)
-      == range_list(0, cell).sum(done => further_mud_in(survey, pits, limits, done))
+      == range_list(0, cell).sum(done => further_mud_in(survey, pits, limits, least, done))
     invariant tallies.sum(tally => tally.unsurveyed_cells)
       == range_list(0, cell).count(done => is_newly_blind(survey, pits, limits, done))
-    invariant every limit, tally in tallies { tally.is_share(survey, pits, limits, limit, cell) }
+    invariant every limit, tally in tallies {
+      tally.is_share(survey, pits, limits, least, limit, cell)
+    }
 
     center = survey.grid.center(cell)
     spec before = tallies
@@ -146,19 +177,19 @@ pub fn take_off_overdredge(survey: Survey, pits: [Pit], limits: [Pit]) -> List<O
 
       // The governing levels need as much of this cell as any do.
       prove if sounding is some(bed) {
-        mud_in(survey, limits, cell) == mud_above(ruling.level, bed)
-          and mud_in(survey, pits, cell)
-            == if level is some(design) { mud_above(design, bed) } else { 0 }
+        mud_in(survey, limits, least, cell) == mud_to_dig(ruling.level, bed, least)
+          and mud_in(survey, pits, least, cell)
+            == if level is some(design) { mud_to_dig(design, bed, least) } else { 0 }
       }
 
       prove is_newly_blind(survey, pits, limits, cell) == (sounding is none and level is none)
-      tallies[ruling.pit].add_cell(level, ruling.level, sounding)
+      tallies[ruling.pit].add_cell(level, ruling.level, sounding, least)
     }
 
     prove every limit, tally in tallies {
-      tally.is_share(survey, pits, limits, limit, cell + 1)
+      tally.is_share(survey, pits, limits, least, limit, cell + 1)
     } by {
-      one_more_cell(before[limit], tally, survey, pits, limits, limit, cell)
+      one_more_cell(before[limit], tally, survey, pits, limits, least, limit, cell)
     }
   }
 

@@ -40,15 +40,22 @@ fn modeled(harbor: Harbor, cut: Cut) -> Modeled {
     ground = harbor.bed_at(center) else continue
     (design, limit) = (harbor.design_depth(center), model.depth_at(model.limit_of(cut), center))
     rival = rivals.map(other => model.depth_at(other, center)).max() else -F64.infinity()
-    (mud, slack) = (limit - max(design, ground), 2.0 * rounding)
-    if mud < -slack or limit < rival - slack { continue }
+    (required, slack) = (harbor.worth_digging(design - ground), 2.0 * rounding)
+    if limit < rival - slack { continue }
+    if harbor.is_borderline(design - ground) or harbor.is_borderline(limit - ground) {
+      found.doubtful += max(limit - ground, 0.0) + slack
+      continue
+    }
+
+    mud = limit - ground - required
+    if mud < -slack or 0.0 < limit - ground < F64(harbor.design.least_thickness) { continue }
     found.doubtful += slack
     if mud < slack or limit < rival + slack or design.is_near(ground, slack) {
       found.doubtful += mud.abs()
       continue
     }
 
-    if design > ground { found.beneath += mud } else { found.elsewhere += mud }
+    if required > 0.0 { found.beneath += mud } else { found.elsewhere += mud }
     found.spread = max(found.spread, model.from_floor(cut.floor, center))
   }
 

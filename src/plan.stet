@@ -7,7 +7,7 @@ import ./picture { Ink, Look, Pixel }
 import ./pit { governing }
 import ./project { Project }
 import ./viewport { Window }
-import ./volumes { mud_above }
+import ./volumes { mud_to_dig }
 
 // A line that's drawn over the map.
 pub data Stroke { points: List<Point>, ink: Ink }
@@ -16,7 +16,7 @@ pub data Stroke { points: List<Point>, ink: Ink }
 const thick_mud = 8000.0
 
 fn ground_pixel(project: Project, point: Point) -> Pixel {
-  survey = project.survey.value
+  (survey, least) = (project.survey.value, project.design.least_thickness)
   ruling = governing(project.estimate.pits, point)
   limit = project.estimate.limit_at(point)
   is_protected = project.estimate.protects(point)
@@ -26,8 +26,8 @@ fn ground_pixel(project: Project, point: Point) -> Pixel {
     return Pixel { ink: if survey.grid.has(point) { :unsurveyed } else { :blank } }
   }
 
-  mud = if ruling is some(found) { mud_above(found.level, bed) } else { 0 }
-  has_overdredge = overdredge_between(ruling?.level, limit, bed) > 0
+  mud = if ruling is some(found) { mud_to_dig(found.level, bed, least) } else { 0 }
+  has_overdredge = overdredge_between(ruling?.level, limit, bed, least) > 0
   is_floor = ruling?.level.distance == 0
   if is_protected {
     return Pixel { ink: if mud > 0 or has_overdredge { :undercut } else { :strip } }

@@ -14,11 +14,14 @@ fn model_ink(harbor: Harbor, point: Point) -> Ink? {
     return if is_protected { :strip } else { :unsurveyed }
   }
 
+  if harbor.is_borderline(depth - ground) or harbor.is_borderline(limit - ground) { return none }
+  is_dug = harbor.worth_digging(limit - ground) > 0.0
   if is_protected {
-    return if limit > ground { :undercut } else { :strip }
+    return if is_dug { :undercut } else { :strip }
   }
 
-  if depth > ground { :side } else if limit > ground { :overdredge } else { :water }
+  if harbor.worth_digging(depth - ground) > 0.0 { return :side }
+  if is_dug { :overdredge } else { :water }
 }
 
 test "the map of any harbor shows its mud, overdredge, strips and what's unsurveyed" (seed: u64) {

@@ -1,8 +1,8 @@
 import random
 import ./design { Berth, Channel, Corner, Cut }
 import ./fixtures {
-  allowance_by_quay, allowing, bed, berth, berth_by_shore, berth_with_allowance, channel, level_bed,
-  open_water, quay, shore,
+  allowance_by_quay, allowing, bed, berth, berth_by_shore, berth_with_allowance, berth_with_least,
+  channel, half_clear, level_bed, open_water, quay, shore,
 }
 import ./geometry { Point }
 import ./model { Harbor }
@@ -495,4 +495,43 @@ test "the unsurveyed ground that only a limit reaches is listed as more" {
     "With overdredge, B: runs off the edge of the survey",
     "Unsurveyed ground is taken to be at most 6.5 m above datum.",
   ]
+}
+
+test "the thin edge of a side isn't required" {
+  expect figures_of(report_on(open_water(), berth_with_least(0.5)), "B")
+    == [10_000.0, 1664.0, 11_664.0, 6264.0, 4.2]
+  expect figures_of(report_on(open_water(), berth_with_least(0)), "B")[2] == 11_876.0
+}
+
+test "mud of exactly the least thickness counts in full" {
+  expect figures_of(report_on(open_water(9.9), berth_with_least(0.1)), "B")[2..4] == [500.0, 5000.0]
+  expect figures_of(report_on(open_water(9.9), berth_with_least(0.101)), "B") == [0.0; 5]
+}
+
+test "a thin skin over a thick allowance goes with it, under Elsewhere" {
+  text = report_on(half_clear(), berth_with_least(0.1, overdredge: 0.3))
+  expect figures_of(text, "B") == [1250.0, 50.0, 1300.0, 2800.0, 1.0]
+  expect overdredge_row(text, "B") == "0.3 840 878 3,018 1.4"
+}
+
+test "overdredge is tested from the bed down to the limit, and not by its own thickness" {
+  thin = report_on(open_water(10.25), berth_with_least(0.1, overdredge: 0.3))
+  expect overdredge_row(thin, "B") == "0.3 0 0 0 0.0"
+
+  thick = report_on(open_water(9.8), berth_with_least(0.1, overdredge: 0.05))
+  expect figures_of(thick, "B")[2] == 1000.0
+  expect overdredge_row(thick, "B") == "0.05 250 0 1,250 0.0"
+}
+
+test "the thickness is measured down to the cut that governs" {
+  design = berth_with_least(0.1).adding(:cut(berth("A", (50, 50), (150, 100), 10.06, 3)))
+  text = report_on(open_water(9.94), design)
+  expect figures_of(text, "A")[2] == 600.0 and figures_of(text, "B")[2] == 0.0
+}
+
+test "a cut or a limit that enters a strip is named, though its mud there is too thin to dig" {
+  north: Meters = each(115.5, 117)
+  text = report_on(open_water(), Design { ..allowance_by_quay(north), least_thickness: 1 })
+  expect text.contains("B undercuts Q: up to 0.167 m dug")
+  expect lines_under(text, "Protected strips") == warnings_with_quay_at(north)
 }

@@ -3,17 +3,29 @@ import ./geometry { Point }
 import ./overdredge { overdredge_between }
 import ./pit { Level, governing }
 import ./project { Project }
-import ./units { Depth }
-import ./volumes { mud_above }
+import ./units { Depth, LeastThickness }
+import ./volumes { mud_to_dig }
 
-pub data Station { bed: Depth?, level: Level?, limit: Level?, is_protected: Bool }
+pub data Station {
+  bed: Depth?,
+  level: Level?,
+  limit: Level?,
+  is_protected: Bool,
+  least_thickness: LeastThickness,
+}
 
 // In millimeters. Nothing is counted where the bed isn't known.
 pub fn Station.mud(self) -> Int {
-  if @bed is some(bed) and @level is some(level) { mud_above(level, bed) } else { 0 }
+  if @bed is some(bed) and @level is some(level) {
+    mud_to_dig(level, bed, @least_thickness)
+  } else {
+    0
+  }
 }
 
-pub fn Station.overdredge(self) -> Int { overdredge_between(@level, @limit, @bed else return 0) }
+pub fn Station.overdredge(self) -> Int {
+  overdredge_between(@level, @limit, @bed else return 0, @least_thickness)
+}
 
 // The deepest that anything may be dug here.
 pub fn Station.lowest(self) -> Level? { @limit else @level }
@@ -41,6 +53,7 @@ fn station_at(project: Project, point: Point) -> Station {
     level: governing(project.estimate.pits, point)?.level,
     limit: project.estimate.limit_at(point),
     is_protected: project.estimate.protects(point),
+    least_thickness: project.design.least_thickness,
   }
 }
 

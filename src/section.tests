@@ -87,8 +87,14 @@ test "any section of any harbor has the model's bed, design, limits and strips" 
     lowest = station.lowest().map(level => F64(level.depth)) else top
     expect max(lowest, top).is_near(max(harbor.limit_depth(point), top), model.rounding)
     if station.bed is some(ground) {
-      further = harbor.limit_depth(point) - max(harbor.design_depth(point), F64(ground))
-      expect (F64(station.overdredge()) / 1000.0).is_near(max(further, 0.0), 2.0 * model.rounding)
+      (to_design, to_limit) =
+        (harbor.design_depth(point) - F64(ground), harbor.limit_depth(point) - F64(ground))
+      if not (harbor.is_borderline(to_design) or harbor.is_borderline(to_limit)) {
+        required = harbor.worth_digging(to_design)
+        further = harbor.worth_digging(to_limit) - required
+        expect (F64(station.mud()) / 1000.0).is_near(required, model.rounding)
+        expect (F64(station.overdredge()) / 1000.0).is_near(further, 2.0 * model.rounding)
+      }
     }
 
     nearest = harbor.design.quays.map(wall => model.from_strip(wall, point)).min()

@@ -10,7 +10,7 @@ import ./pit { Level, governing }
 import ./project { Project }
 import ./sketch { Sketch }
 import ./units { Meters, depth_text, plain }
-import ./volumes { mud_above }
+import ./volumes { mud_to_dig }
 
 pub const alert = Style { color: :yellow, bold: true }
 
@@ -51,7 +51,8 @@ fn leg(sketch: Sketch) -> Text {
 // Returns the overdredge's thickness after this word, or nothing if there's none.
 fn overdredge_at(project: Project, point: Point, level: Level?, word: Str) -> Text {
   bed = project.survey.bed_at(point) else return ""
-  mud = overdredge_between(level, project.estimate.limit_at(point), bed)
+  limit = project.estimate.limit_at(point)
+  mud = overdredge_between(level, limit, bed, project.design.least_thickness)
   if mud > 0 { "{word} {depth_text(Meters.units(mud))}  " } else { "" }
 }
 
@@ -61,11 +62,12 @@ fn digging(project: Project, point: Point, word: Str) -> Text {
   further = overdredge_at(project, point, found?.level, word)
   ruling = found else return further
   wanted = "design {depth_text(ruling.level.depth)} ({project.design.cuts[ruling.pit].name})"
-  mud = mud_above(ruling.level, project.survey.bed_at(point) else return wanted)
+  bed = project.survey.bed_at(point) else return wanted
+  mud = mud_to_dig(ruling.level, bed, project.design.least_thickness)
   if mud > 0 {
     return "dig {depth_text(Meters.units(mud))}  {further}{wanted}"
   }
 
-  // A side that's above the bed is only open water.
+  // A side with nothing to dig is only open water.
   if ruling.level.distance == 0 { further + wanted } else { further }
 }

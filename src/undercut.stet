@@ -21,7 +21,8 @@ pub fn Intrusion.is_clear(self) -> Bool { @bite is none and not @is_unsurveyed }
 // `cut` and `quay` are positions in the design's lists.
 pub data Undercut { cut: Size, quay: Size, intrusion: Intrusion }
 
-// Each pit is judged alone, so one that lies inside a deeper pit is named too.
+// Each pit is judged alone, so one that lies inside a deeper pit is named too. So is one whose mud
+// is too thin to dig, as the least thickness plays no part here.
 pub fn find_undercuts(survey: Survey, pits: [Pit], strips: [Region]) -> List<Undercut> {
   // A pair is named for any digging at all, or any unsurveyed ground, and for nothing else.
   claim every cut in 0..pits.size {

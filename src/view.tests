@@ -709,3 +709,39 @@ test "the help has the least thickness's key, and no line of it is cut or wrappe
   expect page.contains("i                Set the least thickness")
   for line in keys.help.lines() { expect page.contains(line) }
 }
+
+test "a floor whose mud is too thin is deep enough, on the map and under the cursor" {
+  var desk = Desk.on(fixtures.open_water(9.9), fixtures.berth_with_least(0.1))
+  screen = desk.press("g100 75\r")
+  expect screen.contains("*{"#".repeat(19)}*")
+  expect screen.contains("bed 9.9  dig 0.1  design 10.0 (B)\n")
+
+  thin = desk.press("i0.101\r")
+  expect thin.contains("*{"_".repeat(19)}*") and not thin.contains("#")
+  expect thin.contains("bed 9.9  design 10.0 (B)\n")
+}
+
+test "the cursor and the map give a thin skin as part of the overdredge" {
+  var desk = Desk.on(fixtures.half_clear(), fixtures.berth_with_least(0.1, overdredge: 0.3))
+  screen = desk.press("g75 75\r")
+  expect screen.contains("bed 9.95  overdredge 0.35  design 10.0 (B)\n")
+  expect screen.contains("+++###")
+}
+
+test "a section leaves out the thin edges of the sides" {
+  var desk = Desk.on(fixtures.open_water(), fixtures.berth_with_least(0))
+  expect desk.press("g100 20\rxg100 180\r\r").contains("112.0 m² to dig\n")
+
+  // The mud now ends in an edge that's 1 m high, which falls somewhere in a step of 8 cm.
+  screen = desk.press("i1\r")
+  expect [108.8, 108.9, 109.0, 109.1, 109.2].any(area => {
+    screen.contains("long, {area.to_fixed(1)} m² to dig\n")
+  })
+}
+
+test "an undercut that's too thin to dig is still in the sidebar and marked on the map" {
+  design = Design { ..fixtures.allowance_by_quay(117), least_thickness: 1 }
+  var desk = Desk.on(fixtures.open_water(), design)
+  screen = desk.press("")
+  expect screen.contains("With overdredge, B undercuts Q") and screen.count("!") == 1
+}

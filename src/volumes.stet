@@ -4,7 +4,7 @@
 import ./geometry { Point }
 import ./pit { Distance, Level, Pit, governing }
 import ./survey { Survey }
-import ./units { Depth }
+import ./units { Depth, LeastThickness }
 
 // The cells that one pit governs.
 pub data Tally {
@@ -23,13 +23,19 @@ pub fn mud_above(level: Level, bed: Depth) -> Int {
   if level.depth > bed { level.depth.units - bed.units } else { 0 }
 }
 
-fn Tally.add_cell(edit self, level: Level, sounding: Depth?) {
+// The same, but mud that's thinner than `least` isn't worth digging.
+pub fn mud_to_dig(level: Level, bed: Depth, least: LeastThickness) -> Int {
+  mud = mud_above(level, bed)
+  if mud >= least.units { mud } else { 0 }
+}
+
+fn Tally.add_cell(edit self, level: Level, sounding: Depth?, least: LeastThickness) {
   bed = sounding else {
     @unsurveyed_cells += 1
     return
   }
 
-  mud = mud_above(level, bed)
+  mud = mud_to_dig(level, bed, least)
   if mud == 0 { return }
   if level.distance == 0 { @floor_mud += mud } else { @slope_mud += mud }
   @dug_cells += 1
@@ -53,10 +59,11 @@ spec fn most_needed(pits: [Pit], point: Point, bed: Depth) -> Int {
   max(others, level.depth.units - bed.units)
 }
 
-pub spec fn mud_in(survey: Survey, pits: [Pit], cell: Int) -> Int {
+pub spec fn mud_in(survey: Survey, pits: [Pit], least: LeastThickness, cell: Int) -> Int {
   if not (0 <= cell < survey.soundings.size) { return 0 }
   bed = survey.soundings[cell] else return 0
-  most_needed(pits, survey.grid.center(cell), bed)
+  mud = most_needed(pits, survey.grid.center(cell), bed)
+  if mud < least.units { 0 } else { mud }
 }
 
 pub spec fn is_blind(survey: Survey, pits: [Pit], cell: Int) -> Bool {
@@ -75,36 +82,45 @@ pub spec fn level_under(survey: Survey, pits: [Pit], pit: Int, cell: Int) -> Lev
 // What one cell owes to one pit's tally.
 spec data Share { floor_mud: Int, slope_mud: Int, is_dug: Bool, is_unsurveyed: Bool, spread: Int }
 
-spec fn share_of(survey: Survey, pits: [Pit], pit: Int, cell: Int) -> Share {
+spec fn share_of(survey: Survey, pits: [Pit], least: LeastThickness, pit: Int, cell: Int) -> Share {
   nothing = Share { floor_mud: 0, slope_mud: 0, is_dug: false, is_unsurveyed: false, spread: 0 }
   level = level_under(survey, pits, pit, cell) else return nothing
   bed = survey.soundings[cell] else return Share { ..nothing, is_unsurveyed: true }
   mud = level.depth.units - bed.units
-  if mud <= 0 { return nothing }
+  if mud <= 0 or mud < least.units { return nothing }
   if level.distance == 0 { return Share { ..nothing, is_dug: true, floor_mud: mud } }
   Share { ..nothing, is_dug: true, slope_mud: mud, spread: level.distance }
 }
 
 // Whether the tally holds just this pit's share of the first `count` cells.
-spec fn Tally.is_share(self, survey: Survey, pits: [Pit], pit: Int, count: Int) -> Bool {
+spec fn Tally.is_share(
+  self,
+  survey: Survey,
+  pits: [Pit],
+  least: LeastThickness,
+  pit: Int,
+  count: Int,
+) -> Bool {
   cells = range_list(0, count)
-  @floor_mud == cells.sum(cell => share_of(survey, pits, pit, cell).floor_mud)
-    and @slope_mud == cells.sum(cell => share_of(survey, pits, pit, cell).slope_mud)
-    and @dug_cells == cells.count(cell => share_of(survey, pits, pit, cell).is_dug)
-    and @unsurveyed_cells == cells.count(cell => share_of(survey, pits, pit, cell).is_unsurveyed)
-    and (every cell in 0..count { share_of(survey, pits, pit, cell).spread <= @spread })
+  @floor_mud == cells.sum(cell => share_of(survey, pits, least, pit, cell).floor_mud)
+    and @slope_mud == cells.sum(cell => share_of(survey, pits, least, pit, cell).slope_mud)
+    and @dug_cells == cells.count(cell => share_of(survey, pits, least, pit, cell).is_dug)
+    and @unsurveyed_cells
+      == cells.count(cell => share_of(survey, pits, least, pit, cell).is_unsurveyed)
+    and (every cell in 0..count { share_of(survey, pits, least, pit, cell).spread <= @spread })
     and (@spread == 0
-      or any cell in 0..count { share_of(survey, pits, pit, cell).spread == @spread })
+      or any cell in 0..count { share_of(survey, pits, least, pit, cell).spread == @spread })
 }
 
 // Returns a tally for each pit.
-pub fn take_off(survey: Survey, pits: [Pit]) -> List<Tally> {
+pub fn take_off(survey: Survey, pits: [Pit], least: LeastThickness) -> List<Tally> {
   spec cells = range_list(0, survey.soundings.size)
   claim result.size == pits.size
 
-  // Each surveyed cell's mud is counted once, as deep as the most demanding pit needs it.
+  // Each surveyed cell's mud is counted once, as deep as the most demanding pit needs it, unless
+  // that's too thin.
   claim result.sum(tally => tally.floor_mud + tally.slope_mud)
-    == cells.sum(cell => mud_in(survey, pits, cell))
+    == cells.sum(cell => mud_in(survey, pits, least, cell))
 
   // No pit is ever credited for ground that's deep enough.
   claim every tally in result { tally.floor_mud >= 0 and tally.slope_mud >= 0 }
@@ -114,19 +130,21 @@ pub fn take_off(survey: Survey, pits: [Pit]) -> List<Tally> {
     == cells.count(cell => is_blind(survey, pits, cell))
 
   // Each pit is credited with the cells that it governs, and spreads to the furthest that's dug.
-  claim every pit, tally in result { tally.is_share(survey, pits, pit, survey.soundings.size) }
+  claim every pit, tally in result {
+    tally.is_share(survey, pits, least, pit, survey.soundings.size)
+  }
 
   var tallies = List.filled(pits.size, Tally {})
   for cell, sounding in survey.soundings {
     invariant tallies.sum(tally => tally.floor_mud + tally.slope_mud)
-      == range_list(0, cell).sum(done => mud_in(survey, pits, done))
+      == range_list(0, cell).sum(done => mud_in(survey, pits, least, done))
     invariant tallies.sum(tally => tally.unsurveyed_cells)
       == range_list(0, cell).count(done => is_blind(survey, pits, done))
     invariant every tally in tallies { tally.floor_mud >= 0 and tally.slope_mud >= 0 }
-    invariant every pit, tally in tallies { tally.is_share(survey, pits, pit, cell) }
+    invariant every pit, tally in tallies { tally.is_share(survey, pits, least, pit, cell) }
 
     ruling = governing(pits, survey.grid.center(cell)) else continue
-    tallies[ruling.pit].add_cell(ruling.level, sounding)
+    tallies[ruling.pit].add_cell(ruling.level, sounding, least)
   }
 
   tallies

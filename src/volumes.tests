@@ -4,7 +4,7 @@ import ./fixtures { bed, berth, channel, level_bed }
 import ./units { Meters, Ratio }
 
 fn tallies(survey: Survey, cuts: [Cut]) -> List<Tally> {
-  take_off(survey, cuts.map(cut => Pit.new(cut, survey.top)))
+  take_off(survey, cuts.map(cut => Pit.new(cut, survey.top)), least: 0)
 }
 
 // In cubic meters, for cells of 1 m.
