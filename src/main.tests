@@ -205,12 +205,17 @@ test "a land height that's typed is saved, and --report uses it" {
   expect Stdout.out.contains("at most 30.125 m above datum")
 }
 
-test "an old file has no overdredge until an allowance is typed, which --report then uses" {
-  run_as_written()
+// A berth that's 10 m deep, in an earlier version's file, on a bed that's 8 m deep.
+fn write_old_berth() {
   header = "ncols 100\nnrows 100\nxllcorner 0\nyllcorner 0\ncellsize 2\n"
   Fs.files["harbor.asc"] = copy (header + "8 ".repeat(10_000)).bytes
   old_plan = saved_plan.replace(":80", ":50").replace(":120", ":100").replace(":9,", ":10,")
   Fs.files["plan.json"] = copy old_plan.bytes
+}
+
+test "an old file has no overdredge until an allowance is typed, which --report then uses" {
+  run_as_written()
+  write_old_berth()
   Env.arguments.push("--report")
   expect main() == 0 and Stdout.out.contains("11,876") and not Stdout.out.contains("Overdredge")
 
@@ -220,4 +225,19 @@ test "an old file has no overdredge until an allowance is typed, which --report 
 
   Env.arguments.push("--report")
   expect main() == 0 and Stdout.out.contains("0.5    3,464        107   15,447     7.1")
+}
+
+test "an old file has no least thickness until one is typed, which --report then uses" {
+  run_as_written()
+  write_old_berth()
+  Env.arguments.push("--report")
+  expect main() == 0 and Stdout.out.contains("11,876") and not Stdout.out.contains("thick")
+
+  _ = Env.arguments.pop()
+  Stdin.after(1s, "i0.5\rq")
+  expect main() == 0 and Fs.files["plan.json"].contains(`"least_thickness": 0.5`)
+
+  Env.arguments.push("--report")
+  expect main() == 0
+  expect Stdout.out.contains("10,000  1,664  11,664  6,264     4.2\nMud under 0.5 m thick isn't")
 }

@@ -196,6 +196,10 @@ fn section(title: Str, lines: [Text], if_empty: Str) -> Text {
 // `columns` is the width that the tables have to fit, if they have to.
 pub fn full(survey: Survey, design: Design, estimate: Estimate, columns: Int? = none) -> Text {
   var text = lay_out(volume_rows(survey, design, estimate), columns)
+  if design.least_thickness > 0 {
+    text += "Mud under {plain(design.least_thickness)} m thick isn't required.\n"
+  }
+
   if design.has_allowance() {
     text += "\nOverdredge\n{lay_out(overdredge_rows(survey, design, estimate), columns)}"
   }

@@ -535,3 +535,12 @@ test "a cut or a limit that enters a strip is named, though its mud there is too
   expect text.contains("B undercuts Q: up to 0.167 m dug")
   expect lines_under(text, "Protected strips") == warnings_with_quay_at(north)
 }
+
+test "the line after the first table gives the least thickness, if there is one" {
+  (least, figure): (units.LeastThickness, Str) = each((0.5, "0.5"), (0.001, "0.001"), (1, "1"))
+  allowance: units.Allowance = each(0, 0.3)
+  lines = report_on(open_water(), berth_with_least(least, allowance)).lines()
+  expect lines[3].starts_with("All areas")
+  expect lines[4] == "Mud under {figure} m thick isn't required." and lines[5] == ""
+  expect not report_on(open_water(), berth_with_least(0, allowance)).contains("thick")
+}

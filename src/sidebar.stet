@@ -27,14 +27,17 @@ pub fn show(project: Project, selected: Size, rows: Size) -> Size {
   ui.column(width: :fixed(width), padding: (1, 0), () => {
     summary = summary_rows(project)
     for (left, right, style) in summary { pair(left, right, style) }
-    ui.separator()
+    var room = rows - summary.size - kept_rows(project)
+
+    // The least thickness takes the separator's row, to leave one for the headlines.
+    if project.design.least_thickness > 0 and room < 1 { room += 1 } else { ui.separator() }
     count = project.design.item_count()
     if count == 0 {
       ui.text("Nothing is drawn yet. Press c for a channel, b for a berth or p to protect a quay.")
     }
 
     chosen = ui.list("items", count, selected, takes_focus: false, at => show_item(project, at))
-    show_warnings(project, room: max(rows - summary.size - kept_rows(project), 0))
+    show_warnings(project, room: max(room, 0))
   })
 
   chosen
@@ -60,6 +63,8 @@ fn summary_rows(project: Project) -> List<(Text, Text, Style)> {
     )
   }
 
+  least = project.design.least_thickness
+  if least > 0 { rows.push(("Least thickness", "{plain(least)} m", Style {})) }
   rows.push(
     ("Unsurveyed", cells.with_noun("cell", "cells"), if cells > 0 { unknown } else { Style {} })
   )

@@ -160,6 +160,7 @@ test "at 80 by 24 with a section, any harbor shows the selected cut's numbers" (
     expect not screen.lower_ascii().contains("over") and not screen.contains("allowance")
   }
 
+  expect screen.contains("Least thickness") == (harbor.design.least_thickness > 0)
   warnings = pairs_warned_of(project)
   expect screen.contains(" {warnings} warning") == (warnings > 0)
 }
@@ -611,7 +612,9 @@ test "all the notices at once don't hide the allowance, or that a limit undercut
     .adding(:cut(allowing(berth("Edge", (0, 20), (9, 29), 6, 1), 0.25)))
     .adding(:quay(quay("Ashore", [(9, 190), (99, 190)], 1)))
   var desk = Desk.on(shore(), design)
-  screen = desk.press("xK\r\t")
+  least = each("0", "0.101")
+  screen = desk.press("i{least}\rxK\r\t")
+  expect screen.contains("Least thickness        0.101 m") == (least != "0")
   for notice in ["Overdredge", "Off the survey's edge", "press t", "Rough figures"] {
     expect screen.contains(notice)
   }
@@ -744,4 +747,13 @@ test "an undercut that's too thin to dig is still in the sidebar and marked on t
   var desk = Desk.on(fixtures.open_water(), design)
   screen = desk.press("")
   expect screen.contains("With overdredge, B undercuts Q") and screen.count("!") == 1
+}
+
+test "the sidebar and the report's page give the least thickness, unless it's 0" {
+  var desk = Desk.on(fixtures.open_water(), fixtures.berth_with_least(0))
+  expect not desk.press("").contains("thick")
+  screen = desk.press("i0.5\r").words().list().join(" ")
+  expect screen.contains("Mud to dig 11,664 m³") and screen.contains("Least thickness 0.5 m")
+  expect screen.contains("spread 4.2 m")
+  expect desk.press("r").contains("Mud under 0.5 m thick isn't required.")
 }
