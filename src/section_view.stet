@@ -92,9 +92,10 @@ fn ink_at(station: Station, top: F64, row: Int, height: F64, look: Look) -> Ink 
     return if not is_required { :overdredge } else if is_floor { :floor } else { :side }
   }
 
+  // Where a floor's mud is too thin to dig, the mark lies on the bed.
   if is_floor
       and design is some(depth)
-      and middle < depth <= middle + height
+      and middle < min(depth, bed) <= middle + height
       and station.mud() == 0 {
     return :deep_enough
   }

@@ -106,3 +106,12 @@ test "a limit is marked as a cut is, in a strip and in unsurveyed land" {
   ashore = Project.new(shore(), Design { cuts: [fixtures.berth_with_allowance()], land_height: 3 })
   expect drawing(ashore, line, 320).lines()[0].count("?") == 21
 }
+
+type Skin = Int where 0 <= it <= 999
+
+test "a floor whose mud is too thin to dig is marked as deep enough" (mud: Skin) {
+  survey = fixtures.bed(200, 20, (_, _) => 10 - Meters.units(mud))
+  project = Project.new(survey, fixtures.berth_with_least(1))
+  shown = drawing(project, points(corners([(90, 75), (110, 75)])), 1)
+  expect shown.count("_") == 1 and not shown.contains("#")
+}
