@@ -130,6 +130,10 @@ proof fn one_more_cell(
   require after.spread == max(before.spread, share.spread)
 
   claim after.is_share(survey, pits, limits, least, limit, cell + 1)
+
+  prove range_list(0, cell + 1) == range_list(0, cell) + [cell]
+  prove after.unsurveyed_cells == range_list(0, cell + 1)
+    .count(done => share_of(survey, pits, limits, least, limit, done).is_unsurveyed)
 }
 
 // Returns the overdredge of each limit.

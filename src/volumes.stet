@@ -25,6 +25,11 @@ pub fn mud_above(level: Level, bed: Depth) -> Int {
 
 // The same, but mud that's thinner than `least` isn't worth digging.
 pub fn mud_to_dig(level: Level, bed: Depth, least: LeastThickness) -> Int {
+  // Mud counts in full or not at all, and it counts at exactly the least thickness.
+  claim result
+    == if level.depth.units - bed.units < least.units { 0 } else { mud_above(level, bed) }
+  claim if least == 0 { result == mud_above(level, bed) }
+
   mud = mud_above(level, bed)
   if mud >= least.units { mud } else { 0 }
 }
@@ -148,4 +153,47 @@ pub fn take_off(survey: Survey, pits: [Pit], least: LeastThickness) -> List<Tall
   }
 
   tallies
+}
+
+// Raising the least thickness never adds required mud to any pit, or takes away an unsurveyed cell.
+pub proof fn raising_the_least_adds_no_mud(
+  survey: Survey,
+  pits: [Pit],
+  low: LeastThickness,
+  high: LeastThickness,
+  pit: Size,
+) {
+  require low <= high and pit < pits.size
+
+  claim if take_off(survey, pits, low) returns before {
+    if take_off(survey, pits, high) returns after {
+      after[pit].floor_mud <= before[pit].floor_mud
+        and after[pit].slope_mud <= before[pit].slope_mud
+        and after[pit].unsurveyed_cells == before[pit].unsurveyed_cells
+    }
+  }
+
+  shares_only_shrink(survey, pits, low, high, pit, survey.soundings.size)
+}
+
+proof fn shares_only_shrink(
+  survey: Survey,
+  pits: [Pit],
+  low: LeastThickness,
+  high: LeastThickness,
+  pit: Int,
+  count: Size,
+) {
+  require low <= high
+
+  spec cells = range_list(0, count)
+
+  claim cells.sum(cell => share_of(survey, pits, high, pit, cell).floor_mud)
+    <= cells.sum(cell => share_of(survey, pits, low, pit, cell).floor_mud)
+  claim cells.sum(cell => share_of(survey, pits, high, pit, cell).slope_mud)
+    <= cells.sum(cell => share_of(survey, pits, low, pit, cell).slope_mud)
+  claim cells.count(cell => share_of(survey, pits, high, pit, cell).is_unsurveyed)
+    == cells.count(cell => share_of(survey, pits, low, pit, cell).is_unsurveyed)
+
+  if count > 0 { shares_only_shrink(survey, pits, low, high, pit, count - 1) }
 }
