@@ -37,9 +37,9 @@ for name in ["Channel", "Again"]:
 quays = [{"name": "Quay", "face": points((0, 995), (1000, 995)), "strip_width": 20}]
 
 
-def report_on(cuts):
+def report_on(cuts, **settings):
     with open("large.json", "w") as design:
-        json.dump({"cuts": cuts, "quays": quays}, design)
+        json.dump({"cuts": cuts, "quays": quays, **settings}, design)
 
     start = time.monotonic()
     command = [os.environ["PROGRAM"], "large.asc", "large.json", "--report"]
@@ -65,3 +65,19 @@ expected = 30 * solid(100, 40, 4.5, 13.5) + solid(900, 100, 4.5, 13.5)
 assert abs(int(totals[4].replace(",", "")) - expected) < expected * 0.0001, (expected, deeper)
 for name in named:
     assert f"With overdredge, {name} undercuts Quay" in deeper, deeper
+
+
+def thick_part(length, width, height):
+    """Where there's a meter of mud or more, it's a slab of a meter and a solid of the rest."""
+    spread = 3 * (height - 1)
+    slab = length * width + 2 * (length + width) * spread + math.pi * spread**2
+    return slab + solid(length, width, height - 1, spread)
+
+
+# A least thickness of a meter trims the edges of the cuts and their limits, but no warning.
+trimmed = report_on(cuts, least_thickness=1)
+tables = [row.split() for row in trimmed.splitlines() if row.startswith("All areas")]
+for totals, height in zip(tables, [4, 4.5], strict=True):
+    expected = 30 * thick_part(100, 40, height) + thick_part(900, 100, height)
+    assert abs(int(totals[4].replace(",", "")) - expected) < expected * 0.0001, (expected, trimmed)
+assert trimmed.split("Protected strips")[1] == deeper.split("Protected strips")[1], trimmed
