@@ -19,7 +19,7 @@
 13. Required mud plus overdredge, over all areas and before rounding, is exactly the mud of the same design with every cut deepened by its allowance.
 14. At 80 by 24, none of a section's figures is cut off.
 15. At a least thickness of 0, all mud counts, and only the help and the box at `i` mention it.
-16. Raising the least thickness never adds required mud to any cut. It never changes a warning or an unsurveyed cell.
+16. Raising the least thickness never adds required mud to any cut.
 
 ## Other rules
 - An area, in "volumes by area", is one cut. Mud in an overlap is credited to the cut that governs there.
@@ -34,8 +34,7 @@
 - Of cuts that are equally deep at a spot, the one that was drawn first gets the mud.
 - A cut's spread is the distance from its floor to the furthest dug cell that it governs.
 - A cell's overdredge goes to the cut whose limit is deepest there, the first drawn of equals, even if another cut gets the required mud.
-- Mud that's under the least thickness, from the bed down to the cut that governs, isn't required. Overdredge is tested from the bed down to the deepest limit, and takes in any mud above it that isn't required.
-- Mud that's too thin to dig isn't shaded as dug in a strip, on the map or in a section. Its warning still has its `!` on the map.
+- Mud that's too thin to dig isn't shaded as dug in a strip, on the map or in a section. Only its warning's place is marked, on the map. In a section, a floor with such mud has its "deep enough" mark on the bed.
 - Each cut's Floor, Sides, Beneath and Elsewhere are rounded to whole cubic meters, and the totals add those.
 - Unsurveyed ground under a floor is reported at any depth, even if the floor is above datum and every sounding.
 - An unsurveyed cell is listed under the cut that governs there. So raising the land height can move one from a floor that dries to a side that now passes under it.

@@ -25,6 +25,7 @@ It's best in a terminal of 80 by 24 or more, with 256 colors. With fewer colors,
 | `e` `m` `d` | Edit its name and numbers (a cut's last is its overdredge), move its points, delete it |
 | `[` `]` `<` `>` | Make it shallower, deeper, steeper or flatter |
 | `t` | Set the land height, or clear it with `none` |
+| `i` | Set the least thickness of mud that's worth digging |
 | `u` `U` | Undo, redo |
 | `r` `?` `q` | Report, help with the map's legend, quit |
 
@@ -45,7 +46,7 @@ No dredger digs exactly to a level, so each cut has an **allowance**, from 0 to 
 | Term | What it means |
 |-|-|
 | Limit | The same cut made deeper by its allowance, with the same floor and slope |
-| Required mud | The mud down to the cuts themselves. It's the report's first table and "Mud to dig", which no allowance changes |
+| Required mud | The mud down to the cuts themselves, where it isn't too thin to dig. It's the report's first table and "Mud to dig", which no allowance changes |
 | Overdredge | The further mud down to the deepest limit in each surveyed cell. It goes to that limit's cut, the first drawn of equals, even where another cut gets the required mud |
 | Beneath | Overdredge in a cell that has required mud from any cut. Many contracts only pay for this |
 | Elsewhere | The rest of the overdredge |
@@ -58,6 +59,16 @@ A quay feels all digging, paid or not. So lines that begin "With overdredge," na
 
 With any allowance, working out the figures takes about three times as long.
 
+## Mud that's too thin to dig
+
+Soundings wobble by a few centimeters, and nobody sends a dredger for that. Press `i` to give the design a **least thickness**, from 0 to 1 m, to the millimeter. It's saved as `least_thickness`. A new design, or a file without one, has 0, and then all mud counts.
+
+- Ground with less mud than that, from the bed down to the cut that governs there, is treated as already deep enough, in the report and on the screen. Mud of exactly that thickness, or more, counts in full. The thin outer edge of a side is left out too, so Dug and Spread shrink.
+- Overdredge is tested in the same way, from the bed down to the deepest limit. If that's too thin, there's none. Otherwise, all of it that isn't required mud is overdredge. So a thin skin over a thick allowance goes with it, under Elsewhere.
+- **It never hides a warning.** A cut or a limit that enters a protected strip is named, and marked `!` on the map, however thin its mud is there. Unsurveyed cells are counted as before.
+
+When it's above 0, the sidebar gives it, and so does the line after the report's first table.
+
 ## How sure it is
 
 **Proved,** for every calculation that finishes:
@@ -69,21 +80,22 @@ With any allowance, working out the figures takes about three times as long.
 | A floor counts at any depth, even above all the soundings. A side is carried up to the highest of datum, the highest sounding and the land height. So it never stops below any surveyed ground or that height, and that rule gives no level beyond the distance that's searched. | That the search finds a floor within that distance is part of measuring. |
 | At a given distance from a floor, carrying a side higher keeps any level that it had, and adds none below where it used to stop. | That the land height then changes no volume, and that raising it removes no warning or unsurveyed cell, is only tested. |
 | The cut that governs at a spot is as deep there as any other, and of equals it's the first. | |
-| The total mud is the sum over the surveyed cells of the most that any one cut needs there. So an overlap counts once, and ground that's deep enough counts as nothing. | Placing the cells' centers, and turning the mud into cubic meters, are only tested. |
+| The total mud is the sum over the surveyed cells of the most that any one cut needs there, in full if that's the least thickness or more, and otherwise not at all. So an overlap counts once, and ground that's deep enough counts as nothing. | Placing the cells' centers, and turning the mud into cubic meters, are only tested. |
 | Each cut gets the floor mud, side mud, dug cells and unsurveyed cells of just the cells that it governs. Its spread is to the furthest of those that's dug. | The same. |
+| With the same cuts on the same survey, raising the least thickness adds no floor mud or side mud to any cut, and leaves its unsurveyed cells as they were. | Turning the mud into cubic meters is only tested. So is leaving thin mud out of the map, the line under it and a section. |
 | Each unsurveyed cell whose center a cut reaches is counted once, and adds no mud. | Noticing that a cut runs off the grid is only tested. |
-| Every cut is checked against every strip. Just the pairs where the check finds digging or unsurveyed ground are in the estimate, each with what the check found. | The check itself is only tested. |
+| Every cut is checked against every strip, and the least thickness plays no part in that. Just the pairs where the check finds digging or unsurveyed ground are in the estimate, each with what the check found. | The check itself is only tested. |
 | If any cut has an allowance, each has a limit with its floor and slope, deeper by its allowance and carried as high. At a given distance from the floor, deepening keeps any level and lowers it by just as much. | Measuring that distance is only tested. So is that raising an allowance removes no warning or unsurveyed cell. |
-| The total overdredge is the sum over the surveyed cells of how much more the limits need there than the cuts do, if they need more. The required mud is worked out from the cuts alone. | That the two add up to exactly the mud of the deepened cuts also rests on measuring, so it's only tested. So is turning them into the table's figures. |
+| The total overdredge is the sum over the surveyed cells of how much more the limits need there than the cuts do, if they need more. Either need counts as nothing if it's under the least thickness. The required mud is worked out from the cuts alone. | That the two add up to exactly the mud of the deepened cuts also rests on measuring, so it's only tested. So is turning them into the table's figures. |
 | Each cut gets the overdredge of just the cells where its limit governs: Beneath if any cut has required mud there, and otherwise Elsewhere. An unsurveyed cell whose center only limits reach is counted once, under the one that governs. | Placing the cells' centers, and the second table's Spread, are only tested. |
 | The limit of every cut that has an allowance is checked against every strip, just as a cut is. | The check itself, and noticing that a limit runs off the grid, are only tested. |
 | Every cut is checked for being too narrow, and while no land height is set, every strip is checked for unsurveyed ground. | Those two checks are only tested. |
 | After any change, undo or redo, the estimate is that of the current design, on the same survey. | Showing it, on the screen and in the report, is only tested. |
-| Adding, replacing or deleting an item leaves the others, and the land height, as they were. Undo and redo move one step and forget nothing, and a change only drops what was undone. | Which item a key acts on is only tested. |
+| Adding, replacing or deleting an item leaves the others, the land height and the least thickness as they were. Undo and redo move one step and forget nothing, and a change only drops what was undone. | Which item a key acts on is only tested. |
 | The program only writes a file by saving a design, and never with `--report` or before the design's file has been opened. When the screen closes, the design is saved, or else printed. | Refusing to open a file that can't be read, what's written, and leaving someone else's save alone are only tested. A crash or a kill can lose what hasn't been saved yet, which is normally the last quarter of a second. A design that's printed to a terminal that has closed is lost. |
 
 **Only tested:**
-- Distances, total mud, overdredge, unsurveyed cells, undercuts, unsurveyed strips, narrow cuts, running off the grid, cross sections and the map are compared with a plain model, src/model.tests, which shares no calculation with the program. Its random harbors have up to six cuts and four quays, lines of up to six legs, land, land heights, allowances, gaps and grids that aren't square.
+- Distances, total mud, overdredge, unsurveyed cells, undercuts, unsurveyed strips, narrow cuts, running off the grid, cross sections and the map are compared with a plain model, src/model.tests, which shares no calculation with the program. Its random harbors have up to six cuts and four quays, lines of up to six legs, land, land heights, allowances, least thicknesses, gaps and grids that aren't square.
 - A warning's depth is tested from both sides: no spot in the strip is dug deeper, and some spot is dug about that deep. The search of a strip is also compared with looking at every cell, and volumes with exact solids.
 - Giving the land's height names every cut that sounding the land would. Sections of up to 20,000 km are compared with a slot of known size.
 - Reading grids, the report, the forms, the keys and the rest of the screen have examples and generated tests. A script runs four million cells through the built program.
