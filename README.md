@@ -71,37 +71,56 @@ When it's above 0, the sidebar gives it, and so does the line after the report's
 
 ## How sure it is
 
-**Proved,** for every calculation that finishes:
+The proofs cover the rules for adding up mud, in every calculation that finishes. They don't cover the geometry that those rules start from, or the figures as you see them. **So all through the list below, these are only tested:**
+- turning a drawn line into a floor or a strip, placing the cells' centers, and measuring distances
+- turning the cells and their mud into square and cubic meters
+- the report and the screen, including the map, the line under it and sections
 
-| What's proved | Where the proof stops |
-|-|-|
-| The estimate is made from every cut, with its own floor, depth and slope, and from every quay. | Turning a drawn line or outline into a floor or a strip is only tested. |
-| At a given distance from its floor, a cut's depth is the floor's depth less that distance divided by the slope, to the millimeter. It's never deeper than the floor, or than it is nearer in. | Measuring that distance is only tested. |
-| A floor counts at any depth, even above all the soundings. A side is carried up to the highest of datum, the highest sounding and the land height. So it never stops below any surveyed ground or that height, and that rule gives no level beyond the distance that's searched. | That the search finds a floor within that distance is part of measuring. |
-| At a given distance from a floor, carrying a side higher keeps any level that it had, and adds none below where it used to stop. | That the land height then changes no volume, and that raising it removes no warning or unsurveyed cell, is only tested. |
-| The cut that governs at a spot is as deep there as any other, and of equals it's the first. | |
-| The total mud is the sum over the surveyed cells of the most that any one cut needs there, in full if that's the least thickness or more, and otherwise not at all. So an overlap counts once, and ground that's deep enough counts as nothing. | Placing the cells' centers, and turning the mud into cubic meters, are only tested. |
-| Each cut gets the floor mud, side mud, dug cells and unsurveyed cells of just the cells that it governs. Its spread is to the furthest of those that's dug. | The same. |
-| With the same cuts on the same survey, raising the least thickness adds no floor mud or side mud to any cut, and leaves its unsurveyed cells as they were. | Turning the mud into cubic meters is only tested. So is leaving thin mud out of the map, the line under it and a section. |
-| Each unsurveyed cell whose center a cut reaches is counted once, and adds no mud. | Noticing that a cut runs off the grid is only tested. |
-| Every cut is checked against every strip, and the least thickness plays no part in that. Just the pairs where the check finds digging or unsurveyed ground are in the estimate, each with what the check found. | The check itself is only tested. |
-| If any cut has an allowance, each has a limit with its floor and slope, deeper by its allowance and carried as high. At a given distance from the floor, deepening keeps any level and lowers it by just as much. | Measuring that distance is only tested. So is that raising an allowance removes no warning or unsurveyed cell. |
-| The total overdredge is the sum over the surveyed cells of how much more the limits need there than the cuts do, if they need more. Either need counts as nothing if it's under the least thickness. The required mud is worked out from the cuts alone. | That the two add up to exactly the mud of the deepened cuts also rests on measuring, so it's only tested. So is turning them into the table's figures. |
-| Each cut gets the overdredge of just the cells where its limit governs: Beneath if any cut has required mud there, and otherwise Elsewhere. An unsurveyed cell whose center only limits reach is counted once, under the one that governs. | Placing the cells' centers, and the second table's Spread, are only tested. |
-| The limit of every cut that has an allowance is checked against every strip, just as a cut is. | The check itself, and noticing that a limit runs off the grid, are only tested. |
-| Every cut is checked for being too narrow, and while no land height is set, every strip is checked for unsurveyed ground. | Those two checks are only tested. |
-| After any change, undo or redo, the estimate is that of the current design, on the same survey. | Showing it, on the screen and in the report, is only tested. |
-| Adding, replacing or deleting an item leaves the others, the land height and the least thickness as they were. Undo and redo move one step and forget nothing, and a change only drops what was undone. | Which item a key acts on is only tested. |
-| The program only writes a file by saving a design, and never with `--report` or before the design's file has been opened. When the screen closes, the design is saved, or else printed. | Refusing to open a file that can't be read, what's written, and leaving someone else's save alone are only tested. A crash or a kill can lose what hasn't been saved yet, which is normally the last quarter of a second. A design that's printed to a terminal that has closed is lost. |
+**Proved about slopes:**
+- Every cut is worked out with its own floor, depth and slope.
+- A floor is level, and counts even if it's above all the soundings. A side rises from it at the cut's slope, to the millimeter, and never dips again.
+- A side goes up to the highest of datum, the highest sounding and the land height.
+- Raising the land height only carries a side further up, and leaves the rest of it as it was. That the volumes then stay the same, and that no warning or unsurveyed cell goes away, is only tested.
 
-**Only tested:**
+**Proved about required mud:**
+- Where cuts overlap, the deepest governs, or the first drawn of equals. It gets the cell's mud, which is counted once.
+- Ground that's deep enough counts as nothing, so it never offsets digging elsewhere.
+- A cell's mud counts in full if it's the least thickness or more, and otherwise not at all. Raising the least thickness never adds required mud to a cut, or changes its count of unsurveyed cells.
+- A cut's Floor, Sides and Dug come from just the cells that it governs. Its Spread is to the furthest of those that's dug.
+- Each unsurveyed cell whose center a cut reaches is counted once, under the cut that governs there, and adds no mud.
+
+**Proved about overdredge:**
+- A limit has its cut's floor and slope, and is deeper by the allowance. Allowances play no part in the required mud.
+- A cell's overdredge is the mud down to the deepest limit, less the required mud. There's none if all the mud down to that limit is under the least thickness. That the two add up to exactly the mud of the deepened cuts is only tested.
+- It goes to that limit's cut, as Beneath if the cell has required mud, and otherwise as Elsewhere. The second table's Maximum and Spread are only tested.
+- Each unsurveyed cell whose center only limits reach is counted once, under the deepest limit's cut.
+
+**Proved about warnings:** no check is skipped. **Whether each check gives the right answer is only tested,** so it isn't proved that every undercut is found.
+- Every cut is checked against every quay's strip, whatever the least thickness. So is the limit of every cut that has an allowance. Whatever a check finds is kept, under the right cut and quay.
+- Every cut is checked for being too narrow. While no land height is set, every strip is checked for unsurveyed ground.
+
+Noticing that a cut or a limit runs off the survey is only tested. So is that raising an allowance removes no warning or unsurveyed cell.
+
+**Proved about editing and saving:**
+- After any change, undo or redo, the figures are worked out for the current design.
+- Adding, replacing or deleting a cut or a quay leaves the others, the land height and the least thickness as they were. Which one a key acts on is only tested.
+- Undo and redo move one step and forget nothing. A new change only drops what was undone.
+- The program only writes a file to save a design, and never with `--report` or before it has opened the design's file. What it writes is only tested, as is leaving alone a file that it can't read or that someone else has changed.
+- When the screen closes, any changes that haven't been saved are saved, or else the design is printed.
+
+**You can still lose work** in three ways:
+- If the design's file is replaced or deleted after your last change was saved, the program doesn't notice, and quits without saving or printing your design.
+- A crash or a kill loses what hasn't been saved yet, which is normally the last quarter of a second.
+- If saving fails and the terminal is then closed, there's nowhere to print the design.
+
+**How it's tested:**
 - Distances, total mud, overdredge, unsurveyed cells, undercuts, unsurveyed strips, narrow cuts, running off the grid, cross sections and the map are compared with a plain model, src/model.tests, which shares no calculation with the program. Its random harbors have up to six cuts and four quays, lines of up to six legs, land, land heights, allowances, least thicknesses, gaps and grids that aren't square.
 - A warning's depth is tested from both sides: no spot in the strip is dug deeper, and some spot is dug about that deep. The search of a strip is also compared with looking at every cell, and volumes with exact solids.
 - Giving the land's height names every cut that sounding the land would. Sections of up to 20,000 km are compared with a slot of known size.
 - Reading grids, the report, the forms, the keys and the rest of the screen have examples and generated tests. A script runs four million cells through the built program.
 - Saving is tested with crashes, a failing or full disk and two writers at once.
 
-**Checked as it runs:** the ranges of all numbers that are read or typed, that outlines don't cross themselves, that names are visible and differ, and that the design's file hasn't been changed by someone else.
+**Checked as it runs:** the ranges of all numbers that are read or typed, that outlines don't cross themselves, that names are visible and differ, and, at each save, that the design's file hasn't been changed by someone else.
 
 ## The code
 
