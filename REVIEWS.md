@@ -1,5 +1,42 @@
 # Reviews
 
+## 2027-01-08, a second look (267b88f)
+
+I found two more bugs, one in saving and one in reading a grid. The code hasn't changed since the review below, so its bug and its questions still stand. Berth B is the ticket's: (50, 50) to (150, 100), 10 m deep at 1:3, on 100 by 100 cells of 2 m from E 0 N 0.
+
+### Bug 1: closing the terminal while the figures are being worked out loses changes without a word
+
+**Input.** Take 2,000 by 2,000 cells of 0.5 m from E 0 N 0, all 6 m deep. The design has one berth, a circle of 1,000 points with a radius of 400 m around (500, 500), 10 m deep at 1:3 with an allowance of 0.5. Press `b`, `L`, `K`, Enter and Enter to draw another berth. The screen stands still. Two seconds later, close the terminal, with or without pressing `q` first, or send SIGTERM.
+
+Plain rectangles do it too. On the same grid, have 30 berths from (50 + 30i, 450) to (70 + 30i, 490), with the same depth, slope and allowance, whose report takes under a second. Hold `]` for 20 repeats, press `q`, and close the terminal two seconds later.
+
+**Right answer.** The file has the new berth, or in the second case a first berth that's 12.0 m deep, as it does if you press `q` and wait some 20 s. README.md says that the design is "saved after every change", and calls it proved that "when the screen closes, any changes that haven't been saved are saved, or else the design is printed". This is none of its three ways to lose work, unless SIGTERM counts as a kill, which "normally" loses a quarter of a second. Rule 7 says that a drawing is never silently lost.
+
+**What it did.** It ran on for 5 s after the signal and then died, with nothing saved or printed. The new berth is in no file. In the second case the file has 10.1, so 19 of the 20 changes are gone.
+
+### Bug 2: a declared marker is read as a depth if the cells give it with more digits
+
+**Input.** A grid has `NODATA_value -9999.9`, and its unsurveyed cells say `-9999.9004`, which is that marker held as a 32-bit float and printed to four places.
+- With the bed 8 m deep, leave the 100 cells from (90, 60) to (110, 80) unsurveyed, and report on B.
+- With the bed at -8 and `--elevations`, leave all that's north of N 100 unsurveyed. Add a quay Q from (50, 112) to (150, 112) with a strip of 10 m.
+
+**Right answer.** Either the grid is refused, as it is when a marker of -3.4028234663852886e+38 is given as -3.402823e+38, or the answers are those for cells that say `-9999.9`. The first then has Total 11,076 and 100 unsurveyed cells. The second has "B may undercut Q" and 1,108 unsurveyed cells. The marker is declared, as README.md asks. NOTES.md says that a grid's values are rounded to the millimeter, and so rounded these are exactly the marker. Rule 5 says that unsurveyed cells never add to a volume or pass as safe.
+
+**What it did.** The first has Total 4,015,036 and no unsurveyed cells. The second says "No cut enters one." under Protected strips and "None." under Unsurveyed, with no warning of any kind. Markers of -999.9 and -99.99 inflate the first Total in the same way.
+
+### For the owner to decide
+
+1. **A Total can be 10% or more too high with no "Rough figures".** On a bed 9.5 m deep in 5 m cells whose centers are on multiples of 5 m, B has Total 2,888, against 2,614 on 0.25 m cells. A channel from (50, 200) to (250, 200), 30 m wide with the same depth and slope, has 3,588 against 3,174, so 13% high. Cells on both edges count as floor, and round coordinates on such a grid will often put them there. README.md only warns that a wide cut's *split* between Floor and Sides can be out. Should such cuts be named, or README.md say that the Total can be out too?
+2. **The upside-down warning is backwards if most of the grid is land.** Take elevations of 3 north of N 90, and -8 south of it, with B moved 30 m south. Without `--elevations`, Total is 231,315 and there's no such warning. With it, Total is the right 20,017, and the report says "Check whether it needs --elevations". Should the report always say which way it read the grid?
+3. **A floor inside a strip isn't named if the bed is already deep enough.** With a quay along B's north edge and a strip of 10 m, a bed 9.999 m deep gives a warning, and one 10 m deep gives "No cut enters one." A test asks for this, but rule 4 names a cut even if "it gets no mud", and NOTES.md has no line for it. Should it be named, or the rule reworded?
+
+### What I tried
+
+- **Figures that the last review didn't compare:** 60 random harbors of overlapping berths, with gaps, allowances, least thicknesses and land heights, against a model written for this review. Both tables' Spread, the three measures of a bent section, and the line under the map at 240 spots all agreed.
+- **Stopping:** SIGTERM, SIGINT, SIGQUIT and SIGHUP while "Not saved" is shown, which all print the design; Ctrl-C and `q` behind a queue of slow changes, which both save them all; Ctrl-Z, Ctrl-S, Ctrl-D and Ctrl-\, which do no harm.
+- **Files:** grids in UTF-16, with bare CRs, decimal commas, tabs, exponents, `dx` and `dy`, escape codes or all values on one line, and markers of 0 and `nan`. Designs with a key given twice, nulls, deep nesting, escape codes, a byte-order mark or a file name of 255 bytes. Each was read correctly or refused. A save keeps the file's permissions, but I couldn't try one that they forbid.
+- **Size:** 49 million cells took 3.4 s and about 700 MB. With a section 10 km long over a channel of 100 legs, each move of the cursor takes 0.2 s, against 0.01 s without it.
+
 ## 2027-01-08, after the least thickness (98c93d5)
 
 I found one bug, in saving, and none in the figures.
