@@ -3,6 +3,8 @@ import sockets { FakeSignals }
 import system { FakeDisk, FakeEnv, FakeLog, FakeStdin, FakeStdout }
 import tasks
 import unix { FakeTerminal }
+import ./design { Cut, Design }
+import ./fixtures { berth, quay }
 
 // A level bed, 5 m deep and 200 m square.
 fn disk_with_survey() -> FakeDisk {
@@ -240,4 +242,66 @@ test "an old file has no least thickness until one is typed, which --report then
   Env.arguments.push("--report")
   expect main() == 0
   expect Stdout.out.contains("10,000  1,664  11,664  6,264     4.2\nMud under 0.5 m thick isn't")
+}
+
+// 100 by 100 cells of 2 m. `value` is given the south-west corner of each.
+fn write_survey(marker: Str?, value: fn(Int, Int) -> Text) {
+  var text = "ncols 100\nnrows 100\nxllcorner 0\nyllcorner 0\ncellsize 2\n"
+  if marker is some(declared) { text += "NODATA_value {declared}\n" }
+  for cell in 0..10_000 { text += "{value(cell % 100 * 2, 198 - cell / 100 * 2)} " }
+  Fs.files["harbor.asc"] = text.into_bytes()
+}
+
+// The bed is 8 m deep, but for 100 cells under the berth's floor.
+fn write_survey_with_patch(marker: Str?, patch: Str) {
+  write_survey(marker, (x, y) => if 90 <= x < 110 and 60 <= y < 80 { patch } else { "8" })
+}
+
+fn berth_b(south: Int = 50) -> Cut { berth("B", (50, south), (150, south + 50), 10, 3) }
+
+fn printed_report(design: Design) -> Text {
+  Fs.files["plan.json"] = design_file.encode(design).into_bytes()
+  Env.arguments.push_unique("--report")
+  Stdout.out.clear()
+  expect main() == 0
+  Stdout.out.utf8_lossy()
+}
+
+fn total_in(text: Str) -> Str {
+  row = text.lines().first_where(line => line.starts_with("All areas")) else panic("no totals")
+  row.words().list()[4]
+}
+
+test "a marker that the cells spell with more or fewer digits is still unsurveyed" {
+  (marker, patch) = each(
+    ("-9999.9", "-9999.9004"),
+    ("-9999.9004", "-9999.9"),
+    ("-99.99", "-99.989998"),
+    ("-3.4028235e+38", "-3.4028234663852886e+38"),
+    ("-3.4028234663852886e+38", "-3.40282e+38"),
+  )
+  write_survey_with_patch(marker, patch)
+  text = printed_report(Design { cuts: [berth_b()] })
+  expect total_in(text) == "11,076" and text.contains("B: 100 cells, 400 m²")
+}
+
+test "nor does such ground pass as safe with --elevations" {
+  write_survey("-9999.9", (_, y) => if y < 100 { "-8" } else { "-9999.9004" })
+  Env.arguments.push("--elevations")
+  text =
+    printed_report(Design { cuts: [berth_b()], quays: [quay("Q", [(50, 112), (150, 112)], 10)] })
+  expect total_in(text) == "11,238" and text.contains("B: 1,108 cells, 4,432 m²")
+  expect text.contains("B may undercut Q: its slope reaches unsurveyed ground in the strip.")
+}
+
+test "a value that's further from the marker is a sounding" {
+  cases: List<(Text?, Text, Text)> = [
+    ("0", "0.001", "15,076"),
+    ("-9999.9", "-9999.7", "4,014,956"),
+    (none, "999", "11,076"),
+  ]
+  (marker, patch, total) = each(cases)
+  write_survey_with_patch(marker, patch)
+  text = printed_report(Design { cuts: [berth_b()] })
+  expect total_in(text) == total and not text.contains(" cells, ")
 }
