@@ -60,6 +60,45 @@ test "a common marker is unsurveyed if it's declared, and otherwise refused" {
   }
 }
 
+type Reading = unsurveyed | sounding | refused
+
+// Returns what a cell is read as, in a grid that has this marker.
+fn reading(marker: Str, cell: Str, values: Values) -> Reading {
+  read = parse("{header}NODATA_value {marker}\n{cell} nan nan nan nan nan", values) catch _ {
+    return :refused
+  }
+
+  if read.soundings[0] is none { :unsurveyed } else { :sounding }
+}
+
+type Digits = Int where -99_999_999 <= it <= 99_999_999
+type Power = Int where -20 <= it <= 30
+
+// The numbers are whole multiples of a power of ten, so that the right answer needs no floats.
+test "just the values within a hundred-thousandth of any marker are unsurveyed" (
+  digits: Digits,
+  power: Power,
+  offset: Digits,
+  values: Values,
+) {
+  (marker, limit) = (digits * 100_000, digits.abs())
+  for away in [0, offset, limit, -limit, limit + 1, -limit - 1, -2 * marker] {
+    found = reading("{marker}e{power}", "{marker + away}e{power}", values)
+    expect (found is :unsurveyed) == (away.abs() <= limit)
+  }
+}
+
+test "a marker that has been through a 32-bit float is never a sounding" (
+  digits: Digits,
+  power: Power,
+  values: Values,
+) {
+  marker = "{digits}e{power}"
+  narrowed = "{F64(marker.to_f32() else panic("it's in range"))}"
+  expect reading(marker, narrowed, values) is :unsurveyed
+  expect reading(narrowed, marker, values) is :unsurveyed
+}
+
 test "no damage makes it panic" (position: u8, inserted: Text, removed: u8) {
   whole = "{header}1 2 3\n4 5 6\n"
   at = Int(position) % whole.size
