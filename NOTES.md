@@ -20,6 +20,7 @@
 14. At 80 by 24, none of a section's figures is cut off.
 15. At a least thickness of 0, all mud counts, and only the help and the box at `i` mention it.
 16. Raising the least thickness never adds required mud to any cut.
+17. A cell that matches the marker, to a hundred-thousandth of the marker's size, never adds to a volume or passes as safe.
 
 ## Other rules
 - An area, in "volumes by area", is one cut. Mud in an overlap is credited to the cut that governs there.
@@ -28,7 +29,7 @@
 - There's no rescue file. If the design's own file can't be saved, and the terminal is then closed, the changes are lost.
 - Depths and coordinates are kept to the millimeter, and a grid's values are rounded to it. Depths run to ±12,000 m, coordinates to ±100,000 km, and slopes from 1:0.01 to 1:1000.
 - A grid whose cells are under 1 cm is refused, as it's probably in degrees. One that's mostly above datum gets a warning, as it may be upside down.
-- A grid with no `NODATA_value` uses -9999. `nan` always means unsurveyed. A grid is refused if it holds -9999 or 9999 and that isn't its marker.
+- A grid with no `NODATA_value` uses -9999, with the same tolerance. `nan` always means unsurveyed. A grid is refused if it holds exactly -9999 or 9999 and that doesn't match its marker.
 - A channel has square ends and round bends. Only the outside of a bend is rounded, so one that's near an end doesn't bulge past it. Slopes rise from the ends too, and fan out around corners.
 - A berth's outline may not cross or touch itself.
 - Of cuts that are equally deep at a spot, the one that was drawn first gets the mud.

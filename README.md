@@ -9,7 +9,9 @@ Draw channels and berths over harbor soundings, and see how far their sloping si
     tmp/main examples/harbor.asc tmp/plan.json            # on the whole screen
     tmp/main examples/harbor.asc tmp/plan.json --report   # just prints the report
 
-The first file is the survey: an Esri ASCII grid in meters, with depths counting down from chart datum. If its values count upward, add `--elevations`. Unsurveyed cells need the header's `NODATA_value`: an undeclared marker such as -999 is read as a depth. The second file is the design, which is made if it's missing and **saved after every change**. The example harbor is made up.
+The first file is the survey: an Esri ASCII grid in meters, with depths counting down from chart datum. If its values count upward, add `--elevations`. A cell is unsurveyed if its value differs from the header's `NODATA_value` by no more than a hundred-thousandth of that marker's size. So -9999.9 matches -9999.9004, and 0 matches only 0. An undeclared marker such as -999 is read as a depth.
+
+The second file is the design, which is made if it's missing and **saved after every change**. The example harbor is made up.
 
 It's best in a terminal of 80 by 24 or more, with 256 colors. With fewer colors, or `NO_COLOR`, it draws with characters.
 

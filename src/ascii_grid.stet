@@ -21,6 +21,11 @@ table Field {
 // The format's marker for an unsurveyed cell, if the header doesn't give another.
 const usual_no_data = -9999.0
 
+// A cell may differ from the marker by this fraction of the marker's size, as exporters give the
+// two with different digits. The second term keeps a float's rounding from leaving out the limit
+// itself.
+const marker_tolerance = 1e-5 + 1e-15
+
 // A smaller cell almost certainly means that the grid is in degrees.
 const min_cell_size = 0.01
 
@@ -115,10 +120,14 @@ fn low_edge(header: Map<Field, F64>, corner: Field, center: Field, cell_size: F6
   middle - cell_size / 2.0
 }
 
+fn is_unsurveyed(number: F64, no_data: F64) -> Bool {
+  number.is_nan() or (number - no_data).abs() <= no_data.abs() * marker_tolerance
+}
+
 fn read_sounding(word: Str, no_data: F64, values: Values, line_number: Int) -> Depth? {
   number =
     read_number(word) else fail bad_line(line_number, "{word.first_bytes(30)} isn't a number")
-  if number == no_data or number.is_nan() { return none }
+  if is_unsurveyed(number, no_data) { return none }
   downward = match values {
     :depths => number
     :elevations => -number
