@@ -283,6 +283,7 @@ test "a marker that the cells spell with more or fewer digits is still unsurveye
   write_survey_with_patch(marker, patch)
   text = printed_report(Design { cuts: [berth_b()] })
   expect total_in(text) == "11,076" and text.contains("B: 100 cells, 400 m²")
+  expect text.ends_with("\n\nGrid read as depths: soundings from 8.0 to 8.0 m deep.\n")
 }
 
 test "nor does such ground pass as safe with --elevations" {
@@ -295,13 +296,54 @@ test "nor does such ground pass as safe with --elevations" {
 }
 
 test "a value that's further from the marker is a sounding" {
-  cases: List<(Text?, Text, Text)> = [
-    ("0", "0.001", "15,076"),
-    ("-9999.9", "-9999.7", "4,014,956"),
-    (none, "999", "11,076"),
+  cases: List<(Text?, Text, Text, Text)> = [
+    ("0", "0.001", "15,076", "0.001 to 8.0"),
+    ("-9999.9", "-9999.7", "4,014,956", "-9999.7 to 8.0"),
+    (none, "999", "11,076", "8.0 to 999.0"),
   ]
-  (marker, patch, total) = each(cases)
+  (marker, patch, total, range) = each(cases)
   write_survey_with_patch(marker, patch)
   text = printed_report(Design { cuts: [berth_b()] })
   expect total_in(text) == total and not text.contains(" cells, ")
+  expect text.ends_with("soundings from {range} m deep.\n")
+}
+
+test "the report says which way up it read a grid that's mostly land" {
+  write_survey(none, (_, y) => if y >= 90 { "3" } else { "-8" })
+  design = Design { cuts: [berth_b(south: 20)] }
+  upside_down = printed_report(design)
+  expect total_in(upside_down) == "231,315" and not upside_down.contains("datum")
+  expect upside_down.ends_with("\n\nGrid read as depths: soundings from -8.0 to 3.0 m deep.\n")
+
+  Env.arguments.push("--elevations")
+  upright = printed_report(design)
+  expect total_in(upright) == "20,017"
+  expect upright.ends_with("""
+
+    Most of this survey is above datum. Check whether to leave out --elevations.
+
+    Grid read as elevations: soundings from -3.0 to 8.0 m deep.
+
+    """)
+}
+
+test "or that it has no soundings" {
+  write_survey("-1", (_, _) => "-1")
+  expect printed_report(Design { cuts: [berth_b()] })
+    .ends_with("\n\nGrid read as depths: no soundings.\n")
+}
+
+test "the screen's first warning and its report say so too" {
+  run_as_written()
+  Env.arguments.push("--elevations")
+  Stdin.after(1s, "r")
+  Stdin.after(3s, "qq")
+  code = main_beside(() => {
+    _ = tasks.sleep(500ms)
+    expect Stdout.out.contains("Check whether to leave out --elevations.")
+    _ = tasks.sleep(2s)
+    expect Stdout.out.contains("Grid read as elevations: soundings from -5.0 to -5.0 m deep.")
+  })
+
+  expect code == 0
 }
