@@ -1,4 +1,5 @@
 import random
+import ./ascii_grid
 import ./design { Berth, Channel, Corner, Cut }
 import ./fixtures {
   allowance_by_quay, allowing, bed, berth, berth_by_shore, berth_with_allowance, berth_with_least,
@@ -65,6 +66,37 @@ test "one that stops at the edges isn't" {
 
 test "a survey that looks upside down is doubted" {
   expect report_on(bed(20, 1, (_, _) => -5), Design {}).contains("--elevations")
+}
+
+// In millimeters. An unsurveyed cell is none.
+type Cells = List<i16?> where 1 <= it.size <= 12
+
+test "any report ends with how its grid was read, and never advises what was already done" (
+  cells: Cells,
+  counts_upward: Bool,
+  seed: u64,
+) {
+  words =
+    cells.map(cell => if cell is some(value) { "{Meters.units(Int(value))}" } else { "-9999" })
+  grid = "ncols {cells.size}\nnrows 1\nxllcorner 0\nyllcorner 0\ncellsize 9\n{words.join(" ")}"
+  survey = ascii_grid.parse(grid, if counts_upward { :elevations } else { :depths })
+  var rng = random.new(seed)
+  text = report_on(survey, model.random_harbor(edit rng).design)
+
+  depths =
+    cells.filter_map(cell => Meters.units(Int(try cell) * if counts_upward { -1 } else { 1 }))
+  range = if depths.min() is some(least) and depths.max() is some(greatest) {
+    "soundings from {depth_text(least)} to {depth_text(greatest)} m deep."
+  } else {
+    "no soundings."
+  }
+
+  way = if counts_upward { "elevations" } else { "depths" }
+  expect text.ends_with("\n\nGrid read as {way}: {range}\n")
+
+  is_doubted = 2 * depths.count(depth => depth < 0) > depths.size
+  expect text.contains("it needs --elevations") == (is_doubted and not counts_upward)
+  expect text.contains("leave out --elevations") == (is_doubted and counts_upward)
 }
 
 test "the table adds up, though its figures are rounded" {
