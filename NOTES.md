@@ -28,7 +28,8 @@
 - A protected strip is all the ground within a given distance of a quay's face, on both sides and around its ends, at any depth.
 - There's no rescue file. If the design's own file can't be saved, and the terminal is then closed, the changes are lost.
 - Depths and coordinates are kept to the millimeter, and a grid's values are rounded to it. Depths run to ±12,000 m, coordinates to ±100,000 km, and slopes from 1:0.01 to 1:1000.
-- A grid whose cells are under 1 cm is refused, as it's probably in degrees. One that's mostly above datum gets a warning, as it may be upside down.
+- A grid whose cells are under 1 cm is refused, as it's probably in degrees. One that's mostly above datum gets a warning, just before the report's last line, to check whether it needs `--elevations`, or with that option, whether to leave it out.
+- The report's last line gives the least and greatest depths of the surveyed cells, counting down even with `--elevations`, or says "no soundings."
 - A grid with no `NODATA_value` uses -9999, with the same tolerance. `nan` always means unsurveyed. A grid is refused if it holds exactly -9999 or 9999 and that doesn't match its marker.
 - A channel has square ends and round bends. Only the outside of a bend is rounded, so one that's near an end doesn't bulge past it. Slopes rise from the ends too, and fan out around corners.
 - A berth's outline may not cross or touch itself.

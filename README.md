@@ -11,6 +11,8 @@ Draw channels and berths over harbor soundings, and see how far their sloping si
 
 The first file is the survey: an Esri ASCII grid in meters, with depths counting down from chart datum. If its values count upward, add `--elevations`. A cell is unsurveyed if its value differs from the header's `NODATA_value` by no more than a hundred-thousandth of that marker's size. So -9999.9 matches -9999.9004, and 0 matches only 0. An undeclared marker such as -999 is read as a depth.
 
+**Check the report's last line,** which says what was read, as in "Grid read as depths: soundings from -8.0 to 3.0 m deep." An undeclared marker shows there, and so does a grid that's upside down. A survey that's mostly above datum also gets a warning, but one that's mostly land can be upside down without it.
+
 The second file is the design, which is made if it's missing and **saved after every change**. The example harbor is made up.
 
 It's best in a terminal of 80 by 24 or more, with 256 colors. With fewer colors, or `NO_COLOR`, it draws with characters.

@@ -1,9 +1,6 @@
 // Reads a survey from an Esri ASCII grid, which most survey and mapping programs can export.
-import ./survey { Grid, Survey }
+import ./survey { Grid, Survey, Values }
 import ./units { Depth, Meters, max_coordinate }
-
-// Which way the grid's values count from chart datum.
-pub type Values = depths | elevations
 
 pub data BadGrid { message: Text }
 
@@ -49,7 +46,7 @@ pub fn parse(text: Str, values: Values) -> Survey {
     fail BadGrid { message: "the header says {grid.columns} by {grid.rows}, but it has {found}" }
   }
 
-  Survey.new(grid, soundings)
+  Survey.new(grid, soundings, values)
 }
 
 // Some exporters mark an unsurveyed cell with "nan".

@@ -13,7 +13,7 @@ import ./design_file { DesignFile }
 import ./picture { Look }
 import ./project { Project }
 import ./report
-import ./survey { Survey }
+import ./survey { Survey, Values }
 import ./view
 
 // Designs dredge cuts over SURVEY, which is an Esri ASCII grid of depths in meters. They're kept
@@ -40,7 +40,7 @@ type State { app: App, file: DesignFile }
 
 type Failure { message: LogLine }
 
-fn load_survey(path: Path, values: ascii_grid.Values) -> Survey {
+fn load_survey(path: Path, values: Values) -> Survey {
   text = io.read_text(path) catch e { fail Failure { message: "can't read the survey: {e}" } }
   ascii_grid.parse(text, values) catch e {
     fail Failure { message: "can't read the survey: {system.unquoted_line(e.message)}" }
@@ -120,7 +120,7 @@ fn run(options: Options) -> u8 {
   // Asking for the report changes no file.
   claim if options.report { DesignFile.save never called }
 
-  values: ascii_grid.Values = if options.elevations { :elevations } else { :depths }
+  values: Values = if options.elevations { :elevations } else { :depths }
   survey = load_survey(options.survey.path(), values)
   file = open_design(options.design.path())
   project = Project.new(survey, file.design)

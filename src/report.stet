@@ -186,7 +186,17 @@ fn further_unsurveyed_lines(survey: Survey, design: Design, estimate: Estimate) 
 // A grid that's read upside down gives huge volumes that look like any others.
 pub fn doubt(survey: Survey) -> Text? {
   if not survey.is_mostly_dry { return none }
-  "Most of this survey is above datum. Check whether it needs --elevations."
+  match survey.read_as {
+    :depths => "Most of this survey is above datum. Check whether it needs --elevations."
+    :elevations => "Most of this survey is above datum. Check whether to leave out --elevations."
+  }
+}
+
+// The grid can't settle which way up it is, or whether a value is a marker, but a reader can.
+fn how_read(survey: Survey) -> Text {
+  start = "Grid read as {survey.read_as.name}"
+  (least, greatest) = survey.depth_range else return "{start}: no soundings."
+  "{start}: soundings from {depth_text(least)} to {depth_text(greatest)} m deep."
 }
 
 fn section(title: Str, lines: [Text], if_empty: Str) -> Text {
@@ -233,5 +243,5 @@ pub fn full(survey: Survey, design: Design, estimate: Estimate, columns: Int? = 
   }
 
   if doubt(survey) is some(warning) { text += "\n{warning}\n" }
-  text
+  text + "\n{how_read(survey)}\n"
 }

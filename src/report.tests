@@ -44,6 +44,8 @@ test "the report has volumes by area, undercuts and unsurveyed cells" {
       Approach: 10 cells, 40 m²
       Approach: runs off the edge of the survey
 
+    Grid read as depths: soundings from 5.0 to 5.0 m deep.
+
     """
 }
 
@@ -246,6 +248,7 @@ test "the sides are carried up to the land's height, with the same volumes" {
   expect low.contains("No cut enters one.")
     and low.ends_with(
       "volumes\n  None.\n  Unsurveyed ground is taken to be at most 0.3 m above datum.\n"
+        + "\nGrid read as depths: soundings from 8.0 to 8.0 m deep.\n"
     )
   expect just_in.contains("B may undercut Q") and just_in.contains("B: 54 cells")
 
@@ -274,6 +277,8 @@ test "a strip that wasn't sounded isn't cleared without a word" {
 
     Unsurveyed, and not in the volumes
       None.
+
+    Grid read as depths: soundings from 8.0 to 8.0 m deep.
 
     """)
   expect not report_with_land(shore(land: -3), none).contains("land height")
@@ -308,12 +313,14 @@ fn report_on_coarse_cells(take cuts: List<Cut>) -> Text {
   report_on(bed(200, 10, (_, _) => 5), Design { cuts })
 }
 
+const coarse_ending = "\nGrid read as depths: soundings from 5.0 to 5.0 m deep.\n"
+
 fn trench(width: units.Width) -> Cut { channel("T", [(20, 100), (180, 100)], width, 8, 1) }
 
 test "a channel that's under five cells wide is named" {
   expect figures_of(report_on_coarse_cells([trench(4)]), "T")[2] == 0.0
   expect report_on_coarse_cells([trench(each(4, 49.999))])
-    .ends_with("\n\nRough figures\n  T: too narrow for 10 m cells\n")
+    .ends_with("\n\nRough figures\n  T: too narrow for 10 m cells\n{coarse_ending}")
   expect not report_on_coarse_cells([trench(50)]).contains("Rough figures")
 }
 
@@ -323,14 +330,15 @@ test "so is a berth, by its area over its greatest span, in the design's order" 
     berth("Wide", (40, 40), (160, 130), 8, 1),
     berth("B", (40, 40), (160, 90), 8, 1),
   ]
-  expect report_on_coarse_cells(cuts)
-    .ends_with("Rough figures\n  T: too narrow for 10 m cells\n  B: too narrow for 10 m cells\n")
+  expect report_on_coarse_cells(cuts).ends_with(
+    "Rough figures\n  T: too narrow for 10 m cells\n  B: too narrow for 10 m cells\n{coarse_ending}"
+  )
 }
 
 test "so is a channel whose whole center line is under five cells long" {
   short: List<(Int, Int)> = each([(100, 98), (100, 102)], [(100, 70), (100, 100), (119, 100)])
   expect report_on_coarse_cells([channel("T", short, 160, 8, 1)])
-    .ends_with("\n\nRough figures\n  T: too narrow for 10 m cells\n")
+    .ends_with("\n\nRough figures\n  T: too narrow for 10 m cells\n{coarse_ending}")
 
   bent = channel("T", [(100, 70), (100, 100), (120, 100)], 160, 8, 1)
   expect not report_on_coarse_cells([bent]).contains("Rough figures")
@@ -412,6 +420,8 @@ test "an allowance adds a second table, and leaves the first as it was" {
 
     Unsurveyed, and not in the volumes
       None.
+
+    Grid read as depths: soundings from 8.0 to 8.0 m deep.
 
     """
 }

@@ -66,10 +66,17 @@ pub fn Grid.has(self, point: Point) -> Bool {
   0 <= column < @columns and 0 <= row < @rows
 }
 
+// Which way a grid's values count from chart datum.
+pub type Values = depths | elevations
+
 pub type Survey {
   pub readonly grid: Grid,
   // Row by row. An unsurveyed cell is none.
   pub readonly soundings: List<Depth?>,
+  // How its file was read. The soundings are depths either way.
+  pub readonly read_as: Values,
+  // The least and greatest of the soundings, if there are any.
+  pub readonly depth_range: (Depth, Depth)?,
   // Chart datum, or the depth of the shallowest sounding if that's higher.
   pub readonly top: Depth,
   pub readonly deepest: Depth,
@@ -82,20 +89,36 @@ pub type Survey {
   }
   claim @top == 0 or any sounding in @soundings { sounding == @top }
 
-pub fn Survey.new(grid: Grid, take soundings: List<Depth?>) -> Survey {
+pub fn Survey.new(grid: Grid, take soundings: List<Depth?>, read_as: Values = :depths) -> Survey {
   require soundings.size == grid.columns * grid.rows
   claim identical(result.grid, grid) and result.soundings == soundings
 
-  var top: Depth = 0, deepest: Depth = 0
-  for sounding in soundings {
-    depth = sounding else continue
-    top = min(top, depth)
-    deepest = max(deepest, depth)
-  }
-
+  depth_range = range_of(soundings)
+  (least, greatest) = depth_range else (0, 0)
+  (top, deepest) = (min(least, 0), max(greatest, 0))
   dry = soundings.count(sounding => sounding is some(depth) and depth < 0)
   is_mostly_dry = 2 * dry > soundings.count(sounding => sounding is not none)
-  Survey { grid, soundings, top, deepest, is_mostly_dry }
+  Survey { grid, soundings, read_as, depth_range, top, deepest, is_mostly_dry }
+}
+
+fn range_of(soundings: [Depth?]) -> (Depth, Depth)? {
+  claim (result is none) == every sounding in soundings { sounding is none }
+  claim if result is some((least, greatest)) {
+    (any sounding in soundings { sounding == least })
+      and (any sounding in soundings { sounding == greatest })
+      and every sounding in soundings {
+        if sounding is some(depth) { least <= depth <= greatest }
+      }
+  }
+
+  var range: (Depth, Depth)? = none
+  for sounding in soundings {
+    depth = sounding else continue
+    (least, greatest) = range else (depth, depth)
+    range = (min(least, depth), max(greatest, depth))
+  }
+
+  range
 }
 
 // Returns none for an unsurveyed cell, and for one that's off the grid.
