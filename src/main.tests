@@ -347,3 +347,28 @@ test "the screen's first warning and its report say so too" {
 
   expect code == 0
 }
+
+test "a design in a missing folder is refused before the screen opens, until the folder is made" {
+  run_as_written()
+  Env.arguments[1] = "plans/a.json"
+  Stdin.after(1s, "q")
+  expect main() == 1 and Stdout.out.is_empty()
+  expect Log.lines == [`dredge: can't keep the design in "plans/a.json": its folder is missing`]
+  expect io.list_names(".") == ["harbor.asc"]
+
+  io.make_folders("plans")
+  expect main() == 0 and Stdout.out.contains("Nothing is drawn yet.")
+}
+
+test "a folder that vanishes later is a failed save" {
+  run_as_written()
+  Env.arguments[1] = "plans/a.json"
+  io.make_folders("plans")
+  Stdin.after(2s, "{draw_berth}q")
+  code = main_beside(() => {
+    _ = tasks.sleep(1s)
+    io.remove("plans") catch e { panic("{e}") }
+  })
+
+  expect code == 1 and Stdout.out.contains(`"name": "Berth 1"`) and not io.exists("plans")
+}
