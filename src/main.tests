@@ -372,3 +372,27 @@ test "a folder that vanishes later is a failed save" {
 
   expect code == 1 and Stdout.out.contains(`"name": "Berth 1"`) and not io.exists("plans")
 }
+
+test "wherever the design is to go, the screen opens just if a drawing can be kept there" {
+  run_as_written()
+  io.make_folders("plans/old")
+  folders: List<Text> = ["", "./", "/here/", "plans/", "old/", "new/", "../", "harbor.asc/"]
+  name = "{each(folders)}{each("", "old/", "../")}{each("a.json", "a/")}"
+  path = system.any_path(name)
+  can_be_kept = {
+    io.save(path, "")
+    io.remove(path)
+    true
+  } catch _ {
+    false
+  }
+
+  Env.arguments[1] = name
+  Stdin.after(1s, "{draw_berth}q")
+  if can_be_kept {
+    expect main() == 0 and DesignFile.open(path).design.cuts.size == 1
+  } else {
+    changes = Fs.changes_tried
+    expect main() == 1 and Stdout.out.is_empty() and Fs.changes_tried == changes
+  }
+}
