@@ -59,5 +59,6 @@
 - When any cut has an allowance, the sidebar gives each cut's. The line under the map says "over" for "overdredge" if it needs the room.
 - The sidebar gives the least thickness when it's above 0. If it's short of rows, that takes the place of the line above the list.
 - `]` is refused if depth plus allowance would pass 12,000 m.
+- The design's folder is only looked for at the start. One that vanishes later is a failed save, as is a link that leads into a missing folder.
 - A save that fails is tried again until it succeeds, even if the design has changed since.
 - The exit code is 1 if a file or the terminal can't be used, 2 for a wrong command line, 130 after Ctrl-C and 141 if the report's pipe is closed. A warning doesn't change it.

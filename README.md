@@ -13,7 +13,7 @@ The first file is the survey: an Esri ASCII grid in meters, with depths counting
 
 **Check the report's last line,** which says what was read, as in "Grid read as depths: soundings from -8.0 to 3.0 m deep." An undeclared marker shows there, and so does a grid that's upside down. A survey that's mostly above datum also gets a warning, but one that's mostly land can be upside down without it.
 
-The second file is the design, which is made if it's missing and **saved after every change**. The example harbor is made up.
+The second file is the design, which is made if it's missing and **saved after every change**. Its folder has to exist, or the program stops with a message before the screen opens. The example harbor is made up.
 
 It's best in a terminal of 80 by 24 or more, with 256 colors. With fewer colors, or `NO_COLOR`, it draws with characters.
 

@@ -34,6 +34,13 @@ pub fn DesignFile.open(path: Path) -> DesignFile {
 
 pub fn DesignFile.exists(self) -> Bool { @contents is not none }
 
+// Reading can't tell a missing file from a missing folder. This way of asking needs no right to
+// read the folder. A path that ends in a slash names a folder itself.
+pub fn DesignFile.is_folder_missing(self) -> Bool {
+  not @exists()
+    and (@path.display().ends_with("/") or FileInfo.open_parent(@path, :read) is :failed(:missing))
+}
+
 pub fn encode(design: Design) -> Text { "{json.pretty(json.encode(design))}\n" }
 
 // Replaces the file whole. It fails with `changed` instead of erasing what someone else has saved.

@@ -33,7 +33,7 @@ const time_to_stop = 5s
 const save_interval = 250ms
 
 // The only way that it writes to a file is to save a design, which has to have been opened first.
-claim never uses files except [io.read, io.read_text, DesignFile.save]
+claim never uses files except [files.read, DesignFile.save]
 claim before DesignFile.save(_, _) { DesignFile.open returned _ }
 
 type State { app: App, file: DesignFile }
@@ -130,6 +130,10 @@ fn run(options: Options) -> u8 {
     }
 
     return print_report(project)
+  }
+
+  if file.is_folder_missing() {
+    fail Failure { message: "can't keep the design in {options.design}: its folder is missing" }
   }
 
   var state = State { app: App.new(project), file }

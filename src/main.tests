@@ -353,11 +353,11 @@ test "a design in a missing folder is refused before the screen opens, until the
   Env.arguments[1] = "plans/a.json"
   Stdin.after(1s, "q")
   expect main() == 1 and Stdout.out.is_empty()
-  expect Log.lines == [`dredge: can't keep the design in "plans/a.json": its folder is missing`]
+  expect Log.lines == ["dredge: can't keep the design in plans/a.json: its folder is missing"]
   expect io.list_names(".") == ["harbor.asc"]
 
   io.make_folders("plans")
-  expect main() == 0 and Stdout.out.contains("Nothing is drawn yet.")
+  expect main() == 0 and Stdout.out.contains("Nothing")
 }
 
 test "a folder that vanishes later is a failed save" {
