@@ -396,3 +396,45 @@ test "wherever the design is to go, the screen opens just if a drawing can be ke
     expect main() == 1 and Stdout.out.is_empty() and Fs.changes_tried == changes
   }
 }
+
+// Types the keys, and quits well after someone else has replaced the file, or with none, deleted
+// it.
+fn quit_after_replacing(keys: Str, contents: Str?) -> u8 {
+  run_as_written()
+  Stdin.after(1s, keys)
+  Stdin.after(4s, "q")
+  main_beside(() => {
+    _ = tasks.sleep(2s)
+    expect Fs.files.has("plan.json")
+    replace_plan(contents)
+  })
+}
+
+fn replace_plan(contents: Str?) {
+  match contents {
+    some(text) => io.save("plan.json", text)
+    none => io.remove("plan.json")
+  } catch e {
+    panic("{e}")
+  }
+}
+
+fn is_printed() -> Bool { Stdout.out.contains(`"cuts"`) }
+
+test "a drawing is printed if its file is replaced after the last change" {
+  expect quit_after_replacing(draw_berth, saved_plan) == 1
+  expect Fs.files["plan.json"] == saved_plan.bytes and Stdout.out.contains(`"name": "Berth 1"`)
+}
+
+test "it's saved again if its file is deleted" {
+  expect quit_after_replacing(draw_berth, none) == 0
+  expect saved_names() == ["Berth 1"] and not is_printed()
+}
+
+test "but if nothing was changed, quitting writes and prints nothing" {
+  replace_plan(saved_plan)
+  others: List<Text?> = [saved_plan.replace("Pocket", "Other"), none]
+  other = each(others)
+  expect quit_after_replacing("LK\t", other) == 0 and not is_printed()
+  expect Fs.files.get("plan.json")?.utf8() == other
+}
