@@ -438,3 +438,81 @@ test "but if nothing was changed, quitting writes and prints nothing" {
   expect quit_after_replacing("LK\t", other) == 0 and not is_printed()
   expect Fs.files.get("plan.json")?.utf8() == other
 }
+
+table Step | keys: Str | takes: Duration {
+  draw     | "bLK\r\r" | 70ms
+  undo     | "u"       | 70ms
+  redo     | "U"       | 70ms
+  look     | "\t+"     | 70ms
+  wait     | ""        | 1s
+  replace  | ""        | 70ms
+  damage   | ""        | 70ms
+  delete   | ""        | 70ms
+}
+
+type Steps = List<Step> where it.size <= 8
+
+// Returns how many berths the steps add, or none if they never change the design.
+fn berths_added(steps: [Step]) -> Int? {
+  if not steps.has(:draw) { return none }
+  var count = 0, undone = 0
+  for step in steps {
+    if step is :draw { (count, undone) = (count + 1, 0) }
+    if step is :undo and count > 0 { (count, undone) = (count - 1, undone + 1) }
+    if step is :redo and undone > 0 { (count, undone) = (count + 1, undone - 1) }
+  }
+
+  count
+}
+
+// Runs the program through the steps. Returns its exit code, and what someone else has left in the
+// design's file.
+fn act_out(steps: [Step], hangs_up: Bool) -> (u8, Text?) {
+  var time = 0s
+  for step in steps {
+    time += step.takes
+    if not step.keys.is_empty() { Stdin.after(time, step.keys) }
+  }
+
+  if hangs_up { Signals.after(time + 70ms, :hup) } else { Stdin.after(time + 70ms, "q") }
+  tasks.all(() => main(), () => interfere(steps))
+}
+
+fn interfere(steps: [Step]) -> Text? {
+  var theirs: Text? = none
+  for step in steps {
+    _ = tasks.sleep(step.takes)
+    match step {
+      :replace => theirs = saved_plan.replace("Pocket", "Other")
+      :damage => theirs = "\{half"
+      :delete => theirs = none
+      else => continue
+    }
+
+    replace_plan(theirs)
+  }
+
+  theirs
+}
+
+test "whatever happens to its file, a drawing is kept or printed, and theirs is left alone" (
+  steps: Steps,
+  has_file: Bool,
+  hangs_up: Bool,
+) {
+  run_as_written()
+  (Terminal.columns, Terminal.rows) = (36, 6)  // A small screen is quick to draw.
+  if has_file { replace_plan(saved_plan) }
+  (code, theirs) = act_out(steps, hangs_up)
+  if theirs is some(text) { expect Fs.files["plan.json"] == text.bytes }
+
+  added = berths_added(steps)
+  is_displaced = added is not none and theirs is not none
+  expect is_printed() == is_displaced and (hangs_up or code == if is_displaced { 1 } else { 0 })
+  if added is some(count) {
+    kept = if is_displaced { Stdout.out.utf8_lossy() } else { io.read_text("plan.json") }
+    expect kept.count(`"name": "Berth `) == count and kept.contains(`"Pocket"`) == has_file
+  } else if theirs is none {
+    expect Fs.files.has("plan.json") == (has_file and not steps.has(:delete))
+  }
+}
