@@ -10,7 +10,7 @@
 4. Any cut whose slope or limit enters a protected strip is named, even if a deeper cut governs there, or it gets no mud.
 5. Unsurveyed cells are reported separately. They never add to a volume. Those that a cut or its limit reaches never pass as safe. Over unsurveyed ground, on or off the grid, a side is carried up to the highest of datum, the highest sounding and the land height.
 6. The figures on the screen are those of the design on the screen.
-7. A drawing is never silently lost, and a file that can't be read is never overwritten.
+7. A drawing is never silently lost. Someone else's file, or one that can't be read, is never overwritten.
 8. The land height never changes a volume, and raising it never removes an undercut warning or an unsurveyed cell.
 9. A strip with unsurveyed ground never passes in silence: the report gives the height that it assumed, or says that none is set.
 10. At 80 by 24, the sidebar's notices never hide the selected cut's numbers, or that there's an undercut.
@@ -54,7 +54,8 @@
 - In a form, or at `t` or `i`, typing nothing or just spaces keeps the value that's shown.
 - `f` brings a cursor that's off the survey back to the middle, unless it's holding a point.
 - Undo goes back to the start of the session. The section's line, and a sketch that isn't finished, aren't saved.
-- If the design's file was changed by someone else, it isn't overwritten. The screen says "Not saved", and the design is printed at exit.
+- If the design's file was changed by someone else, even just in its layout, it isn't overwritten. The screen says "Not saved" after the next change, and the design is printed at exit.
+- At exit, a change that was undone still counts as a change. With no change at all, nothing is written or printed, whatever has become of the file.
 - The sidebar says "out" for "spread" if a cut's numbers need the room, and lists fewer warnings if it's short of rows. In the report on the screen, a name that's too long for the table gets a line to itself.
 - When any cut has an allowance, the sidebar gives each cut's. The line under the map says "over" for "overdredge" if it needs the room.
 - The sidebar gives the least thickness when it's above 0. If it's short of rows, that takes the place of the line above the list.

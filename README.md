@@ -15,6 +15,8 @@ The first file is the survey: an Esri ASCII grid in meters, with depths counting
 
 The second file is the design, which is made if it's missing and **saved after every change**. Its folder has to exist, or the program stops with a message before the screen opens. The example harbor is made up.
 
+If you've changed the design, its file is looked at again when the screen closes. One that has been deleted is saved again. One that holds something else is left alone, your design is printed, and the exit code is 1.
+
 It's best in a terminal of 80 by 24 or more, with 256 colors. With fewer colors, or `NO_COLOR`, it draws with characters.
 
 | Keys | What they do |
@@ -110,10 +112,9 @@ Noticing that a cut or a limit runs off the survey is only tested. So is that ra
 - Adding, replacing or deleting a cut or a quay leaves the others, the land height and the least thickness as they were. Which one a key acts on is only tested.
 - Undo and redo move one step and forget nothing. A new change only drops what was undone.
 - The program only writes a file to save a design, and never with `--report` or before it has opened the design's file. What it writes is only tested, as is leaving alone a file that it can't read or that someone else has changed.
-- When the screen closes, any changes that haven't been saved are saved, or else the design is printed.
+- When the screen closes on a design that you've changed, its file is found to be as the program left it, or the design is saved, or else it's printed.
 
-**You can still lose work** in three ways:
-- If the design's file is replaced or deleted after your last change was saved, the program doesn't notice, and quits without saving or printing your design.
+**You can still lose work** in two ways:
 - A crash or a kill loses what hasn't been saved yet, which is normally the last quarter of a second.
 - If saving fails and the terminal is then closed, there's nowhere to print the design.
 

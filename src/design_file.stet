@@ -41,6 +41,16 @@ pub fn DesignFile.is_folder_missing(self) -> Bool {
     and (@path.display().ends_with("/") or FileInfo.open_parent(@path, :read) is :failed(:missing))
 }
 
+// Returns whether the file is there, and still holds what was last read or written.
+pub fn DesignFile.is_intact(self) -> Bool {
+  claim if result {
+    any io.read(path, _) returned found { path == @path and @contents == found }
+  }
+
+  found = io.read(@path) catch _ { return false }
+  @contents == found
+}
+
 pub fn encode(design: Design) -> Text { "{json.pretty(json.encode(design))}\n" }
 
 // Replaces the file whole. It fails with `changed` instead of erasing what someone else has saved.

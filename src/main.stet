@@ -78,7 +78,8 @@ fn State.autosave(edit self) {
   @file.save(@app.project.design) catch e { @app.save_problem = "{e}" }
 }
 
-// If this last save fails, the design is printed, so that the work isn't lost.
+// The file may have been replaced or deleted since it was saved. If this last save fails, the
+// design is printed, so that the work isn't lost.
 fn State.save_at_exit(edit self) {
   spec drawn = old @app.project.design
   claim if succeeds { @file.design == drawn }
@@ -86,7 +87,13 @@ fn State.save_at_exit(edit self) {
     any Console.print(text) returned _ { text == design_file.encode(drawn).trim_end() }
   }
 
-  if not @needs_saving() { return }
+  // A design that was changed isn't taken to be saved on the word of an earlier save.
+  claim if succeeds and (old @app.project).was_changed() {
+    DesignFile.is_intact returned true or DesignFile.save returned _
+  }
+
+  is_displaced = @app.project.was_changed() and not @file.is_intact()
+  if not (@needs_saving() or is_displaced) { return }
   @file.save(@app.project.design) catch e {
     Console.print(design_file.encode(@app.project.design).trim_end())
     fail Failure { message: "can't save the design, so it's printed above: {e}" }

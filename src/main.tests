@@ -516,3 +516,18 @@ test "whatever happens to its file, a drawing is kept or printed, and theirs is 
     expect Fs.files.has("plan.json") == (has_file and not steps.has(:delete))
   }
 }
+
+test "a file that's as it was saved isn't written again at the end" {
+  run_as_written()
+  Stdin.after(1s, draw_berth)
+  Stdin.after(3s, "q")
+  (code, changes) = tasks.all(
+    () => main(),
+    () => {
+      _ = tasks.sleep(2s)
+      Fs.changes_tried
+    },
+  )
+
+  expect code == 0 and Fs.changes_tried == changes and saved_names() == ["Berth 1"]
+}

@@ -27,6 +27,13 @@ spec fn Project.history(self) -> [Design] {
   @past.map(earlier => earlier.value) + [@design] + @undone.map(later => later.value).reversed()
 }
 
+// A change that has been undone still counts.
+pub fn Project.was_changed(self) -> Bool {
+  claim result == (@history().size > 1)
+
+  @past.size + @undone.size > 0
+}
+
 // Makes this the current design, and returns the one that it replaced.
 fn Project.switch_to(edit self, take design: Design) -> Frozen<Design> {
   @estimate = Estimate.of(@survey.value, design)
