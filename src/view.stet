@@ -3,6 +3,7 @@ import extra/term_ui as ui
 import ./app { App }
 import ./design
 import ./dialogs
+import ./estimate { Estimate }
 import ./keys
 import ./picture { Ink, Look, Pixel }
 import ./plan { Stroke }
@@ -16,6 +17,9 @@ import ./viewport { MapSize }
 
 // This runs again after every key, so it changes the app only inside a handler.
 pub fn show(edit app: App, look: Look) {
+  // Keys and saves wait for this function, so it never does the work that takes long.
+  claim Estimate.of never called
+
   match app.mode {
     :report => ui.with_size((columns, _) => {
       if show_page("Report", () => show_report(app.project, columns)) { app.mode = :browsing }
