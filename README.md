@@ -132,7 +132,7 @@ Noticing that a cut or a limit runs off the survey is only tested. So is that ra
 | Files in src/ | What they hold |
 |-|-|
 | units, geometry, survey, ascii_grid, design | The inputs |
-| pit, volumes, overdredge, undercut, section, estimate, report | The calculations |
+| pit, layout, volumes, overdredge, undercut, section, estimate, report | The calculations |
 | project, design_file | Undo and saving |
 | app, sketch, form, viewport, keys | What the user can do |
 | view, plan, section_view, sidebar, status, dialogs, picture | The screen |

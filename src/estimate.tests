@@ -3,7 +3,8 @@ import ./design { Quay }
 import ./fixtures { bed, berth, channel, level_bed, quay }
 import ./model { Harbor, rounding }
 import ./undercut { Intrusion }
-import ./units { Meters }
+import ./units { Depth, Meters }
+import ./geometry { Point }
 
 test "mud above datum is counted, and so is an undercut in it" {
   design = Design {
@@ -112,7 +113,7 @@ test "a floor on unsurveyed ground is always reported, at any depth and on any s
   }
 
   estimate = Estimate.of(survey, design)
-  expect estimate.tallies[0].unsurveyed_cells >= 1 and runs_off(survey, estimate.pits[0])
+  expect estimate.tallies[0].unsurveyed_cells >= 1 and runs_off(survey, estimate.layout.pits[0])
   expect intrusion_between(estimate, 0, 0).is_unsurveyed
 }
 
@@ -181,7 +182,7 @@ test "raising any harbor's land changes no volume, and removes no warning or uns
   for at, tally in low.tallies {
     expect high.tallies[at]
       == Tally { ..tally, unsurveyed_cells: high.tallies[at].unsurveyed_cells }
-    expect runs_off(survey, high.pits[at]) or not runs_off(survey, low.pits[at])
+    expect runs_off(survey, high.layout.pits[at]) or not runs_off(survey, low.layout.pits[at])
   }
 
   // A cell may pass from a dry floor to a side that's now carried under it, so these are totals.
@@ -233,8 +234,8 @@ test "raising an allowance or the land changes no volume, and removes no warning
   }
 
   expect all_unsurveyed_cells(high) >= all_unsurveyed_cells(low)
-  for at, pit in low.outermost() {
-    expect runs_off(survey, high.outermost()[at]) or not runs_off(survey, pit)
+  for at, pit in low.layout.outermost() {
+    expect runs_off(survey, high.layout.outermost()[at]) or not runs_off(survey, pit)
     for wall in 0..design.quays.size {
       found = intrusion_of_limit(low, design, at, wall)
       kept = intrusion_of_limit(high, raised, at, wall)

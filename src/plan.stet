@@ -17,9 +17,9 @@ const thick_mud = 8000.0
 
 fn ground_pixel(project: Project, point: Point) -> Pixel {
   (survey, least) = (project.survey.value, project.design.least_thickness)
-  ruling = governing(project.estimate.pits, point)
-  limit = project.estimate.limit_at(point)
-  is_protected = project.estimate.protects(point)
+  ruling = governing(project.layout.pits, point)
+  limit = project.layout.limit_at(point)
+  is_protected = project.layout.protects(point)
   bed = survey.bed_at(point) else {
     if ruling is not none or limit is not none { return Pixel { ink: :unknown_dig } }
     if is_protected { return Pixel { ink: :strip } }

@@ -1,17 +1,20 @@
 // A design on a survey, with its estimate and its earlier versions.
 import ./design { Design }
 import ./estimate { Estimate }
+import ./layout { Layout }
 import ./survey { Survey }
 
 pub type Project {
   pub readonly survey: Frozen<Survey>,
   pub readonly design: Design,
+  pub readonly layout: Layout,
   pub readonly estimate: Estimate,
   // The whole project is copied at each key, so the history's designs are shared.
   past: List<Frozen<Design>> = [],
   undone: List<Frozen<Design>> = [],
 }
   // The figures are never those of another design.
+  claim identical(@layout, Layout.of(@survey.value, @design))
   claim identical(@estimate, Estimate.of(@survey.value, @design))
   claim every method { identical(@survey, old @survey) }
 
@@ -19,7 +22,7 @@ pub fn Project.new(take survey: Survey, take design: Design) -> Project {
   claim identical(result.survey.value, survey) and result.history() == [design]
 
   estimate = Estimate.of(survey, design)
-  Project { survey: Frozen.of(survey), design, estimate }
+  Project { survey: Frozen.of(survey), design, layout: estimate.layout, estimate }
 }
 
 // Every design that undo and redo can reach, oldest first.
@@ -36,6 +39,7 @@ pub fn Project.was_changed(self) -> Bool {
 
 // Makes this the current design, and returns the one that it replaced.
 fn Project.switch_to(edit self, take design: Design) -> Frozen<Design> {
+  @layout = Layout.of(@survey.value, design)
   @estimate = Estimate.of(@survey.value, design)
   Frozen.of(replace(edit @design, design))
 }

@@ -157,7 +157,7 @@ fn unsurveyed_lines(survey: Survey, design: Design, estimate: Estimate) -> List<
       )
     }
 
-    if runs_off(survey, estimate.pits[at]) {
+    if runs_off(survey, estimate.layout.pits[at]) {
       lines.push("{cut.name}: runs off the edge of the survey")
     }
   }
@@ -168,14 +168,14 @@ fn unsurveyed_lines(survey: Survey, design: Design, estimate: Estimate) -> List<
 // What the limits add to those lines.
 fn further_unsurveyed_lines(survey: Survey, design: Design, estimate: Estimate) -> List<Text> {
   var lines = List<Text>()
-  for at, limit in estimate.limits {
+  for at, limit in estimate.layout.limits {
     (name, cells) = (design.cuts[at].name, estimate.overdredge[at].unsurveyed_cells)
     if cells > 0 {
       count = cells.with_noun("more cell", "more cells")
       lines.push("{name}: {count}, {square_meters(survey, cells)} m²")
     }
 
-    if runs_off(survey, limit) and not runs_off(survey, estimate.pits[at]) {
+    if runs_off(survey, limit) and not runs_off(survey, estimate.layout.pits[at]) {
       lines.push("{name}: runs off the edge of the survey")
     }
   }
@@ -232,7 +232,7 @@ pub fn full(survey: Survey, design: Design, estimate: Estimate, columns: Int? = 
     "None.",
   )
   if design.land_height is not none {
-    text += "  Unsurveyed ground is taken to be at most {plain(-estimate.top)} m above datum.\n"
+    text += "  Unsurveyed ground is taken to be at most {plain(-estimate.layout.top)} m above datum.\n"
   }
 
   if estimate.is_rough.has(true) { text += "\nRough figures\n" }

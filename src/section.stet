@@ -50,9 +50,9 @@ fn point_along(line: [Point], distance: F64) -> Point {
 fn station_at(project: Project, point: Point) -> Station {
   Station {
     bed: project.survey.bed_at(point),
-    level: governing(project.estimate.pits, point)?.level,
-    limit: project.estimate.limit_at(point),
-    is_protected: project.estimate.protects(point),
+    level: governing(project.layout.pits, point)?.level,
+    limit: project.layout.limit_at(point),
+    is_protected: project.layout.protects(point),
     least_thickness: project.design.least_thickness,
   }
 }
@@ -72,7 +72,7 @@ pub fn stations_to_show(project: Project, line: [Point], count: Size) -> List<St
   stretch = length(line) / F64(count)
   for end in 1..line.size {
     (from, to) = (line[end - 1], line[end])
-    for point in project.estimate.strips.flat_map(strip => strip.crossings(from, to)) {
+    for point in project.layout.strips.flat_map(strip => strip.crossings(from, to)) {
       at = ((passed + from.distance_to(point)) / stretch).to_int_clamped(0, count - 1)
       if not shown[at].is_protected { shown[at] = station_at(project, point) }
     }
@@ -100,7 +100,7 @@ fn parts_in(project: Project, middle: Point, stretch: F64) -> Size {
 
   is_off_grid = not grid.bounds().grown(stretch / 2.0).has(middle)
   var step = stretch
-  for pit in project.estimate.outermost() {
+  for pit in project.layout.outermost() {
     reached = pit.floor.bounds.grown(pit.reach)
     if not reached.grown(stretch / 2.0).has(middle) { continue }
     step = min(step, if is_off_grid { reached.diagonal() / F64(fine_count) } else { finest })

@@ -68,7 +68,7 @@ fn summary_rows(project: Project) -> List<(Text, Text, Style)> {
   rows.push(
     ("Unsurveyed", cells.with_noun("cell", "cells"), if cells > 0 { unknown } else { Style {} })
   )
-  strays = estimate.outermost().count(pit => runs_off(survey, pit))
+  strays = estimate.layout.outermost().count(pit => runs_off(survey, pit))
   if strays > 0 {
     rows.push(("Off the survey's edge", strays.with_noun("cut", "cuts"), unknown))
   }

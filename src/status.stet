@@ -51,14 +51,14 @@ fn leg(sketch: Sketch) -> Text {
 // Returns the overdredge's thickness after this word, or nothing if there's none.
 fn overdredge_at(project: Project, point: Point, level: Level?, word: Str) -> Text {
   bed = project.survey.bed_at(point) else return ""
-  limit = project.estimate.limit_at(point)
+  limit = project.layout.limit_at(point)
   mud = overdredge_between(level, limit, bed, project.design.least_thickness)
   if mud > 0 { "{word} {depth_text(Meters.units(mud))}  " } else { "" }
 }
 
 // `word` is what the overdredge is called.
 fn digging(project: Project, point: Point, word: Str) -> Text {
-  found = governing(project.estimate.pits, point)
+  found = governing(project.layout.pits, point)
   further = overdredge_at(project, point, found?.level, word)
   ruling = found else return further
   wanted = "design {depth_text(ruling.level.depth)} ({project.design.cuts[ruling.pit].name})"
