@@ -9,7 +9,7 @@
 3. A cut is level on its floor, and its sides rise from the floor's edge at its slope, never as a wall.
 4. Any cut whose slope or limit enters a protected strip is named, even if a deeper cut governs there, or it gets no mud.
 5. Unsurveyed cells are reported separately. They never add to a volume. Those that a cut or its limit reaches never pass as safe. Over unsurveyed ground, on or off the grid, a side is carried up to the highest of datum, the highest sounding and the land height.
-6. The figures on the screen are those of the design on the screen.
+6. The figures on the screen are never those of another design than the one on the screen.
 7. A drawing is never silently lost. Someone else's file, or one that can't be read, is never overwritten.
 8. The land height never changes a volume, and raising it never removes an undercut warning or an unsurveyed cell.
 9. A strip with unsurveyed ground never passes in silence: the report gives the height that it assumed, or says that none is set.
@@ -21,6 +21,7 @@
 15. At a least thickness of 0, all mud counts, and only the help and the box at `i` mention it.
 16. Raising the least thickness never adds required mud to any cut.
 17. A cell that matches the marker, to a hundred-thousandth of the marker's size, never adds to a volume or passes as safe.
+18. A change reaches the file without waiting for its figures, or for those of the change before.
 
 ## Other rules
 - An area, in "volumes by area", is one cut. Mud in an overlap is credited to the cut that governs there.
@@ -56,6 +57,7 @@
 - Undo goes back to the start of the session. The section's line, and a sketch that isn't finished, aren't saved.
 - If the design's file was changed by someone else, even just in its layout, it isn't overwritten. The screen says "Not saved" after the next change, and the design is printed at exit.
 - At exit, a change that was undone still counts as a change. With no change at all, nothing is written or printed, whatever has become of the file.
+- While a change's figures are being worked out, the sidebar has "…" for them. "Working out the figures…" takes the place of its warnings, a section's figures and the report, and the map has no marks for the warnings' places.
 - The sidebar says "out" for "spread" if a cut's numbers need the room, and lists fewer warnings if it's short of rows. In the report on the screen, a name that's too long for the table gets a line to itself.
 - When any cut has an allowance, the sidebar gives each cut's. The line under the map says "over" for "overdredge" if it needs the room.
 - The sidebar gives the least thickness when it's above 0. If it's short of rows, that takes the place of the line above the list.

@@ -43,7 +43,7 @@ A slope of 1:3 runs 3 m across for each meter that it rises. Volumes are of mud 
 
 A section is measured in at least 2,000 steps, and over the survey at least every tenth of a cell, however long its line is. Off the grid, a step can be a 2,000th of the distance across a large cut and its sides.
 
-Outlines of a thousand points are slow on millions of cells, where each change can take many seconds.
+Outlines of a thousand points are slow on millions of cells, where the figures can take many seconds. The screen opens once the first ones are ready. After that, keys and saves don't wait for them. Until a change has its figures, the screen says "Working out the figures…" and shows no volumes or warnings, while the map follows each key.
 
 ## Overdredge
 
@@ -108,13 +108,15 @@ The proofs cover the rules for adding up mud, in every calculation that finishes
 Noticing that a cut or a limit runs off the survey is only tested. So is that raising an allowance removes no warning or unsurveyed cell.
 
 **Proved about editing and saving:**
-- After any change, undo or redo, the figures are worked out for the current design.
+- After any change, undo or redo, the screen is given the current design's figures or none, and never another design's. That they do come is only tested.
+- Handling a key, drawing the screen and saving as you go never work out the report's figures.
 - Adding, replacing or deleting a cut or a quay leaves the others, the land height and the least thickness as they were. Which one a key acts on is only tested.
 - Undo and redo move one step and forget nothing. A new change only drops what was undone.
 - The program only writes a file to save a design, and never with `--report` or before it has opened the design's file. What it writes is only tested, as is leaving alone a file that it can't read or that someone else has changed.
 - When the screen closes on a design that you've changed, its file is found to be as the program left it, or the design is saved, or else it's printed.
 
-**You can still lose work** in two ways:
+**You can still lose work** in three ways:
+- The screen can stand still while it measures a very long section, or waits for a slow disk. If the terminal is closed or SIGTERM comes then, keys that it hasn't yet acted on are lost. If it stands still for five seconds more, that counts as a kill.
 - A crash or a kill loses what hasn't been saved yet, which is normally the last quarter of a second.
 - If saving fails and the terminal is then closed, there's nowhere to print the design.
 
@@ -123,7 +125,7 @@ Noticing that a cut or a limit runs off the survey is only tested. So is that ra
 - A warning's depth is tested from both sides: no spot in the strip is dug deeper, and some spot is dug about that deep. The search of a strip is also compared with looking at every cell, and volumes with exact solids.
 - Giving the land's height names every cut that sounding the land would. Sections of up to 20,000 km are compared with a slot of known size.
 - Reading grids, the report, the forms, the keys and the rest of the screen have examples and generated tests. A script runs four million cells through the built program.
-- Saving is tested with crashes, a failing or full disk and two writers at once.
+- Saving is tested with crashes, a failing or full disk, two writers at once, and random sessions whose file is replaced or deleted. A script closes the terminal, or sends SIGTERM, while the figures for four million cells are being worked out.
 
 **Checked as it runs:** the ranges of all numbers that are read or typed, that outlines don't cross themselves, that names are visible and differ, and, at each save, that the design's file hasn't been changed by someone else.
 
@@ -133,6 +135,6 @@ Noticing that a cut or a limit runs off the survey is only tested. So is that ra
 |-|-|
 | units, geometry, survey, ascii_grid, design | The inputs |
 | pit, layout, volumes, overdredge, undercut, section, estimate, report | The calculations |
-| project, design_file | Undo and saving |
+| project, estimator, design_file | Undo, working out the figures in the background, and saving |
 | app, sketch, form, viewport, keys | What the user can do |
 | view, plan, section_view, sidebar, status, dialogs, picture | The screen |

@@ -1,5 +1,7 @@
 // Small surveys and designs for the tests.
 import ./design { Berth, Channel, Corner, Cut, Design, Quay }
+import ./estimate { Estimate }
+import ./project { Figures, Project }
 import ./survey { Grid, Survey }
 import ./units { Allowance, Depth, LeastThickness, Meters, Slope, Width }
 
@@ -76,4 +78,12 @@ pub fn berth_with_least(least_thickness: LeastThickness, overdredge: Allowance =
 // 200 m square, in cells of 2 m. The berth has 0.05 m of mud west of x = 100, and 0.5 m east of it.
 pub fn half_clear() -> Survey {
   bed(200, 2, (x, _) => if x < 100 { 9.95 } else { 9.5 })
+}
+
+pub fn figures_for(project: Project) -> Frozen<Figures> {
+  Frozen.of(Figures.of(project.survey, project.design))
+}
+
+pub fn estimate_in(project: Project) -> Estimate {
+  project.estimate() else panic("its figures haven't been worked out")
 }

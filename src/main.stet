@@ -5,11 +5,15 @@ import cli
 import io
 import screen_io { ScreenIo }
 import system
+import tasks
 import terminal
 import extra/term_ui as ui
 import ./app { App }
 import ./ascii_grid
+import ./design { Design }
 import ./design_file { DesignFile }
+import ./estimate { Estimate }
+import ./estimator
 import ./picture { Look }
 import ./project { Project }
 import ./report
@@ -58,8 +62,8 @@ fn open_design(path: Path) -> DesignFile {
   }
 }
 
-fn print_report(project: Project) -> u8 {
-  io.write_stdout(report.full(project.survey.value, project.design, project.estimate)) catch e {
+fn print_report(survey: Survey, design: Design) -> u8 {
+  io.write_stdout(report.full(survey, design, Estimate.of(survey, design))) catch e {
     if e.reason is :closed { return 141 }  // as a shell reports a closed pipe
     fail Failure { message: "can't write the report: {e}" }
   }
@@ -76,6 +80,15 @@ fn State.autosave(edit self) {
   if not (@needs_saving() and ui.every("save", save_interval)) { return }
   @app.save_problem = none
   @file.save(@app.project.design) catch e { @app.save_problem = "{e}" }
+}
+
+fn State.show(edit self, look: Look) {
+  // Keys and saves wait for this function, so it never works out an estimate.
+  claim Estimate.of never called
+
+  estimator.collect(edit @app.project)
+  view.show(edit @app, look)
+  @autosave()
 }
 
 // The file may have been replaced or deleted since it was saved. If this last save fails, the
@@ -103,12 +116,23 @@ fn State.save_at_exit(edit self) {
 // Takes over the terminal, runs the view until it ends, and then puts the terminal back.
 fn run_on_screen(edit state: State) -> ui.Ending {
   look: Look = if terminal.palette(:output) is :ansi256 | :true_color { :colors } else { :glyphs }
-  options = ui.Options { uses_mouse: false, uses_alt: false }
+  options = ui.Options {
+    uses_mouse: false,
+    uses_alt: false,
+    redraw_on: estimator.finished,
+    frame_interval: 0s,
+  }
+
+  survey = copy state.app.project.survey
   (ending, received) = terminal.full_screen(time_to_stop, screen => with ScreenIo = screen.io() {
-    ui.run(edit state, options, (edit draft, edit provider) => with ui.View = edit provider {
-      view.show(edit draft.app, look)
-      draft.autosave()
-    })
+    tasks.cancel_when(
+      () => ui.run(
+        edit state,
+        options,
+        (edit draft, edit provider) => with ui.View = edit provider { draft.show(look) },
+      ),
+      () => estimator.work(survey),
+    )
   }) catch e {
     fail Failure { message: "can't use the terminal: {e}" }
   }
@@ -124,26 +148,28 @@ fn run(options: Options) -> u8 {
   claim after run_on_screen(_) failed { State.save_at_exit called }
   claim if succeeds { State.save_at_exit never failed }
 
+  // There's one survey, so no figures can be for another.
+  claim Survey.new.calls.size <= 1
+
   // Asking for the report changes no file.
   claim if options.report { DesignFile.save never called }
 
   values: Values = if options.elevations { :elevations } else { :depths }
   survey = load_survey(options.survey.path(), values)
   file = open_design(options.design.path())
-  project = Project.new(survey, file.design)
   if options.report {
     if not file.exists() {
       fail Failure { message: "can't read the design: there's no such file" }
     }
 
-    return print_report(project)
+    return print_report(survey, file.design)
   }
 
   if file.is_folder_missing() {
     fail Failure { message: "can't keep the design in {options.design}: its folder is missing" }
   }
 
-  var state = State { app: App.new(project), file }
+  var state = State { app: App.new(Project.new(survey, file.design)), file }
   ending = run_on_screen(edit state) catch failure {
     state.save_at_exit()
     fail failure

@@ -3,6 +3,7 @@ import sockets { FakeSignals }
 import system { FakeDisk, FakeEnv, FakeLog, FakeStdin, FakeStdout }
 import tasks
 import unix { FakeTerminal }
+import extra/tui
 import ./design { Cut, Design }
 import ./fixtures { berth, quay }
 
@@ -333,6 +334,12 @@ test "or that it has no soundings" {
     .ends_with("\n\nGrid read as depths: no soundings.\n")
 }
 
+fn screen() -> Text {
+  var pane = tui.Pane.new(80, 24, 0)
+  _ = pane.push(Stdout.out)
+  pane.frame(0).text()
+}
+
 test "the screen's first warning and its report say so too" {
   run_as_written()
   Env.arguments.push("--elevations")
@@ -340,9 +347,9 @@ test "the screen's first warning and its report say so too" {
   Stdin.after(3s, "qq")
   code = main_beside(() => {
     _ = tasks.sleep(500ms)
-    expect Stdout.out.contains("Check whether to leave out --elevations.")
+    expect screen().contains("Check whether to leave out --elevations.")
     _ = tasks.sleep(2s)
-    expect Stdout.out.contains("Grid read as elevations: soundings from -5.0 to -5.0 m deep.")
+    expect screen().contains("Grid read as elevations: soundings from -5.0 to -5.0 m deep.")
   })
 
   expect code == 0
@@ -530,4 +537,23 @@ test "a file that's as it was saved isn't written again at the end" {
   )
 
   expect code == 0 and Fs.changes_tried == changes and saved_names() == ["Berth 1"]
+}
+
+test "after quick changes, the figures that --report gives come to the screen without another key" {
+  run_as_written()
+  write_old_berth()
+  gap = each(0ms, 30ms)
+  for at in 0..20 { Stdin.after(1s + gap * at, "]") }
+  Stdin.after(3s, "q")
+  (code, shown) = tasks.all(
+    () => main(),
+    () => {
+      _ = tasks.sleep(2s)
+      screen()
+    },
+  )
+
+  design = DesignFile.open("plan.json").design
+  expect code == 0 and design.cuts[0].depth == 12 and not shown.contains("Working")
+  expect shown.contains(" {total_in(printed_report(design))} m³")
 }

@@ -70,7 +70,8 @@ pub fn draw(edit frame: Frame, project: Project, window: Window, strokes: [Strok
   }
 
   // An undercut may be smaller than a pixel.
-  for undercut in project.estimate.undercuts + project.estimate.limit_undercuts {
+  estimate = project.estimate() else return
+  for undercut in estimate.undercuts + estimate.limit_undercuts {
     bite = undercut.intrusion.bite else continue
     mark(edit frame, window, bite.at, "!", Style { color: :white, background: :red, bold: true })
   }

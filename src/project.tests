@@ -1,8 +1,13 @@
-import ./fixtures { berth, level_bed }
+import ./fixtures { berth, estimate_in, figures_for, level_bed }
 import ./units
 
 fn dug_to(depth: units.Depth) -> Design {
   Design { cuts: [berth("B", (50, 50), (60, 60), depth, 3)] }
+}
+
+fn Project.worked_out_mud(edit self) -> Int {
+  @accept(figures_for(self))
+  estimate_in(self).tallies[0].floor_mud
 }
 
 test "undo and redo bring back a design with its figures" {
@@ -10,10 +15,10 @@ test "undo and redo bring back a design with its figures" {
   project.change_to(dug_to(6))
   project.change_to(dug_to(7))
   project.change_to(dug_to(7))
-  expect project.undo() and project.estimate.tallies[0].floor_mud == 100_000
+  expect project.undo() and project.worked_out_mud() == 100_000
   expect project.undo() and project.design == Design {}
   expect not project.undo()
-  expect project.redo() and project.redo() and project.estimate.tallies[0].floor_mud == 200_000
+  expect project.redo() and project.redo() and project.worked_out_mud() == 200_000
   expect not project.redo()
 }
 
@@ -24,4 +29,16 @@ test "a new change drops what was undone" {
   project.change_to(dug_to(8))
   expect not project.redo()
   expect project.undo() and project.design == dug_to(6)
+}
+
+test "figures that come after the next change are ignored" {
+  var project = Project.new(level_bed(), Design {})
+  project.change_to(dug_to(6))
+  late = figures_for(project)
+  project.change_to(dug_to(7))
+  project.accept(late)
+  expect project.estimate() is none
+  expect project.worked_out_mud() == 200_000
+  project.accept(late)
+  expect estimate_in(project).tallies[0].floor_mud == 200_000
 }

@@ -9,6 +9,9 @@ import ./undercut { Intrusion, Undercut }
 import ./units { Meters, depth_text, plain, slope_text }
 import ./volumes { Tally }
 
+// Stands in for figures that aren't ready.
+pub const working = "Working out the figures…"
+
 fn whole(number: F64) -> Text { number.round().to_fixed(0).with_commas() }
 
 pub fn square_meters(survey: Survey, cells: Int) -> Text {

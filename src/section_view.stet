@@ -4,12 +4,15 @@ import extra/tui { Frame, Style }
 import ./geometry { Point }
 import ./picture { Ink, Look, Pixel }
 import ./project { Project }
+import ./report
 import ./section { Station }
 
 const axis_width = 7
 
 // With overdredge, the figures may need a second line.
 fn title_lines(project: Project, line: [Point], columns: Size) -> List<Text> {
+  // Measuring a long section is slow, so it isn't done between changes that come quickly.
+  if project.estimate() is none { return ["Section A-B: {report.working}"] }
   (area, overdredge, unknown) = section.measure(project, line)
   start = "Section A-B: {section.length(line).to_fixed(1)} m long, {area.to_fixed(1)} m² to dig"
   end = if unknown > 0.0 { ", {unknown.to_fixed(1)} m unsurveyed in a cut" } else { "" }

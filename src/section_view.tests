@@ -21,7 +21,8 @@ test "no section shows an undercut that isn't reported, or a strip that it passe
   line = model.spots(wall.face).map(point => Point { x: point.x + east, y: point.y + north })
   shown = drawing(project, line, rng.between(1, 20))
   if shown.contains("!") {
-    undercuts = project.estimate.undercuts + project.estimate.limit_undercuts
+    undercuts =
+      fixtures.estimate_in(project).undercuts + fixtures.estimate_in(project).limit_undercuts
     expect undercuts.any(found => found.intrusion.bite is not none)
   }
 

@@ -1,7 +1,7 @@
 // The list of cuts and quays beside the map, with the running total and the warnings.
 import extra/term_ui as ui
 import extra/tui { Style }
-import ./estimate { runs_off }
+import ./estimate { Estimate, runs_off }
 import ./project { Project }
 import ./report
 import ./units { depth_text, plain, slope_text }
@@ -20,6 +20,9 @@ const max_warning_rows = 5
 
 const danger = Style { color: :red, bold: true }
 const unknown = Style { color: :magenta }
+
+// Stands in for a figure that's being worked out.
+const pending = "…"
 
 // Returns the position that's selected, which Page Up and Page Down can change.
 pub fn show(project: Project, selected: Size, rows: Size) -> Size {
@@ -43,6 +46,10 @@ pub fn show(project: Project, selected: Size, rows: Size) -> Size {
   chosen
 }
 
+fn figure(project: Project, text: fn(Estimate) -> Text) -> Text {
+  text(project.estimate() else return pending)
+}
+
 fn pair(left: Str, right: Str, style: Style) {
   ui.row(gap: 1, () => {
     ui.label(left, style: style, width: :fill)
@@ -51,20 +58,24 @@ fn pair(left: Str, right: Str, style: Style) {
 }
 
 fn summary_rows(project: Project) -> List<(Text, Text, Style)> {
-  (survey, estimate) = (project.survey.value, project.estimate)
-  cells = estimate.tallies.sum(tally => tally.unsurveyed_cells)
-    + estimate.overdredge.sum(extra => extra.unsurveyed_cells)
-  var rows: List<(Text, Text, Style)> = [
-    ("Mud to dig", "{report.volume(survey, estimate.tallies)} m³", Style { bold: true }),
-  ]
+  survey = project.survey.value
+  mud = figure(project, estimate => "{report.volume(survey, estimate.tallies)} m³")
+  var rows: List<(Text, Text, Style)> = [("Mud to dig", mud, Style { bold: true })]
   if project.design.has_allowance() {
-    rows.push(
-      ("Overdredge", "{report.overdredge_volume(survey, estimate.overdredge)} m³", Style {})
-    )
+    extra =
+      figure(project, estimate => "{report.overdredge_volume(survey, estimate.overdredge)} m³")
+    rows.push(("Overdredge", extra, Style {}))
   }
 
   least = project.design.least_thickness
   if least > 0 { rows.push(("Least thickness", "{plain(least)} m", Style {})) }
+  estimate = project.estimate() else {
+    rows.push(("Unsurveyed", pending, Style {}))
+    return rows
+  }
+
+  cells = estimate.tallies.sum(tally => tally.unsurveyed_cells)
+    + estimate.overdredge.sum(extra => extra.unsurveyed_cells)
   rows.push(
     ("Unsurveyed", cells.with_noun("cell", "cells"), if cells > 0 { unknown } else { Style {} })
   )
@@ -85,13 +96,13 @@ fn summary_rows(project: Project) -> List<(Text, Text, Style)> {
 fn show_item(project: Project, at: Size) {
   match project.design.item(at) else panic("the list has a row for each item") {
     :cut(cut) => {
-      tally = project.estimate.tallies[at]
-      is_named = project.estimate.undercuts.any(undercut => undercut.cut == at)
-        or project.estimate.limit_undercuts.any(undercut => undercut.cut == at)
-      volume = report.volume(project.survey.value, [tally])
+      is_named = project.estimate() is some(estimate)
+        and (estimate.undercuts + estimate.limit_undercuts).any(undercut => undercut.cut == at)
+      volume =
+        figure(project, estimate => report.volume(project.survey.value, [estimate.tallies[at]]))
       pair("{at + 1} {cut.name}", volume, if is_named { danger } else { Style {} })
       numbers = "  {depth_text(cut.depth)} m {slope_text(cut.slope)}"
-      spread = "{report.spread([tally])} m"
+      spread = figure(project, estimate => "{report.spread([estimate.tallies[at]])} m")
       word = if "{numbers} spread {spread}".size <= item_width { "spread" } else { "out" }
       pair(numbers, "{word} {spread}", Style {})
       if project.design.has_allowance() { ui.label("  allowance {depth_text(cut.overdredge)} m") }
@@ -101,7 +112,13 @@ fn show_item(project: Project, at: Size) {
 }
 
 fn show_warnings(project: Project, room: Size) {
-  headlines = report.headlines(project.design, project.estimate)
+  // A blank here would pass for having no warnings.
+  estimate = project.estimate() else {
+    ui.separator()
+    return ui.label(report.working, style: unknown)
+  }
+
+  headlines = report.headlines(project.design, estimate)
   if headlines.is_empty() { return }
   ui.separator()
   ui.label("{headlines.size.with_noun("warning", "warnings")} (r for details)", style: danger)

@@ -3,7 +3,6 @@ import extra/term_ui as ui
 import ./app { App }
 import ./design
 import ./dialogs
-import ./estimate { Estimate }
 import ./keys
 import ./picture { Ink, Look, Pixel }
 import ./plan { Stroke }
@@ -17,9 +16,6 @@ import ./viewport { MapSize }
 
 // This runs again after every key, so it changes the app only inside a handler.
 pub fn show(edit app: App, look: Look) {
-  // Keys and saves wait for this function, so it never does the work that takes long.
-  claim Estimate.of never called
-
   match app.mode {
     :report => ui.with_size((columns, _) => {
       if show_page("Report", () => show_report(app.project, columns)) { app.mode = :browsing }
@@ -41,9 +37,8 @@ fn show_page(title: Str, contents: fn()) -> Bool {
 const page_margins = 5
 
 fn show_report(project: Project, columns: Size) {
-  ui.text(
-    report.full(project.survey.value, project.design, project.estimate, columns - page_margins)
-  )
+  estimate = project.estimate() else return ui.text(report.working)
+  ui.text(report.full(project.survey.value, project.design, estimate, columns - page_margins))
 }
 
 fn show_help(look: Look) {

@@ -2,6 +2,7 @@
 import random
 import ./app { Command }
 import ./design { Design }
+import ./estimate { Estimate }
 import ./fixtures { allowing, bed, berth, berth_by_shore, channel, quay, shore }
 import ./model
 import ./survey { Survey }
@@ -19,8 +20,15 @@ fn Desk.on(take survey: Survey, take design: Design) -> Desk {
   Desk { app: App.new(Project.new(survey, design)), session: ui.Session.new((80, 24)) }
 }
 
-// Types the keys, and returns the screen.
+// Types the keys, and returns the screen once it has its figures.
 fn Desk.press(edit self, keys: Str) -> Text {
+  screen = @press_in_haste(keys)
+  if @app.project.estimate() is not none { return screen }
+  @app.project.accept(fixtures.figures_for(@app.project))
+  @press_in_haste("")
+}
+
+fn Desk.press_in_haste(edit self, keys: Str) -> Text {
   @session.send_keys(keys, uses_alt: false)
   edit app = @app
   @session
@@ -97,7 +105,8 @@ test "each warning is listed, and marked on the map though it's smaller than a p
 }
 
 fn pairs_warned_of(project: Project) -> Size {
-  undercuts = project.estimate.undercuts + project.estimate.limit_undercuts
+  undercuts =
+    fixtures.estimate_in(project).undercuts + fixtures.estimate_in(project).limit_undercuts
   Set.of(undercuts.map(found => (found.cut, found.quay))).size
 }
 
@@ -107,11 +116,11 @@ test "the sidebar counts all that's unsurveyed, and all the warnings" (seed: u64
   project = Project.new(harbor.survey(), harbor.design)
   var desk = Desk { app: App.new(project), session: ui.Session.new((40, 40)) }
   screen = desk.press("").words().list().join(" ")
-  cells = project.estimate.tallies.sum(tally => tally.unsurveyed_cells)
-    + project.estimate.overdredge.sum(extra => extra.unsurveyed_cells)
+  cells = fixtures.estimate_in(project).tallies.sum(tally => tally.unsurveyed_cells)
+    + fixtures.estimate_in(project).overdredge.sum(extra => extra.unsurveyed_cells)
   expect screen.contains("Unsurveyed {cells} cell")
 
-  text = report.full(project.survey.value, project.design, project.estimate)
+  text = report.full(project.survey.value, project.design, fixtures.estimate_in(project))
   strays = text.count("runs off")
   expect screen.contains("Off the survey's edge {strays} cut") == (strays > 0)
   expect screen.contains("press t") == text.contains("no land height is set")
@@ -446,8 +455,8 @@ test "in any harbor, giving the land's height names every cut that sounding the 
 
   var desk = Desk.on(water_only.survey(), water_only.design)
   _ = desk.press("t{height}\r")
-  named = desk.app.project.estimate.undercuts.map(found => (found.cut, found.quay))
-  for real in Project.new(sounded.survey(), sounded.design).estimate.undercuts {
+  named = fixtures.estimate_in(desk.app.project).undercuts.map(found => (found.cut, found.quay))
+  for real in Estimate.of(sounded.survey(), sounded.design).undercuts {
     expect named.has((real.cut, real.quay))
   }
 }
@@ -756,4 +765,27 @@ test "the sidebar and the report's page give the least thickness, unless it's 0"
   expect screen.contains("Mud to dig 11,664 m³") and screen.contains("Least thickness 0.5 m")
   expect screen.contains("spread 4.2 m")
   expect desk.press("r").contains("Mud under 0.5 m thick isn't required.")
+}
+
+test "until a change has its figures, the screen says so, and shows none of the earlier ones" {
+  var desk =
+    Desk.new(Design { ..pocket_by_quay(), cuts: [allowing(pocket_by_quay().cuts[0], 0.5)] })
+  figures: List<Text> = ["m³", "m²", "22,924", "25 cells", "11.4", "warning", "undercuts"]
+  before = desk.press("xK\r")
+  expect figures.all(figure => before.contains(figure))
+
+  screen = desk.press_in_haste(each("]", "<", "]]u", "t3\r", "i1\r", "\td"))
+  expect not figures.any(figure => screen.contains(figure))
+  expect screen.count("Working out the figures…") == 2 and screen.contains("1 Pocket")
+
+  page = desk.press_in_haste("r")
+  expect page.contains("Working out the figures…") and not page.contains("Total")
+  expect desk.press("").contains("Total") and not desk.press("q").contains("…")
+}
+
+test "meanwhile the map and the cut's own numbers follow each key" {
+  var desk = Desk.new(pocket_by_quay())
+  screen = desk.press_in_haste("]]")
+  expect screen.contains("9.2 m 1:3") and screen.contains("dig 4.2  design 9.2 (Pocket)")
+  expect screen.contains("#┴#") and not desk.press_in_haste("d").contains("#")
 }

@@ -9,6 +9,7 @@ import signal
 import termios
 import time
 from concurrent.futures import ProcessPoolExecutor
+from contextlib import contextmanager
 
 
 def berth(name, outline):
@@ -40,9 +41,9 @@ def read_for(terminal, seconds, until=None):
     return False
 
 
-def cuts_left(name, cuts, keys, seconds, stop):
-    """Presses the keys once the figures show, waits, stops the program and reads its file."""
-    path = f"{name}.json"
+@contextmanager
+def running(path, cuts, stop):
+    """Gives the program's terminal once the figures show, and afterward stops the program."""
     with open(path, "w") as design:
         json.dump({"cuts": cuts, "quays": []}, design)
 
@@ -52,11 +53,8 @@ def cuts_left(name, cuts, keys, seconds, stop):
         os.execv(os.environ["PROGRAM"], ["dredge", "busy.asc", path])
 
     try:
-        assert read_for(terminal, 240, until="m³".encode()), f"{name}: no figures were shown"
-        for key in keys:
-            os.write(terminal, key.encode())
-            read_for(terminal, 0.03)
-        read_for(terminal, seconds)
+        assert read_for(terminal, 240, until="m³".encode()), f"{path}: no figures were shown"
+        yield terminal
     finally:
         if stop == "close":
             os.close(terminal)
@@ -64,6 +62,15 @@ def cuts_left(name, cuts, keys, seconds, stop):
             os.kill(child, signal.SIGTERM)
             read_for(terminal, 10)
         os.waitpid(child, 0)
+
+
+def cuts_left(name, cuts, keys, seconds, stop):
+    path = f"{name}.json"
+    with running(path, cuts, stop) as terminal:
+        for key in keys:
+            os.write(terminal, key.encode())
+            read_for(terminal, 0.03)
+        read_for(terminal, seconds)
 
     with open(path) as design:
         return json.load(design)["cuts"]
@@ -79,6 +86,18 @@ def hold_a_key(stop, then):
     assert cuts[0]["depth"] == 12, f"{stop} {then}: the depth is {cuts[0]['depth']}"
 
 
+def change_again():
+    """The circle's figures take as long as they did at the start, unless they're cut short."""
+    start = time.monotonic()
+    with running("deleted.json", circle(), "close") as terminal:
+        slow = time.monotonic() - start
+        os.write(terminal, b"]")
+        assert read_for(terminal, 10, until=b"Working"), "it didn't say that it's working"
+        read_for(terminal, 0.5)
+        os.write(terminal, b"d")
+        assert read_for(terminal, slow / 2, until="m³".encode()), "it finished the earlier figures"
+
+
 if __name__ == "__main__":
     with open("busy.asc", "w") as grid:
         grid.write("ncols 2000\nnrows 2000\nxllcorner 0\nyllcorner 0\ncellsize 0.5\n")
@@ -86,7 +105,7 @@ if __name__ == "__main__":
 
     with ProcessPoolExecutor(4) as pool:
         stops = ["close", "term"]
-        runs = [pool.submit(draw_a_berth, stop) for stop in stops]
+        runs = [pool.submit(change_again)] + [pool.submit(draw_a_berth, stop) for stop in stops]
         runs += [pool.submit(hold_a_key, stop, then) for stop in stops for then in ["", "q"]]
         problems = [repr(run.exception()) for run in runs if run.exception()]
     assert not problems, "\n".join(problems)
