@@ -1,20 +1,20 @@
 # Notes
 
 ## Open questions about the spec
-- **Should mud that's too thin to dig still raise an undercut warning?** The least thickness's ticket treats it as deep enough "throughout the report and the screen", but SPEC.md and rule 4 name any cut whose slope enters a strip. Here the rule wins, so a warning can give 0.05 m "dug in the strip" that's in no volume.
+None.
 
 ## Rules that must always hold
 1. Where cuts overlap, the one that's deepest at that spot governs, and the mud is counted only once.
 2. Ground that is already deep enough never offsets digging elsewhere.
 3. A cut is level on its floor, and its sides rise from the floor's edge at its slope, never as a wall.
-4. Any cut whose slope or limit enters a protected strip is named, even if a deeper cut governs there, or it gets no mud.
+4. Any cut or limit that enters a protected strip is named, even if a deeper cut governs there, or its mud is too thin to dig. It enters only where it lies below the bed, or may do so over unsurveyed ground.
 5. Unsurveyed cells are reported separately. They never add to a volume. Those that a cut or its limit reaches never pass as safe. Over unsurveyed ground, on or off the grid, a side is carried up to the highest of datum, the highest sounding and the land height.
 6. The figures on the screen are never those of another design than the one on the screen.
 7. A drawing is never silently lost. Someone else's file, or one that can't be read, is never overwritten.
 8. The land height never changes a volume, and raising it never removes an undercut warning or an unsurveyed cell.
 9. A strip with unsurveyed ground never passes in silence: the report gives the height that it assumed, or says that none is set.
 10. At 80 by 24, the sidebar's notices never hide the selected cut's numbers, or that there's an undercut.
-11. Cells are judged at their centers, and each cut whose floor is under five cells wide is named, as is a channel whose whole center line is under five cells long. Undercuts don't depend on the centers.
+11. Cells are judged at their centers, and each cut whose floor is under five cells wide is named, as is a channel whose whole center line is under five cells long. A berth's width is its area over its greatest span, so a narrow one that bends can be missed. Undercuts don't depend on the centers.
 12. An allowance never changes a required volume, and raising one never removes a warning or lowers the total of unsurveyed cells.
 13. Required mud plus overdredge, over all areas and before rounding, is exactly the mud of the same design with every cut deepened by its allowance.
 14. At 80 by 24, none of a section's figures is cut off.

@@ -39,7 +39,9 @@ In the example, Berth 1 undercuts the north quay. Press Tab to select it and `<`
 
 **If only the water was sounded, press `t` and give the land's height,** in meters above datum, from 0 to 12,000. Unsurveyed ground, on or off the grid, is taken to be no higher than datum, the highest sounding or that height, whichever is highest. It's saved as `land_height`, and never changes a volume. Until it's set, the report lists each quay whose strip isn't fully surveyed.
 
-A slope of 1:3 runs 3 m across for each meter that it rises. Volumes are of mud in place, with no bulking. Each cell is taken as level and judged at its center, so the cells should be small beside the cuts. A cut whose floor is under five cells wide is listed under "Rough figures", as is a channel whose whole center line is under five cells long. One that's narrower than a cell can be missed altogether. For this, a berth's width is its area divided by the greatest distance between two of its corners. Even a wider cut's split between Floor and Sides can be out by a row of cells along each edge.
+A slope of 1:3 runs 3 m across for each meter that it rises. Volumes are of mud in place, with no bulking. Each cell is taken as level and judged at its center, so the cells should be small beside the cuts. A cut whose floor is under five cells wide is listed under "Rough figures", as is a channel whose whole center line is under five cells long. One that's narrower than a cell can be missed altogether. For this, a berth's width is its area divided by the greatest distance between two of its corners, so a narrow berth that bends can go unlisted. Any cut's Total, and its split between Floor and Sides, can be out by a row of cells along each edge.
+
+A cut enters a protected strip only where it lies below the bed, or may do so over unsurveyed ground. So a floor over ground that's already deep enough isn't named.
 
 A section is measured in at least 2,000 steps, and over the survey at least every tenth of a cell, however long its line is. Off the grid, a step can be a 2,000th of the distance across a large cut and its sides.
 
@@ -78,6 +80,7 @@ When it's above 0, the sidebar gives it, and so does the line after the report's
 ## How sure it is
 
 The proofs cover the rules for adding up mud, in every calculation that finishes. They don't cover the geometry that those rules start from, or the figures as you see them. **So all through the list below, these are only tested:**
+- reading the grid, including which cells match its marker
 - turning a drawn line into a floor or a strip, placing the cells' centers, and measuring distances
 - turning the cells and their mud into square and cubic meters
 - the report and the screen, including the map, the line under it and sections
