@@ -112,15 +112,15 @@ Noticing that a cut or a limit runs off the survey is only tested. So is that ra
 
 **Proved about editing and saving:**
 - After any change, undo or redo, the screen is given the current design's figures or none, and never another design's. That they do come is only tested.
-- Handling a key, drawing the screen and saving as you go never work out the report's figures.
+- Handling a key, drawing the screen and saving as you go never work out a whole estimate. That they're quick is only tested.
 - Adding, replacing or deleting a cut or a quay leaves the others, the land height and the least thickness as they were. Which one a key acts on is only tested.
 - Undo and redo move one step and forget nothing. A new change only drops what was undone.
 - The program only writes a file to save a design, and never with `--report` or before it has opened the design's file. What it writes is only tested, as is leaving alone a file that it can't read or that someone else has changed.
 - When the screen closes on a design that you've changed, its file is found to be as the program left it, or the design is saved, or else it's printed.
 
 **You can still lose work** in three ways:
-- The screen can stand still while it measures a very long section, or waits for a slow disk. If the terminal is closed or SIGTERM comes then, keys that it hasn't yet acted on are lost. If it stands still for five seconds more, that counts as a kill.
 - A crash or a kill loses what hasn't been saved yet, which is normally the last quarter of a second.
+- The screen can stand still while it measures a very long section, or waits for a slow disk. If the terminal is closed or SIGTERM comes then, keys that it hasn't yet acted on are lost. If it stands still for five seconds more, that counts as a kill.
 - If saving fails and the terminal is then closed, there's nowhere to print the design.
 
 **How it's tested:**
