@@ -586,3 +586,17 @@ test "the line after the first table gives the least thickness, if there is one"
   expect lines[4] == "Mud under {figure} m thick isn't required." and lines[5] == ""
   expect not report_on(open_water(), berth_with_least(0, allowance)).contains("thick")
 }
+
+test "the cuts' unsurveyed ground is listed in their order, and then their limits'" {
+  cuts = [
+    allowing(berth("West", (40, 50), (80, 110), 10, 3), 0.5),
+    allowing(berth("East", (140, 50), (180, 110), 10, 3), 0.5),
+  ]
+  expect lines_under(report_on(shore(), Design { cuts }), "Unsurveyed") == [
+    "West: 180 cells, 720 m²",
+    "East: 179 cells, 716 m²",
+    "East: runs off the edge of the survey",
+    "With overdredge, West: 40 more cells, 160 m²",
+    "With overdredge, East: 38 more cells, 152 m²",
+  ]
+}

@@ -1,5 +1,6 @@
 // A Session runs the view with no terminal.
 import random
+import extra/tui { Color, Frame, Style }
 import ./app { Command }
 import ./design { Design }
 import ./estimate { Estimate }
@@ -30,10 +31,12 @@ fn Desk.press(edit self, keys: Str) -> Text {
 
 fn Desk.press_in_haste(edit self, keys: Str) -> Text {
   @session.send_keys(keys, uses_alt: false)
+  @frame(:glyphs).text()
+}
+
+fn Desk.frame(edit self, look: Look) -> Frame {
   edit app = @app
-  @session
-    .render((edit provider) => with ui.View = edit provider { show(edit app, :glyphs) })
-    .text()
+  @session.render((edit provider) => with ui.View = edit provider { show(edit app, look) })
 }
 
 fn pocket_by_quay() -> Design {
@@ -788,4 +791,96 @@ test "meanwhile the map and the cut's own numbers follow each key" {
   screen = desk.press_in_haste("]]")
   expect screen.contains("9.2 m 1:3") and screen.contains("dig 4.2  design 9.2 (Pocket)")
   expect screen.contains("#┴#") and not desk.press_in_haste("d").contains("#")
+}
+
+test "a cut's row is bold and red if its limit undercuts a quay, and plain if nothing does" {
+  overdredge: units.Allowance = each(0.5, 0)
+  cut = allowing(fixtures.berth_with_allowance(), overdredge)
+  var desk =
+    Desk.on(fixtures.open_water(), Design { ..fixtures.allowance_by_quay(117), cuts: [cut] })
+  screen = desk.press("\t")
+  expect screen.lines().any(row => row.contains("= Q") and row.contains("strip 10 m"))
+
+  style = if overdredge > 0 { Style { color: :red, bold: true } } else { Style {} }
+  runs = desk.frame(:glyphs).runs().first_where(row => row.any(run => run.text.contains("1 B")))
+    else panic("B has a row")
+  for text in ["1 B", "11,876"] {
+    expect runs.first_where(run => run.text.contains(text))?.style == style
+  }
+}
+
+// B's limit undercuts Q, and A undercuts P.
+fn two_berths_by_quays() -> Design {
+  fixtures.allowance_by_quay(117)
+    .adding(:cut(berth("A", (50, 20), (150, 30), 10, 3)))
+    .adding(:quay(quay("P", [(20, 10), (180, 10)], 5)))
+}
+
+// Returns the rows at the foot of the sidebar, from the count of warnings on.
+fn warnings_in(screen: Str) -> List<Text> {
+  rows = screen.lines()[..22].map(row => {
+    beside_map = row.char_list().split_off(min(80 - sidebar.width, row.char_count()))
+    "{beside_map.map(char => "{char}").join("").trim()}"
+  })
+
+  first = rows.find_where(row => row.contains("warning")) else panic("there's no warning")
+  rows[first..].filter(row => not row.is_empty())
+}
+
+test "the sidebar lists the cuts' own warnings before their limits'" {
+  var desk = Desk.on(fixtures.open_water(), two_berths_by_quays())
+  expect warnings_in(desk.press(""))
+    == ["2 warnings (r for details)", "A undercuts P", "With overdredge, B undercuts Q"]
+}
+
+test "a cut that may undercut a quay keeps its own warning, though its limit surely does" {
+  survey = bed(200, 2, (_, y) => if y < 110 { 8 } else { none })
+  var desk = Desk.on(survey, two_berths_by_quays())
+  expect warnings_in(desk.press(""))
+    == ["2 warnings (r for details)", "B may undercut Q", "A undercuts P"]
+  expect desk.press("r").contains("  With overdredge, B undercuts Q: up to 0.167 m dug")
+}
+
+fn long_and_short_numbers() -> Design {
+  Design {
+    cuts: [berth("B", (50, 50), (150, 100), 10.125, 12.25), berth("C", (50, 10), (150, 20), 9, 2)],
+  }
+}
+
+test "the sidebar says out for spread if a cut's numbers need the room" {
+  var desk = Desk.on(fixtures.open_water(), long_and_short_numbers())
+  screen = desk.press("").words().list().join(" ")
+  expect screen.contains("10.125 m 1:12.25 out 26.0 m")
+    and screen.contains("9.0 m 1:2 spread 1.4 m")
+}
+
+test "a new cut is offered the last cut's depth and slope, and not the selected one's" {
+  var desk = Desk.on(fixtures.open_water(), long_and_short_numbers())
+  screen = desk.press("bLK\r")
+  expect desk.app.selected == 0
+  expect screen.words().list().join(" ").contains("Depth (m) 9.0 ")
+  expect screen.words().list().join(" ").contains("Slope (1:n) 1:2 ")
+  expect screen.lines().last()
+    == "Type to replace a value  Tab next field  Enter accept  Esc cancel"
+}
+
+test "a setting's box has its title and its keys, and the selected cut stays outlined" {
+  (key, title) = each(("t", "Land height"), ("i", "Least thickness"))
+  var desk = Desk.on(fixtures.open_water(), fixtures.berth_with_least(0))
+  screen = desk.press(key)
+  expect screen.contains(" {title} ") and screen.contains("*".repeat(21))
+  expect screen.lines().last() == "Enter accept  Esc cancel"
+}
+
+test "the map tells land from water, and in color, shallow water from deep" {
+  survey = bed(200, 2, (x, y) => if y >= 150 { -2 } else if x < 100 { 2 } else { 8 })
+  var desk = Desk.on(survey, Design {})
+  rows = desk.press("").lines()
+  expect rows[3].words().first() == "^".repeat(40) and rows[15].words().first() == ".".repeat(40)
+
+  runs = desk.frame(:colors).runs()
+  (land, shallow, deep, off): (Color, Color, Color, Color) =
+    (:numbered(107), :numbered(75), :numbered(18), :numbered(233))
+  expect runs[3].first_items(3).map(run => run.style.color) == [off, land, off]
+  expect runs[15].first_items(4).map(run => run.style.color) == [off, shallow, deep, off]
 }
