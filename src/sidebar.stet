@@ -3,6 +3,7 @@ import extra/term_ui as ui
 import extra/tui { Style }
 import ./estimate { Estimate, runs_off }
 import ./project { Project }
+import ./quantities { Quantities }
 import ./report
 import ./units { depth_text, plain, slope_text }
 
@@ -59,11 +60,16 @@ fn pair(left: Str, right: Str, style: Style) {
 
 fn summary_rows(project: Project) -> List<(Text, Text, Style)> {
   survey = project.survey.value
-  mud = figure(project, estimate => "{report.volume(survey, estimate.tallies)} m³")
+  mud = figure(
+    project,
+    estimate => "{report.whole(Quantities.of_all(survey, estimate).required())} m³",
+  )
   var rows: List<(Text, Text, Style)> = [("Mud to dig", mud, Style { bold: true })]
   if project.design.has_allowance() {
-    extra =
-      figure(project, estimate => "{report.overdredge_volume(survey, estimate.overdredge)} m³")
+    extra = figure(
+      project,
+      estimate => "{report.whole(Quantities.of_all(survey, estimate).overdredge())} m³",
+    )
     rows.push(("Overdredge", extra, Style {}))
   }
 
@@ -98,11 +104,13 @@ fn show_item(project: Project, at: Size) {
     :cut(cut) => {
       is_named = project.estimate() is some(estimate)
         and (estimate.undercuts + estimate.limit_undercuts).any(undercut => undercut.cut == at)
-      volume =
-        figure(project, estimate => report.volume(project.survey.value, [estimate.tallies[at]]))
+      volume = figure(
+        project,
+        estimate => report.whole(Quantities.of_cut(project.survey.value, estimate, at).required()),
+      )
       pair("{at + 1} {cut.name}", volume, if is_named { danger } else { Style {} })
       numbers = "  {depth_text(cut.depth)} m {slope_text(cut.slope)}"
-      spread = figure(project, estimate => "{report.spread([estimate.tallies[at]])} m")
+      spread = figure(project, estimate => "{report.spread_text(estimate.tallies[at].spread)} m")
       word = if "{numbers} spread {spread}".size <= item_width { "spread" } else { "out" }
       pair(numbers, "{word} {spread}", Style {})
       if project.design.has_allowance() { ui.label("  allowance {depth_text(cut.overdredge)} m") }
