@@ -1,7 +1,7 @@
 // Where a design digs, and what it protects. It's quick to make, as it looks at no cell.
 import ./design { Cut, Design }
 import ./geometry { Point, Region }
-import ./pit { Distance, Level, Pit, governing, sloped_depth }
+import ./pit { Distance, Pit, sloped_depth }
 import ./survey { Survey }
 import ./units { Depth, Height }
 
@@ -77,9 +77,6 @@ pub fn Layout.of(survey: Survey, design: Design) -> Layout {
 pub fn Layout.outermost(self) -> [Pit] {
   if @limits.is_empty() { @pits } else { @limits }
 }
-
-// Returns the level of the deepest limit at this spot.
-pub fn Layout.limit_at(self, point: Point) -> Level? { governing(@limits, point)?.level }
 
 pub fn Layout.protects(self, point: Point) -> Bool {
   @strips.any(strip => strip.distance_within(point, 0.0) is not none)

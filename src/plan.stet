@@ -2,12 +2,10 @@
 import extra/tui { Frame, Style }
 import ./design
 import ./geometry { Point, Region }
-import ./overdredge { overdredge_between }
 import ./picture { Ink, Look, Pixel }
-import ./pit { governing }
 import ./project { Project }
+import ./spot { Spot }
 import ./viewport { Window }
-import ./volumes { mud_to_dig }
 
 // A line that's drawn over the map.
 pub data Stroke { points: List<Point>, ink: Ink }
@@ -16,32 +14,26 @@ pub data Stroke { points: List<Point>, ink: Ink }
 const thick_mud = 8000.0
 
 fn ground_pixel(project: Project, point: Point) -> Pixel {
-  (survey, least) = (project.survey.value, project.design.least_thickness)
-  ruling = governing(project.layout.pits, point)
-  limit = project.layout.limit_at(point)
-  is_protected = project.layout.protects(point)
-  bed = survey.bed_at(point) else {
-    if ruling is not none or limit is not none { return Pixel { ink: :unknown_dig } }
-    if is_protected { return Pixel { ink: :strip } }
+  (survey, spot) = (project.survey.value, Spot.at(project, point))
+  bed = spot.bed else {
+    if spot.is_unsurveyed_in_cut() { return Pixel { ink: :unknown_dig } }
+    if spot.is_protected { return Pixel { ink: :strip } }
     return Pixel { ink: if survey.grid.has(point) { :unsurveyed } else { :blank } }
   }
 
-  mud = if ruling is some(found) { mud_to_dig(found.level, bed, least) } else { 0 }
-  has_overdredge = overdredge_between(ruling?.level, limit, bed, least) > 0
-  is_floor = ruling?.level.distance == 0
-  if is_protected {
-    return Pixel { ink: if mud > 0 or has_overdredge { :undercut } else { :strip } }
+  if spot.is_protected {
+    return Pixel { ink: if spot.mud > 0 or spot.overdredge > 0 { :undercut } else { :strip } }
   }
 
-  if mud > 0 {
+  if spot.mud > 0 {
     return Pixel {
-      ink: if is_floor { :floor } else { :side },
-      shade: min(F64(mud) / thick_mud, 1.0),
+      ink: if spot.is_floor() { :floor } else { :side },
+      shade: min(F64(spot.mud) / thick_mud, 1.0),
     }
   }
 
-  if has_overdredge { return Pixel { ink: :overdredge } }
-  if is_floor { return Pixel { ink: :deep_enough } }
+  if spot.overdredge > 0 { return Pixel { ink: :overdredge } }
+  if spot.is_floor() { return Pixel { ink: :deep_enough } }
   if bed <= 0 {
     Pixel { ink: :land }
   } else {

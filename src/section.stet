@@ -1,34 +1,7 @@
 // The bed and the design along a line, which may bend.
 import ./geometry { Point }
-import ./overdredge { overdredge_between }
-import ./pit { Level, governing }
 import ./project { Project }
-import ./units { Depth, LeastThickness }
-import ./volumes { mud_to_dig }
-
-pub data Station {
-  bed: Depth?,
-  level: Level?,
-  limit: Level?,
-  is_protected: Bool,
-  least_thickness: LeastThickness,
-}
-
-// In millimeters. Nothing is counted where the bed isn't known.
-pub fn Station.mud(self) -> Int {
-  if @bed is some(bed) and @level is some(level) {
-    mud_to_dig(level, bed, @least_thickness)
-  } else {
-    0
-  }
-}
-
-pub fn Station.overdredge(self) -> Int {
-  overdredge_between(@level, @limit, @bed else return 0, @least_thickness)
-}
-
-// The deepest that anything may be dug here.
-pub fn Station.lowest(self) -> Level? { @limit else @level }
+import ./spot { Spot }
 
 pub fn length(line: [Point]) -> F64 {
   var total = 0.0
@@ -47,25 +20,15 @@ fn point_along(line: [Point], distance: F64) -> Point {
   line[line.size - 1]
 }
 
-fn station_at(project: Project, point: Point) -> Station {
-  Station {
-    bed: project.survey.bed_at(point),
-    level: governing(project.layout.pits, point)?.level,
-    limit: project.layout.limit_at(point),
-    is_protected: project.layout.protects(point),
-    least_thickness: project.design.least_thickness,
-  }
-}
-
-// Divides the line into equal stretches, and looks at the middle of each.
-fn stations(project: Project, line: [Point], count: Size) -> List<Station> {
+// Divides the line into equal stretches. A station is the spot at the middle of one.
+fn stations(project: Project, line: [Point], count: Size) -> List<Spot> {
   stretch = length(line) / F64(count)
-  List.filled_by(count, at => station_at(project, point_along(line, (F64(at) + 0.5) * stretch)))
+  List.filled_by(count, at => Spot.at(project, point_along(line, (F64(at) + 0.5) * stretch)))
 }
 
 // The stations to draw. One is moved along its stretch into each strip that the line enters, so
 // that a narrow strip can't slip between two.
-pub fn stations_to_show(project: Project, line: [Point], count: Size) -> List<Station> {
+pub fn stations_to_show(project: Project, line: [Point], count: Size) -> List<Spot> {
   require count >= 1
 
   var shown = stations(project, line, count), passed = 0.0
@@ -74,7 +37,7 @@ pub fn stations_to_show(project: Project, line: [Point], count: Size) -> List<St
     (from, to) = (line[end - 1], line[end])
     for point in project.layout.strips.flat_map(strip => strip.crossings(from, to)) {
       at = ((passed + from.distance_to(point)) / stretch).to_int_clamped(0, count - 1)
-      if not shown[at].is_protected { shown[at] = station_at(project, point) }
+      if not shown[at].is_protected { shown[at] = Spot.at(project, point) }
     }
 
     passed += from.distance_to(to)
@@ -126,10 +89,10 @@ pub fn measure(project: Project, line: [Point]) -> (F64, F64, F64) {
         continue
       }
 
-      station = station_at(project, middle)
-      area += F64(station.mud()) / 1000.0 * stretch
-      overdredge += F64(station.overdredge()) / 1000.0 * stretch
-      if station.bed is none and station.lowest() is not none { unknown += stretch }
+      station = Spot.at(project, middle)
+      area += F64(station.mud) / 1000.0 * stretch
+      overdredge += F64(station.overdredge) / 1000.0 * stretch
+      if station.is_unsurveyed_in_cut() { unknown += stretch }
     }
   }
 

@@ -77,12 +77,12 @@ test "any section of any harbor has the model's bed, design, limits and strips" 
       harbor.bed_at(Point { x: point.x + x, y: point.y + y }) == station.bed.map(bed => F64(bed))
     })
 
-    depth = station.level.map(level => F64(level.depth)) else top
+    depth = station.level().map(level => F64(level.depth)) else top
     expect max(depth, top).is_near(max(harbor.design_depth(point), top), model.rounding)
 
     // Above all the known ground, only a floor has a level.
     if depth < top { expect harbor.from_floors(point) < model.rounding }
-    if harbor.from_floors(point) == 0.0 { expect station.level is not none }
+    if harbor.from_floors(point) == 0.0 { expect station.level() is not none }
 
     lowest = station.lowest().map(level => F64(level.depth)) else top
     expect max(lowest, top).is_near(max(harbor.limit_depth(point), top), model.rounding)
@@ -92,8 +92,8 @@ test "any section of any harbor has the model's bed, design, limits and strips" 
       if not (harbor.is_borderline(to_design) or harbor.is_borderline(to_limit)) {
         required = harbor.worth_digging(to_design)
         further = harbor.worth_digging(to_limit) - required
-        expect (F64(station.mud()) / 1000.0).is_near(required, model.rounding)
-        expect (F64(station.overdredge()) / 1000.0).is_near(further, 2.0 * model.rounding)
+        expect (F64(station.mud) / 1000.0).is_near(required, model.rounding)
+        expect (F64(station.overdredge) / 1000.0).is_near(further, 2.0 * model.rounding)
       }
     }
 

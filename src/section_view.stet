@@ -5,7 +5,8 @@ import ./geometry { Point }
 import ./picture { Ink, Look, Pixel }
 import ./project { Project }
 import ./report
-import ./section { Station }
+import ./section
+import ./spot { Spot }
 
 const axis_width = 7
 
@@ -37,7 +38,7 @@ fn draw(edit frame: Frame, project: Project, line: [Point], look: Look) {
   (top, bottom) = depth_range(stations)
 
   // One pixel is left for the ground below the deepest point, and two more for thin overdredge.
-  spare = if stations.any(station => station.overdredge() > 0) { 3 } else { 1 }
+  spare = if stations.any(station => station.overdredge > 0) { 3 } else { 1 }
   pixel_height = (bottom - top) / F64(max(2 * plot.rows - spare, 1))
   picture.paint(edit plot, look, (column, row) => {
     Pixel { ink: ink_at(stations[column], top, row, pixel_height, look) }
@@ -56,11 +57,11 @@ fn draw(edit frame: Frame, project: Project, line: [Point], look: Look) {
 
 // The range takes in chart datum, the bed, the floors and the sides that are in unsurveyed ground,
 // with their limits, and is at least a meter.
-fn depth_range(stations: [Station]) -> (F64, F64) {
+fn depth_range(stations: [Spot]) -> (F64, F64) {
   var top = 0.0, bottom = 1.0
   for station in stations {
     if station.lowest() is some(level) { bottom = max(bottom, F64(level.depth)) }
-    depth = F64((station.bed else station.level?.depth else station.limit?.depth) else continue)
+    depth = F64((station.bed else station.level()?.depth else station.limit?.depth) else continue)
     (top, bottom) = (min(top, depth), max(bottom, depth))
   }
 
@@ -69,27 +70,27 @@ fn depth_range(stations: [Station]) -> (F64, F64) {
 
 // Returns whether a pixel that's below any required mud shows overdredge. However thin that is, it
 // gets a pixel. A glyph hides one of its two pixels, so under required mud it then needs two.
-fn shows_overdredge(station: Station, bed: F64, middle: F64, height: F64, look: Look) -> Bool {
+fn shows_overdredge(station: Spot, bed: F64, middle: F64, height: F64, look: Look) -> Bool {
   limit = station.limit else return false
-  if station.overdredge() == 0 { return false }
+  if station.overdredge == 0 { return false }
   if middle < F64(limit.depth) { return true }
-  if station.mud() == 0 { return middle < bed + height }
-  end_of_required = bed + max(F64(station.mud()) / 1000.0, height)
+  if station.mud == 0 { return middle < bed + height }
+  end_of_required = bed + max(F64(station.mud) / 1000.0, height)
   middle < end_of_required + if look is :glyphs { 2.0 * height } else { height }
 }
 
 // `top` is the depth of the first row's top edge. However thin it is, mud shows in the bed's top
 // pixel, and a cut in unsurveyed ground shows in the first row.
-fn ink_at(station: Station, top: F64, row: Int, height: F64, look: Look) -> Ink {
+fn ink_at(station: Spot, top: F64, row: Int, height: F64, look: Look) -> Ink {
   middle = top + F64(row) * height + height / 2.0
-  design = station.level.map(level => F64(level.depth))
+  design = station.level().map(level => F64(level.depth))
   is_above_design = design is some(depth) and middle < depth
   may_be_dug = station.lowest() is some(level) and (row == 0 or middle < F64(level.depth))
   bed = F64(station.bed else return if may_be_dug { :unknown_dig } else { :unsurveyed })
 
-  is_floor = station.level?.distance == 0
+  is_floor = station.is_floor()
   if middle >= bed {
-    is_required = station.mud() > 0 and (is_above_design or middle < bed + height)
+    is_required = station.mud > 0 and (is_above_design or middle < bed + height)
     if not (is_required or shows_overdredge(station, bed, middle, height, look)) { return :ground }
     if station.is_protected { return :undercut }
     return if not is_required { :overdredge } else if is_floor { :floor } else { :side }
@@ -99,7 +100,7 @@ fn ink_at(station: Station, top: F64, row: Int, height: F64, look: Look) -> Ink 
   if is_floor
       and design is some(depth)
       and middle < min(depth, bed) <= middle + height
-      and station.mud() == 0 {
+      and station.mud == 0 {
     return :deep_enough
   }
 

@@ -58,7 +58,7 @@ test "any section marks just the columns where a cut or a limit reaches unsurvey
   for at, station in section.stations_to_show(project, line, columns) {
     is_marked = rows.any(row => row.get(axis_width + at) == '?')
     expect is_marked
-      == (station.bed is none and (station.level is not none or station.limit is not none))
+      == (station.bed is none and (station.level() is not none or station.limit is not none))
   }
 }
 
@@ -70,7 +70,7 @@ test "any section shows just the mud and the overdredge that each column has" (s
   rows = drawing(project, line, columns).lines()
   for at, station in section.stations_to_show(project, line, columns) {
     glyphs = rows.filter_map(row => row.get(axis_width + at))
-    (has_mud, has_overdredge) = (station.mud() > 0, station.overdredge() > 0)
+    (has_mud, has_overdredge) = (station.mud > 0, station.overdredge > 0)
     expect glyphs.has('!') == (station.is_protected and (has_mud or has_overdredge))
     expect (glyphs.has('#') or glyphs.has(':')) == (has_mud and not station.is_protected)
     expect glyphs.has('+') == (has_overdredge and not station.is_protected)

@@ -3,14 +3,11 @@ import unicode
 import extra/term_ui as ui
 import extra/tui { Style }
 import ./app { App }
-import ./geometry { Point }
+import ./design { Design }
 import ./keys
-import ./overdredge { overdredge_between }
-import ./pit { Level, governing }
-import ./project { Project }
 import ./sketch { Sketch }
+import ./spot { Spot }
 import ./units { Meters, depth_text, plain }
-import ./volumes { mud_to_dig }
 
 pub const alert = Style { color: :yellow, bold: true }
 
@@ -33,14 +30,16 @@ pub fn show(app: App, step: Meters, columns: Size) {
 }
 
 fn readout(app: App, step: Meters, columns: Size) -> Text {
-  (cursor, project) = (app.viewport.cursor, app.project)
-  bed = project.survey.bed_at(cursor.point())
-  ground = if bed is some(depth) { "bed {depth_text(depth)}" } else { "unsurveyed" }
+  cursor = app.viewport.cursor
+  spot = Spot.at(app.project, cursor.point())
+  ground = if spot.bed is some(depth) { "bed {depth_text(depth)}" } else { "unsurveyed" }
   place = " E {plain(cursor.east)} N {plain(cursor.north)}  step {plain(step)} m  {ground}  "
   if app.mode is :sketching(sketch) { return place + leg(sketch) }
-  line = place + digging(project, cursor.point(), "overdredge")
+
+  (start, end) = (place + thickness("dig", spot.mud), governing_cut(app.project.design, spot))
+  line = start + thickness("overdredge", spot.overdredge) + end
   if unicode.display_width(line) <= columns { return line }
-  place + digging(project, cursor.point(), "over")
+  start + thickness("over", spot.overdredge) + end
 }
 
 fn leg(sketch: Sketch) -> Text {
@@ -48,26 +47,15 @@ fn leg(sketch: Sketch) -> Text {
   "leg {F64(east).hypot(F64(north)).to_fixed(1)} m ({plain(east)} E, {plain(north)} N)"
 }
 
-// Returns the overdredge's thickness after this word, or nothing if there's none.
-fn overdredge_at(project: Project, point: Point, level: Level?, word: Str) -> Text {
-  bed = project.survey.bed_at(point) else return ""
-  limit = project.layout.limit_at(point)
-  mud = overdredge_between(level, limit, bed, project.design.least_thickness)
-  if mud > 0 { "{word} {depth_text(Meters.units(mud))}  " } else { "" }
+// Returns the thickness of these millimeters of mud after its label, or nothing if there's none.
+fn thickness(label: Str, mud: Int) -> Text {
+  if mud > 0 { "{label} {depth_text(Meters.units(mud))}  " } else { "" }
 }
 
-// `word` is what the overdredge is called.
-fn digging(project: Project, point: Point, word: Str) -> Text {
-  found = governing(project.layout.pits, point)
-  further = overdredge_at(project, point, found?.level, word)
-  ruling = found else return further
-  wanted = "design {depth_text(ruling.level.depth)} ({project.design.cuts[ruling.pit].name})"
-  bed = project.survey.bed_at(point) else return wanted
-  mud = mud_to_dig(ruling.level, bed, project.design.least_thickness)
-  if mud > 0 {
-    return "dig {depth_text(Meters.units(mud))}  {further}{wanted}"
-  }
+fn governing_cut(design: Design, spot: Spot) -> Text {
+  ruling = spot.ruling else return ""
 
   // A side with nothing to dig is only open water.
-  if ruling.level.distance == 0 { further + wanted } else { further }
+  if spot.bed is not none and spot.mud == 0 and not spot.is_floor() { return "" }
+  "design {depth_text(ruling.level.depth)} ({design.cuts[ruling.pit].name})"
 }
