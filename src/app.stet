@@ -4,8 +4,9 @@ import ./design { Corner, Cut, Design, Item, Line, has_room_below }
 import ./form { Form }
 import ./project { Project }
 import ./report
+import ./setting { Setting }
 import ./sketch { Refusal, Shape, Sketch, Tool }
-import ./units { Coordinate, Depth, Height, LeastThickness, Meters, Ratio, Slope }
+import ./units { Coordinate, Depth, Meters, Ratio, Slope }
 import ./viewport { MapSize, Viewport }
 
 pub type Command =
@@ -24,8 +25,7 @@ pub type Command =
   | reshape
   | deepen(Meters)
   | flatten(Ratio)
-  | ask_land_height
-  | ask_least_thickness
+  | ask_setting(Setting)
   | delete
   | undo
   | redo
@@ -33,14 +33,7 @@ pub type Command =
   | open_help
   | cancel
 
-pub type Mode =
-  | browsing
-  | sketching(Sketch)
-  | filling(Form)
-  | typing_land_height(Text)
-  | typing_least_thickness(Text)
-  | report
-  | help
+pub type Mode = browsing | sketching(Sketch) | filling(Form) | typing(Setting, Text) | report | help
 
 pub data App {
   project: Project,
@@ -90,15 +83,31 @@ fn App.follow_cursor(edit self) {
   if edit @mode is :sketching(sketch) { sketch.move_held(@viewport.cursor) }
 }
 
-pub fn App.go_to_destination(edit self) {
-  corner = read_corner(@destination else return) else {
-    @notice = "Type an easting and a northing in meters, as in 402250 5712235.5."
-    return
+pub fn App.has_dialog(self) -> Bool {
+  @destination is not none or @mode is :filling(_) | :typing(_, _)
+}
+
+// Acts on what's typed in the open dialog. If that's refused, it stays open to be corrected.
+pub fn App.submit(edit self) {
+  @notice.clear()
+  @use_typed() catch refusal { @notice = refusal.message }
+}
+
+fn App.use_typed(edit self) {
+  if @destination is some(typed) { return @go_to(typed) }
+  match @mode {
+    :filling(form) => @store(form.item())
+    :typing(setting, typed) => @set(setting, typed)
+    :browsing | :sketching(_) | :report | :help => {}
+  }
+}
+
+fn App.go_to(edit self, typed: Str) {
+  @viewport.cursor = read_corner(typed) else fail Refusal {
+    message: "Type an easting and a northing in meters, as in 402250 5712235.5.",
   }
 
-  @notice.clear()
   @destination = none
-  @viewport.cursor = corner
   @follow_cursor()
 }
 
@@ -139,8 +148,7 @@ fn App.act(edit self, command: Command) {
     }
     :deepen(by) => @adjust(by, 0)
     :flatten(by) => @adjust(0, by)
-    :ask_land_height => @mode = :typing_land_height("")
-    :ask_least_thickness => @mode = :typing_least_thickness("")
+    :ask_setting(setting) => @mode = :typing(setting, "")
     :delete => {
       @notice = "Deleted {@selected_item().name()}. Press u to undo."
       @project.change_to(@project.design.removing(@selected))
@@ -205,12 +213,6 @@ fn App.finish_shape(edit self, shape: Shape) {
   @store(Form { ..Form.for_item(item), shape }.item())
 }
 
-// A form that's refused stays open, to be corrected.
-pub fn App.submit(edit self) {
-  :filling(form) = @mode else return
-  @store(form.item()) catch refusal { @notice = refusal.message }
-}
-
 fn App.store(edit self, item: Item) {
   if @project.design.find(item.name()) is some(other) and @replacing != other {
     fail Refusal { message: "Another cut or quay has that name." }
@@ -222,49 +224,14 @@ fn App.store(edit self, item: Item) {
   })
 
   @selected = @project.design.find(item.name()) else panic("it was just stored")
-  @notice.clear()
   @back_to_map()
 }
 
-pub fn App.submit_land_height(edit self) {
-  :typing_land_height(typed) = @mode else return
-  @submit_setting(typed, (design, text) => Design { ..design, land_height: read_land_height(text) })
-}
-
-pub fn App.submit_least_thickness(edit self) {
-  :typing_least_thickness(typed) = @mode else return
-  @submit_setting(typed, (design, text) => {
-    Design { ..design, least_thickness: read_least_thickness(text) }
-  })
-}
-
-// As in a form, typing nothing keeps the value, and one that's refused stays to be corrected.
-fn App.submit_setting(edit self, typed: Str, apply: fn(Design, Str) -> Design fails Refusal) {
+// As in a form, typing nothing keeps the value.
+fn App.set(edit self, setting: Setting, typed: Str) {
   text = unicode.trim(typed)
-  if not text.is_empty() {
-    design = apply(@project.design, text) catch refusal {
-      @notice = refusal.message
-      return
-    }
-
-    @project.change_to(design)
-  }
-
-  @notice.clear()
+  if not text.is_empty() { @project.change_to(setting.apply(@project.design, text)) }
   @back_to_map()
-}
-
-fn read_land_height(text: Str) -> Height? {
-  if text.equals_no_case_ascii("none") { return none }
-  if Meters.read(text) is some(meters) and Height.of(meters) is some(height) { return height }
-  fail Refusal {
-    message: "The height must be a number from 0 to 12000, with up to 3 decimals, or none.",
-  }
-}
-
-fn read_least_thickness(text: Str) -> LeastThickness {
-  if Meters.read(text) is some(meters) and LeastThickness.of(meters) is some(least) { return least }
-  fail Refusal { message: "The thickness must be a number from 0 to 1, with up to 3 decimals." }
 }
 
 fn App.select_next(edit self, by: Int) {

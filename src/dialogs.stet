@@ -1,10 +1,23 @@
 // The boxes in which the user types a shape's numbers, a setting of the design or a place to go to.
 import extra/term_ui as ui
+import ./app { App }
+import ./design { Design }
 import ./form { Form }
+import ./setting { Setting }
 import ./status { alert }
-import ./units { Height, LeastThickness, plain }
 
 pub type Answer = open | accepted | canceled
+
+// Shows the dialog that's open, or returns none if there isn't one.
+pub fn show(edit app: App) -> Answer? {
+  if edit app.destination is some(typed) { return ask_destination(edit typed, app.notice) }
+  if edit app.mode is :filling(form) { return ask_numbers(edit form, app.notice) }
+  if edit app.mode is :typing(setting, typed) {
+    return ask_setting(setting, edit typed, app.project.design, app.notice)
+  }
+
+  none
+}
 
 // `fields` returns true at Enter.
 fn ask(title: Str, problem: Str, fields: fn() -> Bool) -> Answer {
@@ -18,7 +31,7 @@ fn ask(title: Str, problem: Str, fields: fn() -> Bool) -> Answer {
   answer
 }
 
-pub fn ask_numbers(edit form: Form, problem: Str) -> Answer {
+fn ask_numbers(edit form: Form, problem: Str) -> Answer {
   title = match form.shape {
     :channel(_) => "Channel"
     :berth(_) => "Berth"
@@ -40,24 +53,13 @@ pub fn ask_numbers(edit form: Form, problem: Str) -> Answer {
   })
 }
 
-pub fn ask_destination(edit typed: Text, problem: Str) -> Answer {
+fn ask_destination(edit typed: Text, problem: Str) -> Answer {
   ask("Go to", problem, () => ui.text_input("place", edit typed, placeholder: "easting northing"))
 }
 
-pub fn ask_land_height(edit typed: Text, current: Height?, problem: Str) -> Answer {
-  ask("Land height", problem, () => {
-    ui.text("How high may unsurveyed ground be? Type meters above datum, or none.")
-    ui.text_input(
-      "height",
-      edit typed,
-      placeholder: current.map(height => plain(height)) else "none",
-    )
-  })
-}
-
-pub fn ask_least_thickness(edit typed: Text, current: LeastThickness, problem: Str) -> Answer {
-  ask("Least thickness", problem, () => {
-    ui.text("How thick must mud be to be worth digging? Type meters, from 0 to 1.")
-    ui.text_input("thickness", edit typed, placeholder: plain(current))
+fn ask_setting(setting: Setting, edit typed: Text, design: Design, problem: Str) -> Answer {
+  ask(setting.title, problem, () => {
+    ui.text(setting.question)
+    ui.text_input(setting.name, edit typed, placeholder: setting.value_in(design))
   })
 }

@@ -36,8 +36,8 @@ table plain_command(key: Key) -> Command? {
   :char('[')               => :deepen(-0.1)
   :char('>')               => :flatten(0.5)
   :char('<')               => :flatten(-0.5)
-  :char('t')               => :ask_land_height
-  :char('i')               => :ask_least_thickness
+  :char('t')               => :ask_setting(:land_height)
+  :char('i')               => :ask_setting(:least_thickness)
   :char('d') or :delete    => :delete
   :char('u')               => :undo
   :char('U')               => :redo
@@ -81,7 +81,7 @@ pub fn hints(app: App) -> Str {
     :sketching(_) =>
       "Space add point  Bksp remove  Tab next point  g go to  Enter finish  Esc cancel"
     :filling(_) => "Type to replace a value  Tab next field  Enter accept  Esc cancel"
-    :typing_land_height(_) | :typing_least_thickness(_) => "Enter accept  Esc cancel"
+    :typing(_, _) => "Enter accept  Esc cancel"
     :report | :help => page_hints
   }
 }

@@ -20,9 +20,7 @@ pub fn show(app: App, step: Meters, columns: Size) {
   }
 
   // A dialog shows the notice itself.
-  if app.notice.is_empty()
-      or app.mode is :filling(_) | :typing_land_height(_) | :typing_least_thickness(_)
-      or app.destination is not none {
+  if app.notice.is_empty() or app.has_dialog() {
     ui.label(keys.hints(app))
   } else {
     ui.label(app.notice, style: alert)

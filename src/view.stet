@@ -21,7 +21,7 @@ pub fn show(edit app: App, look: Look) {
       if show_page("Report", () => show_report(app.project, columns)) { app.mode = :browsing }
     })
     :help => if show_page("Help", () => show_help(look)) { app.mode = :browsing }
-    :browsing | :sketching(_) | :filling(_) | :typing_land_height(_) | :typing_least_thickness(_) =>
+    :browsing | :sketching(_) | :filling(_) | :typing(_, _) =>
       ui.with_size((columns, rows) => show_desk(edit app, columns, rows, look))
   }
 }
@@ -80,37 +80,19 @@ fn show_desk(edit app: App, columns: Size, rows: Size, look: Look) {
 
 // The keys go to a dialog if one is open, and otherwise to the map.
 fn take_keys(edit app: App, size: MapSize) {
-  if edit app.destination is some(typed) {
-    match dialogs.ask_destination(edit typed, app.notice) {
-      :open => {}
-      :accepted => app.go_to_destination()
-      :canceled => app.cancel()
-    }
-  } else if edit app.mode is :filling(form) {
-    match dialogs.ask_numbers(edit form, app.notice) {
+  if dialogs.show(edit app) is some(answer) {
+    return match answer {
       :open => {}
       :accepted => app.submit()
       :canceled => app.cancel()
     }
-  } else if edit app.mode is :typing_land_height(typed) {
-    match dialogs.ask_land_height(edit typed, app.project.design.land_height, app.notice) {
-      :open => {}
-      :accepted => app.submit_land_height()
-      :canceled => app.cancel()
-    }
-  } else if edit app.mode is :typing_least_thickness(typed) {
-    match dialogs.ask_least_thickness(edit typed, app.project.design.least_thickness, app.notice) {
-      :open => {}
-      :accepted => app.submit_least_thickness()
-      :canceled => app.cancel()
-    }
-  } else {
-    if app.mode is :browsing and ui.is_pressed(:char('q')) { ui.quit() }
-    ui.intercept_keys(event => {
-      app.run(keys.command_for(event) else return false, size)
-      true
-    })
   }
+
+  if app.mode is :browsing and ui.is_pressed(:char('q')) { ui.quit() }
+  ui.intercept_keys(event => {
+    app.run(keys.command_for(event) else return false, size)
+    true
+  })
 }
 
 fn strokes(app: App) -> List<Stroke> {
@@ -122,7 +104,7 @@ fn shape_strokes(app: App) -> List<Stroke> {
   match app.mode {
     :sketching(sketch) => [Stroke { points: design.points(sketch.path()), ink: :sketch }]
     :filling(form) => [Stroke { points: design.points(form.shape.path()), ink: :sketch }]
-    :browsing | :typing_land_height(_) | :typing_least_thickness(_) | :report | :help => {
+    :browsing | :typing(_, _) | :report | :help => {
       item = app.project.design.item(app.selected) else return []
       [Stroke { points: design.points(Shape.of(item).path()), ink: :selected }]
     }
