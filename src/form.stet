@@ -18,24 +18,31 @@ pub data Entry { field: Field, usual: Text, typed: Text = "" }
 
 pub data Form { shape: Shape, entries: List<Entry> }
 
-// A new cut starts with the depth, slope and allowance of the one before it.
 pub fn Form.for_new(shape: Shape, design: Design) -> Form {
-  depth = Entry { field: :depth, usual: depth_text(design.cuts.last()?.depth else 10) }
-  slope = Entry { field: :slope, usual: slope_text(design.cuts.last()?.slope else 3) }
-  overdredge = Entry { field: :overdredge, usual: plain(design.cuts.last()?.overdredge else 0) }
-  entries: List<Entry> = match shape {
-    :channel(_) => [
-      free_name("Channel", design),
-      depth,
-      slope,
-      Entry { field: :width, usual: "40" },
-      overdredge,
-    ]
-    :berth(_) => [free_name("Berth", design), depth, slope, overdredge]
-    :quay(_) => [free_name("Quay", design), Entry { field: :strip, usual: "10" }]
-  }
+  Form.for_item(first_draft(shape, design))
+}
 
-  Form { shape, entries }
+// What a new shape becomes if nothing is typed.
+fn first_draft(shape: Shape, design: Design) -> Item {
+  match shape {
+    :channel(center_line) =>
+      next_cut("Channel", :channel(Channel { center_line, width: 40 }), design)
+    :berth(outline) => next_cut("Berth", :berth(Berth { outline }), design)
+    :quay(face) => :quay(Quay { name: free_name("Quay", design), face, strip_width: 10 })
+  }
+}
+
+// A new cut starts with the depth, slope and allowance of the one before it.
+fn next_cut(kind: Str, take floor: Floor, design: Design) -> Item {
+  name = free_name(kind, design)
+  last = design.cuts.last() else return :cut(Cut { name, floor, depth: 10, slope: 3 })
+  :cut(Cut { ..last, name, floor })
+}
+
+fn free_name(kind: Str, design: Design) -> Name {
+  var number = 1
+  while design.find("{kind} {number}") is not none { number += 1 }
+  "{kind} {number}"
 }
 
 pub fn Form.for_item(item: Item) -> Form {
@@ -54,12 +61,6 @@ pub fn Form.for_item(item: Item) -> Form {
   }
 
   Form { shape: Shape.of(item), entries }
-}
-
-fn free_name(kind: Str, design: Design) -> Entry {
-  var number = 1
-  while design.find("{kind} {number}") is not none { number += 1 }
-  Entry { field: :title, usual: "{kind} {number}" }
 }
 
 pub fn Form.item(self) -> Item {
