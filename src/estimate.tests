@@ -119,12 +119,12 @@ test "a floor on unsurveyed ground is always reported, at any depth and on any s
 
 // Whether this cell, or the spot that it would cover off the grid, may hold some of the strip.
 fn may_be_in_strip(harbor: Harbor, wall: Quay, center: Point) -> Bool {
-  model.from_strip(wall, center) <= harbor.cell_size * 0.7072
+  model.from_strip(wall, center) <= harbor.cell_size * model.half_diagonal
 }
 
 // The deepest that the cut could be in that cell.
 fn deepest_in_cell(harbor: Harbor, cut: Cut, center: Point) -> F64 {
-  distance = model.from_floor(cut.floor, center) - harbor.cell_size * 0.7072
+  distance = model.from_floor(cut.floor, center) - harbor.cell_size * model.half_diagonal
   model.depth_after(cut, max(distance, 0.0)) + rounding
 }
 
@@ -156,7 +156,7 @@ test "the digging that a warning gives is really in the strip" (seed: u64) {
   // Every spot in a cell is within `slack` of one of these samples.
   count = 40
   step = harbor.cell_size / F64(count)
-  slack = step * 0.7072
+  slack = step * model.half_diagonal
   offsets = List.filled_by(count, at => (F64(at) + 0.5) * step - harbor.cell_size / 2.0)
   for found in Estimate.of(harbor.survey(), harbor.design).undercuts {
     (cut, wall) = (harbor.design.cuts[found.cut], harbor.design.quays[found.quay])

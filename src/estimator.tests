@@ -1,10 +1,6 @@
 import ./estimate { Estimate }
-import ./fixtures { bed, berth, estimate_in }
+import ./fixtures { bed, dug_to, estimate_in }
 import ./units { Meters }
-
-fn dug_to(depth: Int) -> Design {
-  Design { cuts: [berth("B", (40, 40), (80, 80), Meters(depth), 3)] }
-}
 
 // Collects at each wake, as the screen does, until the figures have come or the time is up.
 fn wait_for_figures(edit project: Project, time: Duration) {
@@ -27,7 +23,7 @@ test "however changes and work overlap, just the current design's figures come" 
       () => {
         for at, (change, pause) in changes {
           match change {
-            :deepen => project.change_to(dug_to(7 + at % 3))
+            :deepen => project.change_to(dug_to(Meters(7 + at % 3)))
             :undo => _ = project.undo()
             :redo => _ = project.redo()
           }

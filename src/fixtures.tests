@@ -50,29 +50,37 @@ pub fn shore(land: Depth? = none) -> Survey {
   bed(200, 2, (_, y) => if y < 130 { 8 } else { land })
 }
 
-// The berth's sides pass datum at the shore, which is 1 m short of the strip.
-pub fn berth_by_shore() -> Design {
-  Design {
-    cuts: [berth("B", (50, 50), (150, 100), 10, 3)],
-    quays: [quay("Q", [(20, 141), (180, 141)], 10)],
-  }
-}
-
 // 200 m square, in cells of 2 m.
 pub fn open_water(depth: Depth = 8) -> Survey { bed(200, 2, (_, _) => depth) }
 
-// The same berth, with half a meter of overdredge.
-pub fn berth_with_allowance() -> Cut { allowing(berth("B", (50, 50), (150, 100), 10, 3), 0.5) }
-
-// That berth, and a quay at this northing.
-pub fn allowance_by_quay(north: Meters) -> Design {
-  face = [Corner { east: 20, north }, Corner { east: 180, north }]
-  Design { cuts: [berth_with_allowance()], quays: [Quay { name: "Q", face, strip_width: 10 }] }
+// The berth that most of the examples use.
+pub fn berth_b(overdredge: Allowance = 0) -> Cut {
+  allowing(berth("B", (50, 50), (150, 100), 10, 3), overdredge)
 }
 
-// That berth alone, with this least thickness and allowance.
+// It runs along the berth's north side, at this northing.
+pub fn quay_q(north: Meters) -> Quay {
+  Quay {
+    name: "Q",
+    face: [Corner { east: 20, north }, Corner { east: 180, north }],
+    strip_width: 10,
+  }
+}
+
+// The berth's sides pass datum at the shore, which is 1 m short of the strip.
+pub fn berth_by_shore() -> Design { Design { cuts: [berth_b()], quays: [quay_q(141)] } }
+
+pub fn allowance_by_quay(north: Meters) -> Design {
+  Design { cuts: [berth_b(overdredge: 0.5)], quays: [quay_q(north)] }
+}
+
 pub fn berth_with_least(least_thickness: LeastThickness, overdredge: Allowance = 0) -> Design {
-  Design { cuts: [allowing(berth_with_allowance(), overdredge)], least_thickness }
+  Design { cuts: [berth_b(overdredge)], least_thickness }
+}
+
+// One berth, whose floor is 1,600 m².
+pub fn dug_to(depth: Depth) -> Design {
+  Design { cuts: [berth("B", (40, 40), (80, 80), depth, 3)] }
 }
 
 // 200 m square, in cells of 2 m. The berth has 0.05 m of mud west of x = 100, and 0.5 m east of it.

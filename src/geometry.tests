@@ -140,7 +140,7 @@ test "the gap to a part of any strip is the least that the model finds in that p
   south = near.y + 3.0 - rng.float() * (width + 6.0)
   bounds = Bounds { west, south, east: west + width, north: south + width }
 
-  slack = step * 0.7072
+  slack = step * model.half_diagonal
   var least = F64.infinity(), most = F64.infinity()
   for column in 0..=count {
     for row in 0..=count {

@@ -4,14 +4,26 @@ import system { FakeDisk, FakeEnv, FakeLog, FakeStdin, FakeStdout }
 import tasks
 import unix { FakeTerminal }
 import extra/tui
-import ./design { Cut, Design }
-import ./fixtures { berth, quay }
+import ./design { Design }
+import ./fixtures { berth, berth_b, quay }
+import ./reading { row_of }
 
-// A level bed, 5 m deep and 200 m square.
+// The file of a survey that's 200 m square. `value` is given the south-west corner of each cell.
+fn survey_file(cell_size: Size, marker: Str?, value: fn(Int, Int) -> Text) -> List<u8> {
+  count = 200 / cell_size
+  var text = "ncols {count}\nnrows {count}\nxllcorner 0\nyllcorner 0\ncellsize {cell_size}\n"
+  if marker is some(declared) { text += "NODATA_value {declared}\n" }
+  for row in reverse 0..count {
+    for column in 0..count { text += "{value(column * cell_size, row * cell_size)} " }
+  }
+
+  text.into_bytes()
+}
+
+// A level bed, 5 m deep.
 fn disk_with_survey() -> FakeDisk {
   var disk = FakeDisk.new()
-  header = "ncols 40\nnrows 40\nxllcorner 0\nyllcorner 0\ncellsize 5\n"
-  disk.files["harbor.asc"] = copy (header + "5 ".repeat(1600)).bytes
+  disk.files["harbor.asc"] = survey_file(5, none, (_, _) => "5")
   disk
 }
 
@@ -210,8 +222,7 @@ test "a land height that's typed is saved, and --report uses it" {
 
 // A berth that's 10 m deep, in an earlier version's file, on a bed that's 8 m deep.
 fn write_old_berth() {
-  header = "ncols 100\nnrows 100\nxllcorner 0\nyllcorner 0\ncellsize 2\n"
-  Fs.files["harbor.asc"] = copy (header + "8 ".repeat(10_000)).bytes
+  write_survey(none, (_, _) => "8")
   old_plan = saved_plan.replace(":80", ":50").replace(":120", ":100").replace(":9,", ":10,")
   Fs.files["plan.json"] = copy old_plan.bytes
 }
@@ -245,20 +256,15 @@ test "an old file has no least thickness until one is typed, which --report then
   expect Stdout.out.contains("10,000  1,664  11,664  6,264     4.2\nMud under 0.5 m thick isn't")
 }
 
-// 100 by 100 cells of 2 m. `value` is given the south-west corner of each.
+// Replaces the survey with one of 2 m cells.
 fn write_survey(marker: Str?, value: fn(Int, Int) -> Text) {
-  var text = "ncols 100\nnrows 100\nxllcorner 0\nyllcorner 0\ncellsize 2\n"
-  if marker is some(declared) { text += "NODATA_value {declared}\n" }
-  for cell in 0..10_000 { text += "{value(cell % 100 * 2, 198 - cell / 100 * 2)} " }
-  Fs.files["harbor.asc"] = text.into_bytes()
+  Fs.files["harbor.asc"] = survey_file(2, marker, value)
 }
 
 // The bed is 8 m deep, but for 100 cells under the berth's floor.
 fn write_survey_with_patch(marker: Str?, patch: Str) {
   write_survey(marker, (x, y) => if 90 <= x < 110 and 60 <= y < 80 { patch } else { "8" })
 }
-
-fn berth_b(south: Int = 50) -> Cut { berth("B", (50, south), (150, south + 50), 10, 3) }
 
 fn printed_report(design: Design) -> Text {
   Fs.files["plan.json"] = design_file.encode(design).into_bytes()
@@ -268,10 +274,8 @@ fn printed_report(design: Design) -> Text {
   Stdout.out.utf8_lossy()
 }
 
-fn total_in(text: Str) -> Str {
-  row = text.lines().first_where(line => line.starts_with("All areas")) else panic("no totals")
-  row.words().list()[4]
-}
+// The Total of all areas, as it's printed.
+fn total_in(text: Str) -> Text { row_of(text, "All areas").words().list()[2] }
 
 test "a marker that the cells spell with more or fewer digits is still unsurveyed" {
   (marker, patch) = each(
@@ -311,7 +315,7 @@ test "a value that's further from the marker is a sounding" {
 
 test "the report says which way up it read a grid that's mostly land" {
   write_survey(none, (_, y) => if y >= 90 { "3" } else { "-8" })
-  design = Design { cuts: [berth_b(south: 20)] }
+  design = Design { cuts: [berth("B", (50, 20), (150, 70), 10, 3)] }
   upside_down = printed_report(design)
   expect total_in(upside_down) == "231,315" and not upside_down.contains("datum")
   expect upside_down.ends_with("\n\nGrid read as depths: soundings from -8.0 to 3.0 m deep.\n")

@@ -114,6 +114,9 @@ pub fn limit_of(cut: Cut) -> Cut {
 // random cut, which is 1:0.5, that's off by no more than these meters.
 pub const rounding = 0.0016
 
+// No spot in a square is further from its center than this many of its sides.
+pub const half_diagonal = 0.7072
+
 // `rows` run from south to north, unlike the program's.
 pub data Harbor { south_west: Point, cell_size: F64, rows: List<List<Meters?>>, design: Design }
 

@@ -1,9 +1,4 @@
-import ./fixtures { berth, estimate_in, figures_for, level_bed }
-import ./units
-
-fn dug_to(depth: units.Depth) -> Design {
-  Design { cuts: [berth("B", (50, 50), (60, 60), depth, 3)] }
-}
+import ./fixtures { dug_to, estimate_in, figures_for, level_bed }
 
 fn Project.worked_out_mud(edit self) -> Int {
   @accept(figures_for(self))
@@ -15,10 +10,10 @@ test "undo and redo bring back a design with its figures" {
   project.change_to(dug_to(6))
   project.change_to(dug_to(7))
   project.change_to(dug_to(7))
-  expect project.undo() and project.worked_out_mud() == 100_000
+  expect project.undo() and project.worked_out_mud() == 1_600_000
   expect project.undo() and project.design == Design {}
   expect not project.undo()
-  expect project.redo() and project.redo() and project.worked_out_mud() == 200_000
+  expect project.redo() and project.redo() and project.worked_out_mud() == 3_200_000
   expect not project.redo()
 }
 
@@ -38,7 +33,7 @@ test "figures that come after the next change are ignored" {
   project.change_to(dug_to(7))
   project.accept(late)
   expect project.estimate() is none
-  expect project.worked_out_mud() == 200_000
+  expect project.worked_out_mud() == 3_200_000
   project.accept(late)
-  expect estimate_in(project).tallies[0].floor_mud == 200_000
+  expect estimate_in(project).tallies[0].floor_mud == 3_200_000
 }

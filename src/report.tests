@@ -2,11 +2,12 @@ import random
 import ./ascii_grid
 import ./design { Berth, Channel, Corner, Cut }
 import ./fixtures {
-  allowance_by_quay, allowing, bed, berth, berth_by_shore, berth_with_allowance, berth_with_least,
-  channel, half_clear, level_bed, open_water, quay, shore,
+  allowance_by_quay, allowing, bed, berth, berth_by_shore, berth_b, berth_with_least, channel,
+  half_clear, level_bed, open_water, quay, shore,
 }
 import ./geometry { Point }
 import ./model { Harbor }
+import ./reading { figures_of, lines_under, row_of, squeezed }
 import ./survey { Grid }
 
 fn report_on(survey: Survey, design: Design) -> Text {
@@ -105,7 +106,7 @@ test "the table adds up, though its figures are rounded" {
   // Each cut has 0.6 m³ on its floor, and no cell on its sides.
   cuts = [berth("A", (9, 9), (10, 10), 5.6, 0.1), berth("B", (19, 9), (20, 10), 5.6, 0.1)]
   text = report_on(level_bed(), Design { cuts })
-  expect text.lines()[2..5].map(row => row.words().list().join(" "))
+  expect text.lines()[2..5].map(row => squeezed(row))
     == ["A 5.6 1:0.1 1 0 1 1 0.0", "B 5.6 1:0.1 1 0 1 1 0.0", "All areas 2 0 2 2 0.0"]
 }
 
@@ -132,15 +133,6 @@ test "a floor that dries doesn't pass as safe on unsurveyed ground" {
   text = report_on(survey, design)
   expect text.contains("B may undercut Q")
   expect text.contains("B: 300 cells") and text.contains("B: runs off")
-}
-
-// Returns the last five numbers in the table's row for this area.
-fn figures_of(text: Str, name: Str) -> List<F64> {
-  row = text.lines().first_where(line => line.starts_with("{name} ")) else panic("no {name}")
-  row.words()
-    .list()
-    .last_items(5)
-    .map(word => word.replace(",", "").to_float() else panic("{word}"))
 }
 
 test "any harbor's table has each cut's own figures, and adds them up" (seed: u64) {
@@ -301,7 +293,7 @@ test "no strip in any harbor has unsurveyed ground in silence, or is doubted wit
     if text.contains("{wall.name}: {no_land_height}") {
       expect harbor.centers_around(wall).any(center => {
         harbor.bed_at(center) is none
-          and model.from_strip(wall, center) <= harbor.cell_size * 0.7072
+          and model.from_strip(wall, center) <= harbor.cell_size * model.half_diagonal
       })
     } else {
       expect model.probes(edit rng, wall).all(point => harbor.bed_at(point) is not none)
@@ -403,7 +395,7 @@ test "a floor that's exactly five cells wide or long isn't rough, on any cells a
 }
 
 test "an allowance adds a second table, and leaves the first as it was" {
-  expect report_on(open_water(), Design { cuts: [berth_with_allowance()] }) == """
+  expect report_on(open_water(), Design { cuts: [berth_b(overdredge: 0.5)] }) == """
     Area       Depth  Slope   Floor  Sides   Total    Dug  Spread
                    m             m³     m³      m³     m²       m
     B           10.0    1:3  10,000  1,876  11,876  6,928     5.8
@@ -426,43 +418,30 @@ test "an allowance adds a second table, and leaves the first as it was" {
     """
 }
 
-// Returns the words that follow this area's name in the second table.
-fn overdredge_row(text: Str, name: Str) -> Text {
-  table_on = text.cut_text("\nOverdredge\n").1 else panic("there's no second table")
-  row = table_on.lines().first_where(line => line.starts_with("{name} ")) else panic("no {name}")
-  row.trim_prefix(name).words().list().join(" ")
-}
-
 test "overdredge where nothing has to be dug is elsewhere" {
   (depth, row): (units.Depth, Str) =
     each((10.2, "0.5 0 1,500 1,500 0.0"), (10, "0.5 0 2,601 2,601 1.4"), (10.5, "0.5 0 0 0 0.0"))
-  text = report_on(open_water(depth), Design { cuts: [berth_with_allowance()] })
-  expect figures_of(text, "B")[2] == 0.0 and overdredge_row(text, "B") == row
+  text = report_on(open_water(depth), Design { cuts: [berth_b(overdredge: 0.5)] })
+  expect figures_of(text, "B")[2] == 0.0 and row_of(text, "B", :overdredge) == row
 }
 
 fn report_with_rival(overdredge: units.Allowance) -> Text {
   rival = allowing(berth("A", (50, 50), (150, 100), 9.8, 3), overdredge)
-  report_on(open_water(), Design { cuts: [berth_with_allowance(), rival] })
+  report_on(open_water(), Design { cuts: [berth_b(overdredge: 0.5), rival] })
 }
 
 test "the deepest limit gets the overdredge, even beneath another cut's mud" {
   text = report_with_rival(1)
   expect figures_of(text, "B")[2] == 11_876.0 and figures_of(text, "A")[2] == 0.0
-  expect overdredge_row(text, "B") == "0.5 0 0 11,876 5.8"
-  expect overdredge_row(text, "A") == "1.0 5,542 310 5,852 7.6"
-  expect overdredge_row(text, "All areas") == "5,542 310 17,728 7.6"
+  expect row_of(text, "B", :overdredge) == "0.5 0 0 11,876 5.8"
+  expect row_of(text, "A", :overdredge) == "1.0 5,542 310 5,852 7.6"
+  expect row_of(text, "All areas", :overdredge) == "5,542 310 17,728 7.6"
 }
 
 test "of limits that tie, the first gets it" {
   text = report_with_rival(0.7)
-  expect overdredge_row(text, "B") == "0.5 3,464 107 15,447 7.1"
-  expect overdredge_row(text, "A") == "0.7 0 0 0 0.0"
-}
-
-fn overdredge_of(text: Str, name: Str) -> List<F64> {
-  overdredge_row(text, name)
-    .words()
-    .map(word => { word.replace(",", "").to_float() else panic("{word}") })
+  expect row_of(text, "B", :overdredge) == "0.5 3,464 107 15,447 7.1"
+  expect row_of(text, "A", :overdredge) == "0.7 0 0 0 0.0"
 }
 
 test "any harbor with an allowance has a row of overdredge for each cut, and adds them up" (
@@ -482,7 +461,7 @@ test "any harbor with an allowance has a row of overdredge for each cut, and add
   for at, cut in design.cuts {
     (extra, required) = (estimate.overdredge[at], figures_of(text, cut.name))
     [allowance, beneath, elsewhere, maximum, out] =
-      overdredge_of(text, cut.name) else panic("five figures")
+      figures_of(text, cut.name, :overdredge) else panic("five figures")
     expect allowance == F64(cut.overdredge) and maximum == required[2] + beneath + elsewhere
     expect beneath.is_near(F64(extra.beneath) / 1000.0 * area, 0.5001)
     expect elsewhere.is_near(F64(extra.elsewhere) / 1000.0 * area, 0.5001)
@@ -490,13 +469,7 @@ test "any harbor with an allowance has a row of overdredge for each cut, and add
     all = [all[0] + beneath, all[1] + elsewhere, all[2] + maximum, max(all[3], out)]
   }
 
-  expect overdredge_of(text, "All areas") == all
-}
-
-// Returns the lines under this heading.
-fn lines_under(text: Str, heading: Str) -> List<Text> {
-  rest = text.cut_text("\n{heading}").1 else panic("there's no {heading}")
-  rest.cut_text("\n\n").0.lines()[1..].map(line => "{line.trim()}")
+  expect figures_of(text, "All areas", :overdredge) == all
 }
 
 fn warnings_with_quay_at(north: Meters) -> List<Text> {
@@ -516,7 +489,7 @@ test "a limit is checked against a strip just as a cut is, and gets its own line
 test "a limit is named though it gets no mud, and a cut with no allowance has just one line" {
   design = allowance_by_quay(117).adding(:cut(berth("Deep", (50, 50), (150, 100), 12, 3)))
   text = report_on(open_water(), design)
-  expect overdredge_row(text, "B") == "0.5 0 0 0 0.0"
+  expect row_of(text, "B", :overdredge) == "0.5 0 0 0 0.0"
   expect lines_under(text, "Protected strips").map(line => "{line.cut(':').0}")
     == ["Deep undercuts Q", "With overdredge, B undercuts Q"]
 }
@@ -553,16 +526,16 @@ test "mud of exactly the least thickness counts in full" {
 test "a thin skin over a thick allowance goes with it, under Elsewhere" {
   text = report_on(half_clear(), berth_with_least(0.1, overdredge: 0.3))
   expect figures_of(text, "B") == [1250.0, 50.0, 1300.0, 2800.0, 1.0]
-  expect overdredge_row(text, "B") == "0.3 840 878 3,018 1.4"
+  expect row_of(text, "B", :overdredge) == "0.3 840 878 3,018 1.4"
 }
 
 test "overdredge is tested from the bed down to the limit, and not by its own thickness" {
   thin = report_on(open_water(10.25), berth_with_least(0.1, overdredge: 0.3))
-  expect overdredge_row(thin, "B") == "0.3 0 0 0 0.0"
+  expect row_of(thin, "B", :overdredge) == "0.3 0 0 0 0.0"
 
   thick = report_on(open_water(9.8), berth_with_least(0.1, overdredge: 0.05))
   expect figures_of(thick, "B")[2] == 1000.0
-  expect overdredge_row(thick, "B") == "0.05 250 0 1,250 0.0"
+  expect row_of(thick, "B", :overdredge) == "0.05 250 0 1,250 0.0"
 }
 
 test "the thickness is measured down to the cut that governs" {

@@ -104,7 +104,8 @@ test "a limit is marked as a cut is, in a strip and in unsurveyed land" {
   expect drawing(by_quay, line, 320).count("!") == 1
 
   // The limit runs on for 10.5 m.
-  ashore = Project.new(shore(), Design { cuts: [fixtures.berth_with_allowance()], land_height: 3 })
+  ashore =
+    Project.new(shore(), Design { cuts: [fixtures.berth_b(overdredge: 0.5)], land_height: 3 })
   expect drawing(ashore, line, 320).lines()[0].count("?") == 21
 }
 

@@ -6,6 +6,7 @@ import ./design { Design }
 import ./estimate { Estimate }
 import ./fixtures { allowing, bed, berth, berth_by_shore, channel, quay, shore }
 import ./model
+import ./reading { squeezed }
 import ./survey { Survey }
 import ./units { Meters }
 
@@ -65,7 +66,7 @@ test "the status line says what's under the cursor" {
 
 test "the sidebar has the total, the unsurveyed cells and the warning" {
   var desk = Desk.new(pocket_by_quay())
-  screen = desk.press("").words().list().join(" ")
+  screen = squeezed(desk.press(""))
 
   // The exact solid is 23,323 m³, less 400 that's unsurveyed. Cells of 2 m make it 1 more.
   expect screen.contains("Mud to dig 22,924 m³") and screen.contains("Unsurveyed 25 cells")
@@ -88,7 +89,7 @@ fn five_berths() -> Design {
 
 test "the sidebar and the status line give each of many cuts its own figures" {
   var desk = Desk { ..Desk.new(five_berths()), session: ui.Session.new((80, 40)) }
-  screen = desk.press("").words().list().join(" ")
+  screen = squeezed(desk.press(""))
   expect screen.contains("Mud to dig 1,500 m³")
   expect screen.contains("1 warning") and screen.contains("B4 undercuts Near")
   for at in 1..=5 {
@@ -118,7 +119,7 @@ test "the sidebar counts all that's unsurveyed, and all the warnings" (seed: u64
   harbor = model.random_harbor(edit rng)
   project = Project.new(harbor.survey(), harbor.design)
   var desk = Desk { app: App.new(project), session: ui.Session.new((40, 40)) }
-  screen = desk.press("").words().list().join(" ")
+  screen = squeezed(desk.press(""))
   cells = fixtures.estimate_in(project).tallies.sum(tally => tally.unsurveyed_cells)
     + fixtures.estimate_in(project).overdredge.sum(extra => extra.unsurveyed_cells)
   expect screen.contains("Unsurveyed {cells} cell")
@@ -221,7 +222,7 @@ test "the report's page has all of any name, and keeps each row of figures toget
   var desk = Desk { ..Desk.new(design), session: ui.Session.new((columns, each(12, 24))) }
   screen = desk.press("r")
   expect screen.count(letter) == length
-  rows = screen.lines().map(row => row.words().list().join(" "))
+  rows = screen.lines().map(row => squeezed(row))
   expect rows.count(row => row.contains("Area Depth Slope Floor Sides Total Dug Spread")) == 1
   expect rows.count(row => row.contains("16,000 7,324 23,324 7,808 11.4")) == 2
 }
@@ -519,7 +520,7 @@ test "a name that shows nothing is refused, but not a visible one with the same 
 }
 
 test "an allowance is kept as its cut is deepened and moved, and each step can be undone" {
-  plain = berth("B", (50, 50), (150, 100), 10, 3)
+  plain = fixtures.berth_b()
   var desk = Desk.on(fixtures.open_water(), Design { cuts: [plain] })
   steps = [
     ("e\t\t\t0.5\r", allowing(plain, 0.5)),
@@ -568,12 +569,12 @@ test "the second table has all of any name too, and keeps its figures together" 
   length: NameLength,
   columns: UsualWidth,
 ) {
-  cut = design.Cut { ..fixtures.berth_with_allowance(), name: "z".repeat(length) }
+  cut = design.Cut { ..fixtures.berth_b(overdredge: 0.5), name: "z".repeat(length) }
   var desk = Desk.on(fixtures.open_water(), Design { cuts: [cut] })
   desk.session = ui.Session.new((columns, 24))
   screen = desk.press("r")
   expect screen.count("z") == 2 * length
-  rows = screen.lines().map(row => row.words().list().join(" "))
+  rows = screen.lines().map(row => squeezed(row))
   expect rows.count(row => row.contains("Area Allowance Beneath Elsewhere Maximum Spread")) == 1
   expect rows.count(row => row.contains("3,464 107 15,447 7.1")) == 2
 }
@@ -591,13 +592,13 @@ test "a cut and a quay are one warning, which says so if only the limit causes i
 
 test "the sidebar's unsurveyed cells and cuts off the edge take in the limits" {
   var desk = Desk.on(shore(), fixtures.allowance_by_quay(141))
-  screen = desk.press("t6.5\r").words().list().join(" ")
+  screen = squeezed(desk.press("t6.5\r"))
   expect screen.contains("Unsurveyed 800 cells") and screen.contains("Off the survey's edge 1 cut")
 }
 
 test "the sidebar has the overdredge and the allowance, and the status line has its thickness" {
-  var desk = Desk.on(fixtures.open_water(), Design { cuts: [fixtures.berth_with_allowance()] })
-  screen = desk.press("g100 75\r").words().list().join(" ")
+  var desk = Desk.on(fixtures.open_water(), Design { cuts: [fixtures.berth_b(overdredge: 0.5)] })
+  screen = squeezed(desk.press("g100 75\r"))
   expect screen.contains("Mud to dig 11,876 m³") and screen.contains("Overdredge 3,571 m³")
   expect screen.contains("allowance 0.5 m")
   expect screen.contains("bed 8.0 dig 2.0 overdredge 0.5 design 10.0 (B)")
@@ -606,7 +607,7 @@ test "the sidebar has the overdredge and the allowance, and the status line has 
 }
 
 test "overdredge is given on a floor that's deep enough, and where no cut reaches" {
-  design = Design { cuts: [fixtures.berth_with_allowance()] }
+  design = Design { cuts: [fixtures.berth_b(overdredge: 0.5)] }
   var deep = Desk.on(fixtures.open_water(10.2), design)
   expect deep.press("g100 75\r").contains("bed 10.2  overdredge 0.3  design 10.0 (B)")
 
@@ -615,7 +616,7 @@ test "overdredge is given on a floor that's deep enough, and where no cut reache
 }
 
 test "the status line says over for overdredge if it needs the room" {
-  var desk = Desk.on(fixtures.open_water(), Design { cuts: [fixtures.berth_with_allowance()] })
+  var desk = Desk.on(fixtures.open_water(), Design { cuts: [fixtures.berth_b(overdredge: 0.5)] })
   expect desk.press("g100.125 100.125\r").contains("dig 1.958  over 0.5  design 9.958 (B)")
 }
 
@@ -637,7 +638,7 @@ test "all the notices at once don't hide the allowance, or that a limit undercut
 }
 
 test "the map marks overdredge where there's no required mud" {
-  design = Design { cuts: [fixtures.berth_with_allowance()] }
+  design = Design { cuts: [fixtures.berth_b(overdredge: 0.5)] }
   var deep = Desk.on(fixtures.open_water(10.2), design)
   expect deep.press("").contains("*{"+".repeat(19)}*")
 
@@ -660,7 +661,7 @@ test "the legend has the overdredge's mark, and no other ink looks like it" {
 }
 
 test "a section gives its overdredge apart, and all four of its figures can be read" {
-  var desk = Desk.on(shore(), Design { cuts: [fixtures.berth_with_allowance()], land_height: 3 })
+  var desk = Desk.on(shore(), Design { cuts: [fixtures.berth_b(overdredge: 0.5)], land_height: 3 })
   expect desk.press("g100 20\rxg100 180\r\r").contains(
     "Section A-B: 160.0 m long, 112.0 m² to dig,\n31.7 m² of overdredge, 10.5 m unsurveyed in a cut\n"
   )
@@ -764,7 +765,7 @@ test "an undercut that's too thin to dig is still in the sidebar and marked on t
 test "the sidebar and the report's page give the least thickness, unless it's 0" {
   var desk = Desk.on(fixtures.open_water(), fixtures.berth_with_least(0))
   expect not desk.press("").contains("thick")
-  screen = desk.press("i0.5\r").words().list().join(" ")
+  screen = squeezed(desk.press("i0.5\r"))
   expect screen.contains("Mud to dig 11,664 m³") and screen.contains("Least thickness 0.5 m")
   expect screen.contains("spread 4.2 m")
   expect desk.press("r").contains("Mud under 0.5 m thick isn't required.")
@@ -795,9 +796,8 @@ test "meanwhile the map and the cut's own numbers follow each key" {
 
 test "a cut's row is bold and red if its limit undercuts a quay, and plain if nothing does" {
   overdredge: units.Allowance = each(0.5, 0)
-  cut = allowing(fixtures.berth_with_allowance(), overdredge)
-  var desk =
-    Desk.on(fixtures.open_water(), Design { ..fixtures.allowance_by_quay(117), cuts: [cut] })
+  cut = fixtures.berth_b(overdredge)
+  var desk = Desk.on(fixtures.open_water(), Design { cuts: [cut], quays: [fixtures.quay_q(117)] })
   screen = desk.press("\t")
   expect screen.lines().any(row => row.contains("= Q") and row.contains("strip 10 m"))
 
@@ -849,7 +849,7 @@ fn long_and_short_numbers() -> Design {
 
 test "the sidebar says out for spread if a cut's numbers need the room" {
   var desk = Desk.on(fixtures.open_water(), long_and_short_numbers())
-  screen = desk.press("").words().list().join(" ")
+  screen = squeezed(desk.press(""))
   expect screen.contains("10.125 m 1:12.25 out 26.0 m")
     and screen.contains("9.0 m 1:2 spread 1.4 m")
 }
@@ -858,15 +858,15 @@ test "a new cut is offered the last cut's depth and slope, and not the selected 
   var desk = Desk.on(fixtures.open_water(), long_and_short_numbers())
   screen = desk.press("bLK\r")
   expect desk.app.selected == 0
-  expect screen.words().list().join(" ").contains("Depth (m) 9.0 ")
-  expect screen.words().list().join(" ").contains("Slope (1:n) 1:2 ")
+  expect squeezed(screen).contains("Depth (m) 9.0 ")
+  expect squeezed(screen).contains("Slope (1:n) 1:2 ")
   expect screen.lines().last()
     == "Type to replace a value  Tab next field  Enter accept  Esc cancel"
 }
 
 test "a setting's box has its title and its keys, and the selected cut stays outlined" {
   (key, title) = each(("t", "Land height"), ("i", "Least thickness"))
-  var desk = Desk.on(fixtures.open_water(), fixtures.berth_with_least(0))
+  var desk = Desk.on(fixtures.open_water(), Design { cuts: [fixtures.berth_b()] })
   screen = desk.press(key)
   expect screen.contains(" {title} ") and screen.contains("*".repeat(21))
   expect screen.lines().last() == "Enter accept  Esc cancel"
