@@ -99,7 +99,7 @@ test "a marker that has been through a 32-bit float is never a sounding" (
   expect reading(narrowed, marker, values) is :unsurveyed
 }
 
-test "no damage makes it panic" (position: u8, inserted: Text, removed: u8) {
+test "no damage to a grid makes reading it panic" (position: u8, inserted: Text, removed: u8) {
   whole = "{header}1 2 3\n4 5 6\n"
   at = Int(position) % whole.size
   _ = problem("{whole[..at]}{inserted}{whole[min(at + removed % 4, whole.size)..]}")

@@ -30,7 +30,7 @@ test "what someone else has saved isn't overwritten" {
   expect on_disk() == design_named("Theirs")
 }
 
-test "nor is an earlier version of this session's that someone else has put back" {
+test "an earlier version that someone else has put back isn't overwritten" {
   var mine = DesignFile.open("plan.json")
   for name in ["A", "B"] { mine.save(design_named(name)) }
   var theirs = DesignFile.open("plan.json")
@@ -77,7 +77,7 @@ test "a save that failed doesn't stand in the way of later ones" {
   expect on_disk() == design_named("New")
 }
 
-test "nor does one that failed after it had replaced the file" {
+test "a save that failed after it had replaced the file doesn't block the next" {
   var file = DesignFile.open("plan.json")
   file.save(design_named("Old"))
   simulate(

@@ -11,7 +11,11 @@ test "a form that's accepted as it opens changes nothing" (seed: u64) {
   }
 }
 
-test "nor does it at the ends of the ranges" (depth: Depth, slope: Slope, width: Width) {
+test "an untouched form changes nothing at the ends of the ranges" (
+  depth: Depth,
+  slope: Slope,
+  width: Width,
+) {
   item = Item.cut(fixtures.channel("C", [(0, 0), (9, 9)], width, depth, slope))
   expect Form.for_item(item).item() == item
 }

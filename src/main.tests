@@ -56,7 +56,7 @@ test "the terminal is put back after SIGTERM" {
   expect Terminal.mode is :normal and Signals.exit_signal == :term
 }
 
-test "it says so if there's no terminal" {
+test "the program says so if there's no terminal" {
   Terminal.attached = false
   expect main() == 1 and Log.lines.any(line => line.contains("can't use the terminal"))
 }
@@ -291,7 +291,7 @@ test "a marker that the cells spell with more or fewer digits is still unsurveye
   expect text.ends_with("\n\nGrid read as depths: soundings from 8.0 to 8.0 m deep.\n")
 }
 
-test "nor does such ground pass as safe with --elevations" {
+test "cells that nearly match the marker don't pass as safe with --elevations" {
   write_survey("-9999.9", (_, y) => if y < 100 { "-8" } else { "-9999.9004" })
   Env.arguments.push("--elevations")
   text =
@@ -332,7 +332,7 @@ test "the report says which way up it read a grid that's mostly land" {
     """)
 }
 
-test "or that it has no soundings" {
+test "the report says so if the grid has no soundings" {
   write_survey("-1", (_, _) => "-1")
   expect printed_report(Design { cuts: [berth_b()] })
     .ends_with("\n\nGrid read as depths: no soundings.\n")
@@ -344,7 +344,7 @@ fn screen() -> Text {
   pane.frame(0).text()
 }
 
-test "the screen's first warning and its report say so too" {
+test "the screen's first warning and its report say which way up the grid was read" {
   run_as_written()
   Env.arguments.push("--elevations")
   Stdin.after(1s, "r")
@@ -437,12 +437,12 @@ test "a drawing is printed if its file is replaced after the last change" {
   expect Fs.files["plan.json"] == saved_plan.bytes and Stdout.out.contains(`"name": "Berth 1"`)
 }
 
-test "it's saved again if its file is deleted" {
+test "a drawing is saved again if its file is deleted after the last change" {
   expect quit_after_replacing(draw_berth, none) == 0
   expect saved_names() == ["Berth 1"] and not is_printed()
 }
 
-test "but if nothing was changed, quitting writes and prints nothing" {
+test "if nothing was changed, quitting writes and prints nothing, though the file was replaced" {
   replace_plan(saved_plan)
   others: List<Text?> = [saved_plan.replace("Pocket", "Other"), none]
   other = each(others)

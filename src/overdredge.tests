@@ -21,7 +21,7 @@ test "in any harbor, required mud plus overdredge is exactly the mud of deeper c
     == deeper.tallies.sum(tally => tally.unsurveyed_cells)
 }
 
-test "nor do its allowances change its required figures" (seed: u64) {
+test "no harbor's allowances change its required figures" (seed: u64) {
   var rng = random.new(seed)
   harbor = model.random_harbor(edit rng)
   (survey, design) = (harbor.survey(), harbor.design)

@@ -62,7 +62,7 @@ test "a slope that could pass any edge of the grid is reported" {
   expect text.contains("B: runs off")
 }
 
-test "one that stops at the edges isn't" {
+test "a slope that stops at the grid's edges isn't said to run off" {
   text = report_on(level_bed(), Design { cuts: [berth("B", (30, 30), (170, 170), 10, 3)] })
   expect not text.contains("runs off")
 }
@@ -309,14 +309,14 @@ const coarse_ending = "\nGrid read as depths: soundings from 5.0 to 5.0 m deep.\
 
 fn trench(width: units.Width) -> Cut { channel("T", [(20, 100), (180, 100)], width, 8, 1) }
 
-test "a channel that's under five cells wide is named" {
+test "a channel that's under five cells wide is called rough" {
   expect figures_of(report_on_coarse_cells([trench(4)]), "T")[2] == 0.0
   expect report_on_coarse_cells([trench(each(4, 49.999))])
     .ends_with("\n\nRough figures\n  T: too narrow for 10 m cells\n{coarse_ending}")
   expect not report_on_coarse_cells([trench(50)]).contains("Rough figures")
 }
 
-test "so is a berth, by its area over its greatest span, in the design's order" {
+test "a berth is called rough by its area over its greatest span, in the design's order" {
   cuts = [
     trench(4),
     berth("Wide", (40, 40), (160, 130), 8, 1),
@@ -327,7 +327,7 @@ test "so is a berth, by its area over its greatest span, in the design's order" 
   )
 }
 
-test "so is a channel whose whole center line is under five cells long" {
+test "a channel whose whole center line is under five cells long is called rough" {
   short: List<(Int, Int)> = each([(100, 98), (100, 102)], [(100, 70), (100, 100), (119, 100)])
   expect report_on_coarse_cells([channel("T", short, 160, 8, 1)])
     .ends_with("\n\nRough figures\n  T: too narrow for 10 m cells\n{coarse_ending}")
@@ -438,7 +438,7 @@ test "the deepest limit gets the overdredge, even beneath another cut's mud" {
   expect row_of(text, "All areas", :overdredge) == "5,542 310 17,728 7.6"
 }
 
-test "of limits that tie, the first gets it" {
+test "of limits that tie, the first gets the overdredge" {
   text = report_with_rival(0.7)
   expect row_of(text, "B", :overdredge) == "0.5 3,464 107 15,447 7.1"
   expect row_of(text, "A", :overdredge) == "0.7 0 0 0 0.0"
@@ -538,7 +538,7 @@ test "overdredge is tested from the bed down to the limit, and not by its own th
   expect row_of(thick, "B", :overdredge) == "0.05 250 0 1,250 0.0"
 }
 
-test "the thickness is measured down to the cut that governs" {
+test "the least thickness is measured down to the cut that governs" {
   design = berth_with_least(0.1).adding(:cut(berth("A", (50, 50), (150, 100), 10.06, 3)))
   text = report_on(open_water(9.94), design)
   expect figures_of(text, "A")[2] == 600.0 and figures_of(text, "B")[2] == 0.0

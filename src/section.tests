@@ -34,7 +34,7 @@ test "a strip that's narrower than a stretch is still seen" {
   expect seen.find_where(station => station.is_protected) == 9
 }
 
-test "and it's seen in its own stretch, on whichever leg it's crossed" {
+test "a narrow strip is seen in its own stretch, on whichever leg it's crossed" {
   there_and_back = line([(50, 50), (50, 150), (70, 150), (70, 70)])
   seen = stations_to_show(Project.new(level_bed(), fairway()), there_and_back, 20)
   for at, station in seen { expect station.is_protected == (at == 9 or at == 12) }

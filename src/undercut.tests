@@ -35,7 +35,7 @@ test "unsurveyed ground in the strip doesn't pass as safe" {
   expect intrusion(survey, pocket(), north_quay(5)) == Intrusion { is_unsurveyed: true }
 }
 
-test "nor does ground off the grid, however much of it there is" {
+test "ground off the grid doesn't pass as safe, however much of it there is" {
   far = berth("Far", (1000, 1000), (9_000_000, 9_000_000), 9, 3)
   wall = quay("Q", [(1000, 1000), (9_000_000, 9_000_000)], 1000)
   expect intrusion(level_bed(), far, wall) == Intrusion { is_unsurveyed: true }

@@ -142,7 +142,7 @@ test "warnings don't crowd out the depth and slope that are being changed" {
   expect desk.press("xK\r]").contains("6.1 m 1:0.01")
 }
 
-test "nor do all the notices at once hide them, or that there's an undercut" {
+test "all the notices at once don't hide the cut's numbers, or that there's an undercut" {
   design = five_berths().adding(:quay(quay("Wide", [(0, 0), (200, 0)], 50)))
   var desk = Desk.new(design.adding(:cut(berth("Edge", (0, 90), (9, 99), 6, 1))))
   screen = desk.press("xK\r\t\t\t")
@@ -243,7 +243,7 @@ test "a berth, a channel and a quay can be drawn" {
   }
 }
 
-test "a wrong value is refused, and can be corrected" {
+test "a wrong value in a form is refused, and can be corrected" {
   var desk = Desk.new(pocket_by_quay())
   (typed, complaint) = each(
     ("PIER", "has that name"),
@@ -394,7 +394,7 @@ const strokes_to_try: List<Text> = [
 type Choices = List<u8> where it.size <= 40
 type Side = Int where 0 <= it <= 50
 
-test "no keys break it at any size, and undo always leads back to the start" (
+test "no keys break the screen at any size, and undo always leads back to the start" (
   choices: Choices,
   columns: Side,
   rows: Side,
@@ -565,7 +565,7 @@ test "a cut can't be nudged so deep that its allowance passes 12,000 m" {
   expect desk.app.project.design.cuts[0].depth == 11_999.5
 }
 
-test "the second table has all of any name too, and keeps its figures together" (
+test "the overdredge's table has all of any name, and keeps its figures together" (
   length: NameLength,
   columns: UsualWidth,
 ) {
@@ -669,7 +669,7 @@ test "a section gives its overdredge apart, and all four of its figures can be r
     .contains("Section A-B: 100.0 m long, 112.0 m² to dig, 31.7 m² of overdredge\n")
 }
 
-test "nor are the figures of the longest and deepest section cut off" {
+test "the figures of the longest and deepest section aren't cut off" {
   far = 100_000_000
   cut = allowing(berth("B", (-far, -far), (far, far), 11_990, 1000), 10)
   var desk = Desk.on(bed(far, far / 10, (_, _) => -12_000), Design { cuts: [cut] })
@@ -787,7 +787,7 @@ test "until a change has its figures, the screen says so, and shows none of the 
   expect desk.press("").contains("Total") and not desk.press("q").contains("…")
 }
 
-test "meanwhile the map and the cut's own numbers follow each key" {
+test "until the figures come, the map and the cut's own numbers follow each key" {
   var desk = Desk.new(pocket_by_quay())
   screen = desk.press_in_haste("]]")
   expect screen.contains("9.2 m 1:3") and screen.contains("dig 4.2  design 9.2 (Pocket)")

@@ -4,7 +4,7 @@ fn harbor() -> Viewport {
   Viewport.new(Bounds { west: 1003.0, south: 2000.0, east: 1450.0, north: 2300.0 })
 }
 
-test "it starts on round numbers, with the whole survey in sight" {
+test "the cursor starts on round numbers, with the whole survey in sight" {
   expect harbor().cursor == Corner { east: 1230, north: 2150 }
   expect harbor().window(size).scale == 10
 }
@@ -40,13 +40,13 @@ test "the cursor is always on the map" (moves: List<Move>, width: u8, height: u8
   }
 }
 
-test "so is one that's midway between two pixels" {
+test "a cursor that's midway between two pixels is on the map" {
   var viewport = harbor()
   viewport.cursor = Corner { east: 1230, north: 2000 }
   expect viewport.window(MapSize { width: 2, height: 1 }).pixel(viewport.cursor.point()).1 == 0
 }
 
-test "and one that's sent to any pixel or half pixel, at any zoom" (
+test "a cursor that's sent to any pixel or half pixel is on the map, at any zoom" (
   halves: (i16, i16),
   zooms: u8,
   width: u8,
