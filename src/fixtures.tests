@@ -95,3 +95,30 @@ pub fn figures_for(project: Project) -> Frozen<Figures> {
 pub fn estimate_in(project: Project) -> Estimate {
   project.estimate() else panic("its figures haven't been worked out")
 }
+
+pub fn pocket_by_quay() -> Design {
+  Design {
+    cuts: [berth("Pocket", (50, 80), (150, 120), 9, 3)],
+    quays: [quay("Pier", [(0, 145), (200, 145)], 16)],
+  }
+}
+
+// Five berths of 100 m² in a row, with 1 to 5 m of mud. The fourth is in the last of three strips.
+pub fn five_berths() -> Design {
+  Design {
+    cuts: List.filled_by(5, at => {
+      berth("B{at + 1}", (20 + 30 * at, 20), (30 + 30 * at, 30), Meters(6 + at), 0.01)
+    }),
+    quays: [
+      quay("Far", [(0, 190), (200, 190)], 5),
+      quay("Clear", [(0, 50), (200, 50)], 5),
+      quay("Near", [(110, 32), (120, 32)], 3),
+    ],
+  }
+}
+
+pub fn long_and_short_numbers() -> Design {
+  Design {
+    cuts: [berth("B", (50, 50), (150, 100), 10.125, 12.25), berth("C", (50, 10), (150, 20), 9, 2)],
+  }
+}
