@@ -1,6 +1,9 @@
 import random
 import ./design { Design, points }
-import ./fixtures { allowing, berth, berth_by_shore, corners, level_bed, quay, shore }
+import ./desk { Desk }
+import ./fixtures {
+  allowing, bed, berth, berth_by_shore, corners, level_bed, pocket_by_quay, quay, shore,
+}
 import ./model
 import ./units { Meters }
 
@@ -116,4 +119,66 @@ test "a floor whose mud is too thin to dig is marked as deep enough" (mud: Skin)
   project = Project.new(survey, fixtures.berth_with_least(1))
   shown = drawing(project, points(corners([(90, 75), (110, 75)])), 1)
   expect shown.count("_") == 1 and not shown.contains("#")
+}
+
+// On the whole screen, with the figures in its title
+
+test "a section follows the cursor, stays as the design changes, and can be hidden" {
+  var desk = Desk.new(pocket_by_quay())
+  expect desk.press("Jx").contains("0.0 m long")
+  screen = desk.press("K\r")
+  expect screen.contains("Section A-B: 80.0 m long, 207.3 m² to dig")
+  expect screen.contains("4.8 {"%".repeat(16)}{":".repeat(11)}{"#".repeat(37)}::::::::!\n")
+  expect screen.contains("9.0 {"%".repeat(26)}:{"#".repeat(37)}:%%%%%%%%\n")
+  expect screen.contains(
+    "A                 ╵20 m             ╵40 m             ╵60 m             B"
+  )
+  expect desk.press("e\t6\r").contains("43.0 m² to dig")
+  expect not desk.press("X").contains("Section")
+}
+
+test "a section beside a strip shows no undercut where there's none" {
+  // The sides stop at y = 121, and the strip starts at 122.
+  var desk = Desk.new(Design {
+    cuts: [berth("Pocket", (50, 80), (150, 120), 9, 0.25)],
+    quays: [quay("Pier", [(0, 132), (200, 132)], 10)],
+  })
+
+  screen = desk.press("g-200 119\rxg400 119\r\r")
+  expect screen.contains("Section A-B: 600.0 m") and not screen.contains("!")
+}
+
+test "a section counts unsurveyed ground only as far as a side is carried" {
+  var desk = Desk.on(shore(), berth_by_shore())
+  expect desk.press("g100 20\rxg100 180\r\r").contains("112.0 m² to dig\n")
+  expect desk.press("t3\r").contains("112.0 m² to dig, 9.0 m unsurveyed in a cut\n")
+}
+
+test "a section leaves out the thin edges of the sides" {
+  var desk = Desk.on(fixtures.open_water(), fixtures.berth_with_least(0))
+  expect desk.press("g100 20\rxg100 180\r\r").contains("112.0 m² to dig\n")
+
+  // The mud now ends in an edge that's 1 m high, which falls somewhere in a step of 8 cm.
+  screen = desk.press("i1\r")
+  expect [108.8, 108.9, 109.0, 109.1, 109.2].any(area => {
+    screen.contains("long, {area.to_fixed(1)} m² to dig\n")
+  })
+}
+
+test "a section gives its overdredge apart, and all four of its figures can be read" {
+  var desk = Desk.on(shore(), Design { cuts: [fixtures.berth_b(overdredge: 0.5)], land_height: 3 })
+  expect desk.press("g100 20\rxg100 180\r\r").contains(
+    "Section A-B: 160.0 m long, 112.0 m² to dig,\n31.7 m² of overdredge, 10.5 m unsurveyed in a cut\n"
+  )
+  expect desk.press("g100 20\rxg100 120\r\r")
+    .contains("Section A-B: 100.0 m long, 112.0 m² to dig, 31.7 m² of overdredge\n")
+}
+
+test "the figures of the longest and deepest section aren't cut off" {
+  far = 100_000_000
+  cut = allowing(berth("B", (-far, -far), (far, far), 11_990, 1000), 10)
+  var desk = Desk.on(bed(far, far / 10, (_, _) => -12_000), Design { cuts: [cut] })
+  screen = desk.press("g-{far} -{far}\rxg{far} {far}\r\r")
+  expect screen.contains("282842712.5 m long, ") and screen.contains(" m² to dig,\n")
+  expect screen.contains(" m² of overdredge, ") and screen.contains(" m unsurveyed in a cut\n")
 }

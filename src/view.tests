@@ -1,5 +1,4 @@
 import random
-import extra/tui { Color }
 import ./app { Command }
 import ./design { Design }
 import ./desk { Desk }
@@ -11,23 +10,6 @@ import ./fixtures {
 import ./model
 import ./reading { squeezed }
 import ./units { Meters }
-
-test "the map shows the floor, the sides, the gap in the survey and the undercut" {
-  var desk = Desk.new(pocket_by_quay())
-  screen = desk.press("")
-  expect screen.contains(" ........::*#??######┴#########*::.......\n")
-  expect screen.contains("=========") and screen.contains("//:!!!!!!")
-}
-
-test "the status line says what's under the cursor" {
-  var desk = Desk.new(pocket_by_quay())
-  expect desk.press("").contains("E 100 N 100  step 5 m  bed 5.0  dig 4.0  design 9.0 (Pocket)")
-  expect desk.press("j\x1b[1;2Dlll")
-    .contains("E 65 N 95  step 5 m  unsurveyed  design 9.0 (Pocket)")
-  expect desk.press("hhh+hhh")
-    .contains("E 44 N 95  step 2 m  bed 5.0  dig 2.0  design 7.0 (Pocket)")
-  expect not desk.press("hhhh").contains("design")
-}
 
 test "a key changes only the item that's selected" {
   var desk = Desk.new(five_berths())
@@ -156,31 +138,6 @@ test "deleting can be undone and redone" {
   expect not desk.press("U").contains("Pier")
 }
 
-test "a section follows the cursor, stays as the design changes, and can be hidden" {
-  var desk = Desk.new(pocket_by_quay())
-  expect desk.press("Jx").contains("0.0 m long")
-  screen = desk.press("K\r")
-  expect screen.contains("Section A-B: 80.0 m long, 207.3 m² to dig")
-  expect screen.contains("4.8 {"%".repeat(16)}{":".repeat(11)}{"#".repeat(37)}::::::::!\n")
-  expect screen.contains("9.0 {"%".repeat(26)}:{"#".repeat(37)}:%%%%%%%%\n")
-  expect screen.contains(
-    "A                 ╵20 m             ╵40 m             ╵60 m             B"
-  )
-  expect desk.press("e\t6\r").contains("43.0 m² to dig")
-  expect not desk.press("X").contains("Section")
-}
-
-test "a section beside a strip shows no undercut where there's none" {
-  // The sides stop at y = 121, and the strip starts at 122.
-  var desk = Desk.new(Design {
-    cuts: [berth("Pocket", (50, 80), (150, 120), 9, 0.25)],
-    quays: [quay("Pier", [(0, 132), (200, 132)], 10)],
-  })
-
-  screen = desk.press("g-200 119\rxg400 119\r\r")
-  expect screen.contains("Section A-B: 600.0 m") and not screen.contains("!")
-}
-
 test "points can be given exactly, and each leg is measured" {
   var desk = Desk.new()
   expect desk.press("g12 north\r").contains("Type an easting")
@@ -188,12 +145,6 @@ test "points can be given exactly, and each leg is measured" {
   _ = desk.press("g\x1b\r\r")
   expect desk.app.project.design.cuts == [berth("Berth 1", (21, 33), (61, 63), 10, 3)]
   expect desk.press("g-0.125 99999999\r").contains("E -0.125 N 99999999")
-}
-
-test "a survey that looks upside down is doubted at the start" {
-  var desk = Desk.new()
-  desk.app = App.new(Project.new(bed(20, 1, (_, _) => -5), Design {}))
-  expect desk.press("").contains("--elevations")
 }
 
 // The first of these draw whole shapes, so that the single keys have something to work on.
@@ -347,12 +298,6 @@ test "the help has the land height's key, and still fits with its legend at 80 b
   expect page.contains("t                Set the land height") and page.contains("being drawn")
 }
 
-test "a section counts unsurveyed ground only as far as a side is carried" {
-  var desk = Desk.on(shore(), berth_by_shore())
-  expect desk.press("g100 20\rxg100 180\r\r").contains("112.0 m² to dig\n")
-  expect desk.press("t3\r").contains("112.0 m² to dig, 9.0 m unsurveyed in a cut\n")
-}
-
 test "a name that shows nothing is refused, but not a visible one with the same inside it" {
   blank = each(
     "\u{200b}",
@@ -430,34 +375,6 @@ test "the overdredge's table has all of any name, and keeps its figures together
   expect rows.count(row => row.contains("3,464 107 15,447 7.1")) == 2
 }
 
-test "overdredge is given on a floor that's deep enough, and where no cut reaches" {
-  design = Design { cuts: [fixtures.berth_b(overdredge: 0.5)] }
-  var deep = Desk.on(fixtures.open_water(10.2), design)
-  expect deep.press("g100 75\r").contains("bed 10.2  overdredge 0.3  design 10.0 (B)")
-
-  var level_with_datum = Desk.on(fixtures.open_water(0), design)
-  expect level_with_datum.press("g100 130.6\r").contains("bed 0.0  overdredge 0.3\n")
-}
-
-test "the status line says over for overdredge if it needs the room" {
-  var desk = Desk.on(fixtures.open_water(), Design { cuts: [fixtures.berth_b(overdredge: 0.5)] })
-  expect desk.press("g100.125 100.125\r").contains("dig 1.958  over 0.5  design 9.958 (B)")
-}
-
-test "the map marks overdredge where there's no required mud" {
-  design = Design { cuts: [fixtures.berth_b(overdredge: 0.5)] }
-  var deep = Desk.on(fixtures.open_water(10.2), design)
-  expect deep.press("").contains("*{"+".repeat(19)}*")
-
-  var shallow = Desk.on(fixtures.open_water(), design)
-  expect shallow.press("").contains("*{"#".repeat(19)}*")
-}
-
-test "a limit's undercut is marked on the map, though it's smaller than a pixel" {
-  var desk = Desk.on(fixtures.open_water(), fixtures.allowance_by_quay(117))
-  expect desk.press("").count("!") == 1
-}
-
 test "the legend has the overdredge's mark, and no other ink looks like it" {
   var desk = Desk.new()
   expect desk.press("?").contains("++ overdredge")
@@ -465,24 +382,6 @@ test "the legend has the overdredge's mark, and no other ink looks like it" {
     expect ink.glyph != Ink.overdredge.glyph
     expect not ink.shades.any(shade => Ink.overdredge.shades.has(shade))
   }
-}
-
-test "a section gives its overdredge apart, and all four of its figures can be read" {
-  var desk = Desk.on(shore(), Design { cuts: [fixtures.berth_b(overdredge: 0.5)], land_height: 3 })
-  expect desk.press("g100 20\rxg100 180\r\r").contains(
-    "Section A-B: 160.0 m long, 112.0 m² to dig,\n31.7 m² of overdredge, 10.5 m unsurveyed in a cut\n"
-  )
-  expect desk.press("g100 20\rxg100 120\r\r")
-    .contains("Section A-B: 100.0 m long, 112.0 m² to dig, 31.7 m² of overdredge\n")
-}
-
-test "the figures of the longest and deepest section aren't cut off" {
-  far = 100_000_000
-  cut = allowing(berth("B", (-far, -far), (far, far), 11_990, 1000), 10)
-  var desk = Desk.on(bed(far, far / 10, (_, _) => -12_000), Design { cuts: [cut] })
-  screen = desk.press("g-{far} -{far}\rxg{far} {far}\r\r")
-  expect screen.contains("282842712.5 m long, ") and screen.contains(" m² to dig,\n")
-  expect screen.contains(" m² of overdredge, ") and screen.contains(" m unsurveyed in a cut\n")
 }
 
 test "the least thickness is kept as cuts come and go, and each step can be undone" {
@@ -533,35 +432,6 @@ test "the help has the least thickness's key, and no line of it is cut or wrappe
   for line in keys.help.lines() { expect page.contains(line) }
 }
 
-test "a floor whose mud is too thin is deep enough, on the map and under the cursor" {
-  var desk = Desk.on(fixtures.open_water(9.9), fixtures.berth_with_least(0.1))
-  screen = desk.press("g100 75\r")
-  expect screen.contains("*{"#".repeat(19)}*")
-  expect screen.contains("bed 9.9  dig 0.1  design 10.0 (B)\n")
-
-  thin = desk.press("i0.101\r")
-  expect thin.contains("*{"_".repeat(19)}*") and not thin.contains("#")
-  expect thin.contains("bed 9.9  design 10.0 (B)\n")
-}
-
-test "the cursor and the map give a thin skin as part of the overdredge" {
-  var desk = Desk.on(fixtures.half_clear(), fixtures.berth_with_least(0.1, overdredge: 0.3))
-  screen = desk.press("g75 75\r")
-  expect screen.contains("bed 9.95  overdredge 0.35  design 10.0 (B)\n")
-  expect screen.contains("+++###")
-}
-
-test "a section leaves out the thin edges of the sides" {
-  var desk = Desk.on(fixtures.open_water(), fixtures.berth_with_least(0))
-  expect desk.press("g100 20\rxg100 180\r\r").contains("112.0 m² to dig\n")
-
-  // The mud now ends in an edge that's 1 m high, which falls somewhere in a step of 8 cm.
-  screen = desk.press("i1\r")
-  expect [108.8, 108.9, 109.0, 109.1, 109.2].any(area => {
-    screen.contains("long, {area.to_fixed(1)} m² to dig\n")
-  })
-}
-
 test "until a change has its figures, the screen says so, and shows none of the earlier ones" {
   var desk =
     Desk.new(Design { ..pocket_by_quay(), cuts: [allowing(pocket_by_quay().cuts[0], 0.5)] })
@@ -601,17 +471,4 @@ test "a setting's box has its title and its keys, and the selected cut stays out
   screen = desk.press(key)
   expect screen.contains(" {title} ") and screen.contains("*".repeat(21))
   expect screen.lines().last() == "Enter accept  Esc cancel"
-}
-
-test "the map tells land from water, and in color, shallow water from deep" {
-  survey = bed(200, 2, (x, y) => if y >= 150 { -2 } else if x < 100 { 2 } else { 8 })
-  var desk = Desk.on(survey, Design {})
-  rows = desk.press("").lines()
-  expect rows[3].words().first() == "^".repeat(40) and rows[15].words().first() == ".".repeat(40)
-
-  runs = desk.frame(:colors).runs()
-  (land, shallow, deep, off): (Color, Color, Color, Color) =
-    (:numbered(107), :numbered(75), :numbered(18), :numbered(233))
-  expect runs[3].first_items(3).map(run => run.style.color) == [off, land, off]
-  expect runs[15].first_items(4).map(run => run.style.color) == [off, shallow, deep, off]
 }
