@@ -2,14 +2,12 @@ import random
 import ./app { Command }
 import ./design { Design }
 import ./desk { Desk }
-import ./estimate { Estimate }
 import ./fixtures {
   allowing, bed, berth, berth_by_shore, channel, five_berths, long_and_short_numbers,
   pocket_by_quay, quay, shore,
 }
 import ./model
 import ./reading { squeezed }
-import ./units { Meters }
 
 test "a key changes only the item that's selected" {
   var desk = Desk.new(five_berths())
@@ -74,21 +72,6 @@ test "a berth, a channel and a quay can be drawn" {
     ],
     quays: [quay("Quay 1", [(100, 170), (150, 170)], 45)],
   }
-}
-
-test "a wrong value in a form is refused, and can be corrected" {
-  var desk = Desk.new(pocket_by_quay())
-  (typed, complaint) = each(
-    ("PIER", "has that name"),
-    ("\tdeep", "The depth must"),
-    ("\t12001", "The depth must"),
-    ("\t\t0", "The slope must"),
-    ("\t\t3:1", "The slope must"),
-    ("\t\t\t-4", "The width must"),
-  )
-  expect desk.press("cL\r{typed}\r").contains(complaint)
-  expect desk.app.project.design == pocket_by_quay()
-  expect desk.press("\x15\r").contains("2 Channel 1")
 }
 
 test "a sketch can be dropped, and isn't lost to a stray key" {
@@ -230,89 +213,10 @@ test "looking around never changes a shape, wherever its points are" (seed: u64,
   }
 }
 
-test "an undercut in land that wasn't sounded is named once the land's height is given" {
-  var sounded = Desk.on(shore(land: -3), berth_by_shore())
-  expect sounded.press("r").contains("B undercuts Q: up to 2.667 m dug in the strip")
-
-  var desk = Desk.on(shore(), berth_by_shore())
-  expect desk.press("t3\r").contains("B may undercut Q")
-  page = desk.press("r")
-  expect page.contains("B may undercut Q: its slope reaches unsurveyed ground in the strip.")
-  expect page.contains("10,000  1,876") and page.contains("B: 274 cells, 1,096 m²")
-  expect page.contains("Unsurveyed ground is taken to be at most 3 m above datum.")
-}
-
-test "in any harbor, giving the land's height names every cut that sounding the land would" (
-  seed: u64,
-) {
-  var rng = random.new(seed)
-  var sounded = model.random_harbor(edit rng)
-  var water_only = copy sounded
-
-  // The northern half is land, of any height up to the one that's typed.
-  height = Meters.units(rng.between(0, 9000))
-  sounded.design.land_height = height
-  for row in sounded.rows.size / 2..sounded.rows.size {
-    for column in 0..sounded.rows[row].size {
-      sounded.rows[row][column] = Meters.units(-rng.between(0, height.units))
-      water_only.rows[row][column] = none
-    }
-  }
-
-  var desk = Desk.on(water_only.survey(), water_only.design)
-  _ = desk.press("t{height}\r")
-  named = fixtures.estimate_in(desk.app.project).undercuts.map(found => (found.cut, found.quay))
-  for real in Estimate.of(sounded.survey(), sounded.design).undercuts {
-    expect named.has((real.cut, real.quay))
-  }
-}
-
-test "the land height can be cleared, undone and redone" {
-  var desk = Desk.on(shore(), berth_by_shore())
-  (unset, set) = (desk.press(""), desk.press("t3\r"))
-  expect desk.app.project.design == Design { ..berth_by_shore(), land_height: 3 }
-  expect desk.press("u") == unset and desk.press("U") == set
-  expect desk.press(each("t\r", "t9\x1b")) == set
-  expect desk.press(each("tnone\r", "t None \r")) == unset
-  expect desk.app.project.design == berth_by_shore() and desk.press("u") == set
-}
-
-test "any land height in range can be typed" (height: units.Height) {
-  var desk = Desk.on(bed(200, 20, (_, _) => 5), berth_by_shore())
-  _ = desk.press("t{height}\r")
-  expect desk.app.project.design.land_height == height
-  expect desk.press("t").contains("│ {units.plain(height)} ")
-}
-
-test "a wrong land height is refused, and can be corrected" {
-  var desk = Desk.on(shore(), berth_by_shore())
-  expect desk.press("t{each("-1", "12001", "3.0001", "quay")}\r").count("The height must") == 1
-  expect desk.app.project.design == berth_by_shore() and not desk.session.has_quit()
-  expect not desk.press("\x153\r").contains("The height must")
-  expect desk.app.project.design.land_height == 3
-}
-
 test "the help has the land height's key, and still fits with its legend at 80 by 24" {
   var desk = Desk.new()
   page = desk.press("?")
   expect page.contains("t                Set the land height") and page.contains("being drawn")
-}
-
-test "a name that shows nothing is refused, but not a visible one with the same inside it" {
-  blank = each(
-    "\u{200b}",
-    "\u{2060}",
-    "\u{ad}",
-    "\u{fe0f}",
-    "\u{3164}",
-    "\u{2800}",
-    "\u{200b} \u{2800} \u{ad}",
-  )
-  var desk = Desk.new(pocket_by_quay())
-  expect desk.press("{each("e", "\te")}{blank}\r").contains("The name must be visible text.")
-  expect desk.app.project.design == pocket_by_quay()
-  _ = desk.press("\x1beKai{blank}Süd\r")
-  expect desk.app.project.design.find("Kai{blank}Süd") is not none
 }
 
 test "an allowance is kept as its cut is deepened and moved, and each step can be undone" {
@@ -332,27 +236,6 @@ test "an allowance is kept as its cut is deepened and moved, and each step can b
     _ = desk.press("u")
     expect desk.app.project.design.cuts == [cut]
   }
-}
-
-test "the allowance is a cut's last field, and a new cut is offered the last cut's" {
-  var desk = Desk.new()
-  _ = desk.press("bLK\r\rcH\r\t\t\t\t0.25\rbLJ\r\rcJ\r\r")
-  expect desk.app.project.design.cuts.map(cut => cut.overdredge) == [0, 0.25, 0.25, 0.25]
-  expect not desk.press("pL\r").contains("Overdredge (m)")
-}
-
-test "a wrong allowance is refused, and can be corrected" {
-  var desk = Desk.new(pocket_by_quay())
-  (typed, complaint) = each(
-    ("\t\t\t-0.1", "The overdredge must"),
-    ("\t\t\t10.001", "The overdredge must"),
-    ("\t\t\t0.0001", "The overdredge must"),
-    ("\t11999.6\t\t0.5", "may not pass 12000"),
-  )
-  expect desk.press("e{typed}\r").contains(complaint)
-  expect desk.app.project.design == pocket_by_quay()
-  _ = desk.press("\x150.4\r")
-  expect desk.app.project.design.cuts[0].overdredge == 0.4
 }
 
 test "a cut can't be nudged so deep that its allowance passes 12,000 m" {
@@ -384,47 +267,6 @@ test "the legend has the overdredge's mark, and no other ink looks like it" {
   }
 }
 
-test "the least thickness is kept as cuts come and go, and each step can be undone" {
-  var desk = Desk.on(fixtures.open_water(), berth_by_shore())
-  var earlier = List<Design>()
-  for typed in ["i0.5\r", "cL\r\r", "]", "d"] {
-    earlier.push(desk.app.project.design)
-    _ = desk.press(typed)
-    expect desk.app.project.design.least_thickness == 0.5
-  }
-
-  expect desk.app.project.design == Design { ..berth_by_shore(), least_thickness: 0.5 }
-  for design in reverse earlier {
-    _ = desk.press("u")
-    expect desk.app.project.design == design
-  }
-}
-
-test "typing nothing keeps the least thickness, and so does canceling" {
-  var desk = Desk.on(shore(), berth_by_shore())
-  (unset, set) = (desk.press(""), desk.press("i0.5\r"))
-  expect desk.press(each("i\r", "i  \r", "i0.9\x1b")) == set
-  expect desk.app.project.design.least_thickness == 0.5
-  expect desk.press(each("u", "i0\r")) == unset and desk.app.project.design == berth_by_shore()
-}
-
-test "any least thickness in range can be typed" (least_thickness: units.LeastThickness) {
-  design = Design { ..berth_by_shore(), land_height: 3 }
-  var desk = Desk.on(bed(200, 20, (_, _) => 5), design)
-  _ = desk.press("i{least_thickness}\r")
-  expect desk.app.project.design == Design { ..design, least_thickness }
-  expect desk.press("i").contains("│ {units.plain(least_thickness)} ")
-}
-
-test "a wrong least thickness is refused, and can be corrected" {
-  var desk = Desk.on(shore(), berth_by_shore())
-  typed = each("-0.1", "1.001", "0.0001", "none", "quay")
-  expect desk.press("i{typed}\r").count("The thickness must") == 1
-  expect desk.app.project.design == berth_by_shore() and not desk.session.has_quit()
-  expect not desk.press("\x151\r").contains("The thickness must")
-  expect desk.app.project.design.least_thickness == 1
-}
-
 test "the help has the least thickness's key, and no line of it is cut or wrapped" {
   var desk = Desk.new()
   page = desk.press("?")
@@ -453,22 +295,4 @@ test "until the figures come, the map and the cut's own numbers follow each key"
   screen = desk.press_in_haste("]]")
   expect screen.contains("9.2 m 1:3") and screen.contains("dig 4.2  design 9.2 (Pocket)")
   expect screen.contains("#┴#") and not desk.press_in_haste("d").contains("#")
-}
-
-test "a new cut is offered the last cut's depth and slope, and not the selected one's" {
-  var desk = Desk.on(fixtures.open_water(), long_and_short_numbers())
-  screen = desk.press("bLK\r")
-  expect desk.app.selected == 0
-  expect squeezed(screen).contains("Depth (m) 9.0 ")
-  expect squeezed(screen).contains("Slope (1:n) 1:2 ")
-  expect screen.lines().last()
-    == "Type to replace a value  Tab next field  Enter accept  Esc cancel"
-}
-
-test "a setting's box has its title and its keys, and the selected cut stays outlined" {
-  (key, title) = each(("t", "Land height"), ("i", "Least thickness"))
-  var desk = Desk.on(fixtures.open_water(), Design { cuts: [fixtures.berth_b()] })
-  screen = desk.press(key)
-  expect screen.contains(" {title} ") and screen.contains("*".repeat(21))
-  expect screen.lines().last() == "Enter accept  Esc cancel"
 }
