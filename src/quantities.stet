@@ -13,6 +13,8 @@ pub data Quantities {
   beneath: F64,
   elsewhere: F64,
   dug_cells: Int,
+  // Those that a cut or its limit reaches.
+  unsurveyed_cells: Int,
   // How far from a floor there's required mud, and how far there's that or overdredge.
   spread: Distance,
   outer_spread: Distance,
@@ -35,6 +37,8 @@ fn add_up(survey: Survey, tallies: [Tally], extras: [Overdredge]) -> Quantities 
     beneath: volume(survey, extras.map(extra => extra.beneath)),
     elsewhere: volume(survey, extras.map(extra => extra.elsewhere)),
     dug_cells: tallies.sum(tally => tally.dug_cells),
+    unsurveyed_cells: tallies.sum(tally => tally.unsurveyed_cells)
+      + extras.sum(extra => extra.unsurveyed_cells),
     spread,
     outer_spread: max(spread, extras.map(extra => extra.spread).max() else 0),
   }
