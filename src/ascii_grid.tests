@@ -1,4 +1,5 @@
 import ./geometry { Bounds, Point }
+import ./layout { highest_ground }
 
 const header = "ncols 3\nnrows 2\nxllcorner 100\nyllcorner 200\ncellsize 10\n"
 
@@ -14,12 +15,12 @@ test "the first row is the northern one, and -9999 is unsurveyed" {
   expect read.bed_at(Point { x: 129.0, y: 201.0 }) == 6.25
   expect read.bed_at(Point { x: 115.0, y: 205.0 }) is none
   expect read.bed_at(Point { x: 99.0, y: 205.0 }) is none
-  expect read.top == 0 and read.deepest == 6.25
+  expect highest_ground(read) == 0 and read.depth_range?.greatest == 6.25
 }
 
 test "elevations count upward" {
   read = parse("{header}-1 -2 -3\n-4 -9999 1.5\n", :elevations)
-  expect read.soundings == [1, 2, 3, 4, none, -1.5] and read.top == -1.5
+  expect read.soundings == [1, 2, 3, 4, none, -1.5] and highest_ground(read) == -1.5
 }
 
 test "other exporters' habits are accepted" {

@@ -23,13 +23,20 @@ spec fn digs_up_to(pit: Pit, cut: Cut, bed: Depth) -> Bool {
   }
 }
 
-fn highest_ground(survey: Survey, land_height: Height?) -> Depth {
+pub fn highest_ground(survey: Survey, land_height: Height? = none) -> Depth {
   // It's as high as datum, every sounding and the land, and no higher than one of them.
-  claim result <= survey.top
-  claim if land_height is some(height) { result <= -height }
-  claim result == survey.top or land_height == -result
+  claim result <= 0
+  claim every sounding in survey.soundings {
+    if sounding is some(depth) { result <= depth }
+  }
 
-  if land_height is some(height) { min(survey.top, -height) } else { survey.top }
+  claim if land_height is some(height) { result <= -height }
+  claim result == 0
+    or land_height == -result
+    or any sounding in survey.soundings { sounding == result }
+
+  land: Depth = -(land_height else 0)
+  min(land, survey.depth_range?.least else land)
 }
 
 pub fn Layout.of(survey: Survey, design: Design) -> Layout {

@@ -34,11 +34,9 @@ fn ground_pixel(project: Project, point: Point) -> Pixel {
 
   if spot.overdredge > 0 { return Pixel { ink: :overdredge } }
   if spot.is_floor() { return Pixel { ink: :deep_enough } }
-  if bed <= 0 {
-    Pixel { ink: :land }
-  } else {
-    Pixel { ink: :water, shade: F64(bed) / F64(survey.deepest) }
-  }
+  if bed <= 0 { return Pixel { ink: :land } }
+  range = survey.depth_range else panic("this cell has a sounding")
+  Pixel { ink: :water, shade: F64(bed) / F64(range.greatest) }
 }
 
 pub fn draw(edit frame: Frame, project: Project, window: Window, strokes: [Stroke], look: Look) {

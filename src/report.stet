@@ -249,6 +249,6 @@ pub fn doubt(survey: Survey) -> Text? {
 // The grid can't settle which way up it is, or whether a value is a marker, but a reader can.
 fn how_read(survey: Survey) -> Text {
   start = "Grid read as {survey.read_as.name}"
-  (least, greatest) = survey.depth_range else return "{start}: no soundings."
-  "{start}: soundings from {depth_text(least)} to {depth_text(greatest)} m deep."
+  range = survey.depth_range else return "{start}: no soundings."
+  "{start}: soundings from {depth_text(range.least)} to {depth_text(range.greatest)} m deep."
 }

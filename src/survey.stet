@@ -69,53 +69,49 @@ pub fn Grid.has(self, point: Point) -> Bool {
 // Which way a grid's values count from chart datum.
 pub type Values = depths | elevations
 
+pub data DepthRange { least: Depth, greatest: Depth }
+
 pub type Survey {
   pub readonly grid: Grid,
   // Row by row. An unsurveyed cell is none.
   pub readonly soundings: List<Depth?>,
   // How its file was read. The soundings are depths either way.
   pub readonly read_as: Values,
-  // The least and greatest of the soundings, if there are any.
-  pub readonly depth_range: (Depth, Depth)?,
-  // Chart datum, or the depth of the shallowest sounding if that's higher.
-  pub readonly top: Depth,
-  pub readonly deepest: Depth,
+  // That of the soundings, if there are any.
+  pub readonly depth_range: DepthRange?,
   pub readonly is_mostly_dry: Bool,
 }
-  // No sounding is above `top`, and `top` is no higher than it has to be.
-  claim @top <= 0
-  claim every sounding in @soundings {
-    if sounding is some(depth) { depth >= @top }
-  }
-  claim @top == 0 or any sounding in @soundings { sounding == @top }
+  claim is_range_of(@depth_range, @soundings)
+
+// Whether it runs from the least of the soundings to the greatest, or is none if there are none.
+spec fn is_range_of(range: DepthRange?, soundings: [Depth?]) -> Bool {
+  some(DepthRange { least, greatest }) = range
+    else return every sounding in soundings { sounding is none }
+  (any sounding in soundings { sounding == least })
+    and (any sounding in soundings { sounding == greatest })
+    and every sounding in soundings {
+      if sounding is some(depth) { least <= depth <= greatest }
+    }
+}
 
 pub fn Survey.new(grid: Grid, take soundings: List<Depth?>, read_as: Values = :depths) -> Survey {
   require soundings.size == grid.columns * grid.rows
   claim identical(result.grid, grid) and result.soundings == soundings
 
   depth_range = range_of(soundings)
-  (least, greatest) = depth_range else (0, 0)
-  (top, deepest) = (min(least, 0), max(greatest, 0))
   dry = soundings.count(sounding => sounding is some(depth) and depth < 0)
   is_mostly_dry = 2 * dry > soundings.count(sounding => sounding is not none)
-  Survey { grid, soundings, read_as, depth_range, top, deepest, is_mostly_dry }
+  Survey { grid, soundings, read_as, depth_range, is_mostly_dry }
 }
 
-fn range_of(soundings: [Depth?]) -> (Depth, Depth)? {
-  claim (result is none) == every sounding in soundings { sounding is none }
-  claim if result is some((least, greatest)) {
-    (any sounding in soundings { sounding == least })
-      and (any sounding in soundings { sounding == greatest })
-      and every sounding in soundings {
-        if sounding is some(depth) { least <= depth <= greatest }
-      }
-  }
+fn range_of(soundings: [Depth?]) -> DepthRange? {
+  claim is_range_of(result, soundings)
 
-  var range: (Depth, Depth)? = none
+  var range: DepthRange? = none
   for sounding in soundings {
     depth = sounding else continue
-    (least, greatest) = range else (depth, depth)
-    range = (min(least, depth), max(greatest, depth))
+    so_far = range else DepthRange { least: depth, greatest: depth }
+    range = DepthRange { least: min(so_far.least, depth), greatest: max(so_far.greatest, depth) }
   }
 
   range

@@ -1,11 +1,12 @@
 import random
 import ./design { Cut, Quay }
 import ./fixtures { bed, berth, channel, level_bed, quay, shore }
+import ./layout { highest_ground }
 import ./model
 import ./units { Meters, Ratio }
 
 fn intrusion(survey: Survey, cut: Cut, wall: Quay) -> Intrusion {
-  intrusion_of(survey, Pit.new(cut, survey.top), wall.strip())
+  intrusion_of(survey, Pit.new(cut, highest_ground(survey)), wall.strip())
 }
 
 // On the level bed its sides spread 12 m, so they come to the surface at y = 132.
@@ -92,7 +93,7 @@ test "whatever a close search of the strip finds is reported, and little more" (
   survey = bed(40, 4, (x, y) => depths[(x + 2 * y) % 5].map(sounding => Meters(sounding)))
   cut = channel("C", floor.line(), Meters(floor.width), Meters(depth), Ratio(slope))
   wall = quay("Q", face.line(), Meters.units(face.width * 400))
-  (hole, strip) = (Pit.new(cut, survey.top), wall.strip())
+  (hole, strip) = (Pit.new(cut, highest_ground(survey)), wall.strip())
   found = intrusion(survey, cut, wall)
 
   for column in -20..150 {
@@ -162,7 +163,7 @@ test "the search's shortcuts never change its answer" (seed: u64) {
     for wall in harbor.design.quays {
       found = intrusion(survey, cut, wall)
       expect (found.bite?.mud else 0, found.is_unsurveyed)
-        == plain_search(survey, Pit.new(cut, survey.top), wall.strip())
+        == plain_search(survey, Pit.new(cut, highest_ground(survey)), wall.strip())
     }
   }
 }

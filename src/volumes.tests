@@ -1,10 +1,11 @@
 import math { pi }
 import ./design { Cut }
 import ./fixtures { bed, berth, channel, level_bed }
+import ./layout { highest_ground }
 import ./units { Meters, Ratio }
 
 fn tallies(survey: Survey, cuts: [Cut]) -> List<Tally> {
-  take_off(survey, cuts.map(cut => Pit.new(cut, survey.top)), least: 0)
+  take_off(survey, cuts.map(cut => Pit.new(cut, highest_ground(survey))), least: 0)
 }
 
 // In cubic meters, for cells of 1 m.
