@@ -25,7 +25,7 @@ pub fn Desk.on(take survey: Survey, take design: Design) -> Desk {
 pub fn Desk.press(edit self, keys: Str) -> Text {
   screen = @press_in_haste(keys)
   if @app.project.estimate() is not none { return screen }
-  @app.project.accept(fixtures.figures_for(@app.project))
+  @app.project.accept(fixtures.calculation_for(@app.project))
   @press_in_haste("")
 }
 

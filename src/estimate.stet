@@ -24,9 +24,11 @@ pub data Estimate {
 
 const min_cells_across = 5.0
 
-// The allowance is for a float's rounding, which would put 0.35 m just under five cells of 0.07 m.
+// A float's rounding would otherwise put 0.35 m just under five cells of 0.07 m.
+const rounding_margin = 1e-12
+
 fn is_too_narrow(survey: Survey, cut: Cut) -> Bool {
-  cut.floor.width() / survey.grid.cell_size < min_cells_across - 1e-12
+  cut.floor.width() / survey.grid.cell_size < min_cells_across - rounding_margin
 }
 
 pub fn Estimate.of(survey: Survey, design: Design) -> Estimate {

@@ -2,7 +2,7 @@
 import cores
 import tasks
 import ./design { Design }
-import ./project { Figures, Project }
+import ./project { Calculation, Project }
 import ./survey { Survey }
 
 const asked = tasks.Notify.new()
@@ -14,7 +14,7 @@ shared port Estimator = Jobs { ask, take_next, has_next, deliver, latest }
 default Estimator = Jobs {}
 
 // Only the newest design matters, so there's never a queue.
-type Jobs { last_asked: Design? = none, next: Design? = none, done: Frozen<Figures>? = none }
+type Jobs { last_asked: Design? = none, next: Design? = none, done: Frozen<Calculation>? = none }
 
 fn Jobs.ask(edit self, design: Design) {
   if @last_asked == design { return }
@@ -26,17 +26,17 @@ fn Jobs.take_next(edit self) -> Design? { @next.take() }
 
 fn Jobs.has_next(self) -> Bool { @next is not none }
 
-fn Jobs.deliver(edit self, take figures: Frozen<Figures>) {
-  @done = figures
+fn Jobs.deliver(edit self, take calculation: Frozen<Calculation>) {
+  @done = calculation
   finished.wake_all()
 }
 
-fn Jobs.latest(self) -> Frozen<Figures>? { @done }
+fn Jobs.latest(self) -> Frozen<Calculation>? { @done }
 
 // Gives the project its figures if they're ready, and otherwise asks for them. It never waits.
 pub fn collect(edit project: Project) {
   if project.estimate() is not none { return }
-  if Estimator.latest() is some(figures) { project.accept(figures) }
+  if Estimator.latest() is some(calculation) { project.accept(calculation) }
   if project.estimate() is none { Estimator.ask(project.design) }
 }
 
@@ -47,11 +47,11 @@ pub fn work(survey: Frozen<Survey>) {
     max_tasks: 1,
     () => asked.wait_for_item(() => Estimator.take_next()),
     design => {
-      figures = tasks.cancel_when(
-        () => cores.compute(() => Frozen.of(Figures.of(survey, design))),
+      calculation = tasks.cancel_when(
+        () => cores.compute(() => Frozen.of(Calculation.of(survey, design))),
         () => { _ = asked.wait_until(() => Estimator.has_next()) },
       )
-      Estimator.deliver(figures else return)
+      Estimator.deliver(calculation else return)
     },
   )
 }

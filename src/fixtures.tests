@@ -1,7 +1,7 @@
 // Small surveys and designs for the tests.
 import ./design { Berth, Channel, Corner, Cut, Design, Quay }
 import ./estimate { Estimate }
-import ./project { Figures, Project }
+import ./project { Calculation, Project }
 import ./survey { Grid, Survey }
 import ./units { Allowance, Depth, LeastThickness, Meters, Slope, Width }
 
@@ -88,8 +88,8 @@ pub fn half_clear() -> Survey {
   bed(200, 2, (x, _) => if x < 100 { 9.95 } else { 9.5 })
 }
 
-pub fn figures_for(project: Project) -> Frozen<Figures> {
-  Frozen.of(Figures.of(project.survey, project.design))
+pub fn calculation_for(project: Project) -> Frozen<Calculation> {
+  Frozen.of(Calculation.of(project.survey, project.design))
 }
 
 pub fn estimate_in(project: Project) -> Estimate {

@@ -5,54 +5,54 @@ import ./layout { Layout }
 import ./survey { Survey }
 
 // An estimate, with what it was worked out for.
-pub type Figures { survey: Frozen<Survey>, design: Design, estimate: Estimate }
+pub type Calculation { survey: Frozen<Survey>, design: Design, estimate: Estimate }
   claim identical(@estimate, Estimate.of(@survey.value, @design))
 
 // This can take many seconds.
-pub fn Figures.of(survey: Frozen<Survey>, design: Design) -> Figures {
+pub fn Calculation.of(survey: Frozen<Survey>, design: Design) -> Calculation {
   claim identical(result.survey, survey) and result.design == design
 
-  Figures { survey, design, estimate: Estimate.of(survey.value, design) }
+  Calculation { survey, design, estimate: Estimate.of(survey.value, design) }
 }
 
 pub type Project {
   pub readonly survey: Frozen<Survey>,
   pub readonly design: Design,
   pub readonly layout: Layout,
-  // There are none after a change, until they've been worked out and accepted.
-  figures: Frozen<Figures>?,
+  // There's none after a change, until it has been worked out and accepted.
+  calculation: Frozen<Calculation>?,
   // The whole project is copied at each key, so the history's designs are shared.
   past: List<Frozen<Design>> = [],
   undone: List<Frozen<Design>> = [],
 }
-  // The layout and the figures are never those of another design.
+  // The layout and the estimate are never those of another design.
   claim identical(@layout, Layout.of(@survey.value, @design))
-  claim if @figures is some(figures) { figures.design == @design }
+  claim if @calculation is some(calculation) { calculation.design == @design }
   claim every method { identical(@survey, old @survey) }
 
 pub fn Project.new(take survey: Survey, take design: Design) -> Project {
   claim identical(result.survey.value, survey) and result.history() == [design]
 
   frozen = Frozen.of(survey)
-  figures = Frozen.of(Figures.of(frozen, design))
-  Project { survey: frozen, design, layout: figures.estimate.layout, figures }
+  calculation = Frozen.of(Calculation.of(frozen, design))
+  Project { survey: frozen, design, layout: calculation.estimate.layout, calculation }
 }
 
 pub fn Project.estimate(self) -> read Estimate? {
-  claim (result is none) == (@figures is none)
-  claim if result is some(estimate) and @figures is some(figures) {
-    identical(estimate, Estimate.of(figures.survey.value, @design))
+  claim (result is none) == (@calculation is none)
+  claim if result is some(estimate) and @calculation is some(calculation) {
+    identical(estimate, Estimate.of(calculation.survey.value, @design))
   }
 
-  (try @figures).estimate
+  (try @calculation).estimate
 }
 
-// Figures that are for another design are ignored.
-pub fn Project.accept(edit self, figures: Frozen<Figures>) {
-  claim if figures.design == @design { @figures is not none }
+// One that's for another design is ignored.
+pub fn Project.accept(edit self, calculation: Frozen<Calculation>) {
+  claim if calculation.design == @design { @calculation is not none }
   claim @design == old @design and @history() == (old self).history()
 
-  if figures.design == @design { @figures = figures }
+  if calculation.design == @design { @calculation = calculation }
 }
 
 // Every design that undo and redo can reach, oldest first.
@@ -70,7 +70,7 @@ pub fn Project.was_changed(self) -> Bool {
 // Makes this the current design, and returns the one that it replaced.
 fn Project.switch_to(edit self, take design: Design) -> Frozen<Design> {
   @layout = Layout.of(@survey.value, design)
-  @figures = none
+  @calculation = none
   Frozen.of(replace(edit @design, design))
 }
 

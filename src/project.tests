@@ -1,7 +1,7 @@
-import ./fixtures { dug_to, estimate_in, figures_for, level_bed }
+import ./fixtures { dug_to, estimate_in, calculation_for, level_bed }
 
 fn Project.worked_out_mud(edit self) -> Int {
-  @accept(figures_for(self))
+  @accept(calculation_for(self))
   estimate_in(self).tallies[0].floor_mud
 }
 
@@ -29,7 +29,7 @@ test "a new change drops what was undone" {
 test "figures that come after the next change are ignored" {
   var project = Project.new(level_bed(), Design {})
   project.change_to(dug_to(6))
-  late = figures_for(project)
+  late = calculation_for(project)
   project.change_to(dug_to(7))
   project.accept(late)
   expect project.estimate() is none

@@ -72,10 +72,16 @@ fn parts_in(project: Project, middle: Point, stretch: F64) -> Size {
   (stretch / max(step, finest)).ceil().to_int_clamped(1, max_parts)
 }
 
-// Returns the square meters of required mud in the section, those of overdredge, and the meters of
-// it that are in a cut or a limit but unsurveyed.
-pub fn measure(project: Project, line: [Point]) -> (F64, F64, F64) {
-  var area = 0.0, overdredge = 0.0, unknown = 0.0
+pub data Measures {
+  // The square meters of required mud, and those of overdredge.
+  required_area: F64 = 0.0,
+  overdredge_area: F64 = 0.0,
+  // The meters of the line that are in a cut or a limit, but unsurveyed.
+  unsurveyed_length: F64 = 0.0,
+}
+
+pub fn measure(project: Project, line: [Point]) -> Measures {
+  var found = Measures {}
 
   // Each part of the line has its start, its length and the number of stretches to divide it into.
   var waiting: List<(F64, F64, Size)> = [(0.0, length(line), fine_count)]
@@ -90,11 +96,11 @@ pub fn measure(project: Project, line: [Point]) -> (F64, F64, F64) {
       }
 
       station = Spot.at(project, middle)
-      area += F64(station.mud) / 1000.0 * stretch
-      overdredge += F64(station.overdredge) / 1000.0 * stretch
-      if station.is_unsurveyed_in_cut() { unknown += stretch }
+      found.required_area += F64(station.mud) / 1000.0 * stretch
+      found.overdredge_area += F64(station.overdredge) / 1000.0 * stretch
+      if station.is_unsurveyed_in_cut() { found.unsurveyed_length += stretch }
     }
   }
 
-  (area, overdredge, unknown)
+  found
 }

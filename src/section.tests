@@ -16,17 +16,19 @@ fn fairway() -> Design {
 test "a channel's section is a trapezoid, which a skew stretches" {
   project = Project.new(level_bed(), fairway())
   trapezoid = (40.0 + 64.0) / 2.0 * 4.0
-  expect measure(project, line([(50, 50), (50, 150)])).0.is_near(trapezoid, 0.05)
-  expect measure(project, line([(50, 50), (150, 150)])).0.is_near(trapezoid * 2.0.sqrt(), 0.05)
-  expect measure(project, line([(50, 50), (50, 100), (80, 100)])).0
+  expect measure(project, line([(50, 50), (50, 150)])).required_area.is_near(trapezoid, 0.05)
+  expect measure(project, line([(50, 50), (150, 150)])).required_area
+    .is_near(trapezoid * 2.0.sqrt(), 0.05)
+  expect measure(project, line([(50, 50), (50, 100), (80, 100)])).required_area
     .is_near(trapezoid / 2.0 + 120.0, 0.05)
 }
 
 test "overlapping cuts are merged, and unsurveyed ground is measured apart" {
   survey = bed(200, 1, (_, y) => if 80 <= y < 85 { none } else { 5 })
   design = fairway().adding(:cut(berth("Slot", (40, 95), (60, 105), 10, 1)))
-  (area, _, unknown) = measure(Project.new(survey, design), line([(50, 50), (50, 150)]))
-  expect area.is_near(208.0 + 11.0 - 20.0, 0.05) and unknown.is_near(5.0, 0.05)
+  found = measure(Project.new(survey, design), line([(50, 50), (50, 150)]))
+  expect found.required_area.is_near(208.0 + 11.0 - 20.0, 0.05)
+    and found.unsurveyed_length.is_near(5.0, 0.05)
 }
 
 test "a strip that's narrower than a stretch is still seen" {
@@ -44,7 +46,8 @@ test "a section follows every leg of its line" {
   // It crosses the channel three times.
   zigzag = line([(20, 50), (20, 150), (60, 150), (60, 50), (100, 50), (100, 150)])
   expect length(zigzag) == 380.0
-  expect measure(Project.new(level_bed(), fairway()), zigzag).0.is_near(3.0 * 208.0, 0.1)
+  expect measure(Project.new(level_bed(), fairway()), zigzag).required_area
+    .is_near(3.0 * 208.0, 0.1)
 }
 
 // The model's way to go along a line: find the leg by the distances of all the bends.
@@ -106,7 +109,7 @@ test "any section of any harbor has the model's bed, design, limits and strips" 
 test "a long section doesn't miss a narrow cut" {
   design = Design { cuts: [channel("T", [(20, 100), (180, 100)], 4, 8, 1)] }
   far = line([(100, 0), (100, each(200, 10_000, 20_000, 100_000_000))])
-  expect measure(Project.new(level_bed(), design), far).0.is_near(21.0, 0.1)
+  expect measure(Project.new(level_bed(), design), far).required_area.is_near(21.0, 0.1)
 }
 
 type Ground = surveyed | unsurveyed | off_the_grid
@@ -128,12 +131,14 @@ test "a line of any length and slant measures a slot to within a step" (seed: u6
 
   if rng.chance(0.5) { bends.insert(0, Point { ..bends[0], x: -500.0 }) }
 
-  (area, _, unknown) = measure(Project.new(survey, Design { cuts: [slot] }), bends)
+  found = measure(Project.new(survey, Design { cuts: [slot] }), bends)
   step = min(F64(cell_size) / 10.0, length(bends) / 2000.0) + 0.002  // with the rounding
   if ground is :surveyed {
-    expect (area / 3.0).is_near((F64(width) + 0.03) / slant.cos(), step) and unknown == 0.0
+    expect (found.required_area / 3.0).is_near((F64(width) + 0.03) / slant.cos(), step)
+      and found.unsurveyed_length == 0.0
   } else {
-    expect unknown.is_near((F64(width) + 0.16) / slant.cos(), step) and area == 0.0
+    expect found.unsurveyed_length.is_near((F64(width) + 0.16) / slant.cos(), step)
+      and found.required_area == 0.0
   }
 }
 
@@ -141,19 +146,22 @@ test "a cut that runs far off the grid is measured quickly, and still finely ove
   survey = bed(200, 1, (x, _) => if x == 77 { 5 } else { 8 })
   far = [(-90_000_000, 100), (90_000_000, 100)]
   project = Project.new(survey, Design { cuts: [channel("C", far, 4, 8, 1)] })
-  (area, _, unknown) = measure(project, line(far))
-  expect area.is_near(3.0, 0.3) and unknown.is_near(180_000_000.0 - 200.0, 0.1)
+  found = measure(project, line(far))
+  expect found.required_area.is_near(3.0, 0.3)
+    and found.unsurveyed_length.is_near(180_000_000.0 - 200.0, 0.1)
 }
 
 test "overdredge is measured apart, even where a long line crosses nothing but a limit" {
   // The cut is a drying floor, which reaches nothing beside it. Its limit's sides spread 9 m.
   design = Design { cuts: [fixtures.allowing(channel("T", [(20, 100), (180, 100)], 4, -1, 1), 10)] }
   far = line([(181, 0), (181, each(200, 20_000, 100_000_000))])
-  (area, overdredge, unknown) = measure(Project.new(level_bed(), design), far)
+  found = measure(Project.new(level_bed(), design), far)
 
   // The line is 1 m past the floor's end, so it cuts a box and a slice of a cone.
   slice = 4.0 * 15.0.sqrt() - (4.0 + 15.0.sqrt()).ln()
-  expect area == 0.0 and overdredge.is_near(4.0 * 3.0 + slice, 0.1) and unknown == 0.0
+  expect found.required_area == 0.0
+    and found.overdredge_area.is_near(4.0 * 3.0 + slice, 0.1)
+    and found.unsurveyed_length == 0.0
 }
 
 test "in any section, an allowance leaves the area to dig, and adds what deepening would" (
@@ -163,11 +171,13 @@ test "in any section, an allowance leaves the area to dig, and adds what deepeni
   harbor = model.random_harbor(edit rng)
   (survey, design) = (harbor.survey(), harbor.design)
   bends = model.spots(model.random_line(edit rng))
-  (area, overdredge, unknown) = measure(Project.new(survey, design), bends)
+  found = measure(Project.new(survey, design), bends)
   without = Design { ..design, cuts: design.cuts.map(cut => fixtures.allowing(cut, 0)) }
-  expect measure(Project.new(survey, without), bends).0.is_near(area, 1e-6)
+  expect measure(Project.new(survey, without), bends).required_area
+    .is_near(found.required_area, 1e-6)
 
   deeper = Design { ..design, cuts: design.cuts.map(model.limit_of) }
-  (all, _, all_unknown) = measure(Project.new(survey, deeper), bends)
-  expect all.is_near(area + overdredge, 1e-6) and all_unknown == unknown
+  deepened = measure(Project.new(survey, deeper), bends)
+  expect deepened.required_area.is_near(found.required_area + found.overdredge_area, 1e-6)
+  expect deepened.unsurveyed_length == found.unsurveyed_length
 }

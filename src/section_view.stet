@@ -5,7 +5,7 @@ import ./geometry { Point }
 import ./picture { Ink, Look, Pixel }
 import ./project { Project }
 import ./report
-import ./section
+import ./section { Measures }
 import ./spot { Spot }
 
 const axis_width = 7
@@ -14,11 +14,17 @@ const axis_width = 7
 fn title_lines(project: Project, line: [Point], columns: Size) -> List<Text> {
   // Measuring a long section is slow, so it isn't done between changes that come quickly.
   if project.estimate() is none { return ["Section A-B: {report.working}"] }
-  (area, overdredge, unknown) = section.measure(project, line)
-  start = "Section A-B: {section.length(line).to_fixed(1)} m long, {area.to_fixed(1)} m² to dig"
-  end = if unknown > 0.0 { ", {unknown.to_fixed(1)} m unsurveyed in a cut" } else { "" }
+  Measures { required_area, overdredge_area, unsurveyed_length } = section.measure(project, line)
+  length = section.length(line)
+  start = "Section A-B: {length.to_fixed(1)} m long, {required_area.to_fixed(1)} m² to dig"
+  end = if unsurveyed_length > 0.0 {
+    ", {unsurveyed_length.to_fixed(1)} m unsurveyed in a cut"
+  } else {
+    ""
+  }
+
   if not project.design.has_allowance() { return [start + end] }
-  rest = "{overdredge.to_fixed(1)} m² of overdredge{end}"
+  rest = "{overdredge_area.to_fixed(1)} m² of overdredge{end}"
   whole = "{start}, {rest}"
   if whole.char_count() <= columns { [whole] } else { ["{start},", rest] }
 }

@@ -28,7 +28,6 @@ pub fn mud_to_dig(level: Level, bed: Depth, least: LeastThickness) -> Int {
   // Mud counts in full or not at all, and it counts at exactly the least thickness.
   claim result
     == if level.depth.units - bed.units < least.units { 0 } else { mud_above(level, bed) }
-  claim if least == 0 { result == mud_above(level, bed) }
 
   mud = mud_above(level, bed)
   if mud >= least.units { mud } else { 0 }
