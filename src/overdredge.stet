@@ -48,38 +48,30 @@ fn Overdredge.add_cell(
   @spread = max(@spread, limit.distance)
 }
 
+// What the overdredge is taken off from, for the claims.
+type Job { survey: read Survey, pits: [Pit], limits: [Pit], least: LeastThickness }
+
+spec fn Job.required_mud_in(self, cell: Int) -> Int { mud_in(@survey, @pits, @least, cell) }
+
 // How much more the limits would take from this cell than the pits do.
-spec fn further_mud_in(
-  survey: Survey,
-  pits: [Pit],
-  limits: [Pit],
-  least: LeastThickness,
-  cell: Int,
-) -> Int {
-  max(mud_in(survey, limits, least, cell) - mud_in(survey, pits, least, cell), 0)
+spec fn Job.further_mud_in(self, cell: Int) -> Int {
+  max(mud_in(@survey, @limits, @least, cell) - @required_mud_in(cell), 0)
 }
 
-spec fn is_newly_blind(survey: Survey, pits: [Pit], limits: [Pit], cell: Int) -> Bool {
-  is_blind(survey, limits, cell) and not is_blind(survey, pits, cell)
+spec fn Job.is_newly_blind(self, cell: Int) -> Bool {
+  is_blind(@survey, @limits, cell) and not is_blind(@survey, @pits, cell)
 }
 
 // What one cell owes to one limit's overdredge.
 spec data Share { beneath: Int, elsewhere: Int, is_unsurveyed: Bool, spread: Int }
 
-spec fn share_of(
-  survey: Survey,
-  pits: [Pit],
-  limits: [Pit],
-  least: LeastThickness,
-  limit: Int,
-  cell: Int,
-) -> Share {
+spec fn Job.share_of(self, limit: Int, cell: Int) -> Share {
   nothing = Share { beneath: 0, elsewhere: 0, is_unsurveyed: false, spread: 0 }
-  level = level_under(survey, limits, limit, cell) else return nothing
-  if is_newly_blind(survey, pits, limits, cell) { return Share { ..nothing, is_unsurveyed: true } }
-  mud = further_mud_in(survey, pits, limits, least, cell)
+  level = level_under(@survey, @limits, limit, cell) else return nothing
+  if @is_newly_blind(cell) { return Share { ..nothing, is_unsurveyed: true } }
+  mud = @further_mud_in(cell)
   if mud == 0 { return nothing }
-  if mud_in(survey, pits, least, cell) > 0 {
+  if @required_mud_in(cell) > 0 {
     return Share { ..nothing, beneath: mud, spread: level.distance }
   }
 
@@ -87,53 +79,30 @@ spec fn share_of(
 }
 
 // Whether it holds just this limit's share of the first `count` cells.
-spec fn Overdredge.is_share(
-  self,
-  survey: Survey,
-  pits: [Pit],
-  limits: [Pit],
-  least: LeastThickness,
-  limit: Int,
-  count: Int,
-) -> Bool {
+spec fn Overdredge.is_share(self, job: Job, limit: Int, count: Int) -> Bool {
   cells = range_list(0, count)
-  @beneath == cells.sum(cell => share_of(survey, pits, limits, least, limit, cell).beneath)
-    and @elsewhere
-      == cells.sum(cell => share_of(survey, pits, limits, least, limit, cell).elsewhere)
-    and @unsurveyed_cells
-      == cells.count(cell => share_of(survey, pits, limits, least, limit, cell).is_unsurveyed)
-    and (every cell in 0..count {
-      share_of(survey, pits, limits, least, limit, cell).spread <= @spread
-    })
-    and (@spread == 0 or any cell in 0..count {
-      share_of(survey, pits, limits, least, limit, cell).spread == @spread
-    })
+  @beneath == cells.sum(cell => job.share_of(limit, cell).beneath)
+    and @elsewhere == cells.sum(cell => job.share_of(limit, cell).elsewhere)
+    and @unsurveyed_cells == cells.count(cell => job.share_of(limit, cell).is_unsurveyed)
+    and (every cell in 0..count { job.share_of(limit, cell).spread <= @spread })
+    and (@spread == 0 or any cell in 0..count { job.share_of(limit, cell).spread == @spread })
 }
 
-proof fn one_more_cell(
-  before: Overdredge,
-  after: Overdredge,
-  survey: Survey,
-  pits: [Pit],
-  limits: [Pit],
-  least: LeastThickness,
-  limit: Int,
-  cell: Size,
-) {
-  spec share = share_of(survey, pits, limits, least, limit, cell)
+proof fn one_more_cell(before: Overdredge, after: Overdredge, job: Job, limit: Int, cell: Size) {
+  spec share = job.share_of(limit, cell)
 
-  require before.is_share(survey, pits, limits, least, limit, cell)
+  require before.is_share(job, limit, cell)
   require after.beneath == before.beneath + share.beneath
   require after.elsewhere == before.elsewhere + share.elsewhere
   require after.unsurveyed_cells
     == before.unsurveyed_cells + if share.is_unsurveyed { 1 } else { 0 }
   require after.spread == max(before.spread, share.spread)
 
-  claim after.is_share(survey, pits, limits, least, limit, cell + 1)
+  claim after.is_share(job, limit, cell + 1)
 
   prove range_list(0, cell + 1) == range_list(0, cell) + [cell]
-  prove after.unsurveyed_cells == range_list(0, cell + 1)
-    .count(done => share_of(survey, pits, limits, least, limit, done).is_unsurveyed)
+  prove after.unsurveyed_cells
+    == range_list(0, cell + 1).count(done => job.share_of(limit, done).is_unsurveyed)
 }
 
 // Returns the overdredge of each limit.
@@ -143,36 +112,32 @@ pub fn take_off_overdredge(
   limits: [Pit],
   least: LeastThickness,
 ) -> List<Overdredge> {
+  spec job = Job { survey, pits, limits, least }
   spec cells = range_list(0, survey.soundings.size)
   claim result.size == limits.size
 
   // No mud is counted both as required and as overdredge, or twice as overdredge, or left out.
   claim if not limits.is_empty() {
     result.sum(tally => tally.beneath + tally.elsewhere)
-      == cells.sum(cell => further_mud_in(survey, pits, limits, least, cell))
+      == cells.sum(cell => job.further_mud_in(cell))
   }
 
   // Each unsurveyed cell that only limits reach is counted once.
   claim if not limits.is_empty() {
-    result.sum(tally => tally.unsurveyed_cells)
-      == cells.count(cell => is_newly_blind(survey, pits, limits, cell))
+    result.sum(tally => tally.unsurveyed_cells) == cells.count(cell => job.is_newly_blind(cell))
   }
 
   // Each limit is credited with the cells where it's the deepest, in the right column.
-  claim every limit, tally in result {
-    tally.is_share(survey, pits, limits, least, limit, survey.soundings.size)
-  }
+  claim every limit, tally in result { tally.is_share(job, limit, survey.soundings.size) }
 
   if limits.is_empty() { return [] }
   var tallies = List.filled(limits.size, Overdredge {})
   for cell, sounding in survey.soundings {
     invariant tallies.sum(tally => tally.beneath + tally.elsewhere)
-      == range_list(0, cell).sum(done => further_mud_in(survey, pits, limits, least, done))
+      == range_list(0, cell).sum(done => job.further_mud_in(done))
     invariant tallies.sum(tally => tally.unsurveyed_cells)
-      == range_list(0, cell).count(done => is_newly_blind(survey, pits, limits, done))
-    invariant every limit, tally in tallies {
-      tally.is_share(survey, pits, limits, least, limit, cell)
-    }
+      == range_list(0, cell).count(done => job.is_newly_blind(done))
+    invariant every limit, tally in tallies { tally.is_share(job, limit, cell) }
 
     center = survey.grid.center(cell)
     spec before = tallies
@@ -182,18 +147,16 @@ pub fn take_off_overdredge(
       // The governing levels need as much of this cell as any do.
       prove if sounding is some(bed) {
         mud_in(survey, limits, least, cell) == mud_to_dig(ruling.level, bed, least)
-          and mud_in(survey, pits, least, cell)
+          and job.required_mud_in(cell)
             == if level is some(design) { mud_to_dig(design, bed, least) } else { 0 }
       }
 
-      prove is_newly_blind(survey, pits, limits, cell) == (sounding is none and level is none)
+      prove job.is_newly_blind(cell) == (sounding is none and level is none)
       tallies[ruling.pit].add_cell(level, ruling.level, sounding, least)
     }
 
-    prove every limit, tally in tallies {
-      tally.is_share(survey, pits, limits, least, limit, cell + 1)
-    } by {
-      one_more_cell(before[limit], tally, survey, pits, limits, least, limit, cell)
+    prove every limit, tally in tallies { tally.is_share(job, limit, cell + 1) } by {
+      one_more_cell(before[limit], tally, job, limit, cell)
     }
   }
 
