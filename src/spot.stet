@@ -18,7 +18,8 @@ pub data Spot {
   overdredge: Int = 0,
 }
 
-pub fn Spot.at(project: Project, point: Point) -> Spot {
+// It's inline because the map asks for every pixel.
+pub inline fn Spot.at(project: Project, point: Point) -> Spot {
   var spot = Spot {
     bed: project.survey.bed_at(point),
     ruling: governing(project.layout.pits, point),
